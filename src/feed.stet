@@ -1,0 +1,55 @@
+// The buffer of recent samples, which is all that connections share.
+//
+// It's edited in place, so a panic here would end the whole broker.
+must not panic
+
+import tasks
+import ./pack { Sample }
+
+pub const sample_added = tasks.Notify.new()
+
+pub shared port Feed = Buffer { attach_rig, detach_rig, publish, next_number, get }
+
+pub type Capacity = Int where 1 <= it <= 100_000_000
+
+pub type Buffer {
+  capacity: Capacity,
+  samples: Deque<Frozen<Sample>> = Deque(),  // Oldest first.
+  count: Size = 0,                           // How many have ever been published.
+  has_rig: Bool = false,
+}
+
+pub type Lookup = found(Frozen<Sample>) | not_yet | dropped
+
+pub fn Buffer.new(capacity: Capacity) -> Buffer { Buffer { capacity } }
+
+// However the rig's connection ends, dropping this lets the next rig in.
+pub unique type Rig {} cleanup Feed.detach_rig()
+
+// Returns none if there's a rig already, since two would interleave their samples.
+pub fn Buffer.attach_rig(edit self) -> Rig? {
+  if @has_rig { return none }
+  @has_rig = true
+  Rig {}
+}
+
+pub fn Buffer.detach_rig(edit self) { @has_rig = false }
+
+pub fn Buffer.next_number(self) -> Size { @count }
+
+// Adds a sample, and drops the oldest if the buffer is full. Returns false, and adds nothing, if
+// the sample would leave a gap or repeat a number.
+pub fn Buffer.publish(edit self, take sample: Sample) -> Bool {
+  if sample.number != @count { return false }
+  if @samples.size >= @capacity { @samples.pop_front() }
+  @samples.push_back(Frozen.of(sample))
+  @count += 1
+  sample_added.wake_all()
+  true
+}
+
+pub fn Buffer.get(self, number: Size) -> Lookup {
+  if number >= @count { return :not_yet }
+  sample = @samples.get(number - (@count - @samples.size)) else return :dropped
+  :found(sample)
+}

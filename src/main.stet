@@ -1,0 +1,33 @@
+// A broker for a battery test rig. Its subscribers hear nothing until their trigger fires, and then
+// get the readings from just before and after it.
+
+import cli
+import net
+import tasks
+import server/listener
+import ./feed { Buffer, Feed }
+import ./pack { Pack, SensorCount }
+import ./talk
+
+data Options is cli.Cli {
+  listen: net.Address,              // where the rig and the subscribers connect
+  cells: SensorCount,               // how many cell voltages the rig reads
+  temps: SensorCount,               // how many temperatures it reads
+  history: feed.Capacity = 10_000,  // how many samples to keep
+}
+
+// The exit code is 2 for a bad option, and 1 for any other failure.
+fn main() {
+  Options { listen: address, cells, temps, history } = cli.read<Options>("broker")
+  with Feed = Buffer.new(history) {
+    has_listened = listener.serve(
+      address.host,
+      address.port,
+      talk.options,
+      port => Console.line("listening on {address.line_with_port(port)}"),
+      connection => talk.handle_connection(edit connection, Pack { cells, temps }),
+      talk.send_goodbye,
+    )
+    if not has_listened { tasks.quit(1) }
+  }
+}

@@ -1,0 +1,29 @@
+// The test pack's channels, and the samples that the rig takes of them.
+
+// Volts, degrees or amps, exact to six places.
+pub type Quantity = Decimal(6)
+pub type Reading = Quantity where -1_000_000_000 <= it <= 1_000_000_000
+
+pub const max_sensors = 1000
+pub type SensorCount = Int where 1 <= it <= max_sensors
+
+// Samples are numbered from 0. At a million a second, the numbers would last 300 years.
+pub type SampleNumber = Int where 0 <= it <= 10_000_000_000_000_000
+
+// A reading of every channel at one moment. The time is the rig's own, and is only passed on.
+pub data Sample { number: SampleNumber, time: Int, readings: List<Reading> }
+
+pub data Pack { cells: SensorCount, temps: SensorCount }
+
+pub fn Pack.channel_count(self) -> Size { @cells + @temps + 1 }
+
+// The channels' names, in the order of a sample's readings.
+pub fn Pack.channel_names(self) -> List<Text> {
+  var names = List<Text>()
+  for cell in 1..=@cells { names.push("cell{cell}") }
+  for temp in 1..=@temps { names.push("temp{temp}") }
+  names.push("current")
+  names
+}
+
+expect Pack { cells: 2, temps: 1 }.channel_names() == ["cell1", "cell2", "temp1", "current"]

@@ -1,0 +1,53 @@
+// Handles one connection, whose first line says what the client is.
+import net
+import tasks
+import server/listener { Connection }
+import ./feed { Feed }
+import ./pack { Pack }
+import ./protocol { Refusal }
+
+const max_line_size = 64 << 10  // Enough for a sample of the largest pack.
+
+pub const options: listener.Options = listener.Options {
+  shutdown_timeout: 4s,
+  limits: tasks.Limits { cpu: :per_slice(10s), memory: 8 << 20 },
+  files_per_connection: 0,
+  memory_per_connection: 256 << 10,
+}
+
+pub fn handle_connection(edit connection: Connection, pack: Pack) {
+  {
+    connection.mark_idle()
+    match protocol.parse_role(connection.read_line(max_line_size).utf8_lossy()) {
+      :rig => serve_rig(edit connection, pack)
+    }
+  } catch Refusal(refusal) {
+    connection.send(protocol.error_line(refusal.reason))
+  }
+}
+
+fn serve_rig(edit connection: Connection, pack: Pack) {
+  _rig = Feed.attach_rig() else fail Refusal { reason: "another rig is connected" }
+  connection.send(protocol.rig_greeting(Feed.next_number(), pack))
+  loop {
+    connection.mark_idle()
+    line = connection.read_line(max_line_size).utf8_lossy()
+    if line.is_blank() { continue }  // This is how a paused rig stays connected.
+    if not Feed.publish(protocol.parse_sample(line, pack)) {
+      fail Refusal { reason: "expected sample {Feed.next_number()}" }
+    }
+  }
+}
+
+// The listener calls this whenever a connection ends, unless handle_connection returned normally.
+pub fn send_goodbye(socket: net.Conn, reason: listener.EndReason) {
+  explanation = match reason {
+    :full => "the broker is full"
+    :draining => "the broker is shutting down"
+    :idle => "silent for too long"
+    :too_long => "line too long"
+    :stopped(_) | :closed | :aborted => return
+  }
+
+  _ = Net.write(socket, protocol.error_line(explanation))
+}
