@@ -13,6 +13,9 @@ pub type SampleNumber = Int where 0 <= it <= 10_000_000_000_000_000
 // A reading of every channel at one moment. The time is the rig's own, and is only passed on.
 pub data Sample { number: SampleNumber, time: Int, readings: List<Reading> }
 
+// Positions in a sample's readings.
+pub type Channels = List<Size> where it.size > 0
+
 pub data Pack { cells: SensorCount, temps: SensorCount }
 
 pub fn Pack.channel_count(self) -> Size { @cells + @temps + 1 }

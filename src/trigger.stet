@@ -1,0 +1,58 @@
+// Decides at which samples a trigger fires.
+import ./pack { Channels, Quantity, Reading, Sample }
+
+// What a condition looks for in its channels: a reading over the level, a reading under it, or a
+// difference between two readings that's over it.
+pub type Comparison = over | under | spread
+
+pub data Condition { comparison: Comparison, channels: Channels, level: Reading }
+
+// Where a sample stands in relation to a condition.
+pub type Zone = tripped | clear
+
+pub fn Condition.zone(self, sample: Sample) -> Zone {
+  if @is_past(@level, sample) { :tripped } else { :clear }
+}
+
+fn Condition.is_past(self, level: Reading, sample: Sample) -> Bool {
+  var lowest = sample.readings[@channels[0]], highest = lowest
+  for channel in @channels {
+    lowest = min(lowest, sample.readings[channel])
+    highest = max(highest, sample.readings[channel])
+  }
+
+  spread: Quantity = highest - lowest
+  match @comparison {
+    :over => highest > level
+    :under => lowest < level
+    :spread => spread > level
+  }
+}
+
+// A `level` trigger fires even if its condition is true from the first sample that it sees. An
+// `edge` has to see the condition turn true.
+pub type Kind = level | edge
+
+pub data Trigger { kind: Kind, condition: Condition }
+
+type Phase = starting | armed | waiting_to_rearm
+
+// Follows a condition from sample to sample.
+pub type Detector { kind: Kind, phase: Phase = :starting }
+
+pub fn Detector.new(kind: Kind) -> Detector { Detector { kind } }
+
+// Takes the next sample's zone, and returns whether the trigger fires at that sample.
+pub fn Detector.observe(edit self, zone: Zone) -> Bool {
+  (phase, fires) = transition(@kind, @phase, zone)
+  @phase = phase
+  fires
+}
+
+// The next phase, and whether the trigger fires.
+table transition(kind: Kind, phase: Phase, zone: Zone) -> (Phase, Bool) {
+  _     | _                 | :clear   => (:armed, false)
+  _     | :waiting_to_rearm | _        => (:waiting_to_rearm, false)
+  :edge | :starting         | :tripped => (:waiting_to_rearm, false)
+  _     | _                 | :tripped => (:waiting_to_rearm, true)
+}
