@@ -10,6 +10,8 @@ pub type SensorCount = Int where 1 <= it <= max_sensors
 // Samples are numbered from 0. At a million a second, the numbers would last 300 years.
 pub type SampleNumber = Int where 0 <= it <= 10_000_000_000_000_000
 
+pub type SampleCount = Int where 0 <= it <= 1_000_000_000
+
 // A reading of every channel at one moment. The time is the rig's own, and is only passed on.
 pub data Sample { number: SampleNumber, time: Int, readings: List<Reading> }
 
