@@ -4,16 +4,14 @@
 must not panic
 
 import tasks
-import ./pack { Sample }
+import ./pack { Sample, SampleCount }
 
 pub const sample_added = tasks.Notify.new()
 
 pub shared port Feed = Buffer { attach_rig, detach_rig, publish, next_number, get }
 
-pub type Capacity = Int where 1 <= it <= 100_000_000
-
 pub type Buffer {
-  capacity: Capacity,
+  capacity: Size,
   samples: Deque<Frozen<Sample>> = Deque(),  // Oldest first.
   count: Size = 0,                           // How many have ever been published.
   has_rig: Bool = false,
@@ -21,7 +19,10 @@ pub type Buffer {
 
 pub type Lookup = found(Frozen<Sample>) | not_yet | dropped
 
-pub fn Buffer.new(capacity: Capacity) -> Buffer { Buffer { capacity } }
+// A subscriber that's `backlog` samples behind the newest still finds `history` before its own.
+pub fn Buffer.new(history: SampleCount, backlog: SampleCount) -> Buffer {
+  Buffer { capacity: history + 1 + backlog }
+}
 
 // However the rig's connection ends, dropping this lets the next rig in.
 pub unique type Rig {} cleanup Feed.detach_rig()

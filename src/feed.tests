@@ -1,7 +1,7 @@
 fn sample(number: pack.SampleNumber) -> Sample { Sample { number, time: 0, readings: [] } }
 
 test "a buffer keeps the latest samples, and finds them by number" {
-  var buffer = Buffer.new(2)
+  var buffer = Buffer.new(history: 1, backlog: 0)
   expect buffer.get(0) is :not_yet
   for number in 0..3 { expect buffer.publish(sample(number)) }
 
@@ -12,7 +12,7 @@ test "a buffer keeps the latest samples, and finds them by number" {
 }
 
 test "a buffer refuses a gap or a repeat" {
-  var buffer = Buffer.new(2)
+  var buffer = Buffer.new(history: 1, backlog: 0)
   expect buffer.publish(sample(0))
   expect not buffer.publish(sample(each(0, 2)))
   expect buffer.next_number() == 1

@@ -6,26 +6,27 @@ import net
 import tasks
 import server/listener
 import ./feed { Buffer, Feed }
-import ./pack { Pack, SensorCount }
+import ./pack { Pack, SampleCount, SensorCount }
 import ./talk
 
 data Options is cli.Cli {
-  listen: net.Address,              // where the rig and the subscribers connect
-  cells: SensorCount,               // how many cell voltages the rig reads
-  temps: SensorCount,               // how many temperatures it reads
-  history: feed.Capacity = 10_000,  // how many samples to keep
+  listen: net.Address,            // where the rig and the subscribers connect
+  cells: SensorCount,             // how many cell voltages the rig reads
+  temps: SensorCount,             // how many temperatures it reads
+  history: SampleCount = 10_000,  // the longest lead-up, in samples
+  backlog: SampleCount = 50_000,  // how many samples a subscriber may fall behind
 }
 
 // The exit code is 2 for a bad option, and 1 for any other failure.
 fn main() {
-  Options { listen: address, cells, temps, history } = cli.read<Options>("broker")
-  with Feed = Buffer.new(history) {
+  Options { listen: address, cells, temps, history, backlog } = cli.read<Options>("broker")
+  with Feed = Buffer.new(history, backlog) {
     has_listened = listener.serve(
       address.host,
       address.port,
       talk.options,
       port => Console.line("listening on {address.line_with_port(port)}"),
-      connection => talk.handle_connection(edit connection, Pack { cells, temps }),
+      connection => talk.handle_connection(edit connection, Pack { cells, temps }, history),
       talk.send_goodbye,
     )
     if not has_listened { tasks.quit(1) }

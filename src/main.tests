@@ -1,6 +1,6 @@
 // These tests run the real main on a simulated network and clock.
 import tasks
-import server/scenarios { close, wait, write_bytes }
+import server/scenarios { checkpoint, close, send_sigterm, wait, write_bytes }
 
 with scenarios
 
@@ -72,7 +72,99 @@ test "blank lines keep a rig connected, and a silent one gives up its place" {
 
 test "a client that speaks another protocol is refused" {
   with_broker(() => {
-    expect_refusal("a", "hello\n", "expected rig")
+    expect_refusal(
+      "a",
+      "hello\n",
+      "expected rig, or subscribe CHANNELS before COUNT after COUNT when TRIGGER",
+    )
     expect_refusal("b", "x".repeat(70_000), "line too long")
+  })
+}
+
+fn subscribe(connection: Str, request: Str) {
+  expect send(connection, "subscribe {request}\n").starts_with("ok next ")
+}
+
+// Connects a rig, and publishes a sample for each line of readings. Its time is 10 times its
+// number.
+fn publish(lines: [Str]) {
+  reply = send("rig", "rig\n")
+  first = reply.words().get(2)?.to_int() else panic("the rig was refused")
+  var text = ""
+  for at, line in lines { text.add("sample {first + at} {10 * (first + at)} {line}\n") }
+  expect send("rig", text) == ""
+  close("rig")
+}
+
+test "a subscriber hears nothing, then the lead-up, then live readings, then nothing" {
+  with_broker(() => {
+    publish(["3.70 3.7 25 1", "3.71 3.7 25 2"])
+    expect send("ann", "subscribe current,cell1 before 2 after 2 when rise current 50\n")
+      == "ok next 2 channels current cell1\n"
+    publish(["3.72 3.7 25 3"])
+    wait(24h)
+    expect send("ann", "\n") == ""
+
+    publish(["3.6 3.7 25 80"])
+    expect receive("ann") == """
+      capture 3 first 1 last 5 missing 0
+      sample 1 10 2 3.71
+      sample 2 20 3 3.72
+      sample 3 30 80 3.6
+
+      """
+
+    publish(["3.5 3.7 25 81"])
+    expect receive("ann") == "sample 4 40 81 3.5\n"
+    publish(["3.4 3.7 25 82", "3.3 3.7 25 83"])
+    expect receive("ann") == "sample 5 50 82 3.4\nend\n"
+    publish(["3.3 3.7 25 84"])
+    expect receive("ann") == ""
+  })
+}
+
+test "engineers who share the pack each get their own events" {
+  with_broker(() => {
+    subscribe("ann", "temp1 before 0 after 0 when above temps 60")
+    subscribe("bob", "cell2 before 0 after 0 when below cells 3")
+    subscribe("cat", "cells before 0 after 0 when spread cells 0.5")
+    subscribe("dan", "current before 0 after 0 when fall current -5")
+    publish(["3.7 3.7 61 -9", "3.2 2.9 61 0", "3.5 2.9 61 0", "3.5 2.9 61 -6"])
+    expect receive("ann") == "capture 0 first 0 last 0 missing 0\nsample 0 0 61\nend\n"
+    expect receive("bob") == "capture 1 first 1 last 1 missing 0\nsample 1 10 2.9\nend\n"
+    expect receive("cat") == "capture 2 first 2 last 2 missing 0\nsample 2 20 3.5 2.9\nend\n"
+    expect receive("dan") == "capture 3 first 3 last 3 missing 0\nsample 3 30 -6\nend\n"
+  })
+}
+
+test "a capture says how much of its lead-up is missing" {
+  with_broker(() => {
+    subscribe("ann", "current before 10 after 0 when above current 50")
+    publish(["3 3 25 0", "3 3 25 51"])
+    expect receive("ann").starts_with("capture 1 first 0 last 1 missing 9\nsample 0 ")
+
+    // By now the limit is --history.
+    publish(["3 3 25 0", "3 3 25 0", "3 3 25 0", "3 3 25 0", "3 3 25 51"])
+    expect receive("ann").starts_with("capture 6 first 2 last 6 missing 6\nsample 2 ")
+  })
+}
+
+test "a subscriber can't publish, or subscribe twice" {
+  with_broker(() => {
+    subscribe("ann", "all before 0 after 0 when above current 50")
+    expect_refusal("ann", "sample 0 0 3 3 25 99\n", "a connection has one subscription")
+    expect send("rig", "rig\n") == greeting(0)
+  })
+}
+
+test "a shutdown tells a subscriber, and doesn't pass off half a capture as whole" {
+  with_broker(() => {
+    subscribe("ann", "current before 0 after 5 when above current 50")
+    publish(["3 3 25 51"])
+    expect receive("ann") == "capture 0 first 0 last 5 missing 0\nsample 0 0 51\n"
+    since = checkpoint()
+    send_sigterm()
+    expect since.exit_codes() == [0]
+    expect receive("ann") == "error the broker is shutting down\n"
   })
 }

@@ -31,4 +31,16 @@ pub fn Pack.channel_names(self) -> List<Text> {
   names
 }
 
+// The channels that a name stands for: either one, or the group `cells`, `temps` or `all`.
+pub fn Pack.channels_named(self, name: Str) -> List<Size>? {
+  (first, count) = match name {
+    "cells" => (0, Size(@cells))
+    "temps" => (Size(@cells), Size(@temps))
+    "all" => (0, @channel_count())
+    else => (try @channel_names().find(name), 1)
+  }
+
+  List.filled_by(count, offset => Size(first + offset))
+}
+
 expect Pack { cells: 2, temps: 1 }.channel_names() == ["cell1", "cell2", "temp1", "current"]

@@ -1,17 +1,74 @@
 // Reads the lines that clients send, and writes the broker's. README.md describes them.
-import ./pack { Pack, Quantity, Reading, Sample, SampleNumber }
+import ./pack { Channels, Pack, Quantity, Reading, Sample, SampleCount, SampleNumber }
+import ./subscription { Message, Request }
+import ./trigger { Comparison, Condition, Kind, Trigger }
 
 // Why a client's session can't go on. The client is told, and then disconnected.
 pub data Refusal { reason: Text }
 
-pub type Role = rig
+pub type Role = rig | subscriber(Request)
 
 // Reads a connection's first line.
-pub fn parse_role(line: Str) -> Role {
-  match line.words().list() {
+pub fn parse_role(line: Str, pack: Pack) -> Role {
+  words = line.words().list()
+  match words {
     ["rig"] => :rig
-    else => fail Refusal { reason: "expected rig" }
+    ["subscribe", channels, "before", before, "after", after, "when", ..] => :subscriber(Request {
+      channels: parse_channels(channels, pack),
+      before: parse_count(before),
+      after: parse_count(after),
+      trigger: parse_trigger(words[7..], pack),
+    })
+    else => fail Refusal {
+      reason: "expected rig, or subscribe CHANNELS before COUNT after COUNT when TRIGGER",
+    }
   }
+}
+
+fn parse_trigger(words: [Str], pack: Pack) -> Trigger {
+  [name, channels, level] = words else fail Refusal { reason: "expected when KIND CHANNELS LEVEL" }
+  (kind, comparison): (Kind, Comparison) = match name {
+    "above" => (:level, :over)
+    "below" => (:level, :under)
+    "spread" => (:level, :spread)
+    "rise" => (:edge, :over)
+    "fall" => (:edge, :under)
+    else => fail invalid(name, "above, below, spread, rise or fall")
+  }
+
+  condition = Condition {
+    comparison,
+    channels: parse_channels(channels, pack),
+    level: parse_reading(level),
+  }
+
+  if comparison is :spread { check_spread(condition) }
+  Trigger { kind, condition }
+}
+
+// Refuses a spread that could never fire, or never rearm, so that nobody waits for it in vain.
+fn check_spread(condition: Condition) {
+  if condition.channels.size < 2 {
+    fail Refusal { reason: "a spread needs two channels or more" }
+  }
+
+  if condition.level < 0 { fail Refusal { reason: "a spread is never negative" } }
+}
+
+fn parse_channels(names: Str, pack: Pack) -> Channels {
+  var channels = Set<Size>()
+  for name in names.split(',') {
+    for channel in (pack.channels_named(name) else fail invalid(name, "a channel")) {
+      if not channels.add(channel) { fail Refusal { reason: "{name} repeats a channel" } }
+    }
+  }
+
+  channels.keys()
+}
+
+fn parse_count(word: Str) -> SampleCount {
+  if word.to_int() is some(number) and SampleCount.of(number) is some(count) { return count }
+  fail invalid(word, "a count from 0 to a billion")
 }
 
 pub fn parse_sample(line: Str, pack: Pack) -> Sample {
@@ -45,7 +102,39 @@ fn invalid(word: Str, expected: Str) -> Refusal {
 }
 
 pub fn rig_greeting(next_number: Size, pack: Pack) -> Text {
-  "ok next {next_number} channels {pack.channel_names().join(" ")}\n"
+  greeting(next_number, pack.channel_names())
+}
+
+pub fn subscriber_greeting(next_number: Size, channels: Channels, pack: Pack) -> Text {
+  names = pack.channel_names()
+  greeting(next_number, channels.map(channel => names[channel]))
+}
+
+fn greeting(next_number: Size, channel_names: [Text]) -> Text {
+  "ok next {next_number} channels {channel_names.join(" ")}\n"
+}
+
+pub fn message_line(message: Message, channels: Channels) -> Text {
+  match message {
+    :begin(window) => {
+      range = "first {window.first} last {window.last}"
+      "capture {window.fired_at} {range} missing {window.missing}\n"
+    }
+    :again(number) => "again {number}\n"
+    :sample(sample) => sample_line(sample.value, channels)
+    :end => "end\n"
+  }
+}
+
+fn sample_line(sample: Sample, channels: Channels) -> Text {
+  var line = "sample {sample.number} {sample.time}"
+  for channel in channels {
+    line.push(' ')
+    line.add(sample.readings[channel].text().without_trailing_zeros())
+  }
+
+  line.push('\n')
+  line
 }
 
 pub fn error_line(reason: Str) -> Text { "error {reason}\n" }

@@ -19,3 +19,36 @@ test "a malformed sample is refused" {
   )
   expect parse_sample(line, small_pack) fails Refusal { .. }
 }
+
+test "channels are named singly or in groups, and keep their order" {
+  expect parse_channels("current,cell2", small_pack) == [3, 1]
+  expect parse_channels("temps,cells", small_pack) == [2, 0, 1]
+  expect parse_channels("all", small_pack) == [0, 1, 2, 3]
+}
+
+test "a subscription that's malformed, or could never work, is refused" {
+  line = each(
+    "subscribe all",
+    "subscribe all before 1 after 1 when",
+    "subscribe cell3 before 1 after 1 when rise current 5",
+    "subscribe cell1, before 1 after 1 when rise current 5",
+    "subscribe cell1,cells before 1 after 1 when rise current 5",
+    "subscribe all before -1 after 1 when rise current 5",
+    "subscribe all before 1 after 1000000001 when rise current 5",
+    "subscribe all before 1 after 1 when wobble current 5",
+    "subscribe all before 1 after 1 when rise current high",
+    "subscribe all before 1 after 1 when rise current 5 please",
+    "subscribe all before 1 after 1 when spread cell1 0.1",
+    "subscribe all before 1 after 1 when spread cells -0.1",
+  )
+  expect parse_role(line, small_pack) fails Refusal { .. }
+}
+
+test "a sample that's written reads back the same" (
+  number: SampleNumber,
+  time: Int,
+  readings: [Reading; 4],
+) {
+  sample = Sample { number, time, readings: copy readings[..] }
+  expect parse_sample(sample_line(sample, [0, 1, 2, 3]).trim(), small_pack) == sample
+}

@@ -3,8 +3,9 @@ import net
 import tasks
 import server/listener { Connection }
 import ./feed { Feed }
-import ./pack { Pack }
+import ./pack { Pack, SampleCount }
 import ./protocol { Refusal }
+import ./subscription { Request, Subscription }
 
 const max_line_size = 64 << 10  // Enough for a sample of the largest pack.
 
@@ -15,11 +16,12 @@ pub const options: listener.Options = listener.Options {
   memory_per_connection: 256 << 10,
 }
 
-pub fn handle_connection(edit connection: Connection, pack: Pack) {
+pub fn handle_connection(edit connection: Connection, pack: Pack, history: SampleCount) {
   {
     connection.mark_idle()
-    match protocol.parse_role(connection.read_line(max_line_size).utf8_lossy()) {
+    match protocol.parse_role(connection.read_line(max_line_size).utf8_lossy(), pack) {
       :rig => serve_rig(edit connection, pack)
+      :subscriber(request) => serve_subscriber(edit connection, request, pack, history)
     }
   } catch Refusal(refusal) {
     connection.send(protocol.error_line(refusal.reason))
@@ -35,6 +37,46 @@ fn serve_rig(edit connection: Connection, pack: Pack) {
     if line.is_blank() { continue }  // This is how a paused rig stays connected.
     if not Feed.publish(protocol.parse_sample(line, pack)) {
       fail Refusal { reason: "expected sample {Feed.next_number()}" }
+    }
+  }
+}
+
+// Each subscriber's own task runs its trigger and writes to its socket, so the rig never waits for
+// one, and nothing piles up for one that's slow.
+fn serve_subscriber(
+  edit connection: Connection,
+  request: Request,
+  pack: Pack,
+  history: SampleCount,
+) {
+  var subscription = Subscription.new(request, history, Feed.next_number())
+  connection.send(protocol.subscriber_greeting(subscription.cursor, request.channels, pack))
+  connection.idle_timeout = forever  // An event may be days away. TCP keepalive drops a dead peer.
+  loop {
+    catch_up(edit connection, edit subscription)
+    connection.mark_idle()
+    line = connection.read_line_or(
+      max_line_size,
+      feed.sample_added,
+      () => Feed.next_number() > subscription.cursor,
+    ) else continue
+    if not line.trim().is_empty() { fail Refusal { reason: "a connection has one subscription" } }
+  }
+}
+
+// Sends whatever is due for the samples that have been published.
+fn catch_up(edit connection: Connection, edit subscription: Subscription) {
+  loop {
+    sample = match Feed.get(subscription.cursor) {
+      :found(found) => found
+      :not_yet => return
+      :dropped => fail Refusal {
+        reason: "too slow: sample {subscription.cursor} is no longer kept",
+      }
+    }
+
+    for message in subscription.accept(sample) {
+      connection.send(protocol.message_line(message, subscription.request.channels))
     }
   }
 }
