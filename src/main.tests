@@ -137,6 +137,25 @@ test "engineers who share the pack each get their own events" {
   })
 }
 
+test "a brief dip in any cell is captured as it ends, and a long sag isn't" {
+  with_broker(() => {
+    subscribe("ann", "cells before 3 after 0 when dip cells 3 within 2")
+    publish(["3.7 3.7 25 0", "2.9 3.7 25 0", "2.9 3.7 25 0", "2.9 3.7 25 0", "3.7 3.7 25 0"])
+    expect receive("ann") == ""
+
+    publish(["3.7 2.8 25 0", "3.7 2.9 25 0", "3.7 3 25 0"])
+    expect receive("ann") == """
+      capture 7 first 4 last 7 missing 0
+      sample 4 40 3.7 3.7
+      sample 5 50 3.7 2.8
+      sample 6 60 3.7 2.9
+      sample 7 70 3.7 3
+      end
+
+      """
+  })
+}
+
 test "a capture says how much of its lead-up is missing" {
   with_broker(() => {
     subscribe("ann", "current before 10 after 0 when above current 50")

@@ -3,6 +3,9 @@ import ./pack { Channels, Pack, Quantity, Reading, Sample, SampleCount, SampleNu
 import ./subscription { Message, Request }
 import ./trigger { Comparison, Condition, Kind, Trigger }
 
+const trigger_usage =
+  "expected above|below|rise|fall|spread CHANNELS LEVEL, or dip CHANNELS LEVEL within COUNT"
+
 // Why a client's session can't go on. The client is told, and then disconnected.
 pub data Refusal { reason: Text }
 
@@ -26,24 +29,30 @@ pub fn parse_role(line: Str, pack: Pack) -> Role {
 }
 
 fn parse_trigger(words: [Str], pack: Pack) -> Trigger {
-  [name, channels, level] = words else fail Refusal { reason: "expected when KIND CHANNELS LEVEL" }
-  (kind, comparison): (Kind, Comparison) = match name {
-    "above" => (:level, :over)
-    "below" => (:level, :under)
-    "spread" => (:level, :spread)
-    "rise" => (:edge, :over)
-    "fall" => (:edge, :under)
-    else => fail invalid(name, "above, below, spread, rise or fall")
+  (kind, comparison): (Kind, Comparison) = match words {
+    ["above", _, _] => (:level, :over)
+    ["below", _, _] => (:level, :under)
+    ["spread", _, _] => (:level, :spread)
+    ["rise", _, _] => (:edge, :over)
+    ["fall", _, _] => (:edge, :under)
+    ["dip", _, _, "within", length] => (:pulse(parse_dip_length(length)), :under)
+    else => fail Refusal { reason: trigger_usage }
   }
 
   condition = Condition {
     comparison,
-    channels: parse_channels(channels, pack),
-    level: parse_reading(level),
+    channels: parse_channels(words[1], pack),
+    level: parse_reading(words[2]),
   }
 
   if comparison is :spread { check_spread(condition) }
   Trigger { kind, condition }
+}
+
+fn parse_dip_length(word: Str) -> SampleCount {
+  length = parse_count(word)
+  if length == 0 { fail Refusal { reason: "a dip lasts at least one sample" } }
+  length
 }
 
 // Refuses a spread that could never fire, or never rearm, so that nobody waits for it in vain.

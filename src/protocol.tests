@@ -40,6 +40,9 @@ test "a subscription that's malformed, or could never work, is refused" {
     "subscribe all before 1 after 1 when rise current 5 please",
     "subscribe all before 1 after 1 when spread cell1 0.1",
     "subscribe all before 1 after 1 when spread cells -0.1",
+    "subscribe all before 1 after 1 when dip cells 3",
+    "subscribe all before 1 after 1 when dip cells 3 within 0",
+    "subscribe all before 1 after 1 when fall cells 3 within 2",
   )
   expect parse_role(line, small_pack) fails Refusal { .. }
 }

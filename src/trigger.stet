@@ -1,5 +1,5 @@
 // Decides at which samples a trigger fires.
-import ./pack { Channels, Quantity, Reading, Sample }
+import ./pack { Channels, Quantity, Reading, Sample, SampleCount }
 
 // What a condition looks for in its channels: a reading over the level, a reading under it, or a
 // difference between two readings that's over it.
@@ -30,12 +30,14 @@ fn Condition.is_past(self, level: Reading, sample: Sample) -> Bool {
 }
 
 // A `level` trigger fires even if its condition is true from the first sample that it sees. An
-// `edge` has to see the condition turn true.
-pub type Kind = level | edge
+// `edge` has to see the condition turn true. A `pulse` fires when the condition clears again, if it
+// lasted no longer than that many samples.
+pub type Kind = level | edge | pulse(max_length: SampleCount)
 
 pub data Trigger { kind: Kind, condition: Condition }
 
-type Phase = starting | armed | waiting_to_rearm
+// In a pulse, `samples_left` is how much longer the condition may last and still count as brief.
+type Phase = starting | armed | in_pulse(samples_left: SampleCount) | waiting_to_rearm
 
 // Follows a condition from sample to sample.
 pub type Detector { kind: Kind, phase: Phase = :starting }
@@ -44,15 +46,18 @@ pub fn Detector.new(kind: Kind) -> Detector { Detector { kind } }
 
 // Takes the next sample's zone, and returns whether the trigger fires at that sample.
 pub fn Detector.observe(edit self, zone: Zone) -> Bool {
-  (phase, fires) = transition(@kind, @phase, zone)
-  @phase = phase
-  fires
-}
+  if zone is :clear { return replace(edit @phase, :armed) is :in_pulse(_) }
 
-// The next phase, and whether the trigger fires.
-table transition(kind: Kind, phase: Phase, zone: Zone) -> (Phase, Bool) {
-  _     | _                 | :clear   => (:armed, false)
-  _     | :waiting_to_rearm | _        => (:waiting_to_rearm, false)
-  :edge | :starting         | :tripped => (:waiting_to_rearm, false)
-  _     | _                 | :tripped => (:waiting_to_rearm, true)
+  fires = match @phase {
+    :starting => @kind is :level
+    :armed => @kind is not :pulse(_)
+    :in_pulse(_) | :waiting_to_rearm => false
+  }
+
+  @phase = match (@phase, @kind) {
+    (:armed, :pulse(left)) | (:in_pulse(left), _) if left > 0 => :in_pulse(left - 1)
+    else => :waiting_to_rearm
+  }
+
+  fires
 }

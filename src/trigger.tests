@@ -22,6 +22,14 @@ test "a condition that's true from the start is a level, but not an edge" {
   expect firings(:edge, "##.#") == [3]
 }
 
+test "a pulse fires as it ends, if it was brief enough" {
+  expect firings(:pulse(2), ".#..##.###.#.") == [2, 6, 12]
+}
+
+test "a pulse whose start or end wasn't seen doesn't fire" {
+  expect firings(:pulse(5), "#..#") == []
+}
+
 // The third channel isn't watched.
 fn zone_of(comparison: Comparison, level: Reading) -> Zone {
   condition = Condition { comparison, channels: [0, 1, 3], level }
