@@ -156,6 +156,16 @@ test "a brief dip in any cell is captured as it ends, and a long sag isn't" {
   })
 }
 
+test "a noisy reading fires once, until it's back at the rearm level" {
+  with_broker(() => {
+    subscribe("ann", "current before 0 after 0 when rise current 50 rearm 45")
+    publish(["3 3 25 49", "3 3 25 51", "3 3 25 49", "3 3 25 52"])
+    expect receive("ann") == "capture 1 first 1 last 1 missing 0\nsample 1 10 51\nend\n"
+    publish(["3 3 25 45", "3 3 25 53"])
+    expect receive("ann") == "capture 5 first 5 last 5 missing 0\nsample 5 50 53\nend\n"
+  })
+}
+
 test "a capture says how much of its lead-up is missing" {
   with_broker(() => {
     subscribe("ann", "current before 10 after 0 when above current 50")

@@ -28,7 +28,12 @@ pub fn parse_role(line: Str, pack: Pack) -> Role {
   }
 }
 
-fn parse_trigger(words: [Str], pack: Pack) -> Trigger {
+fn parse_trigger(all_words: [Str], pack: Pack) -> Trigger {
+  (words, rearm): ([Str], Reading?) = match all_words.last_items(2) {
+    ["rearm", level] => (all_words[..all_words.size - 2], parse_reading(level))
+    else => (all_words, none)
+  }
+
   (kind, comparison): (Kind, Comparison) = match words {
     ["above", _, _] => (:level, :over)
     ["below", _, _] => (:level, :under)
@@ -39,13 +44,10 @@ fn parse_trigger(words: [Str], pack: Pack) -> Trigger {
     else => fail Refusal { reason: trigger_usage }
   }
 
-  condition = Condition {
-    comparison,
-    channels: parse_channels(words[1], pack),
-    level: parse_reading(words[2]),
-  }
-
-  if comparison is :spread { check_spread(condition) }
+  channels = parse_channels(words[1], pack)
+  level = parse_reading(words[2])
+  condition = Condition { comparison, channels, level, rearm: rearm else level }
+  check_condition(condition)
   Trigger { kind, condition }
 }
 
@@ -55,13 +57,21 @@ fn parse_dip_length(word: Str) -> SampleCount {
   length
 }
 
-// Refuses a spread that could never fire, or never rearm, so that nobody waits for it in vain.
-fn check_spread(condition: Condition) {
-  if condition.channels.size < 2 {
-    fail Refusal { reason: "a spread needs two channels or more" }
+// Refuses a condition that could never work, so that nobody waits for it in vain.
+fn check_condition(condition: Condition) {
+  Condition { comparison, channels, level, rearm } = condition
+  is_rearm_past_level = if comparison is :under { rearm < level } else { rearm > level }
+  if is_rearm_past_level {
+    fail Refusal { reason: "rearm is on the wrong side of the level" }
   }
 
-  if condition.level < 0 { fail Refusal { reason: "a spread is never negative" } }
+  if comparison is :spread {
+    if channels.size < 2 {
+      fail Refusal { reason: "a spread needs two channels or more" }
+    }
+
+    if rearm < 0 { fail Refusal { reason: "a spread is never negative" } }
+  }
 }
 
 fn parse_channels(names: Str, pack: Pack) -> Channels {

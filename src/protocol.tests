@@ -43,6 +43,10 @@ test "a subscription that's malformed, or could never work, is refused" {
     "subscribe all before 1 after 1 when dip cells 3",
     "subscribe all before 1 after 1 when dip cells 3 within 0",
     "subscribe all before 1 after 1 when fall cells 3 within 2",
+    "subscribe all before 1 after 1 when rearm 3",
+    "subscribe all before 1 after 1 when rise current 5 rearm 6",
+    "subscribe all before 1 after 1 when dip cells 3 within 2 rearm 2.9",
+    "subscribe all before 1 after 1 when spread cells 0.1 rearm -0.1",
   )
   expect parse_role(line, small_pack) fails Refusal { .. }
 }

@@ -7,7 +7,7 @@ fn heard(
   history: SampleCount = 100,
   start: Size = 0,
 ) -> Text {
-  condition = trigger.Condition { comparison: :over, channels: [0], level: 0 }
+  condition = trigger.Condition { comparison: :over, channels: [0], level: 0, rearm: 0 }
   request = Request { channels: [0], before, after, trigger: Trigger { kind: :level, condition } }
   var subscription = Subscription.new(request, history, start), description = ""
   while picture.get(subscription.cursor) is some(mark) {

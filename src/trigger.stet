@@ -5,13 +5,21 @@ import ./pack { Channels, Quantity, Reading, Sample, SampleCount }
 // difference between two readings that's over it.
 pub type Comparison = over | under | spread
 
-pub data Condition { comparison: Comparison, channels: Channels, level: Reading }
+// A condition turns true past `level`, and stays true until it's no longer past `rearm`. The room
+// between the two keeps noise around the level from firing a trigger again and again.
+pub data Condition { comparison: Comparison, channels: Channels, level: Reading, rearm: Reading }
 
 // Where a sample stands in relation to a condition.
-pub type Zone = tripped | clear
+pub type Zone = tripped | between | clear
 
 pub fn Condition.zone(self, sample: Sample) -> Zone {
-  if @is_past(@level, sample) { :tripped } else { :clear }
+  if @is_past(@level, sample) {
+    :tripped
+  } else if @is_past(@rearm, sample) {
+    :between
+  } else {
+    :clear
+  }
 }
 
 fn Condition.is_past(self, level: Reading, sample: Sample) -> Bool {
@@ -47,6 +55,12 @@ pub fn Detector.new(kind: Kind) -> Detector { Detector { kind } }
 // Takes the next sample's zone, and returns whether the trigger fires at that sample.
 pub fn Detector.observe(edit self, zone: Zone) -> Bool {
   if zone is :clear { return replace(edit @phase, :armed) is :in_pulse(_) }
+
+  // Until the level is passed, the condition hasn't turned true.
+  if zone is :between and @phase is :starting | :armed {
+    @phase = :armed
+    return false
+  }
 
   fires = match @phase {
     :starting => @kind is :level

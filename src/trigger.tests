@@ -1,9 +1,15 @@
 // Returns the positions at which a trigger fires. Each character is a sample: # if it's tripped,
-// and . if it's clear.
+// ~ if it's between, and . if it's clear.
 fn firings(kind: Kind, picture: Str) -> List<Int> {
   var detector = Detector.new(kind), positions = List<Int>()
   for position, mark in picture.bytes {
-    if detector.observe(if mark == '#' { :tripped } else { :clear }) { positions.push(position) }
+    zone: Zone = match mark {
+      '#' => :tripped
+      '~' => :between
+      else => :clear
+    }
+
+    if detector.observe(zone) { positions.push(position) }
   }
 
   positions
@@ -30,9 +36,21 @@ test "a pulse whose start or end wasn't seen doesn't fire" {
   expect firings(:pulse(5), "#..#") == []
 }
 
+test "noise around the level doesn't rearm a trigger" {
+  expect firings(each(:level, :edge), ".~#~#~#~.~#") == [2, 10]
+}
+
+test "the first edge counts even if the readings start between the two levels" {
+  expect firings(:edge, "~#") == [1]
+}
+
+test "a pulse lasts from passing the level until it clears" {
+  expect firings(:pulse(2), ".~~#~.#~~.~.") == [5]
+}
+
 // The third channel isn't watched.
-fn zone_of(comparison: Comparison, level: Reading) -> Zone {
-  condition = Condition { comparison, channels: [0, 1, 3], level }
+fn zone_of(comparison: Comparison, level: Reading, rearm: Reading? = none) -> Zone {
+  condition = Condition { comparison, channels: [0, 1, 3], level, rearm: rearm else level }
   condition.zone(Sample { number: 0, time: 0, readings: [3.7, 3.9, 99, 3.6] })
 }
 
@@ -46,4 +64,11 @@ test "any watched channel trips a condition, but only past its level" {
 test "a spread is the exact difference between the highest and the lowest reading" {
   expect zone_of(:spread, 0.299999) == :tripped
   expect zone_of(:spread, 0.3) == :clear
+}
+
+test "a sample that's past only the rearm level is between" {
+  expect zone_of(:over, 4, rearm: 3.8) == :between
+  expect zone_of(:over, 4, rearm: 3.9) == :clear
+  expect zone_of(:under, 3, rearm: 3.7) == :between
+  expect zone_of(:spread, 0.5, rearm: 0.2) == :between
 }
