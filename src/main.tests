@@ -1,16 +1,15 @@
 // These tests run the real main on a simulated network and clock.
 import tasks
-import server/scenarios { checkpoint, close, send_sigterm, wait, write_bytes }
+import server/scenarios { checkpoint, close, send_sigterm, wait, write_bytes, write_bytes_until }
 
 with scenarios
 
 // Runs `scenario` against a broker for a pack of two cells and one temperature.
 fn with_broker(scenario: fn()) {
-  scenarios.run(
-    main,
-    settings: ["--listen", "127.0.0.1:8090", "--cells", "2", "--temps", "1", "--history", "4"],
-    scenario,
-  )
+  flags: List<Text> = [
+    "--listen=127.0.0.1:8090", "--cells=2", "--temps=1", "--history=4", "--backlog=1000",
+  ]
+  scenarios.run(main, settings: flags, scenario)
 }
 
 // Sends text on the named connection, which stays open, and returns what arrives within a second.
@@ -195,5 +194,67 @@ test "a shutdown tells a subscriber, and doesn't pass off half a capture as whol
     send_sigterm()
     expect since.exit_codes() == [0]
     expect receive("ann") == "error the broker is shutting down\n"
+  })
+}
+
+// The lines for these samples, which read the same to the rig and to a subscriber to `all`.
+fn sample_lines(first: Int, last: Int, current: Int) -> Text {
+  var text = ""
+  for number in first..=last { text.add("sample {number} 0 3.7 3.7 25 {current}\n") }
+  text
+}
+
+test "a burst that's longer than the backlog doesn't overrun a subscriber that keeps up" {
+  with_broker(() => {
+    subscribe("ann", "all before 2 after 0 when above current 50")
+    burst = sample_lines(0, 4999, current: 0) + sample_lines(5000, 5000, current: 51)
+    expect send("rig", "rig\n" + burst) == greeting(0)
+    expect receive("ann").starts_with("capture 5000 first 4998 last 5000 missing 0\n")
+  })
+}
+
+test "a subscriber that stops reading is cut off without a gap, and holds up nobody" {
+  with_broker(() => {
+    subscribe("slow", "all before 0 after 9999 when above current 50")
+    subscribe("prompt", "all before 0 after 9999 when above current 50")
+    expect send("rig", "rig\n") == greeting(0)
+    var heard = ""
+    for batch in 0..20 {
+      expect send("rig", sample_lines(batch * 500, batch * 500 + 499, current: 51)) == ""
+      heard.add(receive("prompt"))
+    }
+
+    header = "capture 0 first 0 last 9999 missing 0\n"
+    expect heard == header + sample_lines(0, 9999, current: 51) + "end\n"
+
+    reply = write_bytes_until("slow", [], 10s, _ => false)
+    text = reply.bytes().utf8_lossy()
+    sent = text.count("\n") - 2
+    expect text
+      == header
+        + sample_lines(0, sent - 1, current: 51)
+        + "error too slow: sample {sent} is no longer kept\n"
+    expect reply.is_closed()
+  })
+}
+
+test "a subscriber that arrives as the rig publishes gets a whole capture, once" {
+  with_broker(() => {
+    expect send("rig", "rig\n" + sample_lines(0, 3, current: 51)) == greeting(0)
+    replies = simulate(only: [], () => tasks.map_index(3, i => {
+      if i == 0 { return send("rig", sample_lines(4, 5, current: 51)) }
+      send("engineer-{i}", "subscribe all before 3 after 2 when above current 50\n")
+    }))
+
+    expect send("rig", sample_lines(6, 12, current: 51)) == ""
+    for i in 1..3 {
+      heard = replies[i] + receive("engineer-{i}")
+      start = heard.words().get(2)?.to_int() else panic("the subscription was refused")
+      expect heard
+        == greeting(start)
+          + "capture {start} first {start - 3} last {start + 2} missing 0\n"
+          + sample_lines(start - 3, start + 2, current: 51)
+          + "end\n"
+    }
   })
 }

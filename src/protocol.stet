@@ -1,6 +1,6 @@
 // Reads the lines that clients send, and writes the broker's. README.md describes them.
 import ./pack { Channels, Pack, Quantity, Reading, Sample, SampleCount, SampleNumber }
-import ./subscription { Message, Request }
+import ./subscription { Message, Request, Window }
 import ./trigger { Comparison, Condition, Kind, Trigger }
 
 const trigger_usage =
@@ -133,27 +133,39 @@ fn greeting(next_number: Size, channel_names: [Text]) -> Text {
   "ok next {next_number} channels {channel_names.join(" ")}\n"
 }
 
-pub fn message_line(message: Message, channels: Channels) -> Text {
+pub fn add_message(edit output: Text, message: Message, channels: Channels) {
   match message {
-    :begin(window) => {
-      range = "first {window.first} last {window.last}"
-      "capture {window.fired_at} {range} missing {window.missing}\n"
-    }
-    :again(number) => "again {number}\n"
-    :sample(sample) => sample_line(sample.value, channels)
-    :end => "end\n"
+    :begin(Window { fired_at, first, last, missing }) =>
+      output.add("capture {fired_at} first {first} last {last} missing {missing}\n")
+    :again(number) => output.add("again {number}\n")
+    :sample(sample) => add_sample(edit output, sample.value, channels)
+    :end => output.add("end\n")
   }
 }
 
-fn sample_line(sample: Sample, channels: Channels) -> Text {
-  var line = "sample {sample.number} {sample.time}"
+fn add_sample(edit output: Text, sample: Sample, channels: Channels) {
+  output.add("sample {sample.number} {sample.time}")
   for channel in channels {
-    line.push(' ')
-    line.add(sample.readings[channel].text().without_trailing_zeros())
+    output.push(' ')
+    add_reading(edit output, sample.readings[channel])
   }
 
-  line.push('\n')
-  line
+  output.push('\n')
+}
+
+// Writes a reading without trailing zeros. This has to cost less than parsing one, which
+// Decimal.text doesn't: busy connections share the processor, so the rig would pull ahead of its
+// subscribers in a long burst.
+fn add_reading(edit output: Text, reading: Reading) {
+  if reading < 0 { output.push('-') }
+  millionths = reading.units.abs()
+  output.add_int(millionths / 1_000_000)
+  var fraction = millionths % 1_000_000
+  if fraction > 0 { output.push('.') }
+  while fraction > 0 {
+    output.push('0' + u8(fraction / 100_000))
+    fraction = fraction % 100_000 * 10
+  }
 }
 
 pub fn error_line(reason: Str) -> Text { "error {reason}\n" }

@@ -57,5 +57,13 @@ test "a sample that's written reads back the same" (
   readings: [Reading; 4],
 ) {
   sample = Sample { number, time, readings: copy readings[..] }
-  expect parse_sample(sample_line(sample, [0, 1, 2, 3]).trim(), small_pack) == sample
+  var line = ""
+  add_sample(edit line, sample, [0, 1, 2, 3])
+  expect parse_sample(line.trim(), small_pack) == sample
+}
+
+test "a reading is written as the library would write it" (reading: Reading) {
+  var text = ""
+  add_reading(edit text, reading)
+  expect text == reading.text().without_trailing_zeros()
 }

@@ -9,9 +9,17 @@ import ./subscription { Request, Subscription }
 
 const max_line_size = 64 << 10  // Enough for a sample of the largest pack.
 
+// The rig gives way after reading less than a subscriber writes at once. Otherwise a burst could
+// overrun even those that read promptly.
+const write_size = 64 << 10
+const rig_turn_size = 8 << 10
+
+// With `queues_new_callers`, busy sessions take the processor one after another, and a subscriber
+// that waited for its turn would be overrun by the rig.
 pub const options: listener.Options = listener.Options {
   shutdown_timeout: 4s,
-  limits: tasks.Limits { cpu: :per_slice(10s), memory: 8 << 20 },
+  limits: tasks.Limits { cpu: :per_slice(10s), memory: 8 << 20, queues_new_callers: false },
+  queues_new_callers: false,
   files_per_connection: 0,
   memory_per_connection: 256 << 10,
 }
@@ -31,12 +39,19 @@ pub fn handle_connection(edit connection: Connection, pack: Pack, history: Sampl
 fn serve_rig(edit connection: Connection, pack: Pack) {
   _rig = Feed.attach_rig() else fail Refusal { reason: "another rig is connected" }
   connection.send(protocol.rig_greeting(Feed.next_number(), pack))
+  var read_this_turn = 0
   loop {
     connection.mark_idle()
     line = connection.read_line(max_line_size).utf8_lossy()
     if line.is_blank() { continue }  // This is how a paused rig stays connected.
     if not Feed.publish(protocol.parse_sample(line, pack)) {
       fail Refusal { reason: "expected sample {Feed.next_number()}" }
+    }
+
+    read_this_turn += line.size
+    if read_this_turn >= rig_turn_size {
+      read_this_turn = 0
+      _ = tasks.sleep(0s)
     }
   }
 }
@@ -66,18 +81,21 @@ fn serve_subscriber(
 
 // Sends whatever is due for the samples that have been published.
 fn catch_up(edit connection: Connection, edit subscription: Subscription) {
-  loop {
-    sample = match Feed.get(subscription.cursor) {
-      :found(found) => found
-      :not_yet => return
-      :dropped => fail Refusal {
-        reason: "too slow: sample {subscription.cursor} is no longer kept",
-      }
+  var output = ""
+  while Feed.get(subscription.cursor) is :found(sample) {
+    for message in subscription.accept(sample) {
+      protocol.add_message(edit output, message, subscription.request.channels)
     }
 
-    for message in subscription.accept(sample) {
-      connection.send(protocol.message_line(message, subscription.request.channels))
+    if output.size >= write_size {
+      connection.send(output)
+      output.clear()
     }
+  }
+
+  connection.send(output)
+  if Feed.get(subscription.cursor) is :dropped {
+    fail Refusal { reason: "too slow: sample {subscription.cursor} is no longer kept" }
   }
 }
 
