@@ -4,14 +4,16 @@
 must not panic
 
 import tasks
-import ./pack { Sample, SampleCount }
+import ./pack { Pack, Sample, SampleCount }
 
 pub const sample_added = tasks.Notify.new()
 
 pub shared port Feed = Buffer { attach_rig, detach_rig, publish, next_number, get }
 
+type Capacity = Int where 1 <= it <= 2_000_000_001  // A history, a sample and a backlog.
+
 pub type Buffer {
-  capacity: Size,
+  capacity: Capacity,
   samples: Deque<Frozen<Sample>> = Deque(),  // Oldest first.
   count: Size = 0,                           // How many have ever been published.
   has_rig: Bool = false,
@@ -23,6 +25,9 @@ pub type Lookup = found(Frozen<Sample>) | not_yet | dropped
 pub fn Buffer.new(history: SampleCount, backlog: SampleCount) -> Buffer {
   Buffer { capacity: history + 1 + backlog }
 }
+
+// A little more than the memory that the buffer takes once it's full.
+pub fn Buffer.full_size(self, pack: Pack) -> Int { @capacity * (160 + 10 * pack.channel_count()) }
 
 // However the rig's connection ends, dropping this lets the next rig in.
 pub unique type Rig {} cleanup Feed.detach_rig()

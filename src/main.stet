@@ -4,6 +4,7 @@
 import cli
 import net
 import tasks
+import server/config
 import server/listener
 import ./feed { Buffer, Feed }
 import ./pack { Pack, SampleCount, SensorCount }
@@ -20,13 +21,19 @@ data Options is cli.Cli {
 // The exit code is 2 for a bad option, and 1 for any other failure.
 fn main() {
   Options { listen: address, cells, temps, history, backlog } = cli.read<Options>("broker")
-  with Feed = Buffer.new(history, backlog) {
+  pack = Pack { cells, temps }
+  buffer = Buffer.new(history, backlog)
+  if not config.has_memory_for_growth(buffer.full_size(pack)) {
+    fail cli.invalid("broker", "the buffer won't fit in memory, so lower --history or --backlog")
+  }
+
+  with Feed = take buffer {
     has_listened = listener.serve(
       address.host,
       address.port,
       talk.options,
       port => Console.line("listening on {address.line_with_port(port)}"),
-      connection => talk.handle_connection(edit connection, Pack { cells, temps }, history),
+      connection => talk.handle_connection(edit connection, pack, history),
       talk.send_goodbye,
     )
     if not has_listened { tasks.quit(1) }
