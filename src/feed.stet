@@ -17,12 +17,21 @@ pub type Buffer {
   samples: Deque<Frozen<Sample>> = Deque(),  // Oldest first.
   count: Size = 0,                           // How many have ever been published.
   has_rig: Bool = false,
+  published: ProofOnly<List<Sample>> = proof_only([]),
 }
+  // Samples are numbered in turn, and the buffer has the latest of them, unchanged.
+  claim @published.size == @count and @samples.size == min(@count, @capacity)
+  claim every number in 0..@count { @published[number].number == number }
+  claim every at in 0..@samples.size {
+    @samples[at].value == @published[@count - @samples.size + at]
+  }
 
 pub type Lookup = found(Frozen<Sample>) | not_yet | dropped
 
 // A subscriber that's `backlog` samples behind the newest still finds `history` before its own.
 pub fn Buffer.new(history: SampleCount, backlog: SampleCount) -> Buffer {
+  claim result.count == 0 and result.capacity == history + 1 + backlog
+
   Buffer { capacity: history + 1 + backlog }
 }
 
@@ -46,8 +55,12 @@ pub fn Buffer.next_number(self) -> Size { @count }
 // Adds a sample, and drops the oldest if the buffer is full. Returns false, and adds nothing, if
 // the sample would leave a gap or repeat a number.
 pub fn Buffer.publish(edit self, take sample: Sample) -> Bool {
+  claim result == (old sample.number == old @count)
+  claim @published == if result { old @published + [old sample] } else { old @published }
+
   if sample.number != @count { return false }
   if @samples.size >= @capacity { @samples.pop_front() }
+  @published = proof_only(@published + [sample])
   @samples.push_back(Frozen.of(sample))
   @count += 1
   sample_added.wake_all()
@@ -55,6 +68,12 @@ pub fn Buffer.publish(edit self, take sample: Sample) -> Bool {
 }
 
 pub fn Buffer.get(self, number: Size) -> Lookup {
+  claim match result {
+    :found(sample) => number < @count and sample.value == @published[number]
+    :not_yet => number >= @count
+    :dropped => number < @count - @capacity
+  }
+
   if number >= @count { return :not_yet }
   sample = @samples.get(number - (@count - @samples.size)) else return :dropped
   :found(sample)
