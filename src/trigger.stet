@@ -13,6 +13,10 @@ pub data Condition { comparison: Comparison, channels: Channels, level: Reading,
 pub type Zone = tripped | between | clear
 
 pub fn Condition.zone(self, sample: Sample) -> Zone {
+  claim (result is :tripped) == @has_reading_past(@level, sample)
+  claim (result is :clear)
+    == not (@has_reading_past(@level, sample) or @has_reading_past(@rearm, sample))
+
   if @is_past(@level, sample) {
     :tripped
   } else if @is_past(@rearm, sample) {
@@ -22,9 +26,38 @@ pub fn Condition.zone(self, sample: Sample) -> Zone {
   }
 }
 
+pub spec fn Condition.has_reading_past(self, level: Reading, sample: Sample) -> Bool {
+  readings = sample.readings
+  match @comparison {
+    :over => any channel in @channels { channel < readings.size and readings[channel] > level }
+    :under => any channel in @channels { channel < readings.size and readings[channel] < level }
+    :spread => any high in @channels {
+      any low in @channels {
+        high < readings.size
+          and low < readings.size
+          and readings[high].units - readings[low].units > level.units
+      }
+    }
+  }
+}
+
 fn Condition.is_past(self, level: Reading, sample: Sample) -> Bool {
+  claim result == @has_reading_past(level, sample)
+
   var lowest = sample.readings[@channels[0]], highest = lowest
-  for channel in @channels {
+  for at, channel in @channels {
+    invariant every done in @channels[..at] {
+      done < sample.readings.size and lowest <= sample.readings[done] <= highest
+    }
+
+    invariant any low in @channels {
+      low < sample.readings.size and sample.readings[low] == lowest
+    }
+
+    invariant any high in @channels {
+      high < sample.readings.size and sample.readings[high] == highest
+    }
+
     lowest = min(lowest, sample.readings[channel])
     highest = max(highest, sample.readings[channel])
   }
@@ -48,12 +81,30 @@ pub data Trigger { kind: Kind, condition: Condition }
 type Phase = starting | armed | in_pulse(samples_left: SampleCount) | waiting_to_rearm
 
 // Follows a condition from sample to sample.
-pub type Detector { kind: Kind, phase: Phase = :starting }
+pub type Detector {
+  pub readonly kind: Kind,
+  phase: Phase = :starting,
+  pub readonly seen: ProofOnly<List<Zone>> = proof_only([]),
+}
+  claim (@phase is :starting) == (@seen.size == 0)
+  claim (@phase is :starting | :armed) == (time_true(@seen) == 0)
+  claim (@phase is :in_pulse(_)) == is_brief_so_far(@kind, @seen)
+  claim if @phase is :in_pulse(left) and @kind is :pulse(max_length) {
+    left == max_length - time_true(@seen)
+  }
 
-pub fn Detector.new(kind: Kind) -> Detector { Detector { kind } }
+pub fn Detector.new(kind: Kind) -> Detector {
+  claim result.kind == kind and result.seen.size == 0
+
+  Detector { kind }
+}
 
 // Takes the next sample's zone, and returns whether the trigger fires at that sample.
 pub fn Detector.observe(edit self, zone: Zone) -> Bool {
+  claim result == should_fire(@kind, old @seen, zone)
+  claim @seen == old @seen + [zone] and @kind == old @kind
+
+  @seen = proof_only(@seen + [zone])
   if zone is :clear { return replace(edit @phase, :armed) is :in_pulse(_) }
 
   // Until the level is passed, the condition hasn't turned true.
@@ -74,4 +125,57 @@ pub fn Detector.observe(edit self, zone: Zone) -> Bool {
   }
 
   fires
+}
+
+// For how many samples the condition has been true, at the end of `zones`.
+pub spec fn time_true(zones: [Zone]) -> Int {
+  claim 0 <= result <= zones.size
+  claim if result > 0 { zones[zones.size - result] is :tripped }
+  claim every at in zones.size - result..zones.size { zones[at] is not :clear }
+
+  last = zones.last() else return 0
+  so_far = time_true(zones[..zones.size - 1])
+  if last is :tripped or (last is :between and so_far > 0) { so_far + 1 } else { 0 }
+}
+
+// Whether `zones` ends in a pulse whose start was seen, and that isn't too long yet.
+pub spec fn is_brief_so_far(kind: Kind, zones: [Zone]) -> Bool {
+  length = time_true(zones)
+  kind is :pulse(max_length) and 0 < length <= max_length and length < zones.size
+}
+
+// Whether a trigger that has seen `earlier` is meant to fire at a sample in `zone`.
+pub spec fn should_fire(kind: Kind, earlier: [Zone], zone: Zone) -> Bool {
+  turns_true = zone is :tripped and time_true(earlier) == 0
+  match kind {
+    :level => turns_true
+    :edge => turns_true and earlier.size > 0
+    :pulse(_) => zone is :clear and is_brief_so_far(kind, earlier)
+  }
+}
+
+// A condition that stays true fires only once: to fire again, it has to both clear and trip anew.
+pub proof fn fires_once_for_each_event(kind: Kind, zones: [Zone], first: Int, second: Int) {
+  require 0 <= first < second < zones.size
+  require should_fire(kind, zones[..first], zones[first])
+  require should_fire(kind, zones[..second], zones[second])
+  claim any at in first + 1..=second { zones[at] is :clear }
+  claim any at in first + 1..=second { zones[at] is :tripped }
+
+  if kind is not :pulse(_) { stays_true_until_clear(zones[..second], first) }
+}
+
+proof fn stays_true_until_clear(zones: [Zone], start: Int) {
+  require 0 <= start < zones.size and zones[start] is :tripped
+  claim time_true(zones) > 0 or any at in start + 1..zones.size { zones[at] is :clear }
+
+  if start < zones.size - 1 { stays_true_until_clear(zones[..zones.size - 1], start) }
+}
+
+// Whatever came before, a clear sample rearms a trigger for the next event.
+pub proof fn rearms_when_clear(kind: Kind, earlier: [Zone]) {
+  claim match kind {
+    :level | :edge => should_fire(kind, earlier + [:clear], :tripped)
+    :pulse(max_length) => max_length == 0 or should_fire(kind, earlier + [:clear, :tripped], :clear)
+  }
 }
