@@ -4,7 +4,7 @@
 // back to the start of the lead-up, and then runs on into the live samples. So there's no handover
 // from history to live readings at which a sample could be lost or repeated.
 import ./pack { Channels, Sample, SampleCount }
-import ./trigger { Detector, Trigger }
+import ./trigger { Detector, Trigger, should_fire }
 
 // `before` and `after` count the samples on each side of the one at which the trigger fires.
 pub data Request { channels: Channels, before: SampleCount, after: SampleCount, trigger: Trigger }
@@ -25,10 +25,26 @@ pub type Subscription {
   unwatched: Size,            // The first sample that the trigger hasn't seen.
   detector: Detector,
   capture: Window? = none,
+  sent: ProofOnly<List<Message>> = proof_only([]),
 }
+  claim @detector.kind == @request.trigger.kind
+
+  // A subscriber that checks every message never finds a fault, and expects the cursor's sample
+  // next.
+  claim match @capture {
+    none => progress(@sent) is :between_captures and @cursor == @unwatched
+    some(window) => progress(@sent) is :in_capture(next, last)
+      and next == @cursor
+      and last == window.last
+      and @cursor <= last
+      and @cursor <= @unwatched <= last + 1
+  }
 
 // The trigger watches from sample `start` on, but a lead-up can reach back before that.
 pub fn Subscription.new(take request: Request, history: SampleCount, start: Size) -> Subscription {
+  claim result.cursor == start and result.unwatched == start
+  claim result.sent.size == 0 and result.detector.seen.size == 0
+
   detector = Detector.new(request.trigger.kind)
   Subscription { request, history, cursor: start, unwatched: start, detector }
 }
@@ -36,6 +52,27 @@ pub fn Subscription.new(take request: Request, history: SampleCount, start: Size
 // Takes the sample at the cursor, and returns what to tell the subscriber.
 pub fn Subscription.accept(edit self, sample: Frozen<Sample>) -> List<Message> {
   require sample.number == @cursor
+  claim @sent == old @sent + result
+  claim @request == old @request and @history == old @history
+
+  // The trigger sees each sample once, and the subscriber is told just when it should fire.
+  spec is_new = sample.number == old @unwatched
+  spec zone = (old @request).trigger.condition.zone(sample.value)
+  claim @unwatched == if is_new { old @unwatched + 1 } else { old @unwatched }
+  claim @detector.seen == if is_new { old @detector.seen + [zone] } else { old @detector.seen }
+  claim result.any(message => message is :begin(_) | :again(_))
+    == (is_new and should_fire(@request.trigger.kind, old @detector.seen, zone))
+
+  claim every message in result {
+    match message {
+      :begin(window) => window == window_around(sample.number, @request, @history)
+      :sample(sent) => sent.value == sample.value
+      :again(_) | :end => true
+    }
+  }
+
+  // Within a capture, no sample is held back.
+  claim if old @capture is not none { result.any(message => message is :sample(_)) }
 
   // The trigger has already seen a lead-up's samples, and mustn't fire on them again.
   var fires = false
@@ -44,8 +81,8 @@ pub fn Subscription.accept(edit self, sample: Frozen<Sample>) -> List<Message> {
     @unwatched += 1
   }
 
+  var messages = List<Message>()
   if @capture is some(capture) {
-    var messages = List<Message>()
     if fires { messages.push(:again(sample.number)) }
     messages.push(:sample(sample))
     if sample.number == capture.last {
@@ -54,24 +91,49 @@ pub fn Subscription.accept(edit self, sample: Frozen<Sample>) -> List<Message> {
     }
 
     @cursor += 1
-    messages
   } else if fires {
     window = window_around(sample.number, @request, @history)
+    messages.push(:begin(window))
     @capture = window
     @cursor = window.first
-    [:begin(window)]
   } else {
     @cursor += 1
-    []
   }
+
+  @sent = proof_only(@sent + messages)
+  messages
 }
 
 fn window_around(fired_at: pack.SampleNumber, request: Request, history: SampleCount) -> Window {
+  claim result.fired_at == fired_at and result.last - fired_at == request.after
+
+  // Each sample of the lead-up is either sent or counted as missing, and none that's kept is left
+  // out.
+  claim result.first <= fired_at and (fired_at - result.first) + result.missing == request.before
+  claim result.missing == 0 or result.first == 0 or fired_at - result.first == history
+  claim fired_at - result.first <= history
+
   lead_up = min(request.before, min(history, fired_at))
   Window {
     fired_at,
     first: fired_at - lead_up,
     last: fired_at + request.after,
     missing: request.before - lead_up,
+  }
+}
+
+// Where a wary subscriber stands after some messages. Within a capture it accepts only the next
+// sample, and the end only after the last. Between captures it accepts only the start of one.
+spec type Progress = between_captures | in_capture(next: Int, last: Int) | found_fault
+
+spec fn progress(messages: [Message]) -> Progress {
+  message = messages.last() else return :between_captures
+  match (progress(messages[..messages.size - 1]), message) {
+    (:between_captures, :begin(window)) => :in_capture(window.first, window.last)
+    (:in_capture(next, last), :again(number)) if number == next => :in_capture(next, last)
+    (:in_capture(next, last), :sample(sample)) if sample.number == next and next <= last =>
+      :in_capture(next + 1, last)
+    (:in_capture(next, last), :end) if next == last + 1 => :between_captures
+    else => :found_fault
   }
 }
