@@ -258,3 +258,88 @@ test "a subscriber that arrives as the rig publishes gets a whole capture, once"
     }
   })
 }
+
+// What follows is a plain model of the protocol. It looks at a whole run at once, and shares no
+// code with the broker. Its numbers are small, so that events come close together.
+type Small = Int where 0 <= it <= 3
+type LeadUp = Int where 0 <= it <= 6
+type Event = above | below | spread | rise | fall | dip
+data Cells { one: Small, two: Small }
+data Hunt { event: Event, level: Small, margin: Bool, within: Small, before: LeadUp, after: Small }
+
+fn Hunt.looks_down(self) -> Bool { @event is :below | :fall | :dip }
+
+fn Hunt.rearm(self) -> Int {
+  if not @margin { @level } else if @looks_down() { @level + 1 } else { max(@level - 1, 0) }
+}
+
+fn Hunt.request(self) -> Text {
+  within = if @event is :dip { " within {@within + 1}" } else { "" }
+  trigger = "{@event.name} cells {@level}{within} rearm {@rearm()}"
+  "cell2,cell1 before {@before} after {@after} when {trigger}"
+}
+
+fn Hunt.is_past(self, level: Int, cells: Cells) -> Bool {
+  if @event is :spread { return (Int(cells.one) - cells.two).abs() > level }
+  [cells.one, cells.two].any(volts => if @looks_down() { volts < level } else { volts > level })
+}
+
+// The samples at which the trigger fires, if it watches from `start` on.
+fn Hunt.firings(self, run: [Cells], start: Int) -> List<Int> {
+  var firings = List<Int>(), at = start
+  while at < run.size {
+    if not @is_past(@level, run[at]) {
+      at += 1
+      continue
+    }
+
+    began = at
+    while at < run.size and @is_past(@rearm(), run[at]) { at += 1 }
+    match @event {
+      :above | :below | :spread => firings.push(began)
+      :rise | :fall => if began > start { firings.push(began) }
+      :dip => if began > start and at < run.size and at - began <= @within + 1 { firings.push(at) }
+    }
+  }
+
+  firings
+}
+
+fn Hunt.transcript(self, run: [Cells], start: Int) -> Text {
+  firings = @firings(run, start)
+  var text = "", last = -1
+  for fired in firings {
+    if fired <= last { continue }
+    first = max(0, fired - min(@before, 4))
+    last = fired + @after
+    text.add("capture {fired} first {first} last {last} missing {@before - (fired - first)}\n")
+    for number in first..min(last + 1, run.size) {
+      if number > fired and firings.has(number) { text.add("again {number}\n") }
+      text.add("sample {number} {10 * number} {run[number].two} {run[number].one}\n")
+    }
+
+    if last < run.size { text.add("end\n") }
+  }
+
+  text
+}
+
+fn publish_cells(run: [Cells]) {
+  lines = run.map(cells => "{cells.one} {cells.two} 25 0")
+  publish(lines.map(line => line[..]))
+}
+
+test "subscribers hear what the model says" (
+  hunts: [Hunt; 3],
+  earlier: List<Cells>,
+  later: [Cells; 24],
+) {
+  with_broker(() => {
+    publish_cells(earlier)
+    for i, hunt in hunts { subscribe("engineer-{i}", hunt.request()) }
+    publish_cells(later)
+    for i, hunt in hunts {
+      expect receive("engineer-{i}") == hunt.transcript(earlier + later[..], earlier.size)
+    }
+  })
+}
