@@ -42,6 +42,7 @@ pub type Subscription {
 
 // The trigger watches from sample `start` on, but a lead-up can reach back before that.
 pub fn Subscription.new(take request: Request, history: SampleCount, start: Size) -> Subscription {
+  claim result.request == old request and result.history == history
   claim result.cursor == start and result.unwatched == start
   claim result.sent.size == 0 and result.detector.seen.size == 0
 
