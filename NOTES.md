@@ -16,3 +16,23 @@
 5. If there's too little history, my capture says exactly how many samples are missing.
 6. The readings that I get are the ones that the rig sent, for the channels that I named.
 7. Another engineer's slow or broken connection doesn't hold up the rig or spoil my captures.
+
+## Other rules
+- A trigger watches from the sample that its `ok` line names. Its lead-up can reach back before
+  that, but an earlier event doesn't fire it.
+- A trigger keeps watching during its capture, so it can rearm there. Two captures that are close
+  together can share samples, since each has its whole lead-up.
+- A trigger on several channels is one condition. While one cell stays past the level, a second
+  that passes it isn't a new event.
+- A dip that was under way at the first sample doesn't fire, since its length isn't known.
+- If the rig disconnects, subscriptions and open captures wait for it. Numbers carry on where they
+  stopped, so an outage shows only in the samples' times. A half-sent line is dropped.
+- Numbers start again from 0 when the broker restarts.
+- Readings and levels lie within a billion of zero, and one with more than six decimal places is
+  refused and not rounded. Readings are sent without trailing zeros.
+- A count is at most a billion, and a line at most 64 KiB. A list can't name a channel twice.
+- A trigger that could never work is refused: a `rearm` past its level, a dip `within 0`, or a
+  spread that's negative or has only one channel.
+- A subscriber may be silent for any time, and its blank lines are ignored. One that reads nothing
+  for a minute while a capture waits to be sent is disconnected without a message.
+- The broker doesn't start if its full buffer wouldn't fit in memory.

@@ -1,6 +1,102 @@
 # Triggered battery data feed
 
-A broker for a battery test rig, as SPEC.md describes.
+A TCP broker for engineers who share one battery test pack. The rig publishes cell voltages,
+temperatures and current. A subscriber hears nothing until its trigger fires, and then gets the
+readings from just before and after the event.
 
     stet build
     tmp/main --listen 127.0.0.1:9000 --cells 2 --temps 1
+
+That pack's channels are `cell1`, `cell2`, `temp1` and `current`. There's no sign-in, so listen only
+on a network that you trust. Nothing is saved.
+
+| Option | Meaning |
+|-|-|
+| `--cells`, `--temps` | How many of each the rig reads, from 1 to 1,000 |
+| `--history` | The longest lead-up, in samples. The default is 10,000 |
+| `--backlog` | How many samples a subscriber may fall behind. The default is 50,000. With less than 1,000, a burst from the rig can cut off a subscriber that reads promptly |
+
+## Try it
+With that broker running, paste this into bash. It plays a subscriber on descriptor 3 and the rig
+on 4.
+
+```bash
+exec 3<>/dev/tcp/127.0.0.1/9000 4<>/dev/tcp/127.0.0.1/9000
+echo 'subscribe cell2,current before 5 after 1 when dip cells 3.0 within 2' >&3
+head -n 1 <&3
+cat >&4 <<END
+rig
+sample 0 1000 3.70 3.71 25 2
+sample 1 1010 3.69 2.85 25 40
+sample 2 1020 3.70 3.68 25 3
+sample 3 1030 3.70 3.70 25 2
+END
+head -n 6 <&3
+```
+```
+ok next 0 channels cell2 current
+capture 2 first 0 last 3 missing 3
+sample 0 1000 3.71 2
+sample 1 1010 2.85 40
+sample 2 1020 3.68 3
+sample 3 1030 3.7 2
+end
+```
+
+## The protocol
+Each message is a line of words. A connection's first line makes it the rig or a subscriber, and is
+answered by `ok next NUMBER channels NAME…`, which gives the next sample's number and the order of
+the readings. Anything that's refused gets `error REASON`, and the connection is closed.
+
+### The rig
+    rig
+    sample NUMBER TIME READING…
+
+There's one rig at a time, and its samples get no reply. Each has the next number, so a rig that
+reconnects can't skip or repeat one. TIME is a whole number in any unit, and is passed on unchanged.
+A reading has at most six decimal places. A rig that's silent for a minute is disconnected, so one
+that pauses should send blank lines.
+
+### A subscriber
+    subscribe CHANNELS before COUNT after COUNT when TRIGGER
+
+CHANNELS is a list with commas, of names or the groups `cells`, `temps` and `all`. A connection has
+one subscription, which lasts until the client closes it or its sending side.
+
+| TRIGGER | It fires when |
+|-|-|
+| `above CHANNELS LEVEL` | any of the channels is over the level |
+| `below CHANNELS LEVEL` | any is under it |
+| `rise CHANNELS LEVEL` | as `above`, but not if that's already so at the first sample |
+| `fall CHANNELS LEVEL` | as `below`, but not if that's already so at the first sample |
+| `spread CHANNELS LEVEL` | the highest and the lowest differ by more than the level |
+| `dip CHANNELS LEVEL within COUNT` | the channels recover, after at most COUNT samples under the level |
+
+A trigger rearms once all of its channels are back at the level or short of it. For a noisy signal,
+add `rearm LEVEL` to say how far back they must come, as in `rise current 50 rearm 45`. A dip then
+lasts until that level too.
+
+| The subscriber gets | Meaning |
+|-|-|
+| `capture N first A last B missing M` | The trigger fired at sample N, and samples A to B follow. The lead-up is M short of `before` |
+| `sample NUMBER TIME READING…` | One sample of the subscribed channels |
+| `again N` | The trigger fired again at sample N, which comes next in this capture |
+| `end` | The capture is whole. One that stops without this was cut short |
+
+A subscriber that needs a sample which has left the buffer gets `error too slow: …`. That can also
+happen if the rig keeps sending faster than the broker can pass its samples on.
+
+## What's proved and what's tested
+Proved, of the buffer, the triggers and the code that chooses a subscriber's messages:
+- The buffer takes samples only in order, returns each as it was published, and drops none early.
+- A capture's samples run from its first to its last with no gap or repeat, and no sample is sent
+  outside a capture.
+- A trigger looks at each sample once, and is reported exactly when the table above says it fires.
+- A condition that stays true fires only once. After it clears, the trigger is ready again.
+- The lead-up that's sent and the count that's missing add up to `before`. Samples are missing only
+  if they'd come before sample 0 or lie beyond `--history`.
+
+Only tested: reading and writing the lines, including which trigger and channels a word stands for,
+and the connections that carry samples between those parts. That covers one rig at a time, slow
+subscribers and shutdown. The tests compare the whole broker with a plain model, and run the built
+program with 2,001 channels and with 200 subscribers.
