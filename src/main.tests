@@ -4,12 +4,14 @@ import server/scenarios { checkpoint, close, send_sigterm, wait, write_bytes, wr
 
 with scenarios
 
+fn with_flags(flags: Str, scenario: fn()) {
+  settings: List<Text> = "--listen=127.0.0.1:8090 {flags}".words().map(flag => "{flag}")
+  scenarios.run(main, settings: settings, scenario)
+}
+
 // Runs `scenario` against a broker for a pack of two cells and one temperature.
 fn with_broker(scenario: fn()) {
-  flags: List<Text> = [
-    "--listen=127.0.0.1:8090", "--cells=2", "--temps=1", "--history=4", "--backlog=1000",
-  ]
-  scenarios.run(main, settings: flags, scenario)
+  with_flags("--cells=2 --temps=1 --history=4 --backlog=1000", scenario)
 }
 
 // Sends text on the named connection, which stays open, and returns what arrives within a second.
@@ -152,6 +154,47 @@ test "a brief dip in any cell is captured as it ends, and a long sag isn't" {
       end
 
       """
+  })
+}
+
+// The readings of 96 cells, 8 temperatures and the current, which are all 3.7 but for one.
+fn large_pack_readings(odd_channel: Int, odd_reading: Str) -> Text {
+  List.filled_by(105, channel => if channel == odd_channel { odd_reading } else { "3.7" }).join(" ")
+}
+
+test "a trigger watches every channel that it names in a large pack, and no other" {
+  (names, first, last) = each(
+    ("cells", 0, 95),
+    ("temps", 96, 103),
+    ("all", 0, 104),
+    ("cell96,current,cell95,temps", 94, 104),
+  )
+  (kind, limits, odd_reading, delay) = each(
+    ("above", "4", "4.1", 0),
+    ("rise", "4", "4.1", 0),
+    ("below", "3", "2.9", 0),
+    ("fall", "3", "2.9", 0),
+    ("spread", "0.5", "2.9", 0),
+    ("dip", "3 within 1", "2.9", 1),
+  )
+  with_flags("--cells=96 --temps=8", () => {
+    subscribe("ann", "cell96 before 0 after 0 when {kind} {names} {limits}")
+
+    // Each channel in turn is odd for one sample.
+    quiet = large_pack_readings(0, "3.7")
+    var lines: List<Text> = [quiet]
+    for channel in 0..105 { lines += [large_pack_readings(channel, odd_reading), quiet] }
+    publish(lines.map(line => line[..]))
+
+    var expected = ""
+    for channel in first..=last {
+      fired = 2 * channel + 1 + delay
+      cell96 = if channel == 95 and delay == 0 { odd_reading } else { "3.7" }
+      expected.add("capture {fired} first {fired} last {fired} missing 0\n")
+      expected.add("sample {fired} {10 * fired} {cell96}\nend\n")
+    }
+
+    expect receive("ann") == expected
   })
 }
 
