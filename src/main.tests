@@ -307,8 +307,60 @@ test "a subscriber that arrives as the rig publishes gets a whole capture, once"
 type Small = Int where 0 <= it <= 3
 type LeadUp = Int where 0 <= it <= 6
 type Event = above | below | spread | rise | fall | dip
-data Cells { one: Small, two: Small }
-data Hunt { event: Event, level: Small, margin: Bool, within: Small, before: LeadUp, after: Small }
+type Row = [Small; 6]
+
+// Each name stands for a run of a row's columns.
+table Name | first: Size | count: Size {
+  cell1    | 0           | 1
+  cell2    | 1           | 1
+  cell3    | 2           | 1
+  temp1    | 3           | 1
+  temp2    | 4           | 1
+  current  | 5           | 1
+  cells    | 0           | 3
+  temps    | 3           | 2
+  whole    | 0           | 6
+}
+
+type Names = List<Name> where 1 <= it.size <= 4
+
+data Hunt {
+  event: Event,
+  watched: Names,
+  level: Small,
+  margin: Bool,
+  within: Small,
+  shown: Names,
+  before: LeadUp,
+  after: Small,
+}
+
+fn columns(names: [Name]) -> List<Int> {
+  names.flat_map(name => List.filled_by(name.count, offset => name.first + offset))
+}
+
+fn spelled(names: [Name]) -> Text {
+  names.map(name => if name is :whole { "all" } else { "{name.name}" }).join(",")
+}
+
+// Leaves out each name that would repeat a channel, since the broker refuses those.
+fn without_repeats(names: [Name]) -> Names {
+  var kept = List<Name>()
+  for name in names {
+    if not columns([name]).any(column => columns(kept).has(column)) { kept.push(name) }
+  }
+
+  kept
+}
+
+fn Hunt.made_valid(self) -> Hunt {
+  var watched = without_repeats(@watched)
+  if @event is :spread and columns(watched).size == 1 {
+    watched.push(if watched.has(:cell1) { :cell2 } else { :cell1 })
+  }
+
+  Hunt { ..self, watched, shown: without_repeats(@shown) }
+}
 
 fn Hunt.looks_down(self) -> Bool { @event is :below | :fall | :dip }
 
@@ -318,17 +370,21 @@ fn Hunt.rearm(self) -> Int {
 
 fn Hunt.request(self) -> Text {
   within = if @event is :dip { " within {@within + 1}" } else { "" }
-  trigger = "{@event.name} cells {@level}{within} rearm {@rearm()}"
-  "cell2,cell1 before {@before} after {@after} when {trigger}"
+  trigger = "{@event.name} {spelled(@watched)} {@level}{within} rearm {@rearm()}"
+  "{spelled(@shown)} before {@before} after {@after} when {trigger}"
 }
 
-fn Hunt.is_past(self, level: Int, cells: Cells) -> Bool {
-  if @event is :spread { return (Int(cells.one) - cells.two).abs() > level }
-  [cells.one, cells.two].any(volts => if @looks_down() { volts < level } else { volts > level })
+fn Hunt.is_past(self, level: Int, row: Row) -> Bool {
+  readings = columns(@watched).map(column => Int(row[column]))
+  if @event is :spread {
+    return readings.any(high => readings.any(low => high - low > level))
+  }
+
+  readings.any(reading => if @looks_down() { reading < level } else { reading > level })
 }
 
 // The samples at which the trigger fires, if it watches from `start` on.
-fn Hunt.firings(self, run: [Cells], start: Int) -> List<Int> {
+fn Hunt.firings(self, run: [Row], start: Int) -> List<Int> {
   var firings = List<Int>(), at = start
   while at < run.size {
     if not @is_past(@level, run[at]) {
@@ -348,7 +404,7 @@ fn Hunt.firings(self, run: [Cells], start: Int) -> List<Int> {
   firings
 }
 
-fn Hunt.transcript(self, run: [Cells], start: Int) -> Text {
+fn Hunt.transcript(self, run: [Row], start: Int) -> Text {
   firings = @firings(run, start)
   var text = "", last = -1
   for fired in firings {
@@ -358,7 +414,8 @@ fn Hunt.transcript(self, run: [Cells], start: Int) -> Text {
     text.add("capture {fired} first {first} last {last} missing {@before - (fired - first)}\n")
     for number in first..min(last + 1, run.size) {
       if number > fired and firings.has(number) { text.add("again {number}\n") }
-      text.add("sample {number} {10 * number} {run[number].two} {run[number].one}\n")
+      readings = columns(@shown).map(column => "{run[number][column]}")
+      text.add("sample {number} {10 * number} {readings.join(" ")}\n")
     }
 
     if last < run.size { text.add("end\n") }
@@ -367,20 +424,21 @@ fn Hunt.transcript(self, run: [Cells], start: Int) -> Text {
   text
 }
 
-fn publish_cells(run: [Cells]) {
-  lines = run.map(cells => "{cells.one} {cells.two} 25 0")
+fn publish_rows(run: [Row]) {
+  lines = run.map(row => row.map(reading => "{reading}").join(" "))
   publish(lines.map(line => line[..]))
 }
 
 test "subscribers hear what the model says" (
-  hunts: [Hunt; 3],
-  earlier: List<Cells>,
-  later: [Cells; 24],
+  drawn: [Hunt; 6],
+  earlier: List<Row>,
+  later: [Row; 24],
 ) {
-  with_broker(() => {
-    publish_cells(earlier)
+  hunts = drawn.map(hunt => hunt.made_valid())
+  with_flags("--cells=3 --temps=2 --history=4 --backlog=1000", () => {
+    publish_rows(earlier)
     for i, hunt in hunts { subscribe("engineer-{i}", hunt.request()) }
-    publish_cells(later)
+    publish_rows(later)
     for i, hunt in hunts {
       expect receive("engineer-{i}") == hunt.transcript(earlier + later[..], earlier.size)
     }
