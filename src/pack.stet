@@ -24,6 +24,9 @@ pub fn Pack.channel_count(self) -> Size { @cells + @temps + 1 }
 
 // The channels' names, in the order of a sample's readings.
 pub fn Pack.channel_names(self) -> List<Text> {
+  claim result.size == @channel_count()
+  claim every channel, name in result { name.bytes == @name_of(channel) }
+
   var names = List<Text>()
   for cell in 1..=@cells { names.push("cell{cell}") }
   for temp in 1..=@temps { names.push("temp{temp}") }
@@ -33,6 +36,9 @@ pub fn Pack.channel_names(self) -> List<Text> {
 
 // The channels that a name stands for: either one, or the group `cells`, `temps` or `all`.
 pub fn Pack.channels_named(self, name: Str) -> List<Size>? {
+  claim (result is none) == (@meaning_of(name).size == 0)
+  claim if result is some(channels) { channels == @meaning_of(name) }
+
   (first, count) = match name {
     "cells" => (0, Size(@cells))
     "temps" => (Size(@cells), Size(@temps))
@@ -41,6 +47,30 @@ pub fn Pack.channels_named(self, name: Str) -> List<Size>? {
   }
 
   List.filled_by(count, offset => Size(first + offset))
+}
+
+pub spec fn Pack.name_of(self, channel: Int) -> [u8] {
+  if channel < @cells { return "cell" + signed_decimal(channel + 1) }
+  if channel < @cells + @temps { return "temp" + signed_decimal(channel - @cells + 1) }
+  "current"
+}
+
+// The channels that a name stands for, which are none if it isn't a name.
+pub spec fn Pack.meaning_of(self, name: [u8]) -> [Int] {
+  claim every channel in result { 0 <= channel < @channel_count() }
+
+  all = range_list(0, @cells + @temps + 1)
+  if name == "all" { return all }
+  if name == "cells" { return range_list(0, @cells) }
+  if name == "temps" { return range_list(@cells, @cells + @temps) }
+  named = all.find_where(channel => @name_of(channel) == name) else return []
+  [named]
+}
+
+// Every channel can be asked for by its own name, which stands for no other.
+pub proof fn each_channel_has_its_own_name(pack: Pack, channel: Int) {
+  require 0 <= channel < pack.channel_count()
+  claim pack.meaning_of(pack.name_of(channel)) == [channel]
 }
 
 expect Pack { cells: 2, temps: 1 }.channel_names() == ["cell1", "cell2", "temp1", "current"]

@@ -13,6 +13,13 @@ pub type Role = rig | subscriber(Request)
 
 // Reads a connection's first line.
 pub fn parse_role(line: Str, pack: Pack) -> Role {
+  claim if succeeds {
+    match result {
+      :rig => line.words().list() == ["rig"]
+      :subscriber(request) => spells_request(line.words().list(), request, pack)
+    }
+  }
+
   words = line.words().list()
   match words {
     ["rig"] => :rig
@@ -29,6 +36,8 @@ pub fn parse_role(line: Str, pack: Pack) -> Role {
 }
 
 fn parse_trigger(all_words: [Str], pack: Pack) -> Trigger {
+  claim if succeeds { spells_trigger(all_words, result, pack) }
+
   (words, rearm): ([Str], Reading?) = match all_words.last_items(2) {
     ["rearm", level] => (all_words[..all_words.size - 2], parse_reading(level))
     else => (all_words, none)
@@ -75,9 +84,21 @@ fn check_condition(condition: Condition) {
 }
 
 fn parse_channels(names: Str, pack: Pack) -> Channels {
+  claim if succeeds { result == listed_channels(names, pack) }
+  claim if succeeds {
+    every channel in result { channel < pack.channel_count() }
+  }
+
   var channels = Set<Size>()
   for name in names.split(',') {
-    for channel in (pack.channels_named(name) else fail invalid(name, "a channel")) {
+    invariant channels.keys() + _rest.remaining().flat_map(later => pack.meaning_of(later))
+      == listed_channels(names, pack)
+
+    named = pack.channels_named(name) else fail invalid(name, "a channel")
+    spec earlier = channels.keys()
+    for at, channel in named {
+      invariant channels.keys() == earlier + named[..at]
+
       if not channels.add(channel) { fail Refusal { reason: "{name} repeats a channel" } }
     }
   }
@@ -91,6 +112,9 @@ fn parse_count(word: Str) -> SampleCount {
 }
 
 pub fn parse_sample(line: Str, pack: Pack) -> Sample {
+  claim if succeeds { spells_sample(line.words().list(), result) }
+  claim if succeeds { result.readings.size == pack.channel_count() }
+
   words = line.words().list()
   ["sample", number, time, ..] = words
     else fail Refusal { reason: "expected sample NUMBER TIME READINGS" }
@@ -169,3 +193,57 @@ fn add_reading(edit output: Text, reading: Reading) {
 }
 
 pub fn error_line(reason: Str) -> Text { "error {reason}\n" }
+
+// The channels that a list with commas stands for, in its order.
+pub spec fn listed_channels(names: [u8], pack: Pack) -> [Int] {
+  names.parts(',').flat_map(name => pack.meaning_of(name))
+}
+
+// subscribe CHANNELS before COUNT after COUNT when TRIGGER
+pub spec fn spells_request(words: [Str], request: Request, pack: Pack) -> Bool {
+  words is ["subscribe", channels, "before", before, "after", after, "when", ..]
+    and request.channels == listed_channels(channels, pack)
+    and parsed_int(before) == request.before
+    and parsed_int(after) == request.after
+    and spells_trigger(words[7..], request.trigger, pack)
+}
+
+// WORD CHANNELS LEVEL, then `within COUNT` for a dip, and then perhaps `rearm LEVEL`.
+spec fn spells_trigger(words: [Str], trigger: Trigger, pack: Pack) -> Bool {
+  [word, channels, level, ..] = words else return false
+  Trigger { kind, condition } = trigger
+  is_right_kind = match (kind, condition.comparison) {
+    (:level, :over) => word == "above"
+    (:level, :under) => word == "below"
+    (:level, :spread) => word == "spread"
+    (:edge, :over) => word == "rise"
+    (:edge, :under) => word == "fall"
+    (:pulse(length), :under) =>
+      words is ["dip", _, _, "within", count, ..] and parsed_int(count) == length
+    else => false
+  }
+
+  is_right_rearm = match words[min(if word == "dip" { 5 } else { 3 }, words.size)..] {
+    [] => condition.rearm == condition.level
+    ["rearm", rearm] => spells_reading(rearm, condition.rearm)
+    else => false
+  }
+
+  is_right_kind
+    and condition.channels == listed_channels(channels, pack)
+    and spells_reading(level, condition.level)
+    and is_right_rearm
+}
+
+// sample NUMBER TIME READING…
+pub spec fn spells_sample(words: [Str], sample: Sample) -> Bool {
+  words is ["sample", number, time, ..]
+    and parsed_int(number) == sample.number
+    and parsed_int(time) == sample.time
+    and words.size == 3 + sample.readings.size
+    and every channel, reading in sample.readings { spells_reading(words[3 + channel], reading) }
+}
+
+spec fn spells_reading(word: Str, reading: Reading) -> Bool {
+  Quantity.read(word) is some(quantity) and quantity == reading
+}
