@@ -2,6 +2,7 @@
 import ./pack { Channels, Pack, Quantity, Reading, Sample, SampleCount, SampleNumber }
 import ./subscription { Message, Request, Window }
 import ./trigger { Comparison, Condition, Kind, Trigger }
+import ./wording { fraction_digits, message_line, reading_field, reading_text, sample_line }
 
 const trigger_usage =
   "expected above|below|rise|fall|spread CHANNELS LEVEL, or dip CHANNELS LEVEL within COUNT"
@@ -158,6 +159,8 @@ fn greeting(next_number: Size, channel_names: [Text]) -> Text {
 }
 
 pub fn add_message(edit output: Text, message: Message, channels: Channels) {
+  claim output == old output + message_line(message, channels)
+
   match message {
     :begin(Window { fired_at, first, last, missing }) =>
       output.add("capture {fired_at} first {first} last {last} missing {missing}\n")
@@ -168,8 +171,13 @@ pub fn add_message(edit output: Text, message: Message, channels: Channels) {
 }
 
 fn add_sample(edit output: Text, sample: Sample, channels: Channels) {
+  claim output == old output + sample_line(sample, channels)
+
   output.add("sample {sample.number} {sample.time}")
-  for channel in channels {
+  spec start = output.bytes
+  for at, channel in channels {
+    invariant output == start + channels[..at].flat_map(done => reading_field(sample, done))
+
     output.push(' ')
     add_reading(edit output, sample.readings[channel])
   }
@@ -181,12 +189,20 @@ fn add_sample(edit output: Text, sample: Sample, channels: Channels) {
 // Decimal.text doesn't: busy connections share the processor, so the rig would pull ahead of its
 // subscribers in a long burst.
 fn add_reading(edit output: Text, reading: Reading) {
+  claim output == old output + reading_text(reading.units)
+
   if reading < 0 { output.push('-') }
   millionths = reading.units.abs()
   output.add_int(millionths / 1_000_000)
   var fraction = millionths % 1_000_000
   if fraction > 0 { output.push('.') }
+  spec whole = output.bytes + fraction_digits(fraction, 6)
+  spec var places = 6
   while fraction > 0 {
+    invariant 0 <= places <= 6 and 0 <= fraction < 1_000_000 and fraction % pow10(6 - places) == 0
+    invariant output + fraction_digits(fraction, places) == whole
+
+    spec places -= 1
     output.push('0' + u8(fraction / 100_000))
     fraction = fraction % 100_000 * 10
   }
