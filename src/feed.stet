@@ -13,9 +13,9 @@ pub shared port Feed = Buffer { attach_rig, detach_rig, publish, next_number, ge
 type Capacity = Int where 1 <= it <= 2_000_000_001  // A history, a sample and a backlog.
 
 pub type Buffer {
-  capacity: Capacity,
+  pub readonly capacity: Capacity,
   samples: Deque<Frozen<Sample>> = Deque(),  // Oldest first.
-  count: Size = 0,                           // How many have ever been published.
+  pub readonly count: Size = 0,              // How many have ever been published.
   has_rig: Bool = false,
   published: ProofOnly<List<Sample>> = proof_only([]),
 }
@@ -25,6 +25,8 @@ pub type Buffer {
   claim every at in 0..@samples.size {
     @samples[at].value == @published[@count - @samples.size + at]
   }
+
+  claim every method { @capacity == old @capacity }
 
 pub type Lookup = found(Frozen<Sample>) | not_yet | dropped
 

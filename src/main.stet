@@ -8,6 +8,7 @@ import server/config
 import server/listener
 import ./feed { Buffer, Feed }
 import ./pack { Pack, SampleCount, SensorCount }
+import ./subscription { Subscription }
 import ./talk
 
 data Options is cli.Cli {
@@ -16,6 +17,17 @@ data Options is cli.Cli {
   temps: SensorCount,             // how many temperatures it reads
   history: SampleCount = 10_000,  // the longest lead-up, in samples
   backlog: SampleCount = 50_000,  // how many samples a subscriber may fall behind
+}
+
+// The buffer is sized by the options, and every subscription is promised the same --history.
+claim before Buffer.new(history, backlog) {
+  any cli.read<Options>(_, _, _, _, _) returned options {
+    history == options.history and backlog == options.backlog
+  }
+}
+
+claim before Subscription.new(_, history, _) {
+  any cli.read<Options>(_, _, _, _, _) returned options { history == options.history }
 }
 
 // The exit code is 2 for a bad option, and 1 for any other failure.

@@ -281,6 +281,46 @@ test "a subscriber that stops reading is cut off without a gap, and holds up nob
   })
 }
 
+// Flags, with the history and the backlog that they give. Each lead-up is too long for a connection
+// to hold unread.
+fn each_buffer() -> (Str, Int, Int) {
+  each(
+    ("--history=8000 --backlog=0", 8000, 0),
+    ("--history=8000 --backlog=1000", 8000, 1000),
+    ("", 10_000, 50_000),
+  )
+}
+
+// Leaves "slow" stuck in the lead-up of an event at sample `history`. A second event comes two
+// samples later, and then `behind` more samples. Returns the first event's capture.
+fn fall_behind_second_event(history: Int, behind: Int) -> Text {
+  subscribe("slow", "all before {history} after 0 when above current 50")
+  first = sample_lines(0, history - 1, current: 0) + sample_lines(history, history, current: 51)
+  expect send("rig", "rig\n" + first) == greeting(0)
+  later = sample_lines(history + 1, history + 1, current: 0)
+    + sample_lines(history + 2, history + 2, current: 51)
+    + sample_lines(history + 3, history + 2 + behind, current: 0)
+  expect send("rig", later) == ""
+  "capture {history} first 0 last {history} missing 0\n{first}end\n"
+}
+
+test "a subscriber that's a whole --backlog behind its event still gets all of --history" {
+  (flags, history, backlog) = each_buffer()
+  with_flags("--cells=2 --temps=1 {flags}", () => {
+    first_capture = fall_behind_second_event(history, behind: backlog)
+    reply = write_bytes_until("slow", [], 10s, _ => false)
+    expect reply.bytes().utf8_lossy()
+      == first_capture
+        + "capture {history + 2} first 2 last {history + 2} missing 0\n"
+        + sample_lines(2, history - 1, current: 0)
+        + sample_lines(history, history, current: 51)
+        + sample_lines(history + 1, history + 1, current: 0)
+        + sample_lines(history + 2, history + 2, current: 51)
+        + "end\n"
+    expect not reply.is_closed()
+  })
+}
+
 test "a subscriber that arrives as the rig publishes gets a whole capture, once" {
   with_broker(() => {
     expect send("rig", "rig\n" + sample_lines(0, 3, current: 51)) == greeting(0)

@@ -3,6 +3,7 @@
 // A subscription reads the feed through a single cursor. When its trigger fires, the cursor jumps
 // back to the start of the lead-up, and then runs on into the live samples. So there's no handover
 // from history to live readings at which a sample could be lost or repeated.
+import ./feed { Buffer }
 import ./pack { Channels, Sample, SampleCount }
 import ./trigger { Detector, Trigger, should_fire }
 
@@ -28,6 +29,9 @@ pub type Subscription {
   sent: ProofOnly<List<Message>> = proof_only([]),
 }
   claim @detector.kind == @request.trigger.kind
+
+  // The cursor is never further back than the longest lead-up of the last sample that was watched.
+  claim @cursor >= @unwatched - 1 - @history
 
   // A subscriber that checks every message never finds a fault, and expects the cursor's sample
   // next.
@@ -103,6 +107,18 @@ pub fn Subscription.accept(edit self, sample: Frozen<Sample>) -> List<Message> {
 
   @sent = proof_only(@sent + messages)
   messages
+}
+
+// A subscriber whose trigger is at most `backlog` samples behind finds the sample that it needs,
+// even if that's the first of the longest lead-up.
+pub proof fn is_served_within_backlog(
+  subscription: Subscription,
+  buffer: Buffer,
+  backlog: SampleCount,
+) {
+  require buffer.capacity == Buffer.new(subscription.history, backlog).capacity
+  require buffer.count - subscription.unwatched <= backlog
+  claim buffer.get(subscription.cursor) is not :dropped
 }
 
 fn window_around(fired_at: pack.SampleNumber, request: Request, history: SampleCount) -> Window {
