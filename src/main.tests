@@ -321,6 +321,43 @@ test "a subscriber that's a whole --backlog behind its event still gets all of -
   })
 }
 
+test "a subscriber whose next lead-up has left the buffer is told, and gets none of it" {
+  (flags, history, backlog) = each_buffer()
+  lost = each(1, 100)
+  with_flags("--cells=2 --temps=1 {flags}", () => {
+    first_capture = fall_behind_second_event(history, behind: backlog + lost)
+    reply = write_bytes_until("slow", [], 10s, _ => false)
+    expect reply.bytes().utf8_lossy()
+      == first_capture
+        + "capture {history + 2} first 2 last {history + 2} missing 0\n"
+        + "error too slow: sample 2 is no longer kept\n"
+    expect reply.is_closed()
+  })
+}
+
+test "a subscriber that's overrun between captures is told, since it may have missed an event" {
+  with_flags("--cells=2 --temps=1 --history=999 --backlog=1000", () => {
+    subscribe("slow", "all before 999 after 0 when above current 50")
+    expect send("rig", "rig\n") == greeting(0)
+
+    // Each capture is short enough for one write, so the subscriber gets stuck at the end of one.
+    var captures = List<Text>()
+    for first in 0..10_000 by 1000 {
+      last = first + 999
+      samples = sample_lines(first, last - 1, current: 0) + sample_lines(last, last, current: 51)
+      expect send("rig", samples) == ""
+      captures.push("capture {last} first {first} last {last} missing 0\n{samples}end\n")
+    }
+
+    reply = write_bytes_until("slow", [], 10s, _ => false)
+    text = reply.bytes().utf8_lossy()
+    whole = text.count("end\n")
+    expect text
+      == captures[..whole].join("") + "error too slow: sample {1000 * whole} is no longer kept\n"
+    expect reply.is_closed()
+  })
+}
+
 test "a subscriber that arrives as the rig publishes gets a whole capture, once" {
   with_broker(() => {
     expect send("rig", "rig\n" + sample_lines(0, 3, current: 51)) == greeting(0)
