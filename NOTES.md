@@ -1,6 +1,9 @@
 # Notes
 
 ## Open questions
+- **Should a subscriber that stops reading ever be cut off?** It couldn't be told, as rule 2 asks,
+  so it keeps its place until it reads again or disconnects, like one that's only silent. A shutdown
+  can't wait like that: it resets such a connection, whose capture then has no `end`.
 - **Who may connect?** SPEC.md doesn't mention sign-in, so there is none. Anyone who can reach the
   port can subscribe, and can act as the rig while no rig is connected.
 - **Should history survive a restart?** SPEC.md speaks only of a buffer, so nothing is saved.
@@ -33,6 +36,5 @@
 - A count is at most a billion, and a line at most 64 KiB. A list can't name a channel twice.
 - A trigger that could never work is refused: a `rearm` past its level, a dip `within 0`, or a
   spread that's negative or has only one channel.
-- A subscriber may be silent for any time, and its blank lines are ignored. One that reads nothing
-  for a minute while a capture waits to be sent is disconnected without a message.
+- A subscriber may be silent for any time, and its blank lines are ignored.
 - The broker doesn't start if its full buffer wouldn't fit in memory.

@@ -84,7 +84,11 @@ lasts until that level too.
 | `end` | The capture is whole. One that stops without this was cut short |
 
 A subscriber that needs a sample which has left the buffer gets `error too slow: …`. That can also
-happen if the rig keeps sending faster than the broker can pass its samples on.
+happen if the rig keeps sending faster than the broker can pass its samples on. It can come straight
+after a `capture` line, if that lead-up has gone.
+
+A subscriber may stop reading for any time. When it reads again, it gets the rest of its captures or
+that error. But if the broker is shut down meanwhile, the connection is reset without a message.
 
 ## What's proved and what's tested
 Proved, of the buffer, the triggers and the code that chooses a subscriber's messages:

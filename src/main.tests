@@ -358,6 +358,54 @@ test "a subscriber that's overrun between captures is told, since it may have mi
   })
 }
 
+// Leaves "slow" in the middle of a capture of samples 0 to 9999, with more than its connection
+// holds unread. Returns that capture.
+fn stall_in_capture() -> Text {
+  subscribe("slow", "all before 0 after 9999 when above current 50")
+  samples = sample_lines(0, 9999, current: 51)
+  expect send("rig", "rig\n" + samples) == greeting(0)
+  close("rig")
+  "capture 0 first 0 last 9999 missing 0\n{samples}end\n"
+}
+
+test "a subscriber that reads nothing for a long time still gets its whole capture" {
+  pause = each(61s, 24h)
+  with_flags("--cells=2 --temps=1", () => {
+    capture = stall_in_capture()
+    wait(pause)
+    reply = write_bytes_until("slow", [], 10s, _ => false)
+    expect not reply.is_closed()
+    expect reply.bytes().utf8_lossy() == capture
+  })
+}
+
+test "a subscriber that's overrun while it reads nothing is told, however late it looks" {
+  pause = each(61s, 24h)
+  with_flags("--cells=2 --temps=1 --history=0 --backlog=10000", () => {
+    capture = stall_in_capture()
+    expect send("rig", "rig\n" + sample_lines(10_000, 20_000, current: 51)) == greeting(10_000)
+    wait(pause)
+    reply = write_bytes_until("slow", [], 10s, _ => false)
+    text = reply.bytes().utf8_lossy()
+    sent = text.count("\n") - 2
+    (start, _) = capture.cut_text("sample {sent} ")
+    expect text == start + "error too slow: sample {sent} is no longer kept\n"
+    expect reply.is_closed()
+  })
+}
+
+test "a subscriber that reads nothing doesn't hold up a shutdown, and can tell that it was cut short" {
+  with_flags("--cells=2 --temps=1", () => {
+    capture = stall_in_capture()
+    since = checkpoint()
+    send_sigterm()
+    expect since.exit_codes() == [0]
+    reply = write_bytes_until("slow", [], 10s, _ => false)
+    expect capture.trim_suffix("end\n").starts_with(reply.bytes().utf8_lossy())
+    expect reply.is_closed()
+  })
+}
+
 test "a subscriber that arrives as the rig publishes gets a whole capture, once" {
   with_broker(() => {
     expect send("rig", "rig\n" + sample_lines(0, 3, current: 51)) == greeting(0)

@@ -67,6 +67,9 @@ fn serve_subscriber(
   var subscription = Subscription.new(request, history, Feed.next_number())
   connection.send(protocol.subscriber_greeting(subscription.cursor, request.channels, pack))
   connection.idle_timeout = forever  // An event may be days away. TCP keepalive drops a dead peer.
+
+  // One that has stopped reading can't be told why it's cut off, so wait until it reads again.
+  connection.write_timeout = forever
   loop {
     catch_up(edit connection, edit subscription)
     connection.mark_idle()
