@@ -37,4 +37,6 @@
 - A trigger that could never work is refused: a `rearm` past its level, a dip `within 0`, or a
   spread that's negative or has only one channel.
 - A subscriber may be silent for any time, and its blank lines are ignored.
+- After a subscriber's `error`, the broker closes only its sending side, so that nothing unread is
+  lost. The connection keeps its place until the subscriber closes it too.
 - The broker doesn't start if its full buffer wouldn't fit in memory.

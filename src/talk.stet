@@ -29,7 +29,11 @@ pub fn handle_connection(edit connection: Connection, pack: Pack, history: Sampl
     connection.mark_idle()
     match protocol.parse_role(connection.read_line(max_line_size).utf8_lossy(), pack) {
       :rig => serve_rig(edit connection, pack)
-      :subscriber(request) => serve_subscriber(edit connection, request, pack, history)
+      :subscriber(request) => {
+        serve_subscriber(edit connection, request, pack, history) catch Refusal(refusal) {
+          hang_up_on_subscriber(edit connection, refusal)
+        }
+      }
     }
   } catch Refusal(refusal) {
     connection.send(protocol.error_line(refusal.reason))
@@ -99,6 +103,18 @@ fn catch_up(edit connection: Connection, edit subscription: Subscription) {
   connection.send(output)
   if Feed.get(subscription.cursor) is :dropped {
     fail Refusal { reason: "too slow: sample {subscription.cursor} is no longer kept" }
+  }
+}
+
+// The error may wait behind captures that the subscriber hasn't read. If the socket were closed
+// now, a blank line would reset the connection and lose them all, so let the subscriber close it.
+fn hang_up_on_subscriber(edit connection: Connection, refusal: Refusal) {
+  connection.send(protocol.error_line(refusal.reason))
+  connection.flush()
+  Net.shutdown(connection.socket)
+  loop {
+    connection.mark_idle()
+    _ = connection.read_some(max_line_size)
   }
 }
 

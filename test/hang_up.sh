@@ -1,0 +1,26 @@
+#!/bin/bash
+# A subscriber that the broker has hung up on still gets its last capture and the error, even if it
+# sends a blank line before it has read them. A closed socket would answer that line with a reset,
+# which scenes don't simulate.
+set -eo pipefail
+coproc broker { exec "$PROGRAM" --listen "127.0.0.1:$PORT" --cells 96 --temps 8; }
+trap 'kill $broker_PID' EXIT
+read -r _ <&"${broker[0]}"
+
+# The capture is sized to overflow the subscriber's socket, so that its end waits in the broker's.
+readings=$(printf ' 3.700001%.0s' {1..104})
+samples() {
+  for number in {0..199}; do echo "sample $number 0$readings $((number / 199))"; done
+}
+
+exec 3<>"/dev/tcp/127.0.0.1/$PORT" 4<>"/dev/tcp/127.0.0.1/$PORT"
+echo 'subscribe all before 199 after 0 when above current 0' >&3
+read -r _ <&3
+{ echo rig; samples; } >&4
+read -r header <&3
+test "$header" = 'capture 199 first 0 last 199 missing 0'
+
+echo 'hello' >&3
+sleep 4 # The listener by itself would close the socket after 2 s.
+echo >&3
+timeout 60 cat <&3 | cmp - <(samples; echo end; echo 'error a connection has one subscription')
