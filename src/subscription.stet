@@ -26,7 +26,7 @@ pub type Subscription {
   unwatched: Size,            // The first sample that the trigger hasn't seen.
   detector: Detector,
   capture: Window? = none,
-  sent: ProofOnly<List<Message>> = proof_only([]),
+  pub readonly sent: ProofOnly<List<Message>> = proof_only([]),
 }
   claim @detector.kind == @request.trigger.kind
 

@@ -6,6 +6,7 @@ import ./feed { Feed }
 import ./pack { Pack, SampleCount }
 import ./protocol { Refusal }
 import ./subscription { Request, Subscription }
+import ./wording
 
 const max_line_size = 64 << 10  // Enough for a sample of the largest pack.
 
@@ -25,6 +26,17 @@ pub const options: listener.Options = listener.Options {
 }
 
 pub fn handle_connection(edit connection: Connection, pack: Pack, history: SampleCount) {
+  // What's subscribed to or published is what the client's line was read as.
+  claim before Subscription.new(request, _, _) {
+    last protocol.parse_role(_, used) returned :subscriber(parsed)
+      and parsed == request
+      and used == pack
+  }
+
+  claim before Feed.publish(sample) {
+    last protocol.parse_sample(_, used) returned parsed and parsed == sample and used == pack
+  }
+
   {
     connection.mark_idle()
     match protocol.parse_role(connection.read_line(max_line_size).utf8_lossy(), pack) {
@@ -88,22 +100,52 @@ fn serve_subscriber(
 
 // Sends whatever is due for the samples that have been published.
 fn catch_up(edit connection: Connection, edit subscription: Subscription) {
-  var output = ""
-  while Feed.get(subscription.cursor) is :found(sample) {
-    for message in subscription.accept(sample) {
-      protocol.add_message(edit output, message, subscription.request.channels)
-    }
-
-    if output.size >= write_size {
-      connection.send(output)
-      output.clear()
-    }
+  // Each batch is sent once, and before the next is made.
+  claim before Connection.send(_, bytes) {
+    last next_batch returned batch
+      and bytes == batch.bytes
+      and Connection.send.calls.size + 1 == next_batch.calls.size
   }
 
-  connection.send(output)
+  claim if succeeds { Connection.send.calls.size == next_batch.calls.size }
+
+  loop {
+    batch = next_batch(edit subscription)
+    connection.send(batch)
+    if batch.size < write_size { break }
+  }
+
   if Feed.get(subscription.cursor) is :dropped {
     fail Refusal { reason: "too slow: sample {subscription.cursor} is no longer kept" }
   }
+}
+
+// Moves the subscription on until it has enough for one write, or no sample to take.
+fn next_batch(edit subscription: Subscription) -> Text {
+  spec start = (old subscription).sent.size
+  claim (old subscription).sent.is_prefix_of(subscription.sent)
+  claim result == wording.lines(subscription.sent[start..], subscription.request.channels)
+  claim subscription.request == (old subscription).request
+  claim before Subscription.accept(_, sample) {
+    last Feed.get returned :found(found) and found.value == sample.value
+  }
+
+  var output = ""
+  while output.size < write_size and Feed.get(subscription.cursor) is :found(sample) {
+    invariant (old subscription).sent.is_prefix_of(subscription.sent)
+    invariant subscription.request == (old subscription).request
+    invariant output == wording.lines(subscription.sent[start..], subscription.request.channels)
+
+    spec earlier = output.bytes
+    messages = subscription.accept(sample)
+    for at, message in messages {
+      invariant output == earlier + wording.lines(messages[..at], subscription.request.channels)
+
+      protocol.add_message(edit output, message, subscription.request.channels)
+    }
+  }
+
+  output
 }
 
 // The error may wait behind captures that the subscriber hasn't read. If the socket were closed

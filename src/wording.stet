@@ -2,6 +2,10 @@
 import ./pack { Sample }
 import ./subscription { Message }
 
+pub spec fn lines(messages: [Message], channels: [Size]) -> [u8] {
+  messages.flat_map(message => message_line(message, channels))
+}
+
 pub spec fn message_line(message: Message, channels: [Size]) -> [u8] {
   match message {
     :begin(window) => "capture {window.fired_at} first {window.first} last {window.last} missing {window.missing}\n".bytes
