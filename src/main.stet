@@ -30,6 +30,12 @@ claim before Subscription.new(_, history, _) {
   any cli.read<Options>(_, _, _, _, _) returned options { history == options.history }
 }
 
+claim before talk.handle_connection(_, pack, _) {
+  any cli.read<Options>(_, _, _, _, _) returned options {
+    pack.cells == options.cells and pack.temps == options.temps
+  }
+}
+
 // The exit code is 2 for a bad option, and 1 for any other failure.
 fn main() {
   Options { listen: address, cells, temps, history, backlog } = cli.read<Options>("broker")

@@ -103,7 +103,7 @@ test "a subscriber hears nothing, then the lead-up, then live readings, then not
     expect send("ann", "subscribe current,cell1 before 2 after 2 when rise current 50\n")
       == "ok next 2 channels current cell1\n"
     publish(["3.72 3.7 25 3"])
-    wait(24h)
+    wait(24h * 365)
     expect send("ann", "\n") == ""
 
     publish(["3.6 3.7 25 80"])
@@ -403,6 +403,30 @@ test "a subscriber that reads nothing doesn't hold up a shutdown, and can tell t
     reply = write_bytes_until("slow", [], 10s, _ => false)
     expect capture.trim_suffix("end\n").starts_with(reply.bytes().utf8_lossy())
     expect reply.is_closed()
+  })
+}
+
+test "a subscriber that leaves in the middle of a capture spoils nobody else's" {
+  with_flags("--cells=2 --temps=1", () => {
+    subscribe("prompt", "all before 0 after 10009 when above current 50")
+    _ = stall_in_capture()
+    expect send("rig", "rig\n") == greeting(10_000)
+    replies = simulate(only: [], () => tasks.map_index(3, i => {
+      if i == 0 {
+        return send("rig", sample_lines(10_000, 10_009, current: 51))
+      }
+
+      if i == 1 {
+        return write_bytes_until("prompt", [], 10s, _ => false).bytes().utf8_lossy()
+      }
+
+      close("slow")
+      ""
+    }))
+
+    expect replies[0] == ""
+    expect replies[1]
+      == "capture 0 first 0 last 10009 missing 0\n{sample_lines(0, 10_009, current: 51)}end\n"
   })
 }
 

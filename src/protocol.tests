@@ -51,6 +51,34 @@ test "a subscription that's malformed, or could never work, is refused" {
   expect parse_role(line, small_pack) fails Refusal { .. }
 }
 
+test "a subscription at every limit is accepted" {
+  largest = Pack { cells: 1000, temps: 1000 }
+  names = largest.channel_names().reversed().join(",")
+  trigger = "dip {names} -1000000000 within 1000000000 rearm 1000000000"
+  line = "subscribe all before 1000000000 after 1000000000 when {trigger}"
+  channels = List.filled_by(2001, channel => Size(channel))
+  condition = Condition {
+    comparison: :under,
+    channels: channels.reversed(),
+    level: -1_000_000_000,
+    rearm: 1_000_000_000,
+  }
+
+  expect parse_role(line, largest) == :subscriber(Request {
+    channels,
+    before: 1_000_000_000,
+    after: 1_000_000_000,
+    trigger: Trigger { kind: :pulse(1_000_000_000), condition },
+  })
+}
+
+test "a greeting names every channel, in the order of the readings" {
+  pack = Pack { cells: 3, temps: 2 }
+  expect rig_greeting(7, pack) == "ok next 7 channels cell1 cell2 cell3 temp1 temp2 current\n"
+  expect subscriber_greeting(7, [5, 3, 4, 2, 0, 1], pack)
+    == "ok next 7 channels current temp1 temp2 cell3 cell1 cell2\n"
+}
+
 test "a sample that's written reads back the same" (
   number: SampleNumber,
   time: Int,

@@ -80,6 +80,15 @@ fn serve_subscriber(
   pack: Pack,
   history: SampleCount,
 ) {
+  // The trigger watches from the next sample to be published, which the greeting names.
+  claim before Subscription.new(_, _, start) {
+    last Feed.next_number returned next and start == next
+  }
+
+  claim before protocol.subscriber_greeting(start, channels, _) {
+    channels == request.channels and last Feed.next_number returned next and start == next
+  }
+
   var subscription = Subscription.new(request, history, Feed.next_number())
   connection.send(protocol.subscriber_greeting(subscription.cursor, request.channels, pack))
   connection.idle_timeout = forever  // An event may be days away. TCP keepalive drops a dead peer.
