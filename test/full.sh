@@ -1,0 +1,32 @@
+#!/bin/bash
+# A full broker says so to a newcomer, and drops no subscriber to make room. A second broker on its
+# port exits with 1.
+set -eo pipefail
+flags=(--listen "127.0.0.1:$PORT" --cells 1 --temps 1)
+coproc broker { ulimit -n 100 && exec "$PROGRAM" "${flags[@]}"; }
+trap 'kill $broker_PID' EXIT
+read -r _ <&"${broker[0]}"
+
+status=0
+"$PROGRAM" "${flags[@]}" || status=$?
+test "$status" = 1
+
+exec {rig}<>"/dev/tcp/127.0.0.1/$PORT"
+echo rig >&"$rig"
+read -r _ <&"$rig"
+
+subscribers=()
+for _ in {1..100}; do
+  exec {client}<>"/dev/tcp/127.0.0.1/$PORT"
+  echo 'subscribe current before 0 after 0 when above current 1' >&"$client"
+  read -r -t 30 reply <&"$client"
+  if [ "$reply" != 'ok next 0 channels current' ]; then break; fi
+  subscribers+=("$client")
+done
+test "$reply" = 'error the broker is full'
+test "${#subscribers[@]}" -gt 0
+
+echo 'sample 0 0 3.7 25 2' >&"$rig"
+for client in "${subscribers[@]}"; do
+  test "$(timeout 30 head -n 3 <&"$client")" = $'capture 0 first 0 last 0 missing 0\nsample 0 0 2\nend'
+done
