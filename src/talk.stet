@@ -116,7 +116,7 @@ fn catch_up(edit connection: Connection, edit subscription: Subscription) {
       and Connection.send.calls.size + 1 == next_batch.calls.size
   }
 
-  claim if succeeds { Connection.send.calls.size == next_batch.calls.size }
+  claim Connection.send.calls.size == next_batch.calls.size
 
   loop {
     batch = next_batch(edit subscription)
