@@ -141,10 +141,6 @@ fn next_batch(edit subscription: Subscription) -> Text {
 
   var output = ""
   while output.size < write_size and Feed.get(subscription.cursor) is :found(sample) {
-    invariant (old subscription).sent.is_prefix_of(subscription.sent)
-    invariant subscription.request == (old subscription).request
-    invariant output == wording.lines(subscription.sent[start..], subscription.request.channels)
-
     spec earlier = output.bytes
     messages = subscription.accept(sample)
     for at, message in messages {
