@@ -91,16 +91,34 @@ A subscriber may stop reading for any time. When it reads again, it gets the res
 that error. But if the broker is shut down meanwhile, the connection is reset without a message.
 
 ## What's proved and what's tested
-Proved, of the buffer, the triggers and the code that chooses a subscriber's messages:
+Proved:
+- A subscription that's accepted has exactly the channels, counts and trigger that its line names,
+  and a sample has exactly the readings that its line lists.
 - The buffer takes samples only in order, returns each as it was published, and drops none early.
+- A subscriber whose trigger is at most `--backlog` samples behind finds the sample that it needs,
+  even at the start of a lead-up as long as `--history`.
+- A trigger looks at each sample once, from the next to be published on, and is reported
+  exactly when the table above says it fires.
+- A condition that stays true fires only once. After it clears, the trigger is ready again.
 - A capture's samples run from its first to its last with no gap or repeat, and no sample is sent
   outside a capture.
-- A trigger looks at each sample once, and is reported exactly when the table above says it fires.
-- A condition that stays true fires only once. After it clears, the trigger is ready again.
 - The lead-up that's sent and the count that's missing add up to `before`. Samples are missing only
   if they'd come before sample 0 or lie beyond `--history`.
+- Each `capture`, `sample`, `again` and `end` line is handed to the connection once and in order. A
+  sample's line has the readings of the subscribed channels, in their order and unrounded.
 
-Only tested: reading and writing the lines, including which trigger and channels a word stands for,
-and the connections that carry samples between those parts. That covers one rig at a time, slow
-subscribers and shutdown. The tests compare the whole broker with a plain model, and run the built
-program with 2,001 channels and with 200 subscribers.
+The proofs start at a line that's been read, and stop where bytes are handed to the connection. They
+rely on Stet's library to read a number, and they don't rule out a panic outside the buffer, which
+would end that connection without a message.
+
+Only tested:
+- That a valid line is accepted, and that a trigger which could never work is refused.
+- The `ok` and `error` lines, and that a subscriber is told before the broker hangs up.
+- That a subscriber is woken for each new sample, and that a slow or broken one holds up nobody.
+- One rig at a time, the timeouts, a full broker and shutdown.
+
+The tests compare the whole broker with a plain model, try every trigger on each channel of a
+96-cell pack, and run the built program with 2,001 channels and with 200 subscribers. slow/stall.sh
+stops reading a real socket for minutes, so it's run by hand.
+
+Checked at run time: that the full buffer will fit in memory, by an estimate when the broker starts.
