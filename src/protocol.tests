@@ -1,3 +1,5 @@
+import ./work { steps_of }
+
 const small_pack = Pack { cells: 2, temps: 1 }
 
 test "a sample has a number, a time and an exact reading for each channel" {
@@ -70,6 +72,14 @@ test "a subscription at every limit is accepted" {
     after: 1_000_000_000,
     trigger: Trigger { kind: :pulse(1_000_000_000), condition },
   })
+}
+
+test "listing every channel by name costs about as much as reading a sample of them" {
+  largest = Pack { cells: 1000, temps: 1000 }
+  names = largest.channel_names().join(",")
+  sample = "sample 0 0" + " 3.700001".repeat(2001)
+  listing = steps_of(() => { _ = parse_channels(names, largest) })
+  expect listing < 10 * steps_of(() => { _ = parse_sample(sample, largest) })
 }
 
 test "a greeting names every channel, in the order of the readings" {
