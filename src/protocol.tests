@@ -82,6 +82,40 @@ test "listing every channel by name costs about as much as reading a sample of t
   expect listing < 10 * steps_of(() => { _ = parse_sample(sample, largest) })
 }
 
+// The work of reading a line and answering it, if it's made from a template for such a pack.
+fn steps_to_answer(template: Str, sensors: pack.SensorCount) -> Int {
+  pack = Pack { cells: sensors, temps: sensors }
+  line = template
+    .replace("NAMES", pack.channel_names().reversed().join(","))
+    .replace("READINGS", "3.7 ".repeat(pack.channel_count()))
+  steps_of(() => {
+    _ = answer(line, pack) catch Refusal(refusal) { error_line(refusal.reason) }
+  })
+}
+
+fn answer(line: Str, pack: Pack) -> Text {
+  if line.starts_with("sample") {
+    _ = parse_sample(line, pack)
+    return ""
+  }
+
+  match parse_role(line, pack) {
+    :rig => rig_greeting(0, pack)
+    :subscriber(request) => subscriber_greeting(0, request.channels, pack)
+  }
+}
+
+test "the work for any line grows no faster than the line and the pack" {
+  channels = each("NAMES", "all", "temps,cells", "NAMES,NAMES", "NAMES,cell0", "all,NAMES")
+  template = each(
+    "rig",
+    "sample 0 0 READINGS",
+    "subscribe {channels} before 0 after 0 when above current 1",
+    "subscribe current before 0 after 0 when spread {channels} 1 rearm 0",
+  )
+  expect steps_to_answer(template, sensors: 1000) < 20 * steps_to_answer(template, sensors: 100)
+}
+
 test "a greeting names every channel, in the order of the readings" {
   pack = Pack { cells: 3, temps: 2 }
   expect rig_greeting(7, pack) == "ok next 7 channels cell1 cell2 cell3 temp1 temp2 current\n"
