@@ -43,10 +43,34 @@ pub fn Pack.channels_named(self, name: Str) -> List<Size>? {
     "cells" => (0, Size(@cells))
     "temps" => (Size(@cells), Size(@temps))
     "all" => (0, @channel_count())
-    else => (try @channel_names().find(name), 1)
+    else => {
+      channel = try @channel_named(name)
+      proof each_channel_has_its_own_name(self, channel)
+      (channel, 1)
+    }
   }
 
   List.filled_by(count, offset => Size(first + offset))
+}
+
+// A list may name every channel, so this reads the name and doesn't search for it.
+fn Pack.channel_named(self, name: Str) -> Size? {
+  claim if result is some(channel) { channel < @channel_count() and @name_of(channel) == name }
+  claim if result is none {
+    every channel in 0..@channel_count() { @name_of(channel) != name }
+  }
+
+  if name == "current" { return @cells + @temps }
+  if number_after("cell", name) is some(cell) and 1 <= cell <= @cells { return cell - 1 }
+  if number_after("temp", name) is some(temp) and 1 <= temp <= @temps { return @cells + temp - 1 }
+  none
+}
+
+// The 7 in `cell7`. Other spellings, such as `cell07`, aren't names.
+fn number_after(prefix: Str, name: Str) -> Int? {
+  digits = try name.strip_prefix(prefix)
+  number = try digits.to_int()
+  if digits == "{number}" { number } else { none }
 }
 
 pub spec fn Pack.name_of(self, channel: Int) -> [u8] {

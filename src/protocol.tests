@@ -28,6 +28,11 @@ test "channels are named singly or in groups, and keep their order" {
   expect parse_channels("all", small_pack) == [0, 1, 2, 3]
 }
 
+test "a channel has just one spelling" {
+  name = each("cell0", "cell3", "cell01", "cell+1", "cell-1", "cell", "Cell1", "temp0", "temp2")
+  expect parse_channels(name, small_pack) fails Refusal { .. }
+}
+
 test "a subscription that's malformed, or could never work, is refused" {
   line = each(
     "subscribe all",
