@@ -13,14 +13,32 @@ samples() {
   for number in {0..199}; do echo "sample $number 0$readings $((number / 199))"; done
 }
 
-exec 3<>"/dev/tcp/127.0.0.1/$PORT" 4<>"/dev/tcp/127.0.0.1/$PORT"
-echo 'subscribe all before 199 after 0 when above current 0' >&3
-read -r _ <&3
-{ echo rig; samples; } >&4
-read -r header <&3
-test "$header" = 'capture 199 first 0 last 199 missing 0'
+# Subscribes, and once its capture has begun, sends what the arguments print.
+misbehave() {
+  exec 3<>"/dev/tcp/127.0.0.1/$PORT"
+  echo 'subscribe all before 199 after 0 when above current 0' >&3
+  read -r _ <&3
+  echo >>subscribed
+  read -r header <&3
+  test "$header" = 'capture 199 first 0 last 199 missing 0'
 
-echo 'hello' >&3
-sleep 4 # The listener by itself would close the socket after 2 s.
-echo >&3
-timeout 60 cat <&3 | cmp - <(samples; echo end; echo 'error a connection has one subscription')
+  printf "$@" >&3
+  sleep 4 # The listener by itself would close the socket after 2 s.
+  echo >&3
+  timeout 60 cat <&3 | cmp - <(samples; echo end; echo 'error a connection has one subscription')
+}
+
+: >subscribed
+subscribers=()
+start() {
+  misbehave "$@" &
+  subscribers+=($!)
+}
+
+start 'hello\n'
+start '%070000d\n'
+
+timeout 60 sh -c "until [ \$(wc -l <subscribed) = ${#subscribers[@]} ]; do sleep 0.1; done"
+exec 4<>"/dev/tcp/127.0.0.1/$PORT"
+{ echo rig; samples; } >&4
+for subscriber in "${subscribers[@]}"; do wait "$subscriber"; done
