@@ -228,6 +228,22 @@ test "a subscriber can't publish, or subscribe twice" {
   })
 }
 
+test "a subscriber's blanks are ignored and all else is refused alike, however its lines fall" (
+  words: List<u8>,
+) {
+  blanks = each("", "\n", " \t\r\n ", " ".repeat(70_000))
+  ending = each("", "\n", "x".repeat(70_000))
+  with_broker(() => {
+    subscribe("ann", "current before 0 after 0 when above current 50")
+    expect send("ann", blanks) == ""
+    publish(["3 3 25 51"])
+    expect receive("ann") == "capture 0 first 0 last 0 missing 0\nsample 0 0 51\nend\n"
+    reply = write_bytes("ann", concat([words, "x", ending]), 1s)
+    expect reply.bytes().utf8_lossy() == "error a connection has one subscription\n"
+    expect reply.is_closed()
+  })
+}
+
 test "a shutdown tells a subscriber, and doesn't pass off half a capture as whole" {
   with_broker(() => {
     subscribe("ann", "current before 0 after 5 when above current 50")

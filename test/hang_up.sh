@@ -35,8 +35,14 @@ start() {
   subscribers+=($!)
 }
 
-start 'hello\n'
-start '%070000d\n'
+# Words, blanks before a word, and bytes that aren't text, in short and long lines that may not end.
+for size in 1 70000; do
+  for ending in '\n' ''; do
+    start "%0${size}d$ending"
+    start "%${size}s$ending" x
+    start "\377\0%${size}s$ending"
+  done
+done
 
 timeout 60 sh -c "until [ \$(wc -l <subscribed) = ${#subscribers[@]} ]; do sleep 0.1; done"
 exec 4<>"/dev/tcp/127.0.0.1/$PORT"
