@@ -35,10 +35,12 @@
 - Numbers start again from 0 when the broker restarts.
 - Readings and levels lie within a billion of zero, and one with more than six decimal places is
   refused and not rounded. Readings are sent without trailing zeros.
-- A count is at most a billion, and a line at most 64 KiB. A list can't name a channel twice.
+- A count is at most a billion, and a request or a sample at most 64 KiB. A list can't name a
+  channel twice.
 - A trigger that could never work is refused: a `rearm` past its level, a dip `within 0`, or a
   spread that's negative or has only one channel.
-- A subscriber may be silent for any time, and its blank lines are ignored.
+- A subscriber may be silent for any time, and its blanks are ignored. Anything else that it sends is
+  refused, even before the line ends.
 - After a subscriber's `error`, the broker closes only its sending side, so that nothing unread is
   lost. The connection keeps its place until the subscriber closes it too.
 - The broker doesn't start if its full buffer wouldn't fit in memory.

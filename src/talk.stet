@@ -98,12 +98,16 @@ fn serve_subscriber(
   loop {
     catch_up(edit connection, edit subscription)
     connection.mark_idle()
-    line = connection.read_line_or(
-      max_line_size,
+    woken_by = connection.wait_for_input_or(
       feed.sample_added,
+      forever,
       () => Feed.next_number() > subscription.cursor,
-    ) else continue
-    if not line.trim().is_empty() { fail Refusal { reason: "a connection has one subscription" } }
+    )
+
+    // This doesn't read lines, since the listener would hang up by itself on one that's too long.
+    if woken_by is :input and not connection.read_some(max_line_size).trim().is_empty() {
+      fail Refusal { reason: "a connection has one subscription" }
+    }
   }
 }
 
