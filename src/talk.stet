@@ -33,6 +33,10 @@ pub fn handle_connection(edit connection: Connection, pack: Pack, history: Sampl
       and used == pack
   }
 
+  // Only catch_up moves a subscription on, so its claims cover all of a subscriber's samples.
+  claim never uses Subscription.accept except [next_batch]
+  claim never uses next_batch except [catch_up]
+
   claim before Feed.publish(sample) {
     last protocol.parse_sample(_, used) returned parsed and parsed == sample and used == pack
   }
@@ -142,6 +146,9 @@ fn next_batch(edit subscription: Subscription) -> Text {
   claim before Subscription.accept(_, sample) {
     last Feed.get returned :found(found) and found.value == sample.value
   }
+
+  // However far behind the subscriber is, a batch keeps the rig waiting for a few milliseconds.
+  claim Subscription.accept.calls.size <= 1024
 
   var output = ""
   while output.size < write_size and Feed.get(subscription.cursor) is :found(sample) {
