@@ -10,9 +10,10 @@ import ./wording
 
 const max_line_size = 64 << 10  // Enough for a sample of the largest pack.
 
-// The rig gives way after reading less than a subscriber writes at once. Otherwise a burst could
-// overrun even those that read promptly.
+// The rig gives way after reading less than a subscriber handles in one batch. Otherwise a burst
+// could overrun even those that read promptly.
 const write_size = 64 << 10
+const max_batch_samples = 1024
 const rig_turn_size = 8 << 10
 
 // With `queues_new_callers`, busy sessions take the processor one after another, and a subscriber
@@ -126,18 +127,26 @@ fn catch_up(edit connection: Connection, edit subscription: Subscription) {
 
   claim Connection.send.calls.size == next_batch.calls.size
 
-  loop {
-    batch = next_batch(edit subscription)
-    connection.send(batch)
-    if batch.size < write_size { break }
-  }
+  // The rig and the other subscribers can have a turn between any two batches.
+  claim before next_batch(_) { give_way.calls.size == next_batch.calls.size }
 
-  if Feed.get(subscription.cursor) is :dropped {
-    fail Refusal { reason: "too slow: sample {subscription.cursor} is no longer kept" }
+  published = Feed.next_number()
+  while subscription.cursor < published {
+    if Feed.get(subscription.cursor) is :dropped {
+      fail Refusal { reason: "too slow: sample {subscription.cursor} is no longer kept" }
+    }
+
+    connection.send(next_batch(edit subscription))
+    if subscription.cursor < published { give_way() }
   }
 }
 
-// Moves the subscription on until it has enough for one write, or no sample to take.
+// Lets other connections run, if this one has had the processor for a millisecond.
+fn give_way() {
+  if not tasks.yield_now() { fail listener.EndReason.draining }  // Only a shutdown cancels one.
+}
+
+// Moves the subscription on until it has done enough for one batch, or has no sample to take.
 fn next_batch(edit subscription: Subscription) -> Text {
   spec start = (old subscription).sent.size
   claim (old subscription).sent.is_prefix_of(subscription.sent)
@@ -151,7 +160,9 @@ fn next_batch(edit subscription: Subscription) -> Text {
   claim Subscription.accept.calls.size <= 1024
 
   var output = ""
-  while output.size < write_size and Feed.get(subscription.cursor) is :found(sample) {
+  for _ in 0..max_batch_samples {
+    if output.size >= write_size { break }
+    :found(sample) = Feed.get(subscription.cursor) else break
     spec earlier = output.bytes
     messages = subscription.accept(sample)
     for at, message in messages {
