@@ -1,14 +1,45 @@
 #!/bin/bash
-# A burst from the rig doesn't overrun a subscriber that reads promptly. A scene can't show this,
-# since there the rig gives way after every line.
+# Whatever the buffer's size, a burst from the rig doesn't overrun subscribers that read promptly.
+# A scene can't show this, since there the rig gives way after every line.
 set -eo pipefail
-coproc broker { exec "$PROGRAM" --listen "127.0.0.1:$PORT" --cells 1 --temps 1 --history 0 --backlog 0; }
-trap 'kill $broker_PID' EXIT
-read -r _ <&"${broker[0]}"
 
-exec 3<>"/dev/tcp/127.0.0.1/$PORT" 4<>"/dev/tcp/127.0.0.1/$PORT"
-echo 'subscribe all before 0 after 0 when above current 0' >&3
-read -r _ <&3
-printf 'rig\nsample 0 0 0 0 0\nsample 1 0 0 0 1\n' >burst
-cat burst >&4
-diff <(timeout 60 head -n 3 <&3) <(printf 'capture 1 first 1 last 1 missing 0\nsample 1 0 0 0 1\nend\n')
+# The samples are as short as can be, so that many arrive at once. Every 997th is an event.
+samples() { seq "$1" "$2" | awk '{ print "sample", $1, "0 0 0", ($1 % 997 == 996) }'; }
+{ echo rig; samples 0 19999; } >burst
+
+# Each subscriber asks for the whole history, so that the backlog is all the room there is.
+try() (
+  history=$1 backlog=$2
+  coproc broker {
+    exec "$PROGRAM" --listen "127.0.0.1:$PORT" --cells 1 --temps 1 --history "$history" --backlog "$backlog"
+  }
+  trap 'kill $broker_PID; wait' EXIT
+  read -r _ <&"${broker[0]}"
+
+  for event in $(seq 996 997 19999); do
+    echo "capture $event first $((event - history)) last $event missing 0"
+    samples $((event - history)) "$event"
+    echo end
+  done >expected
+
+  subscribers=()
+  for _ in 1 2 3; do
+    exec {client}<>"/dev/tcp/127.0.0.1/$PORT"
+    echo "subscribe all before $history after 0 when above current 0" >&"$client"
+    read -r _ <&"$client"
+    subscribers+=("$client")
+  done
+
+  exec {rig}<>"/dev/tcp/127.0.0.1/$PORT"
+  cat burst >&"$rig"
+  for client in "${subscribers[@]}"; do
+    timeout 60 head -n "$(wc -l <expected)" <&"$client" | cmp - expected
+  done
+)
+
+for history in 0 5; do
+  for backlog in 1000 300 10 2 1 0; do
+    echo "--history $history --backlog $backlog"
+    try "$history" "$backlog"
+  done
+done
