@@ -14,7 +14,7 @@ on a network that you trust. Nothing is saved.
 |-|-|
 | `--cells`, `--temps` | How many of each the rig reads, from 1 to 1,000 |
 | `--history` | The longest lead-up, in samples. The default is 10,000 |
-| `--backlog` | How many samples a subscriber may fall behind. The default is 50,000. With less than 1,000, a burst from the rig can cut off a subscriber that reads promptly |
+| `--backlog` | How many samples a subscriber may fall behind. The default is 50,000. |
 
 ## Try it
 With that broker running, paste this into bash. It plays a subscriber on descriptor 3 and the rig

@@ -30,7 +30,7 @@ claim before Subscription.new(_, history, _) {
   any cli.read<Options>(_, _, _, _, _) returned options { history == options.history }
 }
 
-claim before talk.handle_connection(_, pack, _) {
+claim before talk.handle_connection(_, pack, _, _) {
   any cli.read<Options>(_, _, _, _, _) returned options {
     pack.cells == options.cells and pack.temps == options.temps
   }
@@ -51,7 +51,7 @@ fn main() {
       address.port,
       talk.options,
       port => Console.line("listening on {address.line_with_port(port)}"),
-      connection => talk.handle_connection(edit connection, pack, history),
+      connection => talk.handle_connection(edit connection, pack, history, backlog),
       talk.send_goodbye,
     )
     if not has_listened { tasks.quit(1) }

@@ -10,8 +10,8 @@ import ./wording
 
 const max_line_size = 64 << 10  // Enough for a sample of the largest pack.
 
-// The rig gives way after reading less than a subscriber handles in one batch. Otherwise a burst
-// could overrun even those that read promptly.
+// The rig gives way after reading less than a subscriber handles in one batch, and before it has
+// used up the backlog. Otherwise a burst could overrun even those that read promptly.
 const write_size = 64 << 10
 const max_batch_samples = 1024
 const rig_turn_size = 8 << 10
@@ -26,7 +26,12 @@ pub const options: listener.Options = listener.Options {
   memory_per_connection: 256 << 10,
 }
 
-pub fn handle_connection(edit connection: Connection, pack: Pack, history: SampleCount) {
+pub fn handle_connection(
+  edit connection: Connection,
+  pack: Pack,
+  history: SampleCount,
+  backlog: SampleCount,
+) {
   // What's subscribed to or published is what the client's line was read as.
   claim before Subscription.new(request, _, _) {
     last protocol.parse_role(_, used) returned :subscriber(parsed)
@@ -45,7 +50,7 @@ pub fn handle_connection(edit connection: Connection, pack: Pack, history: Sampl
   {
     connection.mark_idle()
     match protocol.parse_role(connection.read_line(max_line_size).utf8_lossy(), pack) {
-      :rig => serve_rig(edit connection, pack)
+      :rig => serve_rig(edit connection, pack, backlog)
       :subscriber(request) => {
         serve_subscriber(edit connection, request, pack, history) catch Refusal(refusal) {
           hang_up_on_subscriber(edit connection, refusal)
@@ -57,10 +62,10 @@ pub fn handle_connection(edit connection: Connection, pack: Pack, history: Sampl
   }
 }
 
-fn serve_rig(edit connection: Connection, pack: Pack) {
+fn serve_rig(edit connection: Connection, pack: Pack, backlog: SampleCount) {
   _rig = Feed.attach_rig() else fail Refusal { reason: "another rig is connected" }
   connection.send(protocol.rig_greeting(Feed.next_number(), pack))
-  var read_this_turn = 0
+  var bytes_this_turn = 0, samples_this_turn = 0
   loop {
     connection.mark_idle()
     line = connection.read_line(max_line_size).utf8_lossy()
@@ -69,9 +74,11 @@ fn serve_rig(edit connection: Connection, pack: Pack) {
       fail Refusal { reason: "expected sample {Feed.next_number()}" }
     }
 
-    read_this_turn += line.size
-    if read_this_turn >= rig_turn_size {
-      read_this_turn = 0
+    bytes_this_turn += line.size
+    samples_this_turn += 1
+    if bytes_this_turn >= rig_turn_size or samples_this_turn >= backlog / 2 {
+      bytes_this_turn = 0
+      samples_this_turn = 0
       _ = tasks.sleep(0s)
     }
   }
