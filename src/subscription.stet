@@ -21,9 +21,9 @@ pub type Message =
 
 pub type Subscription {
   pub readonly request: Request,
-  history: SampleCount,       // The longest lead-up that the feed keeps.
-  pub readonly cursor: Size,  // The sample that `accept` needs next.
-  unwatched: Size,            // The first sample that the trigger hasn't seen.
+  history: SampleCount,          // The longest lead-up that the feed keeps.
+  pub readonly cursor: Size,     // The sample that `accept` needs next.
+  pub readonly unwatched: Size,  // The first sample that the trigger hasn't seen.
   detector: Detector,
   capture: Window? = none,
   pub readonly sent: ProofOnly<List<Message>> = proof_only([]),

@@ -13,7 +13,7 @@ const max_line_size = 64 << 10  // Enough for a sample of the largest pack.
 // The rig gives way after reading less than a subscriber handles in one batch, and before it has
 // used up the backlog. Otherwise a burst could overrun even those that read promptly.
 const write_size = 64 << 10
-const max_batch_samples = 1024
+const max_watched_in_batch = 1024
 const rig_turn_size = 8 << 10
 
 // With `queues_new_callers`, busy sessions take the processor one after another, and a subscriber
@@ -134,8 +134,10 @@ fn catch_up(edit connection: Connection, edit subscription: Subscription) {
 
   claim Connection.send.calls.size == next_batch.calls.size
 
-  // The rig and the other subscribers can have a turn between any two batches.
-  claim before next_batch(_) { give_way.calls.size == next_batch.calls.size }
+  // Other connections run during large writes. After any smaller batch, they're offered a turn.
+  claim before next_batch(_) {
+    after next_batch(_) returned batch { batch.size >= write_size or give_way called }
+  }
 
   published = Feed.next_number()
   while subscription.cursor < published {
@@ -143,8 +145,9 @@ fn catch_up(edit connection: Connection, edit subscription: Subscription) {
       fail Refusal { reason: "too slow: sample {subscription.cursor} is no longer kept" }
     }
 
-    connection.send(next_batch(edit subscription))
-    if subscription.cursor < published { give_way() }
+    batch = next_batch(edit subscription)
+    connection.send(batch)
+    if batch.size < write_size and subscription.cursor < published { give_way() }
   }
 }
 
@@ -163,12 +166,12 @@ fn next_batch(edit subscription: Subscription) -> Text {
     last Feed.get returned :found(found) and found.value == sample.value
   }
 
-  // However far behind the subscriber is, a batch keeps the rig waiting for a few milliseconds.
-  claim Subscription.accept.calls.size <= 1024
+  // However far behind the subscriber is, its trigger keeps the rig waiting a few milliseconds.
+  claim subscription.unwatched - (old subscription).unwatched <= 1024
 
   var output = ""
-  for _ in 0..max_batch_samples {
-    if output.size >= write_size { break }
+  stop_at = subscription.unwatched + max_watched_in_batch
+  while output.size < write_size and subscription.unwatched < stop_at {
     :found(sample) = Feed.get(subscription.cursor) else break
     spec earlier = output.bytes
     messages = subscription.accept(sample)
