@@ -116,11 +116,17 @@ fn serve_subscriber(
       () => Feed.next_number() > subscription.cursor,
     )
 
-    // This doesn't read lines, since the listener would hang up by itself on one that's too long.
-    if woken_by is :input and not connection.read_some(max_line_size).trim().is_empty() {
-      fail Refusal { reason: "a connection has one subscription" }
-    }
+    if woken_by is :input { skip_blanks(edit connection) }
   }
+}
+
+// This doesn't read lines, since the listener would hang up by itself on one that's too long.
+fn skip_blanks(edit connection: Connection) {
+  if not connection.read_some(1 << 10).trim().is_empty() {
+    fail Refusal { reason: "a connection has one subscription" }
+  }
+
+  _ = tasks.sleep(0s)  // A flood of blanks mustn't slow the rig.
 }
 
 // Sends whatever is due for the samples that have been published.
