@@ -26,6 +26,19 @@ done
 test "$reply" = 'error the broker is full'
 test "${#subscribers[@]}" -gt 0
 
+# The rig drops out, and another engineer tries for its place before it's back.
+exec {rig}>&-
+sleep 1
+exec {client}<>"/dev/tcp/127.0.0.1/$PORT"
+echo 'subscribe current before 0 after 0 when above current 1' >&"$client"
+read -r -t 30 _ <&"$client"
+
+exec {rig}<>"/dev/tcp/127.0.0.1/$PORT"
+echo rig >&"$rig"
+read -r -t 30 reply <&"$rig"
+echo "the rig was told: $reply"
+test "$reply" = 'ok next 0 channels cell1 temp1 current'
+
 echo 'sample 0 0 3.7 25 2' >&"$rig"
 for client in "${subscribers[@]}"; do
   test "$(timeout 30 head -n 3 <&"$client")" = $'capture 0 first 0 last 0 missing 0\nsample 0 0 2\nend'
