@@ -4,8 +4,6 @@
 - **Should a subscriber that stops reading ever be cut off?** It couldn't be told, as rule 2 asks,
   so it keeps its place until it reads again or disconnects, like one that's only silent. A shutdown
   can't wait like that: it resets such a connection, whose capture then has no `end`.
-- **Should a place be kept for the rig?** A full broker refuses every newcomer, so if subscribers
-  take the last place while the rig is away, it can't reconnect until one of them leaves.
 - **Who may connect?** SPEC.md doesn't mention sign-in, so there is none. Anyone who can reach the
   port can subscribe, and can act as the rig while no rig is connected.
 - **Should history survive a restart?** SPEC.md speaks only of a buffer, so nothing is saved.
@@ -43,4 +41,5 @@
   refused, even before the line ends.
 - After a subscriber's `error`, the broker closes only its sending side, so that nothing unread is
   lost. The connection keeps its place until the subscriber closes it too.
+- Subscribers can have all but four of the broker's places, so that the rig can always reconnect.
 - The broker doesn't start if its full buffer wouldn't fit in memory.

@@ -3,13 +3,14 @@
 
 import cli
 import net
+import semaphore
 import tasks
 import server/config
 import server/listener
 import ./feed { Buffer, Feed }
 import ./pack { Pack, SampleCount, SensorCount }
 import ./subscription { Subscription }
-import ./talk
+import ./talk { SubscriberPlaces }
 
 data Options is cli.Cli {
   listen: net.Address,            // where the rig and the subscribers connect
@@ -45,7 +46,15 @@ fn main() {
     fail cli.invalid("broker", "the buffer won't fit in memory, so lower --history or --backlog")
   }
 
-  with Feed = take buffer {
+  places = talk.options.effective_max_connections()
+  if places <= talk.spare_places {
+    fail cli.invalid(
+      "broker",
+      "there's no room for a subscriber, so raise the limit on memory or open files",
+    )
+  }
+
+  with Feed = take buffer, SubscriberPlaces = semaphore.Semaphore.new(places - talk.spare_places) {
     has_listened = listener.serve(
       address.host,
       address.port,

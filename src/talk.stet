@@ -1,5 +1,6 @@
 // Handles one connection, whose first line says what the client is.
 import net
+import semaphore
 import tasks
 import server/listener { Connection }
 import ./feed { Feed }
@@ -26,6 +27,11 @@ pub const options: listener.Options = listener.Options {
   memory_per_connection: 256 << 10,
 }
 
+// Subscribers can't have every place. The rest are for the rig, and for newcomers that haven't yet
+// said what they are.
+pub const spare_places = 4
+pub shared port SubscriberPlaces = semaphore.Semaphore
+
 pub fn handle_connection(
   edit connection: Connection,
   pack: Pack,
@@ -51,10 +57,12 @@ pub fn handle_connection(
     connection.mark_idle()
     match protocol.parse_role(connection.read_line(max_line_size).utf8_lossy(), pack) {
       :rig => serve_rig(edit connection, pack, backlog)
-      :subscriber(request) => {
+      :subscriber(request) => semaphore.with_permit(SubscriberPlaces, timeout: 0s, () => {
         serve_subscriber(edit connection, request, pack, history) catch Refusal(refusal) {
           hang_up_on_subscriber(edit connection, refusal)
         }
+      }) catch tasks.CancelReason(_) {
+        fail listener.EndReason.full
       }
     }
   } catch Refusal(refusal) {

@@ -43,3 +43,12 @@ echo 'sample 0 0 3.7 25 2' >&"$rig"
 for client in "${subscribers[@]}"; do
   test "$(timeout 30 head -n 3 <&"$client")" = $'capture 0 first 0 last 0 missing 0\nsample 0 0 2\nend'
 done
+
+# A subscriber that leaves frees its place.
+client=${subscribers[0]}
+exec {client}>&-
+sleep 1
+exec {client}<>"/dev/tcp/127.0.0.1/$PORT"
+echo 'subscribe current before 0 after 0 when above current 1' >&"$client"
+read -r -t 30 reply <&"$client"
+test "$reply" = 'ok next 1 channels current'
