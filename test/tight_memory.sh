@@ -1,0 +1,65 @@
+#!/bin/bash
+# A broker that starts has the memory for its full buffer and for every subscriber that it accepts,
+# even if they all stop reading in the middle of a capture.
+set -eo pipefail
+export STET_MEMORY=64M
+
+start_broker() {
+  coproc broker {
+    exec "$PROGRAM" --listen "127.0.0.1:$PORT" --cells "$sensors" --temps "$sensors" --history "$1" --backlog 0
+  }
+  pid=$broker_PID
+  trap 'kill $pid; wait' EXIT
+  read -r _ <&"${broker[0]}"
+}
+
+largest_history() {
+  low=0 high=1000000
+  while ((high - low > low / 100 + 1)); do
+    middle=$(((low + high) / 2))
+    if (start_broker "$middle") 2>/dev/null; then low=$middle; else high=$middle; fi
+  done
+
+  echo $((low * 99 / 100)) # The limit differs a little from one start to the next.
+}
+
+# Prints samples $1 to $2, in which every sensor reads $3 and the current is $4.
+samples() {
+  seq "$1" "$2" | awk -v sensors=$((2 * sensors)) -v reading="$3" -v current="$4" '
+    BEGIN { while (sensors--) readings = readings " " reading }
+    { print "sample", $1, "0" readings, current }'
+}
+
+try() (
+  history=$1
+  start_broker "$history"
+
+  # The lead-up is about 3 MB, which is more than a socket holds.
+  before=$((3000000 / (36 * sensors + 16))) event=$((2 * history))
+  capture=$(samples $((event - before)) $((event - 1)) -999999999.999999 0; samples $event $event 0 1)
+  printf 'capture %s first %s last %s missing 0\n%s\nend\n' $event $((event - before)) $event "$capture" >expected
+
+  exec {rig}<>"/dev/tcp/127.0.0.1/$PORT"
+  { echo rig; samples 0 $((event - before - 1)) 0 0; } >&"$rig"
+
+  subscribers=()
+  for _ in {1..200}; do
+    exec {client}<>"/dev/tcp/127.0.0.1/$PORT"
+    echo "subscribe all before $before after 0 when above current 0" >&"$client"
+    read -r -t 30 reply <&"$client"
+    if [[ $reply != 'ok next '* ]]; then break; fi
+    subscribers+=("$client")
+  done
+  echo "$sensors sensors, --history $history, ${#subscribers[@]} subscribers"
+  test "$reply" = 'error the broker is full'
+  test "${#subscribers[@]}" -gt 0
+
+  echo "$capture" >&"$rig"
+  sleep 4 # When memory is low, the listener resets a connection that reads nothing for 2 s.
+  for client in "${subscribers[@]}"; do
+    timeout 60 head -c "$(wc -c <expected)" <&"$client" | cmp - expected
+  done
+)
+
+sensors=1000
+try "$(largest_history)"
