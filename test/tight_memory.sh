@@ -37,7 +37,7 @@ try() (
   # The lead-up is about 3 MB, which is more than a socket holds.
   before=$((3000000 / (36 * sensors + 16))) event=$((2 * history))
   capture=$(samples $((event - before)) $((event - 1)) -999999999.999999 0; samples $event $event 0 1)
-  printf 'capture %s first %s last %s missing 0\n%s\nend\n' $event $((event - before)) $event "$capture" >expected
+  printf 'capture %s first %s last %s missing 0\n%s\nend\n' $event $((event - before)) $event "$capture" >"expected$sensors"
 
   exec {rig}<>"/dev/tcp/127.0.0.1/$PORT"
   { echo rig; samples 0 $((event - before - 1)) 0 0; } >&"$rig"
@@ -57,9 +57,19 @@ try() (
   echo "$capture" >&"$rig"
   sleep 4 # When memory is low, the listener resets a connection that reads nothing for 2 s.
   for client in "${subscribers[@]}"; do
-    timeout 60 head -c "$(wc -c <expected)" <&"$client" | cmp - expected
+    timeout 60 head -c "$(wc -c <"expected$sensors")" <&"$client" | cmp - "expected$sensors"
   done
 )
 
-sensors=1000
-try "$(largest_history)"
+# The largest buffer that's accepted, and one that leaves room for many more subscribers.
+runs=()
+for sensors in 1000 96 1; do
+  (
+    PORT=$((PORT + ${#runs[@]}))
+    largest=$(largest_history)
+    try "$largest"
+    try $((largest * 2 / 3))
+  ) &
+  runs+=($!)
+done
+for run in "${runs[@]}"; do wait "$run"; done
