@@ -11,10 +11,12 @@ import ./wording
 
 const max_line_size = 64 << 10  // Enough for a sample of the largest pack.
 
+// When memory is short, the listener gives a larger write just 2 s, whatever `write_timeout` says.
+const max_write_size = 64 << 10
+const max_watched_in_batch = 1024
+
 // The rig gives way after reading less than a subscriber handles in one batch, and before it has
 // used up the backlog. Otherwise a burst could overrun even those that read promptly.
-const write_size = 64 << 10
-const max_watched_in_batch = 1024
 const rig_turn_size = 8 << 10
 
 // With `queues_new_callers`, busy sessions take the processor one after another, and a subscriber
@@ -148,9 +150,11 @@ fn catch_up(edit connection: Connection, edit subscription: Subscription) {
 
   claim Connection.send.calls.size == next_batch.calls.size
 
-  // Other connections run during large writes. After any smaller batch, they're offered a turn.
+  // Other connections run during full writes. After any other batch, they're offered a turn.
   claim before next_batch(_) {
-    after next_batch(_) returned batch { batch.size >= write_size or give_way called }
+    after next_batch(_) returned batch {
+      is_full(batch, (old subscription).request) or give_way called
+    }
   }
 
   published = Feed.next_number()
@@ -161,7 +165,7 @@ fn catch_up(edit connection: Connection, edit subscription: Subscription) {
 
     batch = next_batch(edit subscription)
     connection.send(batch)
-    if batch.size < write_size and subscription.cursor < published { give_way() }
+    if not is_full(batch, subscription.request) and subscription.cursor < published { give_way() }
   }
 }
 
@@ -185,7 +189,7 @@ fn next_batch(edit subscription: Subscription) -> Text {
 
   var output = ""
   stop_at = subscription.unwatched + max_watched_in_batch
-  while output.size < write_size and subscription.unwatched < stop_at {
+  while not is_full(output, subscription.request) and subscription.unwatched < stop_at {
     :found(sample) = Feed.get(subscription.cursor) else break
     spec earlier = output.bytes
     messages = subscription.accept(sample)
@@ -197,6 +201,12 @@ fn next_batch(edit subscription: Subscription) -> Text {
   }
 
   output
+}
+
+// Whether the lines for one more sample might not fit in the same write. A reading takes at most 18
+// bytes, and all the rest less than 128.
+fn is_full(batch: Str, request: Request) -> Bool {
+  batch.size + 18 * request.channels.size + 128 > max_write_size
 }
 
 // The error may wait behind captures that the subscriber hasn't read. If the socket were closed
