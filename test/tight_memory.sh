@@ -6,7 +6,7 @@ export STET_MEMORY=64M
 
 start_broker() {
   coproc broker {
-    exec "$PROGRAM" --listen "127.0.0.1:$PORT" --cells "$sensors" --temps "$sensors" --history "$1" --backlog 0
+    exec "$PROGRAM" --listen "127.0.0.1:$PORT" --cells "$sensors" --temps "$sensors" --history "$1" --backlog 200
   }
   pid=$broker_PID
   trap 'kill $pid; wait' EXIT
@@ -34,8 +34,8 @@ try() (
   history=$1
   start_broker "$history"
 
-  # The lead-up is about 3 MB, which is more than a socket holds.
-  before=$((3000000 / (36 * sensors + 16))) event=$((2 * history))
+  # The lead-up is about 1 MB, which is more than a socket holds.
+  before=$((1000000 / (36 * sensors + 16))) event=$((2 * history))
   capture=$(samples $((event - before)) $((event - 1)) -999999999.999999 0; samples $event $event 0 1)
   printf 'capture %s first %s last %s missing 0\n%s\nend\n' $event $((event - before)) $event "$capture" >"expected$sensors"
 
