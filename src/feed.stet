@@ -26,7 +26,10 @@ pub type Buffer {
     @samples[at].value == @published[@count - @samples.size + at]
   }
 
-  claim every method { @capacity == old @capacity }
+  // Nothing takes a sample back, not even a rig that comes or goes.
+  claim every method {
+    @capacity == old @capacity and (old @published).is_prefix_of(@published)
+  }
 
 pub type Lookup = found(Frozen<Sample>) | not_yet | dropped
 
@@ -52,7 +55,11 @@ pub fn Buffer.attach_rig(edit self) -> Rig? {
 
 pub fn Buffer.detach_rig(edit self) { @has_rig = false }
 
-pub fn Buffer.next_number(self) -> Size { @count }
+pub fn Buffer.next_number(self) -> Size {
+  claim result == @published.size
+
+  @count
+}
 
 // Adds a sample, and drops the oldest if the buffer is full. Returns false, and adds nothing, if
 // the sample would leave a gap or repeat a number.

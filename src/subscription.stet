@@ -72,7 +72,8 @@ pub fn Subscription.accept(edit self, sample: Frozen<Sample>) -> List<Message> {
     match message {
       :begin(window) => window == window_around(sample.number, @request, @history)
       :sample(sent) => sent.value == sample.value
-      :again(_) | :end => true
+      :again(number) => number == sample.number
+      :end => true
     }
   }
 

@@ -41,19 +41,27 @@ pub fn handle_connection(
   backlog: SampleCount,
 ) {
   // What's subscribed to or published is what the client's line was read as.
+  claim before protocol.parse_role(line, _) {
+    last Connection.read_line returned bytes and line == bytes.utf8_lossy()
+  }
+
+  claim before protocol.parse_sample(line, _) {
+    last Connection.read_line returned bytes and line == bytes.utf8_lossy()
+  }
+
   claim before Subscription.new(request, _, _) {
     last protocol.parse_role(_, used) returned :subscriber(parsed)
       and parsed == request
       and used == pack
   }
 
-  // Only catch_up moves a subscription on, so its claims cover all of a subscriber's samples.
-  claim never uses Subscription.accept except [next_batch]
-  claim never uses next_batch except [catch_up]
-
   claim before Feed.publish(sample) {
     last protocol.parse_sample(_, used) returned parsed and parsed == sample and used == pack
   }
+
+  // Only catch_up moves a subscription on, so its claims cover all of a subscriber's samples.
+  claim never uses Subscription.accept except [next_batch]
+  claim never uses next_batch except [catch_up]
 
   {
     connection.mark_idle()
@@ -102,6 +110,9 @@ fn serve_subscriber(
   pack: Pack,
   history: SampleCount,
 ) {
+  // Starting again would forget the trigger's state and the capture that's under way.
+  claim Subscription.new.calls.size <= 1
+
   // The trigger watches from the next sample to be published, which the greeting names.
   claim before Subscription.new(_, _, start) {
     last Feed.next_number returned next and start == next
