@@ -3,7 +3,16 @@
 ## Open questions
 - **Should a subscriber that stops reading ever be cut off?** It couldn't be told, as rule 2 asks,
   so it keeps its place until it reads again or disconnects, like one that's only silent. A shutdown
-  can't wait like that: it resets such a connection, whose capture then has no `end`.
+  can't wait like that: it resets such a connection, which loses all that it hadn't received.
+- **Should a capture mark an outage of the rig?** The numbers carry on, so a capture or a dip can
+  span one and look whole. Only the times show it. The broker could instead add a line there, or end
+  the capture with an error.
+- **Should a trigger that keeps firing be held back?** Each event replays a whole lead-up, on the
+  core that also reads the rig. Ten subscribers that replayed 10,000 samples of 105 channels without
+  a pause slowed the rig to as little as 750 samples a second, against rule 7. Nothing is lost while
+  the rig can wait. A holdoff or a quota would prevent it, but would drop events.
+- **Should a new rig replace the old one?** A rig that loses power never closes its connection, so
+  it's refused for up to a minute when it comes back. Letting it in would let anyone displace it.
 - **Who may connect?** SPEC.md doesn't mention sign-in, so there is none. Anyone who can reach the
   port can subscribe, and can act as the rig while no rig is connected.
 - **Should history survive a restart?** SPEC.md speaks only of a buffer, so nothing is saved.
@@ -41,5 +50,7 @@
   refused, even before the line ends.
 - After a subscriber's `error`, the broker closes only its sending side, so that nothing unread is
   lost. The connection keeps its place until the subscriber closes it too.
+- A shutdown doesn't wait for the rig. Samples that are read after it begins may reach nobody.
 - Subscribers can have all but four of the broker's places, so that the rig can always reconnect.
-- The broker doesn't start if its full buffer wouldn't fit in memory.
+- The broker doesn't start if its full buffer wouldn't fit in memory, or if it has no place for a
+  subscriber.

@@ -106,6 +106,7 @@ Proved:
   if they'd come before sample 0 or lie beyond `--history`.
 - Each `capture`, `sample`, `again` and `end` line is handed to the connection once and in order. A
   sample's line has the readings of the subscribed channels, in their order and unrounded.
+- A trigger looks at no more than 1,024 samples between two writes, however far behind it is.
 
 The proofs start at a line that's been read, and stop where bytes are handed to the connection. They
 rely on Stet's library to read a number, and they don't rule out a panic outside the buffer, which
@@ -114,11 +115,16 @@ would end that connection without a message.
 Only tested:
 - That a valid line is accepted, and that a trigger which could never work is refused.
 - The `ok` and `error` lines, and that a subscriber is told before the broker hangs up.
-- That a subscriber is woken for each new sample, and that a slow or broken one holds up nobody.
+- That a subscriber is woken for each new sample, and that one which stops reading holds up nobody.
+- That a burst doesn't overrun a subscriber that keeps up, and that a long request is cheap to read.
+- That subscribers can't lock the rig out, and that a paused one isn't reset when memory is short.
 - One rig at a time, the timeouts, a full broker and shutdown.
+
+Only measured by hand: how the processor is shared. Busy subscribers slow the rig, as NOTES.md says.
 
 The tests compare the whole broker with a plain model, try every trigger on each channel of a
 96-cell pack, and run the built program with 2,001 channels and with 200 subscribers. slow/stall.sh
 stops reading a real socket for minutes, so it's run by hand.
 
 Checked at run time: that the full buffer will fit in memory, by an estimate when the broker starts.
+A test fills the largest buffer that it accepts, for three sizes of pack.
