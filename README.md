@@ -106,7 +106,7 @@ Proved:
   if they'd come before sample 0 or lie beyond `--history`.
 - Each `capture`, `sample`, `again` and `end` line is handed to the connection once and in order. A
   sample's line has the readings of the subscribed channels, in their order and unrounded.
-- A trigger looks at no more than 1,024 samples between two writes, however far behind it is.
+- However far behind a subscriber is, its trigger looks at no more than 1,024 samples in one batch.
 
 The proofs start at a line that's been read, and stop where bytes are handed to the connection. They
 rely on Stet's library to read a number, and they don't rule out a panic outside the buffer, which
