@@ -1,0 +1,149 @@
+// However often colleagues' triggers fire, the rig keeps its pace and my captures come within a
+// second. Work takes no time in a scene, so this runs the built broker.
+import cores
+import exec
+import net
+import settings
+import streams
+import tasks
+
+const quiet_samples = 10_000
+
+data Window { before: Int, after: Int }
+
+// After the quiet samples, the colleagues' triggers fire at every `period`th, and mine each second.
+data Load {
+  colleagues: Size,
+  theirs: Window = Window { before: 10_000, after: 10 },
+  period: Int = 20,
+  samples_per_second: Int = 5000,
+  seconds: Int = 8,
+}
+
+locked port Subscribed = Counter { add_one, total }
+
+type Counter { count: Int = 0 }
+
+fn Counter.add_one(edit self) { @count += 1 }
+
+fn Counter.total(self) -> Int { @count }
+
+fn main() {
+  port = settings.port("PORT") else panic("PORT isn't set")
+  run(Load { colleagues: 3 }, port)
+  run(Load { colleagues: 30, samples_per_second: 1000 }, port)
+}
+
+fn run(load: Load, port: net.Port) {
+  Log.line("{load}")
+  program = Env.get("PROGRAM") else panic("PROGRAM isn't set")
+  command = exec.any_program(program, ["--listen=127.0.0.1:{port}", "--cells=96", "--temps=8"])
+  :started(broker) = exec.start(command, exec.Start { output: :pipe, error: :inherit })
+    else panic("the broker didn't start")
+  if Exec.stream(broker, :output)?.next() is none { panic("the broker didn't start") }
+
+  others = " 3.700001".repeat(95) + " 25".repeat(8)
+  samples = List.filled_by(quiet_samples + load.seconds * load.samples_per_second, number => {
+    current = if is_event(number, load.period) { 51 } else { 49 }
+    "{load.my_line(number)}{others} {current}"
+  })
+
+  // The colleagues read on a thread of their own, so that only the broker can make me late.
+  with Subscribed = Counter {} {
+    cores.each(2, core => {
+      if core == 0 { return play_rig_and_me(load, samples, port) }
+      tasks.each_index(load.colleagues, _ => play_colleague(load, samples, port))
+    })
+  }
+
+  if exec.stop(broker, :term, 10s) is not :exited(0) { panic("the broker didn't stop cleanly") }
+}
+
+fn is_event(number: Int, period: Int) -> Bool {
+  number >= quiet_samples and (number - quiet_samples + 1) % period == 0
+}
+
+fn Load.my_line(self, number: Int) -> Text {
+  "sample {number} {number} {if is_event(number, @samples_per_second) { "2.5" } else { "3.7" }}"
+}
+
+fn play_rig_and_me(load: Load, samples: [Text], port: net.Port) {
+  rig = join(port, "rig")
+  for sample in samples[..quiet_samples] { rig.socket.add("{sample}\n") }
+  var me = join(port, "subscribe cell1 before 2 after 0 when fall cell1 3")
+  while Subscribed.total() < load.colleagues {
+    if tasks.sleep(10ms) is not :woke { return }
+  }
+
+  start = Clock.monotonic()
+  _ = tasks.all(
+    () => {
+      for second in 1..=load.seconds {
+        fired = quiet_samples + second * load.samples_per_second - 1
+        me.expect_line("capture {fired} first {fired - 2} last {fired} missing 0")
+        for number in fired - 2..=fired { me.expect_line(load.my_line(number)) }
+        me.expect_line("end")
+        delay = Clock.monotonic() - (start + 1s * second)
+        Log.line("my capture came after {delay}")
+        if delay > 1s { panic("my capture was late") }
+      }
+    },
+    () => {
+      for at, sample in samples[quiet_samples..] {
+        early_by = start + 1s * (at + 1) / load.samples_per_second - Clock.monotonic()
+        if early_by > 0s { _ = tasks.sleep(early_by) }
+        rig.socket.add("{sample}\n")
+      }
+    },
+  )
+}
+
+// Checks every line, until the rig has finished and at least two captures have come. From the
+// second on they overlap, so the colleague may be cut off.
+fn play_colleague(load: Load, samples: [Text], port: net.Port) {
+  Window { before, after } = load.theirs
+  var client = join(port, "subscribe all before {before} after {after} when rise current 50")
+  Subscribed.add_one()
+  stop_at = Clock.monotonic() + 1s * (load.seconds + 1)
+  var last = 0, captures = 0
+  for fired in quiet_samples + load.period - 1..samples.size - after by load.period {
+    if fired <= last { continue }
+    last = fired + after
+    header = "capture {fired} first {fired - before} last {last} missing 0"
+    may_be_cut_off = captures > 0
+    if not client.hears(header, may_be_cut_off) { return }
+    for number in fired - before..=last {
+      if not client.hears(samples[number], may_be_cut_off) { return }
+    }
+
+    client.expect_line("end")
+    captures += 1
+    if captures >= 2 and Clock.monotonic() > stop_at { return }
+  }
+}
+
+type Client { socket: net.Conn, lines: streams.LineReader }
+
+// Connects, sends a first line and waits for it to be accepted.
+fn join(port: net.Port, first_line: Str) -> Client {
+  socket = net.connect("127.0.0.1", port)
+  socket.add("{first_line}\n")
+  var lines = streams.LineReader.new(1 << 20)
+  if not socket.next_line(edit lines) or not lines.line().starts_with("ok next ") {
+    panic("{first_line} was refused")
+  }
+
+  Client { socket, lines }
+}
+
+fn Client.expect_line(edit self, expected: Str) { _ = @hears(expected, may_be_cut_off: false) }
+
+// Returns false if the client is told that it's too slow, and panics at any other surprise.
+fn Client.hears(edit self, expected: Str, may_be_cut_off: Bool) -> Bool {
+  if @socket.next_line(edit @lines) {
+    if @lines.line() == expected.bytes { return true }
+    if may_be_cut_off and @lines.line().starts_with("error too slow: ") { return false }
+  }
+
+  panic("expected a line that begins {expected.first_bytes(40)}")
+}
