@@ -10,12 +10,15 @@ import tasks
 const quiet_samples = 10_000
 
 data Window { before: Int, after: Int }
+type Channels = cell1 | every_channel
 
 // After the quiet samples, the colleagues' triggers fire at every `period`th, and mine each second.
 data Load {
   colleagues: Size,
   theirs: Window = Window { before: 10_000, after: 10 },
   period: Int = 20,
+  my_channels: Channels = :cell1,
+  my_lead_up: Int = 2,
   samples_per_second: Int = 5000,
   seconds: Int = 8,
 }
@@ -32,6 +35,22 @@ fn main() {
   port = settings.port("PORT") else panic("PORT isn't set")
   run(Load { colleagues: 3 }, port)
   run(Load { colleagues: 30, samples_per_second: 1000 }, port)
+
+  // Their captures are each shorter than one write, or have long stretches that don't overlap.
+  run(Load { colleagues: 60, theirs: Window { before: 10, after: 0 }, period: 2, seconds: 3 }, port)
+  run(Load { colleagues: 60, theirs: Window { before: 2000, after: 1000 }, seconds: 3 }, port)
+
+  // Mine take many writes, and mustn't wait behind all of theirs for each.
+  run(
+    Load {
+      colleagues: 100,
+      theirs: Window { before: 500, after: 0 },
+      my_channels: :every_channel,
+      my_lead_up: 4999,
+      seconds: 3,
+    },
+    port,
+  )
 }
 
 fn run(load: Load, port: net.Port) {
@@ -45,7 +64,7 @@ fn run(load: Load, port: net.Port) {
   others = " 3.700001".repeat(95) + " 25".repeat(8)
   samples = List.filled_by(quiet_samples + load.seconds * load.samples_per_second, number => {
     current = if is_event(number, load.period) { 51 } else { 49 }
-    "{load.my_line(number)}{others} {current}"
+    "{load.cell1_line(number)}{others} {current}"
   })
 
   // The colleagues read on a thread of their own, so that only the broker can make me late.
@@ -63,14 +82,15 @@ fn is_event(number: Int, period: Int) -> Bool {
   number >= quiet_samples and (number - quiet_samples + 1) % period == 0
 }
 
-fn Load.my_line(self, number: Int) -> Text {
+fn Load.cell1_line(self, number: Int) -> Text {
   "sample {number} {number} {if is_event(number, @samples_per_second) { "2.5" } else { "3.7" }}"
 }
 
 fn play_rig_and_me(load: Load, samples: [Text], port: net.Port) {
   rig = join(port, "rig")
   for sample in samples[..quiet_samples] { rig.socket.add("{sample}\n") }
-  var me = join(port, "subscribe cell1 before 2 after 0 when fall cell1 3")
+  channels = if load.my_channels is :cell1 { "cell1" } else { "all" }
+  var me = join(port, "subscribe {channels} before {load.my_lead_up} after 0 when fall cell1 3")
   while Subscribed.total() < load.colleagues {
     if tasks.sleep(10ms) is not :woke { return }
   }
@@ -80,8 +100,13 @@ fn play_rig_and_me(load: Load, samples: [Text], port: net.Port) {
     () => {
       for second in 1..=load.seconds {
         fired = quiet_samples + second * load.samples_per_second - 1
-        me.expect_line("capture {fired} first {fired - 2} last {fired} missing 0")
-        for number in fired - 2..=fired { me.expect_line(load.my_line(number)) }
+        first = fired - load.my_lead_up
+        me.expect_line("capture {fired} first {first} last {fired} missing 0")
+        for number in first..=fired {
+          line = if load.my_channels is :cell1 { load.cell1_line(number) } else { samples[number] }
+          me.expect_line(line)
+        }
+
         me.expect_line("end")
         delay = Clock.monotonic() - (start + 1s * second)
         Log.line("my capture came after {delay}")
@@ -113,6 +138,8 @@ fn play_colleague(load: Load, samples: [Text], port: net.Port) {
     may_be_cut_off = captures > 0
     if not client.hears(header, may_be_cut_off) { return }
     for number in fired - before..=last {
+      fires_again = number > fired and is_event(number, load.period)
+      if fires_again and not client.hears("again {number}", may_be_cut_off) { return }
       if not client.hears(samples[number], may_be_cut_off) { return }
     }
 
