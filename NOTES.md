@@ -7,10 +7,6 @@
 - **Should a capture mark an outage of the rig?** The numbers carry on, so a capture or a dip can
   span one and look whole. Only the times show it. The broker could instead add a line there, or end
   the capture with an error.
-- **Should a trigger that keeps firing be held back?** Each event replays a whole lead-up, on the
-  core that also reads the rig. Ten subscribers that replayed 10,000 samples of 105 channels without
-  a pause slowed the rig to as little as 750 samples a second, against rule 7. Nothing is lost while
-  the rig can wait. A holdoff or a quota would prevent it, but would drop events.
 - **Should a new rig replace the old one?** A rig that loses power never closes its connection, so
   it's refused for up to a minute when it comes back. Letting it in would let anyone displace it.
 - **Who may connect?** SPEC.md doesn't mention sign-in, so there is none. Anyone who can reach the
@@ -28,6 +24,10 @@
 5. If there's too little history, my capture says exactly how many samples are missing.
 6. The readings that I get are the ones that the rig sent, for the channels that I named.
 7. Another engineer's slow or broken connection doesn't hold up the rig or spoil my captures.
+8. However often another engineer's trigger fires, it doesn't hold up the rig or my captures. No
+   event is dropped for that: a subscriber whose overlapping captures need more than the broker can
+   send falls behind, until it's told that it's too slow.
+9. A burst doesn't cut me off, if I read promptly and my captures don't overlap.
 
 ## Other rules
 - A trigger watches from the sample that its `ok` line names. Its lead-up can reach back before

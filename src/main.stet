@@ -11,6 +11,7 @@ import ./feed { Buffer, Feed }
 import ./pack { Pack, SampleCount, SensorCount }
 import ./subscription { Subscription }
 import ./talk { SubscriberPlaces }
+import ./turns { OverlapQueue, ShortTurnCount, ShortTurns }
 
 data Options is cli.Cli {
   listen: net.Address,            // where the rig and the subscribers connect
@@ -54,7 +55,10 @@ fn main() {
     )
   }
 
-  with Feed = take buffer, SubscriberPlaces = semaphore.Semaphore.new(places - talk.spare_places) {
+  with Feed = take buffer,
+      SubscriberPlaces = semaphore.Semaphore.new(places - talk.spare_places),
+      OverlapQueue = semaphore.Semaphore.new(1),
+      ShortTurns = ShortTurnCount {} {
     has_listened = listener.serve(
       address.host,
       address.port,

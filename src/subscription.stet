@@ -21,9 +21,11 @@ pub type Message =
 
 pub type Subscription {
   pub readonly request: Request,
-  history: SampleCount,          // The longest lead-up that the feed keeps.
-  pub readonly cursor: Size,     // The sample that `accept` needs next.
-  pub readonly unwatched: Size,  // The first sample that the trigger hasn't seen.
+  history: SampleCount,            // The longest lead-up that the feed keeps.
+  pub readonly cursor: Size,       // The sample that `accept` needs next.
+  pub readonly unwatched: Size,    // The first sample that the trigger hasn't seen.
+  unsent: Size = 0,                // The sample after the latest that has been sent.
+  pub readonly repeats: Size = 0,  // How many times a capture has had a sample of an earlier one.
   detector: Detector,
   capture: Window? = none,
   pub readonly sent: ProofOnly<List<Message>> = proof_only([]),
@@ -53,6 +55,8 @@ pub fn Subscription.new(take request: Request, history: SampleCount, start: Size
   detector = Detector.new(request.trigger.kind)
   Subscription { request, history, cursor: start, unwatched: start, detector }
 }
+
+pub fn Subscription.longest_lead_up(self) -> SampleCount { min(@request.before, @history) }
 
 // Takes the sample at the cursor, and returns what to tell the subscriber.
 pub fn Subscription.accept(edit self, sample: Frozen<Sample>) -> List<Message> {
@@ -91,6 +95,7 @@ pub fn Subscription.accept(edit self, sample: Frozen<Sample>) -> List<Message> {
   if @capture is some(capture) {
     if fires { messages.push(:again(sample.number)) }
     messages.push(:sample(sample))
+    if sample.number < @unsent { @repeats += 1 } else { @unsent = sample.number + 1 }
     if sample.number == capture.last {
       messages.push(:end)
       @capture = none

@@ -7,6 +7,7 @@ import ./feed { Feed }
 import ./pack { Pack, SampleCount }
 import ./protocol { Refusal }
 import ./subscription { Request, Subscription }
+import ./turns { Pace, RigTurn }
 import ./wording
 
 const max_line_size = 64 << 10  // Enough for a sample of the largest pack.
@@ -14,10 +15,6 @@ const max_line_size = 64 << 10  // Enough for a sample of the largest pack.
 // When memory is short, the listener gives a larger write just 2 s, whatever `write_timeout` says.
 const max_write_size = 64 << 10
 const max_watched_in_batch = 1024
-
-// The rig gives way after reading less than a subscriber handles in one batch, and before it has
-// used up the backlog. Otherwise a burst could overrun even those that read promptly.
-const rig_turn_size = 8 << 10
 
 // With `queues_new_callers`, busy sessions take the processor one after another, and a subscriber
 // that waited for its turn would be overrun by the rig.
@@ -68,7 +65,7 @@ pub fn handle_connection(
     match protocol.parse_role(connection.read_line(max_line_size).utf8_lossy(), pack) {
       :rig => serve_rig(edit connection, pack, backlog)
       :subscriber(request) => semaphore.with_permit(SubscriberPlaces, timeout: 0s, () => {
-        serve_subscriber(edit connection, request, pack, history) catch Refusal(refusal) {
+        serve_subscriber(edit connection, request, pack, history, backlog) catch Refusal(refusal) {
           hang_up_on_subscriber(edit connection, refusal)
         }
       }) catch tasks.CancelReason(_) {
@@ -83,7 +80,7 @@ pub fn handle_connection(
 fn serve_rig(edit connection: Connection, pack: Pack, backlog: SampleCount) {
   _rig = Feed.attach_rig() else fail Refusal { reason: "another rig is connected" }
   connection.send(protocol.rig_greeting(Feed.next_number(), pack))
-  var bytes_this_turn = 0, samples_this_turn = 0
+  var turn = RigTurn { backlog }
   loop {
     connection.mark_idle()
     line = connection.read_line(max_line_size).utf8_lossy()
@@ -92,13 +89,7 @@ fn serve_rig(edit connection: Connection, pack: Pack, backlog: SampleCount) {
       fail Refusal { reason: "expected sample {Feed.next_number()}" }
     }
 
-    bytes_this_turn += line.size
-    samples_this_turn += 1
-    if bytes_this_turn >= rig_turn_size or samples_this_turn >= backlog / 2 {
-      bytes_this_turn = 0
-      samples_this_turn = 0
-      _ = tasks.sleep(0s)
-    }
+    turn.after_sample(line.size)
   }
 }
 
@@ -109,6 +100,7 @@ fn serve_subscriber(
   request: Request,
   pack: Pack,
   history: SampleCount,
+  backlog: SampleCount,
 ) {
   // Starting again would forget the trigger's state and the capture that's under way.
   claim Subscription.new.calls.size <= 1
@@ -128,8 +120,9 @@ fn serve_subscriber(
 
   // One that has stopped reading can't be told why it's cut off, so wait until it reads again.
   connection.write_timeout = forever
+  var pace = Pace.new(subscription, backlog)
   loop {
-    catch_up(edit connection, edit subscription)
+    catch_up(edit connection, edit subscription, edit pace)
     connection.mark_idle()
     woken_by = connection.wait_for_input_or(
       feed.sample_added,
@@ -151,7 +144,7 @@ fn skip_blanks(edit connection: Connection) {
 }
 
 // Sends whatever is due for the samples that have been published.
-fn catch_up(edit connection: Connection, edit subscription: Subscription) {
+fn catch_up(edit connection: Connection, edit subscription: Subscription, edit pace: Pace) {
   // Each batch is sent once, and before the next is made.
   claim before Connection.send(_, bytes) {
     last next_batch returned batch
@@ -161,11 +154,9 @@ fn catch_up(edit connection: Connection, edit subscription: Subscription) {
 
   claim Connection.send.calls.size == next_batch.calls.size
 
-  // Other connections run during full writes. After any other batch, they're offered a turn.
+  // The rig and the other subscribers get to run between any two batches.
   claim before next_batch(_) {
-    after next_batch(_) returned batch {
-      is_full(batch, (old subscription).request) or give_way called
-    }
+    after next_batch(_) returned _ { turns.give_way called }
   }
 
   published = Feed.next_number()
@@ -176,13 +167,9 @@ fn catch_up(edit connection: Connection, edit subscription: Subscription) {
 
     batch = next_batch(edit subscription)
     connection.send(batch)
-    if not is_full(batch, subscription.request) and subscription.cursor < published { give_way() }
+    if subscription.cursor == Feed.next_number() { return pace.note_caught_up(subscription) }
+    pace.wait_for_turn(subscription)
   }
-}
-
-// Lets other connections run, if this one has had the processor for a millisecond.
-fn give_way() {
-  if not tasks.yield_now() { fail listener.EndReason.draining }  // Only a shutdown cancels one.
 }
 
 // Moves the subscription on until it has done enough for one batch, or has no sample to take.

@@ -35,9 +35,68 @@ test "a subscriber's batch covers more than the rig's turn, unless it fills a wr
     }
 
     batch = next_batch(edit subscription)
-    expect is_full(batch, subscription.request)
-      or subscription.cursor > rig_turn_size / "sample 0 0 0 0 0".size
+    expect is_full(batch, subscription.request) or subscription.cursor > turns.full_turn_samples
   }
+}
+
+// Publishes a burst in the rig's turns, with an event at every `period`th sample, while subscribers
+// take theirs. Returns how many were overrun. In a scene, the rig would give way after every line.
+fn overrun_by_burst(request: Str, subscribers: Size, period: Int, backlog: SampleCount) -> Int {
+  pack = Pack { cells: 48, temps: 48 }
+  samples = 4 * backlog + 100
+  with Feed = Buffer.new(history: 30, backlog: backlog),
+      turns.ShortTurns = turns.ShortTurnCount {},
+      turns.OverlapQueue = semaphore.Semaphore.new(1) {
+    outcomes = tasks.map_index(subscribers + 1, i => {
+      if i < subscribers {
+        return is_overrun(subscribe(request, pack), samples, backlog)
+      }
+
+      var turn = RigTurn { backlog }
+      for number in 0..samples {
+        var readings: List<Reading> = List.filled(96, 1_000_000_000)
+        readings.push(if number % period == 0 { 1 } else { 0 })
+        expect Feed.publish(Sample { number, time: 0, readings })
+        turn.after_sample(96 * " 1e9".size)  // No reading grows more as it's written out.
+      }
+
+      false
+    })
+
+    outcomes.count(was_overrun => was_overrun)
+  }
+}
+
+fn is_overrun(take subscription: Subscription, samples: Int, backlog: SampleCount) -> Bool {
+  var pace = Pace.new(subscription, backlog)
+  while subscription.cursor < samples {
+    expect feed.sample_added.wait_until(() => Feed.next_number() > subscription.cursor)
+    if Feed.get(subscription.cursor) is :dropped { return true }
+    _ = next_batch(edit subscription)
+    if subscription.cursor == Feed.next_number() {
+      pace.note_caught_up(subscription)
+    } else {
+      pace.wait_for_turn(subscription)
+    }
+  }
+
+  false
+}
+
+test "in a burst, the rig waits for large captures that don't overlap, or barely do" {
+  (window, period) = each(
+    ("before 0 after 999999", 2),
+    ("before 1 after 0", 2),
+    ("before 30 after 0", 31),
+    ("before 3 after 40", 2),
+  )
+  backlog = each(0, 10, 600)
+  expect overrun_by_burst("all {window} when above current 0", 2, period, backlog) == 0
+}
+
+test "in a burst, the rig leaves large overlapping captures behind, but not small ones" {
+  expect overrun_by_burst("all before 3 after 0 when above current 0", 2, 2, 600) == 2
+  expect overrun_by_burst("cell1 before 3 after 0 when above current 0", 2, 2, 600) == 0
 }
 
 test "a batch stays within 64 KiB, however its longest lines fall" {
