@@ -56,6 +56,11 @@ pub fn handle_connection(
     last protocol.parse_sample(_, used) returned parsed and parsed == sample and used == pack
   }
 
+  // A flood of input from a subscriber mustn't slow the rig, so others run after every read of it.
+  claim before Connection.read_some(_, _) {
+    after Connection.read_some returned _ { tasks.Tasks.sleep called }
+  }
+
   // Only catch_up moves a subscription on, so its claims cover all of a subscriber's samples.
   claim never uses Subscription.accept except [next_batch]
   claim never uses next_batch except [catch_up]
