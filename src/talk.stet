@@ -7,7 +7,7 @@ import ./feed { Feed }
 import ./pack { Pack, SampleCount }
 import ./protocol { Refusal }
 import ./subscription { Request, Subscription }
-import ./turns { Pace, RigTurn }
+import ./turns { Pace, RigTurn, give_way }
 import ./wording
 
 const max_line_size = 64 << 10  // Enough for a sample of the largest pack.
@@ -58,7 +58,7 @@ pub fn handle_connection(
 
   // A flood of input from a subscriber mustn't slow the rig, so others run after every read of it.
   claim before Connection.read_some(_, _) {
-    after Connection.read_some returned _ { tasks.Tasks.sleep called }
+    after Connection.read_some returned _ { give_way called }
   }
 
   // Only catch_up moves a subscription on, so its claims cover all of a subscriber's samples.
@@ -145,7 +145,7 @@ fn skip_blanks(edit connection: Connection) {
     fail Refusal { reason: "a connection has one subscription" }
   }
 
-  _ = tasks.sleep(0s)  // A flood of blanks mustn't slow the rig.
+  give_way()
 }
 
 // Sends whatever is due for the samples that have been published.
@@ -161,7 +161,7 @@ fn catch_up(edit connection: Connection, edit subscription: Subscription, edit p
 
   // The rig and the other subscribers get to run between any two batches.
   claim before next_batch(_) {
-    after next_batch(_) returned _ { turns.give_way called }
+    after next_batch(_) returned _ { give_way called }
   }
 
   published = Feed.next_number()
@@ -220,6 +220,7 @@ fn hang_up_on_subscriber(edit connection: Connection, refusal: Refusal) {
   Net.shutdown(connection.socket)
   loop {
     connection.mark_idle()
+    give_way()
     _ = connection.read_some(max_line_size)
   }
 }

@@ -90,7 +90,10 @@ fn Pace.priority(self, subscription: Subscription, published: Size) -> Priority 
   if is_far_behind and excess_repeats <= 0 { :urgent } else { :normal }
 }
 
-// Lets the other connections run. Only a shutdown cancels that.
-fn give_way() {
+// Lets the other connections run, and fails only in a shutdown. `tasks.yield_now` wouldn't do,
+// since it leaves each busy task a whole millisecond.
+pub fn give_way() {
+  claim tasks.Tasks.sleep called
+
   if tasks.sleep(0s) is not :woke { fail listener.EndReason.draining }
 }
