@@ -220,6 +220,30 @@ test "a capture says how much of its lead-up is missing" {
   })
 }
 
+// The rig is away for ten minutes in a dip, and is left connected after sample 3.
+fn capture_dip_across_outage() {
+  subscribe("ann", "cell1 before 2 after 1 when dip cell1 3 within 2")
+  expect send("rig", "rig\nsample 0 0 3.7 3.7 25 0\nsample 1 10 2.9 3.7 25 0\n") == greeting(0)
+  close("rig")
+  wait(10m)
+  expect send("rig", "rig\n") == greeting(2)
+  expect send("rig", "sample 2 600010 3.7 3.7 25 0\nsample 3 600020 3.7 3.7 25 0\n") == ""
+  expect receive("ann") == """
+    capture 2 first 0 last 3 missing 0
+    sample 0 0 3.7
+    sample 1 10 2.9
+    resumed 2
+    sample 2 600010 3.7
+    sample 3 600020 3.7
+    end
+
+    """
+}
+
+test "a capture shows where the rig was away" {
+  with_flags("--cells=2 --temps=1", capture_dip_across_outage)
+}
+
 test "a subscriber can't publish, or subscribe twice" {
   with_broker(() => {
     subscribe("ann", "all before 0 after 0 when above current 50")
