@@ -593,7 +593,8 @@ fn Hunt.firings(self, run: [Row], start: Int) -> List<Int> {
   firings
 }
 
-fn Hunt.transcript(self, run: [Row], start: Int) -> Text {
+// `connections` says which of the rig's connections each row came over.
+fn Hunt.transcript(self, run: [Row], connections: [Int], start: Int) -> Text {
   firings = @firings(run, start)
   var text = "", last = -1
   for fired in firings {
@@ -602,6 +603,10 @@ fn Hunt.transcript(self, run: [Row], start: Int) -> Text {
     last = fired + @after
     text.add("capture {fired} first {first} last {last} missing {@before - (fired - first)}\n")
     for number in first..min(last + 1, run.size) {
+      if number > 0 and connections[number] != connections[number - 1] {
+        text.add("resumed {number}\n")
+      }
+
       if number > fired and firings.has(number) { text.add("again {number}\n") }
       readings = columns(@shown).map(column => "{run[number][column]}")
       text.add("sample {number} {10 * number} {readings.join(" ")}\n")
@@ -624,12 +629,70 @@ test "subscribers hear what the model says" (
   later: [Row; 24],
 ) {
   hunts = drawn.map(hunt => hunt.made_valid())
+  connections = earlier.map(_ => 1) + later.map(_ => 2)
   with_flags("--cells=3 --temps=2 --history=4 --backlog=1000", () => {
     publish_rows(earlier)
     for i, hunt in hunts { subscribe("engineer-{i}", hunt.request()) }
     publish_rows(later)
     for i, hunt in hunts {
-      expect receive("engineer-{i}") == hunt.transcript(earlier + later[..], earlier.size)
+      expect receive("engineer-{i}")
+        == hunt.transcript(earlier + later[..], connections, earlier.size)
+    }
+  })
+}
+
+// What the rig does before it sends a row.
+type Interlude = nothing | pause | reconnect | reconnect_twice | refused_line
+data Step { interlude: Interlude, row: Row }
+
+// The rig's latest connection, and the one that each sample so far was sent over.
+type ModelRig { connection: Int = 0, connections: List<Int> = [] }
+
+fn ModelRig.name(self) -> Text { "rig-{@connection}" }
+
+fn ModelRig.connect(edit self) {
+  @connection += 1
+  expect send(@name(), "rig\n").starts_with("ok next {@connections.size} ")
+}
+
+fn ModelRig.reconnect(edit self) {
+  close(@name())
+  @connect()
+}
+
+fn ModelRig.play(edit self, step: Step) {
+  number = @connections.size
+  line = "sample {number} {10 * number} {step.row.map(reading => "{reading}").join(" ")}"
+  match step.interlude {
+    :nothing => {}
+    :pause => wait(30s)
+    :reconnect => @reconnect()
+    :reconnect_twice => for _ in 0..2 { @reconnect() }
+    :refused_line => {
+      expect_refusal(@name(), "{line} 0\n", "expected 6 readings, but got 7")
+      @reconnect()
+    }
+  }
+
+  expect send(@name(), "{line}\n") == ""
+  @connections.push(@connection)
+}
+
+test "subscribers hear what the model says, however the rig comes and goes" (
+  drawn: [Hunt; 4],
+  earlier: [Step; 3],
+  later: [Step; 12],
+) {
+  hunts = drawn.map(hunt => hunt.made_valid())
+  run = (earlier[..] + later[..]).map(step => step.row)
+  with_flags("--cells=3 --temps=2 --history=4 --backlog=1000", () => {
+    var rig = ModelRig {}
+    rig.connect()
+    for step in earlier { rig.play(step) }
+    for i, hunt in hunts { subscribe("engineer-{i}", hunt.request()) }
+    for step in later { rig.play(step) }
+    for i, hunt in hunts {
+      expect receive("engineer-{i}") == hunt.transcript(run, rig.connections, earlier.size)
     }
   })
 }
