@@ -4,9 +4,6 @@
 - **Should a subscriber that stops reading ever be cut off?** It couldn't be told, as rule 2 asks,
   so it keeps its place until it reads again or disconnects, like one that's only silent. A shutdown
   can't wait like that: it resets such a connection, which loses all that it hadn't received.
-- **Should a capture mark an outage of the rig?** The numbers carry on, so a capture or a dip can
-  span one and look whole. Only the times show it. The broker could instead add a line there, or end
-  the capture with an error.
 - **Should a new rig replace the old one?** A rig that loses power never closes its connection, so
   it's refused for up to a minute when it comes back. Letting it in would let anyone displace it.
 - **Who may connect?** SPEC.md doesn't mention sign-in, so there is none. Anyone who can reach the
@@ -28,6 +25,8 @@
    event is dropped for that: a subscriber whose overlapping captures need more than the broker can
    send falls behind, until it's told that it's too slow.
 9. A burst doesn't cut me off, if I read promptly and my captures don't overlap.
+10. Two neighboring samples in my capture have a `resumed` line between them exactly when they came
+    over different rig connections.
 
 ## Other rules
 - A trigger watches from the sample that its `ok` line names. Its lead-up can reach back before
@@ -38,7 +37,7 @@
   that passes it isn't a new event.
 - A dip that was under way at the first sample doesn't fire, since its length isn't known.
 - If the rig disconnects, subscriptions and open captures wait for it. Numbers carry on where they
-  stopped, so an outage shows only in the samples' times. A half-sent line is dropped.
+  stopped. A half-sent line is dropped.
 - Numbers start again from 0 when the broker restarts.
 - Readings and levels lie within a billion of zero, and one with more than six decimal places is
   refused and not rounded. Readings are sent without trailing zeros.

@@ -80,8 +80,14 @@ lasts until that level too.
 |-|-|
 | `capture N first A last B missing M` | The trigger fired at sample N, and samples A to B follow. The lead-up is M short of `before` |
 | `sample NUMBER TIME READING…` | One sample of the subscribed channels |
+| `resumed N` | Sample N was the first over a new connection of the rig. It comes next, after any `again N` |
 | `again N` | The trigger fired again at sample N, which comes next in this capture |
 | `end` | The capture is whole. One that stops without this was cut short |
+
+The broker can't know whether readings were lost, so every reconnection is marked, however brief,
+and a pause on an open connection isn't. A dip's length is counted straight across either, in
+samples, as are lead-ups and `missing`. Every capture that holds a marked sample has one `resumed`
+line for it, even if it's the capture's first. Sample 0 is never marked.
 
 A subscriber that needs a sample which has left the buffer gets `error too slow: …`. That can also
 happen if the rig keeps sending faster than the broker can pass its samples on. It can come straight

@@ -87,7 +87,7 @@ fn subscribe(connection: Str, request: Str) {
 }
 
 // Connects a rig, and publishes a sample for each line of readings. Its time is 10 times its
-// number.
+// number. Each call is a new connection, so a capture marks the first of these samples.
 fn publish(lines: [Str]) {
   reply = send("rig", "rig\n")
   first = reply.words().get(2)?.to_int() else panic("the rig was refused")
@@ -110,15 +110,17 @@ test "a subscriber hears nothing, then the lead-up, then live readings, then not
     expect receive("ann") == """
       capture 3 first 1 last 5 missing 0
       sample 1 10 2 3.71
+      resumed 2
       sample 2 20 3 3.72
+      resumed 3
       sample 3 30 80 3.6
 
       """
 
     publish(["3.5 3.7 25 81"])
-    expect receive("ann") == "sample 4 40 81 3.5\n"
+    expect receive("ann") == "resumed 4\nsample 4 40 81 3.5\n"
     publish(["3.4 3.7 25 82", "3.3 3.7 25 83"])
-    expect receive("ann") == "sample 5 50 82 3.4\nend\n"
+    expect receive("ann") == "resumed 5\nsample 5 50 82 3.4\nend\n"
     publish(["3.3 3.7 25 84"])
     expect receive("ann") == ""
   })
@@ -148,6 +150,7 @@ test "a brief dip in any cell is captured as it ends, and a long sag isn't" {
     expect receive("ann") == """
       capture 7 first 4 last 7 missing 0
       sample 4 40 3.7 3.7
+      resumed 5
       sample 5 50 3.7 2.8
       sample 6 60 3.7 2.9
       sample 7 70 3.7 3
@@ -216,7 +219,7 @@ test "a capture says how much of its lead-up is missing" {
 
     // By now the limit is --history.
     publish(["3 3 25 0", "3 3 25 0", "3 3 25 0", "3 3 25 0", "3 3 25 51"])
-    expect receive("ann").starts_with("capture 6 first 2 last 6 missing 6\nsample 2 ")
+    expect receive("ann").starts_with("capture 6 first 2 last 6 missing 6\nresumed 2\nsample 2 ")
   })
 }
 
@@ -466,7 +469,8 @@ test "a subscriber that leaves in the middle of a capture spoils nobody else's" 
 
     expect replies[0] == ""
     expect replies[1]
-      == "capture 0 first 0 last 10009 missing 0\n{sample_lines(0, 10_009, current: 51)}end\n"
+      == "capture 0 first 0 last 10009 missing 0\n{sample_lines(0, 9999, current: 51)}"
+        + "resumed 10000\n{sample_lines(10_000, 10_009, current: 51)}end\n"
   })
 }
 

@@ -13,7 +13,12 @@ pub type SampleNumber = Int where 0 <= it <= 10_000_000_000_000_000
 pub type SampleCount = Int where 0 <= it <= 1_000_000_000
 
 // A reading of every channel at one moment. The time is the rig's own, and is only passed on.
-pub data Sample { number: SampleNumber, time: Int, readings: List<Reading> }
+pub data Sample {
+  number: SampleNumber,
+  time: Int,
+  readings: List<Reading>,
+  is_resumed: Bool = false,  // The sample before it came over another of the rig's connections.
+}
 
 // Positions in a sample's readings.
 pub type Channels = List<Size> where it.size > 0

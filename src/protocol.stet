@@ -164,6 +164,7 @@ pub fn add_message(edit output: Text, message: Message, channels: Channels) {
   match message {
     :begin(Window { fired_at, first, last, missing }) =>
       output.add("capture {fired_at} first {first} last {last} missing {missing}\n")
+    :resumed(number) => output.add("resumed {number}\n")
     :again(number) => output.add("again {number}\n")
     :sample(sample) => add_sample(edit output, sample.value, channels)
     :end => output.add("end\n")

@@ -15,7 +15,8 @@ pub data Window { fired_at: Size, first: Size, last: Size, missing: Size }
 
 pub type Message =
   | begin(Window)
-  | again(Size)  // The trigger has fired again within a capture, at the sample that follows.
+  | resumed(Size)  // The rig had reconnected before the sample that follows.
+  | again(Size)    // The trigger has fired again within a capture, at the sample that follows.
   | sample(Frozen<Sample>)
   | end
 
@@ -76,10 +77,14 @@ pub fn Subscription.accept(edit self, sample: Frozen<Sample>) -> List<Message> {
     match message {
       :begin(window) => window == window_around(sample.number, @request, @history)
       :sample(sent) => sent.value == sample.value
-      :again(number) => number == sample.number
+      :resumed(number) | :again(number) => number == sample.number
       :end => true
     }
   }
+
+  // A marked sample is always sent with one `resumed`, which comes first, and no other has any.
+  spec is_marked = sample.is_resumed and result.any(message => message is :sample(_))
+  claim every at, message in result { (message is :resumed(_)) == (is_marked and at == 0) }
 
   // Within a capture, no sample is held back.
   claim if old @capture is not none { result.any(message => message is :sample(_)) }
@@ -93,6 +98,7 @@ pub fn Subscription.accept(edit self, sample: Frozen<Sample>) -> List<Message> {
 
   var messages = List<Message>()
   if @capture is some(capture) {
+    if sample.is_resumed { messages.push(:resumed(sample.number)) }
     if fires { messages.push(:again(sample.number)) }
     messages.push(:sample(sample))
     if sample.number < @unsent { @repeats += 1 } else { @unsent = sample.number + 1 }
@@ -153,7 +159,8 @@ spec fn progress(messages: [Message]) -> Progress {
   message = messages.last() else return :between_captures
   match (progress(messages[..messages.size - 1]), message) {
     (:between_captures, :begin(window)) => :in_capture(window.first, window.last)
-    (:in_capture(next, last), :again(number)) if number == next => :in_capture(next, last)
+    (:in_capture(next, last), :resumed(number) | :again(number)) if number == next =>
+      :in_capture(next, last)
     (:in_capture(next, last), :sample(sample)) if sample.number == next and next <= last =>
       :in_capture(next + 1, last)
     (:in_capture(next, last), :end) if next == last + 1 => :between_captures

@@ -16,6 +16,7 @@ fn heard(
     for message in subscription.accept(Frozen.of(sample)) {
       description.add(match message {
         :begin(window) => "[missing {window.missing}:"
+        :resumed(_) => " resumed"
         :again(_) => " again"
         :sample(sent) => " {sent.number}"
         :end => "]"

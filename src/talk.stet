@@ -56,6 +56,9 @@ pub fn handle_connection(
     last protocol.parse_sample(_, used) returned parsed and parsed == sample and used == pack
   }
 
+  // The feed counts each of these as another connection, and marks its first sample.
+  claim Feed.attach_rig.calls.size <= 1
+
   // A flood of input from a subscriber mustn't slow the rig, so others run after every read of it.
   claim before Connection.read_some(_, _) {
     after Connection.read_some returned _ { give_way called }

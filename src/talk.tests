@@ -106,6 +106,7 @@ test "a batch stays within 64 KiB, however its longest lines fall" {
   with Feed = Buffer.new(history: 30, backlog: 1000) {
     readings: List<Reading> = List.filled(pack.channel_count(), -999_999_999.999999)
     for number in 0..min(1000, 4000 / sensors) {
+      _rig = Feed.attach_rig()  // This gives every sample but the first a `resumed` line.
       expect Feed.publish(Sample { number, time: Int.min_value(), readings })
     }
 

@@ -9,6 +9,7 @@ pub spec fn lines(messages: [Message], channels: [Size]) -> [u8] {
 pub spec fn message_line(message: Message, channels: [Size]) -> [u8] {
   match message {
     :begin(window) => "capture {window.fired_at} first {window.first} last {window.last} missing {window.missing}\n".bytes
+    :resumed(number) => "resumed {number}\n".bytes
     :again(number) => "again {number}\n".bytes
     :sample(sample) => sample_line(sample.value, channels)
     :end => "end\n"
