@@ -247,6 +247,61 @@ test "a capture shows where the rig was away" {
   with_flags("--cells=2 --temps=1", capture_dip_across_outage)
 }
 
+test "a rig takes over from one that has gone silent, and captures show each change" {
+  with_flags("--cells=2 --temps=1", () => {
+    capture_dip_across_outage()
+    expect send("bob", "subscribe cell1 before 3 after 0 when above current 50\n")
+      == "ok next 4 channels cell1\n"
+    close("rig")
+    publish([])
+    expect send("old", "rig takeover\n") == greeting(4)
+    expect send("old", "sample 4 700000 3.6 3.7 25 60\n") == ""
+    expect receive("ann") == ""
+    expect receive("bob") == """
+      capture 4 first 1 last 4 missing 0
+      sample 1 10 2.9
+      resumed 2
+      sample 2 600010 3.7
+      sample 3 600020 3.7
+      resumed 4
+      sample 4 700000 3.6
+      end
+
+      """
+    close("bob")
+
+    expect send("old", "sample 5 700010 3.6 3.7 25 1") == ""
+    expect_refusal("plain", "rig\n", "another rig is connected")
+    expect send("wordy", "rig takeover now\n").starts_with("error ")
+    expect receive("old") == ""
+    expect send("new", "rig takeover\n") == greeting(5)
+    expect_refusal("old", "", "another rig took over")
+    _ = send("old", "\n")
+    close("old")
+    wait(10s)
+    expect_refusal("later", "rig\n", "another rig is connected")
+
+    expect send("cy", "subscribe current before 0 after 3 when above current 50\n")
+      == "ok next 5 channels current\n"
+    expect send("new", "sample 5 800000 3.6 3.7 25 60\nsample 6 800010 3.6 3.7 25 0\n") == ""
+    close("new")
+    expect send("new", "rig\n") == greeting(7)
+    expect send("new", "sample 7 900000 3.6 3.7 25 60\nsample 8 900010 3.6 3.7 25 60\n") == ""
+    expect receive("cy") == """
+      capture 5 first 5 last 8 missing 0
+      resumed 5
+      sample 5 800000 60
+      sample 6 800010 0
+      resumed 7
+      again 7
+      sample 7 900000 60
+      sample 8 900010 60
+      end
+
+      """
+  })
+}
+
 test "a subscriber can't publish, or subscribe twice" {
   with_broker(() => {
     subscribe("ann", "all before 0 after 0 when above current 50")
