@@ -57,6 +57,33 @@ test "of several rigs that connect at once, one gets in" {
   })
 }
 
+test "of several rigs that take over as another publishes, one is left, and no number is lost" {
+  with_broker(() => {
+    expect send("old", "rig\n") == greeting(0)
+    names = ["old", "first", "second"]
+    replies = simulate(only: [], () => tasks.map(names, name => {
+      send(name, if name == "old" { sample_lines(0, 3, current: 0) } else { "rig takeover\n" })
+    }))
+
+    // The old rig can't publish after either greeting, so both name the same sample.
+    next = replies[1].words().get(2)?.to_int() else panic("the takeover was refused")
+    heard = List.filled_by(3, i => replies[i] + receive(names[i]))
+    (winner, loser) = if heard[1] == greeting(next) { (1, 2) } else { (2, 1) }
+    expect heard[0] == "error another rig took over\n"
+    expect heard[loser] == greeting(next) + "error another rig took over\n"
+    expect heard[winner] == greeting(next)
+
+    subscribe("ann", "all before {next} after 0 when above current 50")
+    expect send(names[winner], sample_lines(next, next, current: 51)) == ""
+    expect receive("ann")
+      == "capture {next} first 0 last {next} missing 0\n"
+        + sample_lines(0, next - 1, current: 0)
+        + (if next > 0 { "resumed {next}\n" } else { "" })
+        + sample_lines(next, next, current: 51)
+        + "end\n"
+  })
+}
+
 test "blank lines keep a rig connected, and a silent one gives up its place" {
   with_broker(() => {
     expect send("rig", "rig\n") == greeting(0)
@@ -701,7 +728,7 @@ test "subscribers hear what the model says" (
 }
 
 // What the rig does before it sends a row.
-type Interlude = nothing | pause | reconnect | reconnect_twice | refused_line
+type Interlude = nothing | pause | reconnect | reconnect_twice | refused_line | takeover(Small)
 data Step { interlude: Interlude, row: Row }
 
 // The rig's latest connection, and the one that each sample so far was sent over.
@@ -709,9 +736,9 @@ type ModelRig { connection: Int = 0, connections: List<Int> = [] }
 
 fn ModelRig.name(self) -> Text { "rig-{@connection}" }
 
-fn ModelRig.connect(edit self) {
+fn ModelRig.connect(edit self, first_line: Str = "rig") {
   @connection += 1
-  expect send(@name(), "rig\n").starts_with("ok next {@connections.size} ")
+  expect send(@name(), "{first_line}\n").starts_with("ok next {@connections.size} ")
 }
 
 fn ModelRig.reconnect(edit self) {
@@ -730,6 +757,16 @@ fn ModelRig.play(edit self, step: Step) {
     :refused_line => {
       expect_refusal(@name(), "{line} 0\n", "expected 6 readings, but got 7")
       @reconnect()
+    }
+    :takeover(thirds) => {
+      // The old rig has sent that much of a different sample, and sends the rest too late.
+      old_rig = @name()
+      stale = "sample {number} -1 9 9 9 9 9 9"
+      cut = stale.size * thirds / 3
+      expect send(old_rig, stale[..cut]) == ""
+      @connect("rig takeover")
+      expect_refusal(old_rig, "{stale[cut..]}\n", "another rig took over")
+      close(old_rig)
     }
   }
 

@@ -39,6 +39,17 @@ read -r -t 30 reply <&"$rig"
 echo "the rig was told: $reply"
 test "$reply" = 'ok next 0 channels cell1 temp1 current'
 
+# It loses power many times, and each of its dead connections stays open.
+for _ in {1..20}; do
+  dead=$rig
+  exec {rig}<>"/dev/tcp/127.0.0.1/$PORT"
+  echo 'rig takeover' >&"$rig"
+  read -r -t 1 reply <&"$rig"
+  test "$reply" = 'ok next 0 channels cell1 temp1 current'
+  read -r -t 30 reply <&"$dead"
+  test "$reply" = 'error another rig took over'
+done
+
 echo 'sample 0 0 3.7 25 2' >&"$rig"
 for client in "${subscribers[@]}"; do
   test "$(timeout 30 head -n 3 <&"$client")" = $'capture 0 first 0 last 0 missing 0\nsample 0 0 2\nend'
