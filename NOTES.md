@@ -4,8 +4,6 @@
 - **Should a subscriber that stops reading ever be cut off?** It couldn't be told, as rule 2 asks,
   so it keeps its place until it reads again or disconnects, like one that's only silent. A shutdown
   can't wait like that: it resets such a connection, which loses all that it hadn't received.
-- **Should a new rig replace the old one?** A rig that loses power never closes its connection, so
-  it's refused for up to a minute when it comes back. Letting it in would let anyone displace it.
 - **Who may connect?** SPEC.md doesn't mention sign-in, so there is none. Anyone who can reach the
   port can subscribe, and can act as the rig while no rig is connected.
 - **Should history survive a restart?** SPEC.md speaks only of a buffer, so nothing is saved.
@@ -27,6 +25,7 @@
 9. A burst doesn't cut me off, if I read promptly and my captures don't overlap.
 10. Two neighboring samples in my capture have a `resumed` line between them exactly when they came
     over different rig connections.
+11. Only one rig publishes at a time, and a takeover never skips or repeats a number.
 
 ## Other rules
 - A trigger watches from the sample that its `ok` line names. Its lead-up can reach back before

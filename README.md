@@ -49,13 +49,18 @@ answered by `ok next NUMBER channels NAME…`, which gives the next sample's num
 the readings. Anything that's refused gets `error REASON`, and the connection is closed.
 
 ### The rig
-    rig
+    rig [takeover]
     sample NUMBER TIME READING…
 
 There's one rig at a time, and its samples get no reply. Each has the next number, so a rig that
 reconnects can't skip or repeat one. TIME is a whole number in any unit, and is passed on unchanged.
 A reading has at most six decimal places. A rig that's silent for a minute is disconnected, so one
 that pauses should send blank lines.
+
+Plain `rig` is refused while a rig is connected. `rig takeover` is accepted either way, so a rig that
+lost power needn't wait for its dead connection to time out. The old connection gets
+`error another rig took over`. Nothing more from it is published, even if it had been sent already,
+so the new rig carries on from the number in its `ok`.
 
 ### A subscriber
     subscribe CHANNELS before COUNT after COUNT when TRIGGER

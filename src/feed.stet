@@ -8,9 +8,12 @@ import ./pack { Pack, Sample, SampleCount }
 
 pub const sample_added = tasks.Notify.new()
 
-pub shared port Feed = Buffer { attach_rig, detach_rig, publish, next_number, get }
+pub shared port Feed = Buffer { attach_rig, detach_rig, is_rig, publish, next_number, get }
 
 type Capacity = Int where 1 <= it <= 2_000_000_001  // A history, a sample and a backlog.
+
+// Tells one rig connection from another, and wakes it when it's displaced.
+pub type RigKey = tasks.Notify
 
 // Each rig connection that's let in gets the next number.
 spec data ConnectionId { number: Int }
@@ -19,7 +22,7 @@ pub type Buffer {
   pub readonly capacity: Capacity,
   samples: Deque<Frozen<Sample>> = Deque(),  // Oldest first.
   pub readonly count: Size = 0,              // How many have ever been published.
-  has_rig: Bool = false,
+  rig: RigKey? = none,
   is_rig_new: Bool = false,  // A rig has connected since the latest sample.
   published: ProofOnly<List<Sample>> = proof_only([]),
   connection: ProofOnly<ConnectionId> = proof_only(ConnectionId { number: 0 }),  // The latest.
@@ -60,20 +63,37 @@ pub fn Buffer.new(history: SampleCount, backlog: SampleCount) -> Buffer {
 pub fn Buffer.full_size(self, pack: Pack) -> Int { @capacity * (160 + 10 * pack.channel_count()) }
 
 // However the rig's connection ends, dropping this lets the next rig in.
-pub unique type Rig {} cleanup Feed.detach_rig()
+pub unique type Rig { pub readonly key: RigKey } cleanup Feed.detach_rig(key)
 
-// Returns none if there's a rig already, since two would interleave their samples.
-pub fn Buffer.attach_rig(edit self) -> Rig? {
-  claim @connection.number - old @connection.number == if result is none { 0 } else { 1 }
+// Two rigs would interleave their samples. So if there's one already, a takeover displaces it, and
+// any other newcomer gets none.
+pub fn Buffer.attach_rig(edit self, is_takeover: Bool) -> Rig? {
+  claim (result is none) == (old @rig is not none and not is_takeover)
+  claim match result {
+    none => @rig == old @rig and @connection == old @connection
+    some(rig) => @rig == rig.key and @connection.number == old @connection.number + 1
+  }
 
-  if @has_rig { return none }
-  @has_rig = true
+  if @rig is some(displaced) {
+    if not is_takeover { return none }
+    displaced.wake_all()
+  }
+
+  key = tasks.Notify.new()
+  @rig = key
   @is_rig_new = true
   @connection = proof_only(ConnectionId { number: @connection.number + 1 })
-  Rig {}
+  Rig { key }
 }
 
-pub fn Buffer.detach_rig(edit self) { @has_rig = false }
+pub fn Buffer.detach_rig(edit self, key: RigKey) {
+  // A displaced rig doesn't free its successor's place.
+  claim @rig == if old @rig == key { none } else { old @rig }
+
+  if @is_rig(key) { @rig = none }
+}
+
+pub fn Buffer.is_rig(self, key: RigKey) -> Bool { @rig == key }
 
 pub fn Buffer.next_number(self) -> Size {
   claim result == @published.size
@@ -82,9 +102,9 @@ pub fn Buffer.next_number(self) -> Size {
 }
 
 // Adds a sample, and drops the oldest if the buffer is full. Returns false, and adds nothing, if
-// the sample would leave a gap or repeat a number.
-pub fn Buffer.publish(edit self, take sample: Sample) -> Bool {
-  claim result == (old sample.number == old @count)
+// the sample isn't from the present rig, or would leave a gap or repeat a number.
+pub fn Buffer.publish(edit self, sender: RigKey, take sample: Sample) -> Bool {
+  claim result == (old @rig == sender and old sample.number == old @count)
   claim @published
     == if result {
       old @published + [Sample { ..old sample, is_resumed: @published[old @count].is_resumed }]
@@ -94,7 +114,7 @@ pub fn Buffer.publish(edit self, take sample: Sample) -> Bool {
 
   claim if result { @came_over == old @came_over + [old @connection] }
 
-  if sample.number != @count { return false }
+  if not @is_rig(sender) or sample.number != @count { return false }
   sample.is_resumed = @is_rig_new and @count > 0
   @is_rig_new = false
   @came_over = proof_only(@came_over + [@connection])

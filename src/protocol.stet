@@ -10,20 +10,22 @@ const trigger_usage =
 // Why a client's session can't go on. The client is told, and then disconnected.
 pub data Refusal { reason: Text }
 
-pub type Role = rig | subscriber(Request)
+pub type Role = rig(is_takeover: Bool) | subscriber(Request)
 
 // Reads a connection's first line.
 pub fn parse_role(line: Str, pack: Pack) -> Role {
   claim if succeeds {
     match result {
-      :rig => line.words().list() == ["rig"]
+      :rig(false) => line.words().list() == ["rig"]
+      :rig(true) => line.words().list() == ["rig", "takeover"]
       :subscriber(request) => spells_request(line.words().list(), request, pack)
     }
   }
 
   words = line.words().list()
   match words {
-    ["rig"] => :rig
+    ["rig"] => :rig(is_takeover: false)
+    ["rig", "takeover"] => :rig(is_takeover: true)
     ["subscribe", channels, "before", before, "after", after, "when", ..] => :subscriber(Request {
       channels: parse_channels(channels, pack),
       before: parse_count(before),

@@ -105,7 +105,7 @@ fn answer(line: Str, pack: Pack) -> Text {
   }
 
   match parse_role(line, pack) {
-    :rig => rig_greeting(0, pack)
+    :rig(_) => rig_greeting(0, pack)
     :subscriber(request) => subscriber_greeting(0, request.channels, pack)
   }
 }

@@ -3,7 +3,7 @@ import net
 import semaphore
 import tasks
 import server/listener { Connection }
-import ./feed { Feed }
+import ./feed { Feed, RigKey }
 import ./pack { Pack, SampleCount }
 import ./protocol { Refusal }
 import ./subscription { Request, Subscription }
@@ -52,8 +52,12 @@ pub fn handle_connection(
       and used == pack
   }
 
-  claim before Feed.publish(sample) {
+  claim before Feed.publish(_, sample) {
     last protocol.parse_sample(_, used) returned parsed and parsed == sample and used == pack
+  }
+
+  claim before Feed.attach_rig(is_takeover) {
+    last protocol.parse_role returned :rig(asked) and asked == is_takeover
   }
 
   // The feed counts each of these as another connection, and marks its first sample.
@@ -71,7 +75,7 @@ pub fn handle_connection(
   {
     connection.mark_idle()
     match protocol.parse_role(connection.read_line(max_line_size).utf8_lossy(), pack) {
-      :rig => serve_rig(edit connection, pack, backlog)
+      :rig(is_takeover) => serve_rig(edit connection, is_takeover, pack, backlog)
       :subscriber(request) => semaphore.with_permit(SubscriberPlaces, timeout: 0s, () => {
         serve_subscriber(edit connection, request, pack, history, backlog) catch Refusal(refusal) {
           hang_up_on_subscriber(edit connection, refusal)
@@ -85,20 +89,41 @@ pub fn handle_connection(
   }
 }
 
-fn serve_rig(edit connection: Connection, pack: Pack, backlog: SampleCount) {
-  _rig = Feed.attach_rig() else fail Refusal { reason: "another rig is connected" }
+fn serve_rig(edit connection: Connection, is_takeover: Bool, pack: Pack, backlog: SampleCount) {
+  claim before Feed.publish(sender, _) {
+    any Feed.attach_rig(_) returned some(own) { sender == own.key }
+  }
+
+  rig = Feed.attach_rig(is_takeover) else fail Refusal { reason: "another rig is connected" }
   connection.send(protocol.rig_greeting(Feed.next_number(), pack))
   var turn = RigTurn { backlog }
   loop {
     connection.mark_idle()
-    line = connection.read_line(max_line_size).utf8_lossy()
+    line = read_rig_line(edit connection, rig.key).utf8_lossy()
     if line.is_blank() { continue }  // This is how a paused rig stays connected.
-    if not Feed.publish(protocol.parse_sample(line, pack)) {
+    if not Feed.publish(rig.key, protocol.parse_sample(line, pack)) {
       fail Refusal { reason: "expected sample {Feed.next_number()}" }
     }
 
     turn.after_sample(line.size)
   }
+}
+
+// Fails as soon as the rig is displaced, whatever it has sent. `read_line_or` could wait for that
+// too, but in a burst it gives way so often that busy subscribers would slow the rig.
+fn read_rig_line(edit connection: Connection, key: RigKey) -> List<u8> {
+  refuse_if_displaced(key)
+  line = tasks.cancel_on_wake(key, () => connection.read_line(max_line_size)) catch reason {
+    refuse_if_displaced(key)
+    fail reason
+  }
+
+  refuse_if_displaced(key)
+  line
+}
+
+fn refuse_if_displaced(key: RigKey) {
+  if not Feed.is_rig(key) { fail Refusal { reason: "another rig took over" } }
 }
 
 // Each subscriber's own task runs its trigger and writes to its socket, so the rig never waits for

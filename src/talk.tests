@@ -8,12 +8,17 @@ fn subscribe(words: Str, pack: Pack = Pack { cells: 1, temps: 1 }) -> Subscripti
   Subscription.new(request, history: 30, start: 0)
 }
 
+fn new_rig() -> feed.Rig {
+  Feed.attach_rig(is_takeover: true) else panic("a takeover is accepted")
+}
+
 // The work that a subscriber does in one go, if it's behind by this many samples with no event.
 fn steps_for_one_batch(behind: Size) -> Int {
   var subscription = subscribe("all before 0 after 0 when above all 9")
   with Feed = Buffer.new(history: 30, backlog: 50_000) {
+    rig = new_rig()
     for number in 0..behind {
-      expect Feed.publish(Sample { number, time: 0, readings: [1, 2, 3] })
+      expect Feed.publish(rig.key, Sample { number, time: 0, readings: [1, 2, 3] })
     }
 
     steps_of(() => { _ = next_batch(edit subscription) })
@@ -29,9 +34,10 @@ test "a subscriber's batch covers more than the rig's turn, unless it fills a wr
   gap = each(2, 10, 100)
   var subscription = subscribe("current before {before} after 0 when above current 0")
   with Feed = Buffer.new(history: 30, backlog: 2000) {
+    rig = new_rig()
     for number in 0..2000 {
       current: Reading = if number % gap == 0 { 1 } else { 0 }
-      expect Feed.publish(Sample { number, time: 0, readings: [0, 0, current] })
+      expect Feed.publish(rig.key, Sample { number, time: 0, readings: [0, 0, current] })
     }
 
     batch = next_batch(edit subscription)
@@ -52,11 +58,12 @@ fn overrun_by_burst(request: Str, subscribers: Size, period: Int, backlog: Sampl
         return is_overrun(subscribe(request, pack), samples, backlog)
       }
 
+      rig = new_rig()
       var turn = RigTurn { backlog }
       for number in 0..samples {
         var readings: List<Reading> = List.filled(96, 1_000_000_000)
         readings.push(if number % period == 0 { 1 } else { 0 })
-        expect Feed.publish(Sample { number, time: 0, readings })
+        expect Feed.publish(rig.key, Sample { number, time: 0, readings })
         turn.after_sample(96 * " 1e9".size)  // No reading grows more as it's written out.
       }
 
@@ -106,8 +113,8 @@ test "a batch stays within 64 KiB, however its longest lines fall" {
   with Feed = Buffer.new(history: 30, backlog: 1000) {
     readings: List<Reading> = List.filled(pack.channel_count(), -999_999_999.999999)
     for number in 0..min(1000, 4000 / sensors) {
-      _rig = Feed.attach_rig()  // This gives every sample but the first a `resumed` line.
-      expect Feed.publish(Sample { number, time: Int.min_value(), readings })
+      rig = new_rig()  // This gives every sample but the first a `resumed` line.
+      expect Feed.publish(rig.key, Sample { number, time: Int.min_value(), readings })
     }
 
     expect 32 << 10 < next_batch(edit subscription).size <= 64 << 10
