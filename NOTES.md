@@ -1,14 +1,9 @@
 # Notes
 
 ## Open questions
-- **Should a subscriber that stops reading ever be cut off?** It couldn't be told, as rule 2 asks,
-  so it keeps its place until it reads again or disconnects, like one that's only silent. A shutdown
-  can't wait like that: it resets such a connection, which loses all that it hadn't received.
-- **Who may connect?** SPEC.md doesn't mention sign-in, so there is none. Anyone who can reach the
-  port can subscribe, and can act as the rig while no rig is connected.
-- **Should history survive a restart?** SPEC.md speaks only of a buffer, so nothing is saved.
-- **What if a trigger fires again during its own capture?** The capture marks that sample and ends
-  where it said it would. It isn't extended, and no second capture starts.
+- **Which gives way when rules 8 and 9 clash?** If captures that don't overlap need more than the
+  broker can send, it can't tell that from a burst. It keeps rule 9, and slows the rig. That includes
+  the first lead-ups of noisy triggers, if very many fire together. README.md has the loads.
 
 ## Rules that must always hold
 1. I hear no readings until my trigger fires, and none after its capture ends.
@@ -28,6 +23,11 @@
 11. Only one rig publishes at a time, and a takeover never skips or repeats a number.
 
 ## Other rules
+- There's no sign-in. Anyone who can reach the port can subscribe, or take over as the rig.
+- Nothing is saved, so history doesn't survive a restart, and numbers start again from 0.
+- A firing within a capture is marked. It doesn't extend that capture or start another.
+- A subscriber that stops reading keeps its place until it reads again or disconnects. A shutdown may
+  reset it, which loses all that it hadn't received.
 - A trigger watches from the sample that its `ok` line names. Its lead-up can reach back before
   that, but an earlier event doesn't fire it.
 - A trigger keeps watching during its capture, so it can rearm there. Two captures that are close
@@ -37,7 +37,6 @@
 - A dip that was under way at the first sample doesn't fire, since its length isn't known.
 - If the rig disconnects, subscriptions and open captures wait for it. Numbers carry on where they
   stopped. A half-sent line is dropped.
-- Numbers start again from 0 when the broker restarts.
 - Readings and levels lie within a billion of zero, and one with more than six decimal places is
   refused and not rounded. Readings are sent without trailing zeros.
 - A count is at most a billion, and a request or a sample at most 64 KiB. A list can't name a
@@ -48,6 +47,8 @@
   refused, even before the line ends.
 - After a subscriber's `error`, the broker closes only its sending side, so that nothing unread is
   lost. The connection keeps its place until the subscriber closes it too.
+- Captures count as overlapping once a subscriber has been sent over one repeated sample for every
+  ten new ones that its trigger has watched, since it last caught up.
 - A shutdown doesn't wait for the rig. Samples that are read after it begins may reach nobody.
 - Subscribers can have all but four of the broker's places, so that the rig can always reconnect.
 - The broker doesn't start if its full buffer wouldn't fit in memory, or if it has no place for a

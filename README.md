@@ -7,8 +7,8 @@ readings from just before and after the event.
     stet build
     tmp/main --listen 127.0.0.1:9000 --cells 2 --temps 1
 
-That pack's channels are `cell1`, `cell2`, `temp1` and `current`. There's no sign-in, so listen only
-on a network that you trust. Nothing is saved.
+That pack's channels are `cell1`, `cell2`, `temp1` and `current`. There's no sign-in, and anyone
+can take over as the rig, so listen only on a network that you trust. Nothing is saved.
 
 | Option | Meaning |
 |-|-|
@@ -85,7 +85,7 @@ lasts until that level too.
 |-|-|
 | `capture N first A last B missing M` | The trigger fired at sample N, and samples A to B follow. The lead-up is M short of `before` |
 | `sample NUMBER TIME READING…` | One sample of the subscribed channels |
-| `resumed N` | Sample N was the first over a new connection of the rig. It comes next, after any `again N` |
+| `resumed N` | Sample N, which follows, was the first over a new rig connection. Any `again N` comes between |
 | `again N` | The trigger fired again at sample N, which comes next in this capture |
 | `end` | The capture is whole. One that stops without this was cut short |
 
@@ -95,17 +95,50 @@ samples, as are lead-ups and `missing`. Every capture that holds a marked sample
 line for it, even if it's the capture's first. Sample 0 is never marked.
 
 A subscriber that needs a sample which has left the buffer gets `error too slow: …`. That can also
-happen if the rig keeps sending faster than the broker can pass its samples on. It can come straight
+happen to one that reads promptly, if its captures overlap, as described below. It can come straight
 after a `capture` line, if that lead-up has gone.
 
 A subscriber may stop reading for any time. When it reads again, it gets the rest of its captures or
 that error. But if the broker is shut down meanwhile, the connection is reset without a message.
+
+## Under load
+The broker runs on one core. There's no holdoff or quota, and no event is dropped. A noisy trigger
+with a long lead-up gets the same samples again and again, and subscribers that fall behind for that
+reason share what time the others leave. If that isn't enough, they end with `error too slow: …`.
+
+These were measured over loopback on a four-core machine, with `--cells 96 --temps 8`, six decimal
+places and the default buffer. Each noisy subscriber had `all before 10000 after 10`, and an event at
+every 20th sample. The broker sent about 500 MB a second in all.
+
+| Noisy subscribers | The rig's samples a second | The longest delay of another engineer's small capture |
+|-|-|-|
+| 3 | 5,000 | 2 ms |
+| 30 | 1,000 | 5 ms |
+| 30 | 20,000 | 10 ms |
+| 100 | 5,000 | 30 ms |
+| 200 | 5,000 | 2.2 s during their first lead-ups, and then 1 ms |
+
+What still slows the rig:
+- Captures that don't overlap, if together they need more than the broker can send. Once such a
+  subscriber is a quarter of `--backlog` behind, the rig is slowed so that it isn't cut off. That
+  happened with the 200 first lead-ups above, and can when many stalled subscribers read again at
+  once. At 5,000 samples a second, 120 endless captures of `all` just fitted.
+- Any other work, if the rig sends as fast as it can. Alone, it reached 350,000 samples a second.
+  That fell to 160,000 beside one noisy subscriber, 60,000 beside thirty, and 150,000 beside ten that
+  sent blank lines nonstop.
+
+The rig never waits for a subscriber's socket. So `--backlog` has to cover all that the rig may send
+while a reader pauses, which in a burst is hundreds of samples each millisecond.
 
 ## What's proved and what's tested
 Proved:
 - A subscription that's accepted has exactly the channels, counts and trigger that its line names,
   and a sample has exactly the readings that its line lists.
 - The buffer takes samples only in order, returns each as it was published, and drops none early.
+- It takes them only from the latest rig connection to be let in. Only `rig takeover` displaces a
+  rig, and one that's been displaced can't free its successor's place.
+- A sample is marked exactly when the one before it came over a different rig connection. A capture
+  sends `resumed` for each marked sample and no other, ahead of any `again`.
 - A subscriber whose trigger is at most `--backlog` samples behind finds the sample that it needs,
   even at the start of a lead-up as long as `--history`.
 - A trigger looks at each sample once, from the next to be published on, and is reported
@@ -115,23 +148,27 @@ Proved:
   outside a capture.
 - The lead-up that's sent and the count that's missing add up to `before`. Samples are missing only
   if they'd come before sample 0 or lie beyond `--history`.
-- Each `capture`, `sample`, `again` and `end` line is handed to the connection once and in order. A
-  sample's line has the readings of the subscribed channels, in their order and unrounded.
+- Each `capture`, `resumed`, `again`, `sample` and `end` line is handed to the connection once and in
+  order. A sample's line has the readings of the subscribed channels, in their order and unrounded.
 - However far behind a subscriber is, its trigger looks at no more than 1,024 samples in one batch.
+- A subscriber gives way between batches while it's behind, and between reads of whatever it sends
+  after its first line. That says nothing of how long anyone waits.
 
 The proofs start at a line that's been read, and stop where bytes are handed to the connection. They
-rely on Stet's library to read a number, and they don't rule out a panic outside the buffer, which
-would end that connection without a message.
+rely on Stet's library to read a number and to give each rig connection a different key. They don't
+rule out a panic outside the buffer, which would end that connection without a message.
 
 Only tested:
 - That a valid line is accepted, and that a trigger which could never work is refused.
 - The `ok` and `error` lines, and that a subscriber is told before the broker hangs up.
 - That a subscriber is woken for each new sample, and that one which stops reading holds up nobody.
 - That a burst doesn't overrun a subscriber that keeps up, and that a long request is cheap to read.
+- That noisy triggers and floods of input don't hold up the rig or another engineer's captures.
 - That subscribers can't lock the rig out, and that a paused one isn't reset when memory is short.
-- One rig at a time, the timeouts, a full broker and shutdown.
+- That a takeover is answered at once, even by a full broker, and that the old rig is told.
+- The timeouts, a full broker and shutdown.
 
-Only measured by hand: how the processor is shared. Busy subscribers slow the rig, as NOTES.md says.
+Only measured by hand: the figures under "Under load". The tests allow a capture a second.
 
 The tests compare the whole broker with a plain model, try every trigger on each channel of a
 96-cell pack, and run the built program with 2,001 channels and with 200 subscribers. slow/stall.sh

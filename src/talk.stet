@@ -127,7 +127,7 @@ fn refuse_if_displaced(key: RigKey) {
 }
 
 // Each subscriber's own task runs its trigger and writes to its socket, so the rig never waits for
-// one, and nothing piles up for one that's slow.
+// one to read, and nothing piles up for one that's slow.
 fn serve_subscriber(
   edit connection: Connection,
   request: Request,
