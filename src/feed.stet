@@ -113,6 +113,7 @@ pub fn Buffer.publish(edit self, sender: RigKey, take sample: Sample) -> Bool {
     }
 
   claim if result { @came_over == old @came_over + [old @connection] }
+  claim @rig == old @rig and @connection == old @connection
 
   if not @is_rig(sender) or sample.number != @count { return false }
   sample.is_resumed = @is_rig_new and @count > 0
