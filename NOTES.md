@@ -1,9 +1,7 @@
 # Notes
 
 ## Open questions
-- **Which gives way when rules 8 and 9 clash?** If captures that don't overlap need more than the
-  broker can send, it can't tell that from a burst. It keeps rule 9, and slows the rig. That includes
-  the first lead-ups of noisy triggers, if very many fire together. README.md has the loads.
+None.
 
 ## Rules that must always hold
 1. I hear no readings until my trigger fires, and none after its capture ends.
@@ -21,8 +19,15 @@
 10. Two neighboring samples in my capture have a `resumed` line between them exactly when they came
     over different rig connections.
 11. Only one rig publishes at a time, and a takeover never skips or repeats a number.
+12. With `each`, a channel is named at a sample exactly when that trigger on that channel alone would
+    fire there. Other channels affect it only through the median.
+13. Moving all of a sample's readings by the same amount never changes when a `from median` trigger
+    fires, or whom it names.
+14. A subscription without `each` is never sent `by`, and its channels are one condition.
 
 ## Other rules
+- If captures that don't overlap need more than the broker can send, it slows the rig: rule 9 comes
+  before rule 8. That includes the first lead-ups of noisy triggers, if very many fire together.
 - There's no sign-in. Anyone who can reach the port can subscribe, or take over as the rig.
 - Nothing is saved, so history doesn't survive a restart, and numbers start again from 0.
 - A firing within a capture is marked. It doesn't extend that capture or start another.
@@ -32,8 +37,9 @@
   that, but an earlier event doesn't fire it.
 - A trigger keeps watching during its capture, so it can rearm there. Two captures that are close
   together can share samples, since each has its whole lead-up.
-- A trigger on several channels is one condition. While one cell stays past the level, a second
-  that passes it isn't a new event.
+- Without `each`, while one cell stays past the level, a second that passes it isn't a new event.
+- With `each`, channels that fire at the same sample give one capture, or one `again`.
+- A median, and a reading's difference from it, are never rounded or refused.
 - A dip that was under way at the first sample doesn't fire, since its length isn't known.
 - If the rig disconnects, subscriptions and open captures wait for it. Numbers carry on where they
   stopped. A half-sent line is dropped.
@@ -42,7 +48,9 @@
 - A count is at most a billion, and a request or a sample at most 64 KiB. A list can't name a
   channel twice.
 - A trigger that could never work is refused: a `rearm` past its level, a dip `within 0`, or a
-  spread that's negative or has only one channel.
+  spread that's negative or has only one channel. So are `each spread`, `from median` without `each`,
+  and `from median` where the two lists together name only one channel, or mix cells, temperatures
+  and current.
 - A subscriber may be silent for any time, and its blanks are ignored. Anything else that it sends is
   refused, even before the line ends.
 - After a subscriber's `error`, the broker closes only its sending side, so that nothing unread is
