@@ -250,6 +250,65 @@ test "a capture says how much of its lead-up is missing" {
   })
 }
 
+fn with_four_cells(scenario: fn()) { with_flags("--cells=4 --temps=2", scenario) }
+
+// Publishes these readings of the cells, with both temperatures at 25 and no current.
+fn publish_cells(rows: [Str]) {
+  lines = rows.map(cells => "{cells} 25 25 0")
+  publish(lines.map(line => line[..]))
+}
+
+test "with each, a weak cell doesn't hide a dip in another" {
+  with_four_cells(() => {
+    subscribe("ann", "cell2 before 1 after 1 when each dip cells 3 within 2")
+    subscribe("bob", "cell2 before 1 after 1 when dip cells 3 within 2")
+    publish_cells([
+      "3.3 3.3 3.3 3.3",
+      "2.9 3.3 3.3 3.3",
+      "2.9 2.5 3.3 3.3",
+      "2.9 3.3 3.3 3.3",
+      "2.9 3.3 3.3 3.3",
+      "3.3 3.3 3.3 3.3",
+    ])
+    expect receive("bob") == ""
+    expect receive("ann") == """
+      capture 3 first 2 last 4 missing 0 by cell2
+      sample 2 20 2.5
+      sample 3 30 3.3
+      sample 4 40 3.3
+      end
+
+      """
+  })
+}
+
+test "with each, channels rearm apart, and are named in the trigger's order" {
+  with_four_cells(() => {
+    subscribe("ann", "current before 2 after 2 when each fall cell4,cell1,cell2 3 rearm 3.1")
+    publish_cells(["3.3 2.9 3.3 3.3", "2.9 2.9 3.3 2.9", "3.05 3.1 2.9 3.1"])
+    publish_cells(["2.9 2.9 3.3 3.3", "2.9 2.9 3.3 2.9", "2.9 2.9 3.3 2.9", "2.9 2.9 3.3 2.9"])
+    expect receive("ann") == """
+      capture 1 first 0 last 3 missing 1 by cell4,cell1
+      sample 0 0 0
+      sample 1 10 0
+      sample 2 20 0
+      resumed 3
+      again 3 by cell2
+      sample 3 30 0
+      end
+      capture 4 first 2 last 6 missing 0 by cell4
+      sample 2 20 0
+      resumed 3
+      sample 3 30 0
+      sample 4 40 0
+      sample 5 50 0
+      sample 6 60 0
+      end
+
+      """
+  })
+}
+
 // The rig is away for ten minutes in a dip, and is left connected after sample 3.
 fn capture_dip_across_outage() {
   subscribe("ann", "cell1 before 2 after 1 when dip cell1 3 within 2")
@@ -599,7 +658,10 @@ table Name | first: Size | count: Size {
 
 type Names = List<Name> where 1 <= it.size <= 4
 
+type Mode = together | apart
+
 data Hunt {
+  mode: Mode,
   event: Event,
   watched: Names,
   level: Small,
@@ -634,7 +696,8 @@ fn Hunt.made_valid(self) -> Hunt {
     watched.push(if watched.has(:cell1) { :cell2 } else { :cell1 })
   }
 
-  Hunt { ..self, watched, shown: without_repeats(@shown) }
+  mode: Mode = if @event is :spread { :together } else { @mode }
+  Hunt { ..self, mode, watched, shown: without_repeats(@shown) }
 }
 
 fn Hunt.looks_down(self) -> Bool { @event is :below | :fall | :dip }
@@ -645,12 +708,13 @@ fn Hunt.rearm(self) -> Int {
 
 fn Hunt.request(self) -> Text {
   within = if @event is :dip { " within {@within + 1}" } else { "" }
-  trigger = "{@event.name} {spelled(@watched)} {@level}{within} rearm {@rearm()}"
+  prefix = if @mode is :together { "" } else { "each " }
+  trigger = "{prefix}{@event.name} {spelled(@watched)} {@level}{within} rearm {@rearm()}"
   "{spelled(@shown)} before {@before} after {@after} when {trigger}"
 }
 
-fn Hunt.is_past(self, level: Int, row: Row) -> Bool {
-  readings = columns(@watched).map(column => Int(row[column]))
+fn Hunt.is_past(self, watched: [Int], level: Int, row: Row) -> Bool {
+  readings = watched.map(column => Int(row[column]))
   if @event is :spread {
     return readings.any(high => readings.any(low => high - low > level))
   }
@@ -658,17 +722,17 @@ fn Hunt.is_past(self, level: Int, row: Row) -> Bool {
   readings.any(reading => if @looks_down() { reading < level } else { reading > level })
 }
 
-// The samples at which the trigger fires, if it watches from `start` on.
-fn Hunt.firings(self, run: [Row], start: Int) -> List<Int> {
+// The samples at which a trigger on those columns fires, if it watches from `start` on.
+fn Hunt.firings(self, watched: [Int], run: [Row], start: Int) -> List<Int> {
   var firings = List<Int>(), at = start
   while at < run.size {
-    if not @is_past(@level, run[at]) {
+    if not @is_past(watched, @level, run[at]) {
       at += 1
       continue
     }
 
     began = at
-    while at < run.size and @is_past(@rearm(), run[at]) { at += 1 }
+    while at < run.size and @is_past(watched, @rearm(), run[at]) { at += 1 }
     match @event {
       :above | :below | :spread => firings.push(began)
       :rise | :fall => if began > start { firings.push(began) }
@@ -679,21 +743,34 @@ fn Hunt.firings(self, run: [Row], start: Int) -> List<Int> {
   firings
 }
 
+// What ends the line for a firing at sample `number`, or none if there's no firing there.
+fn Hunt.ending(self, run: [Row], start: Int, number: Int) -> Text? {
+  watched = columns(@watched)
+  if @mode is :together {
+    return if @firings(watched, run, start).has(number) { "" } else { none }
+  }
+
+  fired = watched.filter(column => @firings([column], run, start).has(number))
+  if fired.is_empty() { none } else { " by " + spelled(fired.map(column => Name.all[column])) }
+}
+
 // `connections` says which of the rig's connections each row came over.
 fn Hunt.transcript(self, run: [Row], connections: [Int], start: Int) -> Text {
-  firings = @firings(run, start)
+  endings = List.filled_by(run.size, number => @ending(run, start, number))
   var text = "", last = -1
-  for fired in firings {
+  for fired in 0..run.size {
+    ending = endings[fired] else continue
     if fired <= last { continue }
     first = max(0, fired - min(@before, 4))
     last = fired + @after
-    text.add("capture {fired} first {first} last {last} missing {@before - (fired - first)}\n")
+    missing = @before - (fired - first)
+    text.add("capture {fired} first {first} last {last} missing {missing}{ending}\n")
     for number in first..min(last + 1, run.size) {
       if number > 0 and connections[number] != connections[number - 1] {
         text.add("resumed {number}\n")
       }
 
-      if number > fired and firings.has(number) { text.add("again {number}\n") }
+      if number > fired and endings[number] is some(names) { text.add("again {number}{names}\n") }
       readings = columns(@shown).map(column => "{run[number][column]}")
       text.add("sample {number} {10 * number} {readings.join(" ")}\n")
     }

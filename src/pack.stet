@@ -39,6 +39,18 @@ pub fn Pack.channel_names(self) -> List<Text> {
   names
 }
 
+pub fn Pack.add_name(self, edit output: Text, channel: Size) {
+  claim output == old output + @name_of(channel)
+
+  if channel < @cells {
+    output.add("cell{channel + 1}")
+  } else if channel < @cells + @temps {
+    output.add("temp{channel - @cells + 1}")
+  } else {
+    output.add("current")
+  }
+}
+
 // The channels that a name stands for: either one, or the group `cells`, `temps` or `all`.
 pub fn Pack.channels_named(self, name: Str) -> List<Size>? {
   claim (result is none) == (@meaning_of(name).size == 0)

@@ -1,11 +1,15 @@
 // Reads the lines that clients send, and writes the broker's. README.md describes them.
 import ./pack { Channels, Pack, Quantity, Reading, Sample, SampleCount, SampleNumber }
 import ./subscription { Message, Request, Window }
-import ./trigger { Comparison, Condition, Kind, Trigger }
-import ./wording { fraction_digits, message_line, reading_field, reading_text, sample_line }
+import ./trigger { Comparison, Condition, Kind, Scope, Trigger }
+import ./wording {
+  fraction_digits, message_line, names_field, reading_field, reading_text, sample_line,
+}
 
 const trigger_usage =
   "expected above|below|rise|fall|spread CHANNELS LEVEL, or dip CHANNELS LEVEL within COUNT"
+
+const each_usage = "expected each above|below|rise|fall CHANNELS LEVEL, or each dip CHANNELS LEVEL within COUNT, and then perhaps rearm LEVEL"
 
 // Why a client's session can't go on. The client is told, and then disconnected.
 pub data Refusal { reason: Text }
@@ -38,8 +42,21 @@ pub fn parse_role(line: Str, pack: Pack) -> Role {
   }
 }
 
-fn parse_trigger(all_words: [Str], pack: Pack) -> Trigger {
-  claim if succeeds { spells_trigger(all_words, result, pack) }
+fn parse_trigger(words: [Str], pack: Pack) -> Trigger {
+  claim if succeeds { spells_trigger(words, result, pack) }
+
+  match words {
+    ["each", "spread", ..] => fail Refusal { reason: "each can't be used with spread" }
+    ["each", ..] => parse_event(words[1..], :apart, pack)
+    else => parse_event(words, :together, pack)
+  }
+}
+
+// Reads the part of a trigger that's the same in any scope.
+fn parse_event(all_words: [Str], take scope: Scope, pack: Pack) -> Trigger {
+  claim if succeeds {
+    spells_event(all_words, result, pack) and result.scope == old scope
+  }
 
   (words, rearm): ([Str], Reading?) = match all_words.last_items(2) {
     ["rearm", level] => (all_words[..all_words.size - 2], parse_reading(level))
@@ -53,14 +70,14 @@ fn parse_trigger(all_words: [Str], pack: Pack) -> Trigger {
     ["rise", _, _] => (:edge, :over)
     ["fall", _, _] => (:edge, :under)
     ["dip", _, _, "within", length] => (:pulse(parse_dip_length(length)), :under)
-    else => fail Refusal { reason: trigger_usage }
+    else => fail Refusal { reason: if scope is :together { trigger_usage } else { each_usage } }
   }
 
   channels = parse_channels(words[1], pack)
   level = parse_reading(words[2])
   condition = Condition { comparison, channels, level, rearm: rearm else level }
   check_condition(condition)
-  Trigger { kind, condition }
+  Trigger { kind, condition, scope }
 }
 
 fn parse_dip_length(word: Str) -> SampleCount {
@@ -160,16 +177,32 @@ fn greeting(next_number: Size, channel_names: [Text]) -> Text {
   "ok next {next_number} channels {channel_names.join(" ")}\n"
 }
 
-pub fn add_message(edit output: Text, message: Message, channels: Channels) {
-  claim output == old output + message_line(message, channels)
+pub fn add_message(edit output: Text, message: Message, channels: Channels, pack: Pack) {
+  claim output == old output + message_line(message, channels, pack)
 
   match message {
-    :begin(Window { fired_at, first, last, missing }) =>
-      output.add("capture {fired_at} first {first} last {last} missing {missing}\n")
+    :begin(Window { fired_at, first, last, missing }, firing) => {
+      output.add("capture {fired_at} first {first} last {last} missing {missing}")
+      add_names(edit output, firing.by, pack)
+      output.push('\n')
+    }
     :resumed(number) => output.add("resumed {number}\n")
-    :again(number) => output.add("again {number}\n")
+    :again(number, firing) => {
+      output.add("again {number}")
+      add_names(edit output, firing.by, pack)
+      output.push('\n')
+    }
     :sample(sample) => add_sample(edit output, sample.value, channels)
     :end => output.add("end\n")
+  }
+}
+
+fn add_names(edit output: Text, fired: [Size], pack: Pack) {
+  claim output == old output + names_field(fired, pack)
+
+  for at, channel in fired {
+    output.add(if at == 0 { " by " } else { "," })
+    pack.add_name(edit output, channel)
   }
 }
 
@@ -227,10 +260,18 @@ pub spec fn spells_request(words: [Str], request: Request, pack: Pack) -> Bool {
     and spells_trigger(words[7..], request.trigger, pack)
 }
 
-// WORD CHANNELS LEVEL, then `within COUNT` for a dip, and then perhaps `rearm LEVEL`.
+// EVENT, or `each EVENT`.
 spec fn spells_trigger(words: [Str], trigger: Trigger, pack: Pack) -> Bool {
+  match trigger.scope {
+    :together => spells_event(words, trigger, pack)
+    :apart => words is ["each", ..] and spells_event(words[1..], trigger, pack)
+  }
+}
+
+// WORD CHANNELS LEVEL, then `within COUNT` for a dip, and then perhaps `rearm LEVEL`.
+spec fn spells_event(words: [Str], trigger: Trigger, pack: Pack) -> Bool {
   [word, channels, level, ..] = words else return false
-  Trigger { kind, condition } = trigger
+  Trigger { kind, condition, .. } = trigger
   is_right_kind = match (kind, condition.comparison) {
     (:level, :over) => word == "above"
     (:level, :under) => word == "below"

@@ -58,6 +58,35 @@ test "a subscription that's malformed, or could never work, is refused" {
   expect parse_role(line, small_pack) fails Refusal { .. }
 }
 
+// Why a trigger is refused on a pack of four cells and two temperatures, or none if it's accepted.
+fn refusal_of(trigger: Str) -> Text? {
+  _ = parse_role("subscribe all before 0 after 0 when {trigger}", Pack {
+    cells: 4,
+    temps: 2,
+  }) catch Refusal(refusal) {
+    return refusal.reason
+  }
+
+  none
+}
+
+test "a wrong trigger with each is told what's wrong" {
+  (trigger, reason) = each(
+    ("each spread cells 0.1", "each can't be used with spread"),
+    ("each", each_usage),
+    ("each each above cells 4", each_usage),
+    ("each dip cells 3", each_usage),
+    ("each dip cells 3 within 0", "a dip lasts at least one sample"),
+    ("each above cell1,cells 4", "cells repeats a channel"),
+    ("each rise current 5 rearm 6", "rearm is on the wrong side of the level"),
+  )
+  expect refusal_of(trigger) == "{reason}"
+}
+
+test "each takes any list of channels" {
+  expect refusal_of(each("each above all 50", "each rise current 50 rearm 45")) is none
+}
+
 test "a subscription at every limit is accepted" {
   largest = Pack { cells: 1000, temps: 1000 }
   names = largest.channel_names().reversed().join(",")

@@ -5,7 +5,8 @@
 // from history to live readings at which a sample could be lost or repeated.
 import ./feed { Buffer }
 import ./pack { Channels, Sample, SampleCount }
-import ./trigger { Detector, Trigger, should_fire }
+import ./trigger { Trigger }
+import ./watcher { Firing, Watcher, fires_at, named_at }
 
 // `before` and `after` count the samples on each side of the one at which the trigger fires.
 pub data Request { channels: Channels, before: SampleCount, after: SampleCount, trigger: Trigger }
@@ -14,9 +15,10 @@ pub data Request { channels: Channels, before: SampleCount, after: SampleCount, 
 pub data Window { fired_at: Size, first: Size, last: Size, missing: Size }
 
 pub type Message =
-  | begin(Window)
+  | begin(Window, Firing)
   | resumed(Size)  // The rig had reconnected before the sample that follows.
-  | again(Size)    // The trigger has fired again within a capture, at the sample that follows.
+  // The trigger has fired again within a capture, at the sample that follows.
+  | again(Size, Firing)
   | sample(Frozen<Sample>)
   | end
 
@@ -27,11 +29,11 @@ pub type Subscription {
   pub readonly unwatched: Size,    // The first sample that the trigger hasn't seen.
   unsent: Size = 0,                // The sample after the latest that has been sent.
   pub readonly repeats: Size = 0,  // How many times a capture has had a sample of an earlier one.
-  detector: Detector,
+  watcher: Watcher,
   capture: Window? = none,
   pub readonly sent: ProofOnly<List<Message>> = proof_only([]),
 }
-  claim @detector.kind == @request.trigger.kind
+  claim @watcher.trigger == @request.trigger
 
   // The cursor is never further back than the longest lead-up of the last sample that was watched.
   claim @cursor >= @unwatched - 1 - @history
@@ -51,10 +53,10 @@ pub type Subscription {
 pub fn Subscription.new(take request: Request, history: SampleCount, start: Size) -> Subscription {
   claim result.request == old request and result.history == history
   claim result.cursor == start and result.unwatched == start
-  claim result.sent.size == 0 and result.detector.seen.size == 0
+  claim result.sent.size == 0 and result.watcher.seen.size == 0
 
-  detector = Detector.new(request.trigger.kind)
-  Subscription { request, history, cursor: start, unwatched: start, detector }
+  watcher = Watcher.new(request.trigger)
+  Subscription { request, history, cursor: start, unwatched: start, watcher }
 }
 
 pub fn Subscription.longest_lead_up(self) -> SampleCount { min(@request.before, @history) }
@@ -67,17 +69,19 @@ pub fn Subscription.accept(edit self, sample: Frozen<Sample>) -> List<Message> {
 
   // The trigger sees each sample once, and the subscriber is told just when it should fire.
   spec is_new = sample.number == old @unwatched
-  spec zone = (old @request).trigger.condition.zone(sample.value)
   claim @unwatched == if is_new { old @unwatched + 1 } else { old @unwatched }
-  claim @detector.seen == if is_new { old @detector.seen + [zone] } else { old @detector.seen }
-  claim result.any(message => message is :begin(_) | :again(_))
-    == (is_new and should_fire(@request.trigger.kind, old @detector.seen, zone))
+  claim @watcher.seen == if is_new { old @watcher.seen + [sample.value] } else { old @watcher.seen }
+  claim result.any(message => message is :begin(_, _) | :again(_, _))
+    == (is_new and fires_at(@request.trigger, old @watcher.seen, sample.value))
 
+  spec named = named_at((old @request).trigger, old @watcher.seen, sample.value)
   claim every message in result {
     match message {
-      :begin(window) => window == window_around(sample.number, @request, @history)
+      :begin(window, firing) =>
+        window == window_around(sample.number, @request, @history) and firing.by == named
       :sample(sent) => sent.value == sample.value
-      :resumed(number) | :again(number) => number == sample.number
+      :resumed(number) => number == sample.number
+      :again(number, firing) => number == sample.number and firing.by == named
       :end => true
     }
   }
@@ -90,16 +94,16 @@ pub fn Subscription.accept(edit self, sample: Frozen<Sample>) -> List<Message> {
   claim if old @capture is not none { result.any(message => message is :sample(_)) }
 
   // The trigger has already seen a lead-up's samples, and mustn't fire on them again.
-  var fires = false
+  var firing: Firing? = none
   if sample.number == @unwatched {
-    fires = @detector.observe(@request.trigger.condition.zone(sample.value))
+    firing = @watcher.observe(sample.value)
     @unwatched += 1
   }
 
   var messages = List<Message>()
   if @capture is some(capture) {
     if sample.is_resumed { messages.push(:resumed(sample.number)) }
-    if fires { messages.push(:again(sample.number)) }
+    if firing is some(again) { messages.push(:again(sample.number, again)) }
     messages.push(:sample(sample))
     if sample.number < @unsent { @repeats += 1 } else { @unsent = sample.number + 1 }
     if sample.number == capture.last {
@@ -108,9 +112,9 @@ pub fn Subscription.accept(edit self, sample: Frozen<Sample>) -> List<Message> {
     }
 
     @cursor += 1
-  } else if fires {
+  } else if firing is some(first) {
     window = window_around(sample.number, @request, @history)
-    messages.push(:begin(window))
+    messages.push(:begin(window, first))
     @capture = window
     @cursor = window.first
   } else {
@@ -158,8 +162,8 @@ spec type Progress = between_captures | in_capture(next: Int, last: Int) | found
 spec fn progress(messages: [Message]) -> Progress {
   message = messages.last() else return :between_captures
   match (progress(messages[..messages.size - 1]), message) {
-    (:between_captures, :begin(window)) => :in_capture(window.first, window.last)
-    (:in_capture(next, last), :resumed(number) | :again(number)) if number == next =>
+    (:between_captures, :begin(window, _)) => :in_capture(window.first, window.last)
+    (:in_capture(next, last), :resumed(number) | :again(number, _)) if number == next =>
       :in_capture(next, last)
     (:in_capture(next, last), :sample(sample)) if sample.number == next and next <= last =>
       :in_capture(next + 1, last)

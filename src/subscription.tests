@@ -15,9 +15,9 @@ fn heard(
     sample = Sample { number: subscription.cursor, time: 0, readings: [reading] }
     for message in subscription.accept(Frozen.of(sample)) {
       description.add(match message {
-        :begin(window) => "[missing {window.missing}:"
+        :begin(window, _) => "[missing {window.missing}:"
         :resumed(_) => " resumed"
-        :again(_) => " again"
+        :again(_, _) => " again"
         :sample(sent) => " {sent.number}"
         :end => "]"
       })

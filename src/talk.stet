@@ -52,6 +52,8 @@ pub fn handle_connection(
       and used == pack
   }
 
+  claim before next_batch(_, used) { used == pack }
+
   claim before Feed.publish(_, sample) {
     last protocol.parse_sample(_, used) returned parsed and parsed == sample and used == pack
   }
@@ -155,7 +157,7 @@ fn serve_subscriber(
   connection.write_timeout = forever
   var pace = Pace.new(subscription, backlog)
   loop {
-    catch_up(edit connection, edit subscription, edit pace)
+    catch_up(edit connection, edit subscription, edit pace, pack)
     connection.mark_idle()
     woken_by = connection.wait_for_input_or(
       feed.sample_added,
@@ -177,7 +179,12 @@ fn skip_blanks(edit connection: Connection) {
 }
 
 // Sends whatever is due for the samples that have been published.
-fn catch_up(edit connection: Connection, edit subscription: Subscription, edit pace: Pace) {
+fn catch_up(
+  edit connection: Connection,
+  edit subscription: Subscription,
+  edit pace: Pace,
+  pack: Pack,
+) {
   // Each batch is sent once, and before the next is made.
   claim before Connection.send(_, bytes) {
     last next_batch returned batch
@@ -188,8 +195,8 @@ fn catch_up(edit connection: Connection, edit subscription: Subscription, edit p
   claim Connection.send.calls.size == next_batch.calls.size
 
   // The rig and the other subscribers get to run between any two batches.
-  claim before next_batch(_) {
-    after next_batch(_) returned _ { give_way called }
+  claim before next_batch(_, _) {
+    after next_batch(_, _) returned _ { give_way called }
   }
 
   published = Feed.next_number()
@@ -198,7 +205,7 @@ fn catch_up(edit connection: Connection, edit subscription: Subscription, edit p
       fail Refusal { reason: "too slow: sample {subscription.cursor} is no longer kept" }
     }
 
-    batch = next_batch(edit subscription)
+    batch = next_batch(edit subscription, pack)
     connection.send(batch)
     if subscription.cursor == Feed.next_number() { return pace.note_caught_up(subscription) }
     pace.wait_for_turn(subscription)
@@ -206,10 +213,10 @@ fn catch_up(edit connection: Connection, edit subscription: Subscription, edit p
 }
 
 // Moves the subscription on until it has done enough for one batch, or has no sample to take.
-fn next_batch(edit subscription: Subscription) -> Text {
+fn next_batch(edit subscription: Subscription, pack: Pack) -> Text {
   spec start = (old subscription).sent.size
   claim (old subscription).sent.is_prefix_of(subscription.sent)
-  claim result == wording.lines(subscription.sent[start..], subscription.request.channels)
+  claim result == wording.lines(subscription.sent[start..], subscription.request.channels, pack)
   claim subscription.request == (old subscription).request
   claim before Subscription.accept(_, sample) {
     last Feed.get returned :found(found) and found.value == sample.value
@@ -225,9 +232,10 @@ fn next_batch(edit subscription: Subscription) -> Text {
     spec earlier = output.bytes
     messages = subscription.accept(sample)
     for at, message in messages {
-      invariant output == earlier + wording.lines(messages[..at], subscription.request.channels)
+      invariant output
+        == earlier + wording.lines(messages[..at], subscription.request.channels, pack)
 
-      protocol.add_message(edit output, message, subscription.request.channels)
+      protocol.add_message(edit output, message, subscription.request.channels, pack)
     }
   }
 

@@ -2,7 +2,9 @@ import ./feed { Buffer }
 import ./pack { Reading, Sample, SensorCount }
 import ./work { steps_of }
 
-fn subscribe(words: Str, pack: Pack = Pack { cells: 1, temps: 1 }) -> Subscription {
+const small_pack = Pack { cells: 1, temps: 1 }
+
+fn subscribe(words: Str, pack: Pack = small_pack) -> Subscription {
   :subscriber(request) =
     protocol.parse_role("subscribe {words}", pack) else panic("that's a subscription")
   Subscription.new(request, history: 30, start: 0)
@@ -21,7 +23,7 @@ fn steps_for_one_batch(behind: Size) -> Int {
       expect Feed.publish(rig.key, Sample { number, time: 0, readings: [1, 2, 3] })
     }
 
-    steps_of(() => { _ = next_batch(edit subscription) })
+    steps_of(() => { _ = next_batch(edit subscription, small_pack) })
   }
 }
 
@@ -40,7 +42,7 @@ test "a subscriber's batch covers more than the rig's turn, unless it fills a wr
       expect Feed.publish(rig.key, Sample { number, time: 0, readings: [0, 0, current] })
     }
 
-    batch = next_batch(edit subscription)
+    batch = next_batch(edit subscription, small_pack)
     expect is_full(batch, subscription.request) or subscription.cursor > turns.full_turn_samples
   }
 }
@@ -55,7 +57,7 @@ fn overrun_by_burst(request: Str, subscribers: Size, period: Int, backlog: Sampl
       turns.OverlapQueue = semaphore.Semaphore.new(1) {
     outcomes = tasks.map_index(subscribers + 1, i => {
       if i < subscribers {
-        return is_overrun(subscribe(request, pack), samples, backlog)
+        return is_overrun(subscribe(request, pack), pack, samples, backlog)
       }
 
       rig = new_rig()
@@ -74,12 +76,17 @@ fn overrun_by_burst(request: Str, subscribers: Size, period: Int, backlog: Sampl
   }
 }
 
-fn is_overrun(take subscription: Subscription, samples: Int, backlog: SampleCount) -> Bool {
+fn is_overrun(
+  take subscription: Subscription,
+  pack: Pack,
+  samples: Int,
+  backlog: SampleCount,
+) -> Bool {
   var pace = Pace.new(subscription, backlog)
   while subscription.cursor < samples {
     expect feed.sample_added.wait_until(() => Feed.next_number() > subscription.cursor)
     if Feed.get(subscription.cursor) is :dropped { return true }
-    _ = next_batch(edit subscription)
+    _ = next_batch(edit subscription, pack)
     if subscription.cursor == Feed.next_number() {
       pace.note_caught_up(subscription)
     } else {
@@ -117,6 +124,6 @@ test "a batch stays within 64 KiB, however its longest lines fall" {
       expect Feed.publish(rig.key, Sample { number, time: Int.min_value(), readings })
     }
 
-    expect 32 << 10 < next_batch(edit subscription).size <= 64 << 10
+    expect 32 << 10 < next_batch(edit subscription, pack).size <= 64 << 10
   }
 }

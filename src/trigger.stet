@@ -75,7 +75,11 @@ fn Condition.is_past(self, level: Reading, sample: Sample) -> Bool {
 // lasted no longer than that many samples.
 pub type Kind = level | edge | pulse(max_length: SampleCount)
 
-pub data Trigger { kind: Kind, condition: Condition }
+// Whether a trigger's channels make one condition, or each is watched by itself.
+pub type Scope = together | apart
+
+pub data Trigger { kind: Kind, condition: Condition, scope: Scope = :together }
+  where scope is :together or condition.comparison is not :spread
 
 // In a pulse, `samples_left` is how much longer the condition may last and still count as brief.
 type Phase = starting | armed | in_pulse(samples_left: SampleCount) | waiting_to_rearm

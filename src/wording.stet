@@ -1,19 +1,26 @@
 // The exact bytes that a subscriber is sent for each message. Only claims use these definitions.
-import ./pack { Sample }
+import ./pack { Pack, Sample }
 import ./subscription { Message }
 
-pub spec fn lines(messages: [Message], channels: [Size]) -> [u8] {
-  messages.flat_map(message => message_line(message, channels))
+pub spec fn lines(messages: [Message], channels: [Size], pack: Pack) -> [u8] {
+  messages.flat_map(message => message_line(message, channels, pack))
 }
 
-pub spec fn message_line(message: Message, channels: [Size]) -> [u8] {
+pub spec fn message_line(message: Message, channels: [Size], pack: Pack) -> [u8] {
   match message {
-    :begin(window) => "capture {window.fired_at} first {window.first} last {window.last} missing {window.missing}\n".bytes
+    :begin(window, firing) => "capture {window.fired_at} first {window.first} last {window.last} missing {window.missing}".bytes
+      + names_field(firing.by, pack)
+      + "\n"
     :resumed(number) => "resumed {number}\n".bytes
-    :again(number) => "again {number}\n".bytes
+    :again(number, firing) => "again {number}".bytes + names_field(firing.by, pack) + "\n"
     :sample(sample) => sample_line(sample.value, channels)
     :end => "end\n"
   }
+}
+
+pub spec fn names_field(fired: [Size], pack: Pack) -> [u8] {
+  first = fired.first() else return []
+  " by " + pack.name_of(first) + fired[1..].flat_map(channel => "," + pack.name_of(channel))
 }
 
 pub spec fn sample_line(sample: Sample, channels: [Size]) -> [u8] {

@@ -1,0 +1,32 @@
+import ./pack { Pack }
+import ./protocol
+
+// Runs a trigger over rows of four cells. Describes each firing by its sample and its channels.
+fn firings(trigger: Str, rows: [[Reading; 4]]) -> List<Text> {
+  line = "subscribe all before 0 after 0 when {trigger}"
+  :subscriber(request) =
+    protocol.parse_role(line, Pack { cells: 4, temps: 1 }) else panic("that's a subscription")
+  var watcher = Watcher.new(request.trigger), described = List<Text>()
+  for number, row in rows {
+    if watcher.observe(Sample { number, time: 0, readings: copy row[..] }) is some(firing) {
+      described.push("{number}:" + firing.by.map(channel => " cell{channel + 1}").join(""))
+    }
+  }
+
+  described
+}
+
+test "channels that are watched together fire once, and aren't named" {
+  expect firings("above cells 3", [[4, 3, 3, 3], [4, 4, 3, 3]]) == ["0:"]
+}
+
+test "each channel is judged by itself at the first sample" {
+  rows: [[Reading; 4]; 2] = [[4, 3, 3, 4], [4, 4, 3, 4]]
+  expect firings("each above cells 3", rows) == ["0: cell1 cell4", "1: cell2"]
+  expect firings("each rise cells 3", rows) == ["1: cell2"]
+}
+
+test "each channel's dip has its own length" {
+  rows: [[Reading; 4]; 5] = [[3, 3, 3, 2], [2, 2, 3, 3], [2, 2, 2, 3], [3, 2, 2, 3], [3, 3, 3, 3]]
+  expect firings("each dip cells 3 within 2", rows) == ["3: cell1", "4: cell3"]
+}
