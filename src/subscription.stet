@@ -11,6 +11,11 @@ import ./watcher { Firing, Watcher, fires_at, named_at }
 // `before` and `after` count the samples on each side of the one at which the trigger fires.
 pub data Request { channels: Channels, before: SampleCount, after: SampleCount, trigger: Trigger }
 
+// The most bytes that the names on one line can take. None is longer than `cell1000,`.
+pub fn Request.names_size(self) -> Size {
+  if @trigger.scope is :together { 0 } else { 9 * @trigger.condition.channels.size }
+}
+
 // The sample numbers that a capture covers, and how much of the lead-up it lacks.
 pub data Window { fired_at: Size, first: Size, last: Size, missing: Size }
 

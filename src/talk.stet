@@ -243,9 +243,9 @@ fn next_batch(edit subscription: Subscription, pack: Pack) -> Text {
 }
 
 // Whether the lines for one more sample might not fit in the same write. A reading takes at most 18
-// bytes, and all the rest less than 128.
+// bytes, and all the rest but the names less than 128.
 fn is_full(batch: Str, request: Request) -> Bool {
-  batch.size + 18 * request.channels.size + 128 > max_write_size
+  batch.size + 18 * request.channels.size + request.names_size() + 128 > max_write_size
 }
 
 // The error may wait behind captures that the subscriber hasn't read. If the socket were closed

@@ -47,10 +47,16 @@ test "a subscriber's batch covers more than the rig's turn, unless it fills a wr
   }
 }
 
-// Publishes a burst in the rig's turns, with an event at every `period`th sample, while subscribers
-// take theirs. Returns how many were overrun. In a scene, the rig would give way after every line.
-fn overrun_by_burst(request: Str, subscribers: Size, period: Int, backlog: SampleCount) -> Int {
-  pack = Pack { cells: 48, temps: 48 }
+// Publishes a burst in the rig's turns, while subscribers take theirs. Returns how many were
+// overrun. In a scene, the rig would give way after every line.
+fn overrun_by_readings(
+  request: Str,
+  pack: Pack,
+  subscribers: Size,
+  backlog: SampleCount,
+  line_size: Size,
+  readings_at: fn(Int) -> List<Reading>,
+) -> Int {
   samples = 4 * backlog + 100
   with Feed = Buffer.new(history: 30, backlog: backlog),
       turns.ShortTurns = turns.ShortTurnCount {},
@@ -63,10 +69,8 @@ fn overrun_by_burst(request: Str, subscribers: Size, period: Int, backlog: Sampl
       rig = new_rig()
       var turn = RigTurn { backlog }
       for number in 0..samples {
-        var readings: List<Reading> = List.filled(96, 1_000_000_000)
-        readings.push(if number % period == 0 { 1 } else { 0 })
-        expect Feed.publish(rig.key, Sample { number, time: 0, readings })
-        turn.after_sample(96 * " 1e9".size)  // No reading grows more as it's written out.
+        expect Feed.publish(rig.key, Sample { number, time: 0, readings: readings_at(number) })
+        turn.after_sample(line_size)
       }
 
       false
@@ -74,6 +78,17 @@ fn overrun_by_burst(request: Str, subscribers: Size, period: Int, backlog: Sampl
 
     outcomes.count(was_overrun => was_overrun)
   }
+}
+
+// The same, with an event at every `period`th sample.
+fn overrun_by_burst(request: Str, subscribers: Size, period: Int, backlog: SampleCount) -> Int {
+  pack = Pack { cells: 48, temps: 48 }
+  line_size = 96 * " 1e9".size  // No reading grows more as it's written out.
+  overrun_by_readings(request, pack, subscribers, backlog, line_size, number => {
+    var readings: List<Reading> = List.filled(96, 1_000_000_000)
+    readings.push(if number % period == 0 { 1 } else { 0 })
+    readings
+  })
 }
 
 fn is_overrun(
@@ -108,6 +123,22 @@ test "in a burst, the rig waits for large captures that don't overlap, or barely
   expect overrun_by_burst("all {window} when above current 0", 2, period, backlog) == 0
 }
 
+test "in a burst, the rig waits for a subscriber that's sent many names" {
+  sensors: SensorCount = each(48, 680, 1000)
+  (reading, spelling): (Reading, Str) = each((1, " 1"), (1_000_000_000, " 1e9"))
+  window = each("before 0 after 999999", "before 0 after 0")
+  pack = Pack { cells: sensors, temps: sensors }
+  count = pack.channel_count()
+
+  // Every channel fires as often as it can, and half of them do at each sample.
+  request = "all {window} when each above all 0"
+  overrun = overrun_by_readings(request, pack, 1, 40, count * spelling.size, number => {
+    List.filled_by(count, channel => if (number + channel) % 2 == 0 { reading } else { 0 })
+  })
+
+  expect overrun == 0
+}
+
 test "in a burst, the rig leaves large overlapping captures behind, but not small ones" {
   expect overrun_by_burst("all before 3 after 0 when above current 0", 2, 2, 600) == 2
   expect overrun_by_burst("cell1 before 3 after 0 when above current 0", 2, 2, 600) == 0
@@ -125,5 +156,27 @@ test "a batch stays within 64 KiB, however its longest lines fall" {
     }
 
     expect 32 << 10 < next_batch(edit subscription, pack).size <= 64 << 10
+  }
+}
+
+test "a batch stays within 64 KiB, even if every channel is named" {
+  sensors: SensorCount = each(96, 450, 680, 1000)
+  first_firing = each(0, 1)
+  pack = Pack { cells: sensors, temps: sensors }
+  request = "{each("all", "current")} before 0 after 999 when each below all -999999999.5"
+  var subscription = subscribe(request, pack)
+  with Feed = Buffer.new(history: 30, backlog: 1000) {
+    samples = 20_000 / sensors
+    for number in 0..samples {
+      rig = new_rig()
+      fires = number % 2 == first_firing
+      reading: Reading = if fires { -999_999_999.999999 } else { -999_999_999.111111 }
+      readings = List.filled(pack.channel_count(), reading)
+      expect Feed.publish(rig.key, Sample { number, time: Int.min_value(), readings })
+    }
+
+    while subscription.cursor < samples {
+      expect next_batch(edit subscription, pack).size <= 64 << 10
+    }
   }
 }

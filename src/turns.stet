@@ -18,13 +18,20 @@ pub const short_turn_size = 8 << 10
 // A subscriber misses a few rounds whenever its socket fills, so its request has to outlast those.
 const short_turns_per_request = 16
 
-pub shared port ShortTurns = ShortTurnCount { request, are_wanted, use_one }
+pub shared port ShortTurns = ShortTurnCount { request, is_turn_over, use_one }
 
-pub data ShortTurnCount { left: Size = 0 }
+// `names_size` is the most that names can add to a sample, for the subscribers that asked.
+pub data ShortTurnCount { left: Size = 0, names_size: Size = 0 }
 
-pub fn ShortTurnCount.request(edit self) { @left = short_turns_per_request }
+pub fn ShortTurnCount.request(edit self, names_size: Size) {
+  @names_size = if @left > 0 { max(@names_size, names_size) } else { names_size }
+  @left = short_turns_per_request
+}
 
-pub fn ShortTurnCount.are_wanted(self) -> Bool { @left > 0 }
+// Names count toward a short turn, since they can fill a batch however little the rig sends.
+pub fn ShortTurnCount.is_turn_over(self, bytes: Size, samples: Size) -> Bool {
+  @left > 0 and bytes + samples * @names_size >= short_turn_size
+}
 
 pub fn ShortTurnCount.use_one(edit self) {
   if @left > 0 { @left -= 1 }
@@ -41,7 +48,7 @@ pub fn RigTurn.after_sample(edit self, line_size: Size) {
   @bytes += line_size
   @samples += 1
   if @samples >= min(full_turn_samples, leeway(@backlog))
-      or (@bytes >= short_turn_size and ShortTurns.are_wanted()) {
+      or ShortTurns.is_turn_over(@bytes, @samples) {
     @bytes = 0
     @samples = 0
     ShortTurns.use_one()
@@ -68,7 +75,7 @@ pub fn Pace.note_caught_up(edit self, subscription: Subscription) {
 pub fn Pace.wait_for_turn(self, subscription: Subscription) {
   match @priority(subscription, Feed.next_number()) {
     :urgent => {
-      ShortTurns.request()
+      ShortTurns.request(subscription.request.names_size())
       give_way()
     }
     :normal => give_way()
