@@ -309,6 +309,67 @@ test "with each, channels rearm apart, and are named in the trigger's order" {
   })
 }
 
+test "from the median, a load pulse fires nothing, and a dip is found at any charge" {
+  with_four_cells(() => {
+    subscribe("ann", "cells before 1 after 0 when each dip cells -0.1 within 2 from median cells")
+    subscribe("bob", "cells before 1 after 0 when each dip cell1 -0.1 within 2 from median cells")
+    publish_cells([
+      "3.9 3.9 3.9 3.9",
+      "2.9 2.9 2.9 2.9",
+      "3.8 3.8 3.6 3.8",
+      "3.7 3.7 3.6 3.7",
+      "2.95 3.1 3.2 3",
+      "3.1 3.1 3.1 3.1",
+      "2.8 3.1 3.2 3",
+      "3 3 3 3",
+    ])
+    first = """
+      capture 3 first 2 last 3 missing 0 by cell3
+      sample 2 20 3.8 3.8 3.6 3.8
+      sample 3 30 3.7 3.7 3.6 3.7
+      end
+
+      """
+    second = """
+      capture 7 first 6 last 7 missing 0 by cell1
+      sample 6 60 2.8 3.1 3.2 3
+      sample 7 70 3 3 3 3
+      end
+
+      """
+    expect receive("ann") == first + second
+    expect receive("bob") == second
+  })
+}
+
+test "the median isn't rounded" {
+  with_four_cells(() => {
+    subscribe("ann", "current before 0 after 0 when each above cells 0.1 from median cell1,cell2")
+    subscribe("bob", "current before 0 after 0 when each below cells -0.1 from median cell1,cell2")
+    publish_cells(["3 3.000001 3.1 2.900001", "3 3.000001 3.100001 2.9"])
+    expect receive("ann") == "capture 1 first 1 last 1 missing 0 by cell3\nsample 1 10 0\nend\n"
+    expect receive("bob") == "capture 1 first 1 last 1 missing 0 by cell4\nsample 1 10 0\nend\n"
+  })
+}
+
+test "one temperature is measured from another" {
+  with_four_cells(() => {
+    subscribe("ann", "temps before 0 after 0 when each above temp1 5 from median temp2")
+    temps = ["31 25", "41 35", "41 36", "1000000000 -1000000000"]
+    lines = temps.map(pair => "3.3 3.3 3.3 3.3 {pair} 0")
+    publish(lines.map(line => line[..]))
+    expect receive("ann") == """
+      capture 0 first 0 last 0 missing 0 by temp1
+      sample 0 0 31 25
+      end
+      capture 3 first 3 last 3 missing 0 by temp1
+      sample 3 30 1000000000 -1000000000
+      end
+
+      """
+  })
+}
+
 // The rig is away for ten minutes in a dip, and is left connected after sample 3.
 fn capture_dip_across_outage() {
   subscribe("ann", "cell1 before 2 after 1 when dip cell1 3 within 2")
@@ -658,12 +719,13 @@ table Name | first: Size | count: Size {
 
 type Names = List<Name> where 1 <= it.size <= 4
 
-type Mode = together | apart
+type Mode = together | apart | from_median
 
 data Hunt {
   mode: Mode,
   event: Event,
   watched: Names,
+  median_of: Names,
   level: Small,
   margin: Bool,
   within: Small,
@@ -690,6 +752,12 @@ fn without_repeats(names: [Name]) -> Names {
   kept
 }
 
+// The names that lie within a group, or the whole group if none does.
+fn part_of(group: Name, names: [Name]) -> Names {
+  kept = names.filter(name => columns([name]).all(column => columns([group]).has(column)))
+  if kept.is_empty() { [group] } else { kept }
+}
+
 fn Hunt.made_valid(self) -> Hunt {
   var watched = without_repeats(@watched)
   if @event is :spread and columns(watched).size == 1 {
@@ -697,24 +765,57 @@ fn Hunt.made_valid(self) -> Hunt {
   }
 
   mode: Mode = if @event is :spread { :together } else { @mode }
-  Hunt { ..self, mode, watched, shown: without_repeats(@shown) }
+  var median_of = without_repeats(@median_of)
+  if mode is :from_median {
+    // Both lists keep to the cells or to the temperatures, and name two channels between them.
+    group: Name = if watched[0] is :temp1 | :temp2 | :temps { :temps } else { :cells }
+    watched = part_of(group, watched)
+    median_of = part_of(group, median_of)
+    if Set.of(columns(watched + median_of)).size == 1 { median_of = [group] }
+  }
+
+  Hunt { ..self, mode, watched, median_of, shown: without_repeats(@shown) }
 }
 
 fn Hunt.looks_down(self) -> Bool { @event is :below | :fall | :dip }
 
+// A difference from the median is as often negative as positive.
+fn Hunt.threshold(self) -> Int {
+  if @mode is :from_median { @level % 3 - 1 } else { @level }
+}
+
 fn Hunt.rearm(self) -> Int {
-  if not @margin { @level } else if @looks_down() { @level + 1 } else { max(@level - 1, 0) }
+  level = @threshold()
+  if not @margin { return level }
+  if @looks_down() {
+    level + 1
+  } else if @mode is :from_median {
+    level - 1
+  } else {
+    max(level - 1, 0)
+  }
 }
 
 fn Hunt.request(self) -> Text {
   within = if @event is :dip { " within {@within + 1}" } else { "" }
   prefix = if @mode is :together { "" } else { "each " }
-  trigger = "{prefix}{@event.name} {spelled(@watched)} {@level}{within} rearm {@rearm()}"
+  suffix = if @mode is :from_median { " from median {spelled(@median_of)}" } else { "" }
+  levels = "{@threshold()}{within} rearm {@rearm()}"
+  trigger = "{prefix}{@event.name} {spelled(@watched)} {levels}{suffix}"
   "{spelled(@shown)} before {@before} after {@after} when {trigger}"
 }
 
-fn Hunt.is_past(self, watched: [Int], level: Int, row: Row) -> Bool {
-  readings = watched.map(column => Int(row[column]))
+// Floats are exact for these small numbers and their halves.
+fn Hunt.baseline(self, row: Row) -> F64 {
+  if @mode is not :from_median { return 0.0 }
+  readings = columns(@median_of).map(column => F64(row[column])).sorted()
+  half = readings.size / 2
+  if readings.size % 2 == 1 { readings[half] } else { (readings[half - 1] + readings[half]) / 2.0 }
+}
+
+fn Hunt.is_past(self, watched: [Int], whole_level: Int, row: Row) -> Bool {
+  level = F64(whole_level)
+  readings = watched.map(column => F64(row[column]) - @baseline(row))
   if @event is :spread {
     return readings.any(high => readings.any(low => high - low > level))
   }
@@ -726,7 +827,7 @@ fn Hunt.is_past(self, watched: [Int], level: Int, row: Row) -> Bool {
 fn Hunt.firings(self, watched: [Int], run: [Row], start: Int) -> List<Int> {
   var firings = List<Int>(), at = start
   while at < run.size {
-    if not @is_past(watched, @level, run[at]) {
+    if not @is_past(watched, @threshold(), run[at]) {
       at += 1
       continue
     }

@@ -27,6 +27,12 @@ pub data Pack { cells: SensorCount, temps: SensorCount }
 
 pub fn Pack.channel_count(self) -> Size { @cells + @temps + 1 }
 
+pub type Unit = volts | degrees | amps
+
+pub fn Pack.unit_of(self, channel: Size) -> Unit {
+  if channel < @cells { :volts } else if channel < @cells + @temps { :degrees } else { :amps }
+}
+
 // The channels' names, in the order of a sample's readings.
 pub fn Pack.channel_names(self) -> List<Text> {
   claim result.size == @channel_count()

@@ -9,7 +9,7 @@ import ./wording {
 const trigger_usage =
   "expected above|below|rise|fall|spread CHANNELS LEVEL, or dip CHANNELS LEVEL within COUNT"
 
-const each_usage = "expected each above|below|rise|fall CHANNELS LEVEL, or each dip CHANNELS LEVEL within COUNT, and then perhaps rearm LEVEL"
+const each_usage = "expected each above|below|rise|fall CHANNELS LEVEL, or each dip CHANNELS LEVEL within COUNT, and then [rearm LEVEL] [from median CHANNELS]"
 
 // Why a client's session can't go on. The client is told, and then disconnected.
 pub data Refusal { reason: Text }
@@ -47,8 +47,36 @@ fn parse_trigger(words: [Str], pack: Pack) -> Trigger {
 
   match words {
     ["each", "spread", ..] => fail Refusal { reason: "each can't be used with spread" }
-    ["each", ..] => parse_event(words[1..], :apart, pack)
+    ["each", ..] => parse_each(words[1..], pack)
+    _ if mentions_median(words) => fail Refusal { reason: "from median needs each" }
     else => parse_event(words, :together, pack)
+  }
+}
+
+fn mentions_median(words: [Str]) -> Bool {
+  words.find("from") is some(at) and words[at..] is ["from", "median", ..]
+}
+
+// Reads what follows `each`.
+fn parse_each(words: [Str], pack: Pack) -> Trigger {
+  claim if succeeds { spells_each(words, result, pack) }
+
+  ["from", "median", names] = words.last_items(3) else return parse_event(words, :apart(none), pack)
+  median_of = parse_channels(names, pack)
+  trigger = parse_event(words[..words.size - 3], :apart(median_of), pack)
+  check_median(trigger.condition.channels + median_of, pack)
+  trigger
+}
+
+// Takes both lists. A channel never differs from itself, and volts can't be taken from degrees.
+fn check_median(channels: Channels, pack: Pack) {
+  first = channels[0]
+  if channels.all(channel => channel == first) {
+    fail Refusal { reason: "from median needs two channels or more in its two lists together" }
+  }
+
+  if channels.any(channel => pack.unit_of(channel) != pack.unit_of(first)) {
+    fail Refusal { reason: "from median can't mix cells, temperatures and current" }
   }
 }
 
@@ -260,11 +288,23 @@ pub spec fn spells_request(words: [Str], request: Request, pack: Pack) -> Bool {
     and spells_trigger(words[7..], request.trigger, pack)
 }
 
-// EVENT, or `each EVENT`.
+// EVENT, or `each` and what follows it.
 spec fn spells_trigger(words: [Str], trigger: Trigger, pack: Pack) -> Bool {
   match trigger.scope {
     :together => spells_event(words, trigger, pack)
-    :apart => words is ["each", ..] and spells_event(words[1..], trigger, pack)
+    :apart(_) => words is ["each", ..] and spells_each(words[1..], trigger, pack)
+  }
+}
+
+// EVENT, and then perhaps `from median CHANNELS`.
+spec fn spells_each(words: [Str], trigger: Trigger, pack: Pack) -> Bool {
+  match trigger.scope {
+    :together => false
+    :apart(none) => spells_event(words, trigger, pack)
+    :apart(some(median_of)) => words.size >= 3
+      and words[words.size - 3..] is ["from", "median", names]
+      and median_of == listed_channels(names, pack)
+      and spells_event(words[..words.size - 3], trigger, pack)
   }
 }
 

@@ -83,6 +83,43 @@ test "a wrong trigger with each is told what's wrong" {
   expect refusal_of(trigger) == "{reason}"
 }
 
+test "a wrong use of from median is told what's wrong" {
+  too_few = "from median needs two channels or more in its two lists together"
+  mixed = "from median can't mix cells, temperatures and current"
+  (trigger, reason): (Str, Str) = each(
+    ("below cells -0.1 from median cells", "from median needs each"),
+    ("spread cells 0.1 from median cells rearm 0", "from median needs each"),
+    ("each spread cells 0.1 from median cells", "each can't be used with spread"),
+    ("each below cell1 -0.1 from median cell1", too_few),
+    ("each above current 1 from median current", too_few),
+    ("each below cells -0.1 from median temps", mixed),
+    ("each above all 1 from median all", mixed),
+    ("each above cell4 1 from median cell3,temp1", mixed),
+    ("each above temp2,current 1 from median temp2", mixed),
+    ("each below cells -0.1 from median", each_usage),
+    ("each from median cells", each_usage),
+    ("each below cells -0.1 from median cells rearm -0.05", each_usage),
+    ("each below cells -0.1 from median cells from median cells", each_usage),
+    ("each below cells -0.1 from median cell1,cells", "cells repeats a channel"),
+    ("each below cells -0.1 from median cell5", "'cell5' isn't a channel"),
+    (
+      "each below cells -0.1 rearm -0.2 from median cells",
+      "rearm is on the wrong side of the level",
+    ),
+  )
+  expect refusal_of(trigger) == "{reason}"
+}
+
+test "a median's list may share channels with the trigger's or not, and may be one channel" {
+  trigger = each(
+    "each below cell1 -0.1 from median cell1,cell2",
+    "each dip cells -0.1 within 5 rearm -0.05 from median cells",
+    "each above temps 5 from median temp2",
+    "each fall cell1 0 from median cell4",
+  )
+  expect refusal_of(trigger) is none
+}
+
 test "each takes any list of channels" {
   expect refusal_of(each("each above all 50", "each rise current 50 rearm 45")) is none
 }
@@ -146,6 +183,7 @@ test "the work for any line grows no faster than the line and the pack" {
     "sample 0 0 READINGS",
     "subscribe {channels} before 0 after 0 when above current 1",
     "subscribe current before 0 after 0 when spread {channels} 1 rearm 0",
+    "subscribe current before 0 after 0 when each above {channels} 1 from median {channels}",
   )
   expect steps_to_answer(template, sensors: 1000) < 20 * steps_to_answer(template, sensors: 100)
 }

@@ -1,6 +1,7 @@
 // Runs a trigger over the samples, on its channels together or on each by itself.
-import ./pack { Reading, Sample }
-import ./trigger { Condition, Detector, Trigger, Zone, should_fire }
+import ./median { middle_two, twice_median }
+import ./pack { Channels, Reading, Sample }
+import ./trigger { Comparison, Condition, Detector, Trigger, Zone, should_fire }
 
 // The channels that fired at a sample, in the trigger's order. Only `each` names any.
 pub data Firing { by: List<Size> = [] }
@@ -27,27 +28,40 @@ pub fn Watcher.observe(edit self, sample: Sample) -> Firing? {
 
   @seen = proof_only(@seen + [sample])
   condition = @trigger.condition
-  if @trigger.scope is :together {
+  :apart(median_of) = @trigger.scope else {
     return if @detectors[0].observe(condition.zone(sample)) { Firing {} } else { none }
   }
 
+  baseline = twice_baseline(median_of, sample)
   var fired = List<Size>()
   for at, channel in condition.channels {
-    if @detectors[at].observe(zone_of(sample.readings[channel], condition)) { fired.push(channel) }
+    difference = 2 * sample.readings[channel].units - baseline
+    if @detectors[at].observe(zone_of(difference, condition)) { fired.push(channel) }
   }
 
   if fired.is_empty() { none } else { Firing { by: fired } }
 }
 
-fn zone_of(reading: Reading, condition: Condition) -> Zone {
-  sign = if condition.comparison is :under { -1 } else { 1 }
-  if (reading - condition.level) * sign > 0 {
+// What readings are measured from. A median can have a seventh decimal place, so this and the
+// differences from it are in halves of a millionth.
+fn twice_baseline(median_of: Channels?, sample: Sample) -> Int {
+  channels = median_of else return 0
+  twice_median(channels.map(channel => sample.readings[channel].units))
+}
+
+fn zone_of(twice_difference: Int, condition: Condition) -> Zone {
+  if is_past(twice_difference, condition.comparison, condition.level) {
     :tripped
-  } else if (reading - condition.rearm) * sign > 0 {
+  } else if is_past(twice_difference, condition.comparison, condition.rearm) {
     :between
   } else {
     :clear
   }
+}
+
+fn is_past(twice_difference: Int, comparison: Comparison, level: Reading) -> Bool {
+  twice_level = 2 * level.units
+  if comparison is :under { twice_difference < twice_level } else { twice_difference > twice_level }
 }
 
 // Whether a trigger that has seen the `earlier` samples is meant to fire at the next.
@@ -67,13 +81,22 @@ pub spec fn named_at(trigger: Trigger, earlier: [Sample], sample: Sample) -> [Si
 }
 
 spec fn channel_zone(trigger: Trigger, channel: Int, sample: Sample) -> Zone {
-  reading = sample.readings.get(channel) else return :clear
+  twice_difference = 2 * millionths(sample, channel) - match trigger.scope {
+    :apart(some(channels)) => middle_two(channels.map(other => millionths(sample, other)))
+    else => 0
+  }
+
   Condition { comparison, level, rearm, .. } = trigger.condition
   match comparison {
-    :over if reading > level => :tripped
-    :under if reading < level => :tripped
-    :over if reading > rearm => :between
-    :under if reading < rearm => :between
+    :over if twice_difference > 2 * level.units => :tripped
+    :under if twice_difference < 2 * level.units => :tripped
+    :over if twice_difference > 2 * rearm.units => :between
+    :under if twice_difference < 2 * rearm.units => :between
     else => :clear
   }
+}
+
+spec fn millionths(sample: Sample, channel: Int) -> Int {
+  reading = sample.readings.get(channel) else return 0
+  reading.units
 }

@@ -30,3 +30,16 @@ test "each channel's dip has its own length" {
   rows: [[Reading; 4]; 5] = [[3, 3, 3, 2], [2, 2, 3, 3], [2, 2, 2, 3], [3, 2, 2, 3], [3, 3, 3, 3]]
   expect firings("each dip cells 3 within 2", rows) == ["3: cell1", "4: cell3"]
 }
+
+test "a channel trips and rearms as the median moves, and the level applies to the difference" {
+  rows: [[Reading; 4]; 5] = [[3, 3, 0, 0], [3, 5, 0, 0], [3, 4, 0, 0], [3, 3.5, 0, 0], [3, 5, 0, 0]]
+  expect firings("each fall cell1 -1 rearm -0.5 from median cell2", rows)
+    == ["1: cell1", "4: cell1"]
+  expect firings("each fall cell1 -1 rearm -0.4 from median cell2", rows) == ["1: cell1"]
+}
+
+test "a difference can be two billion" {
+  rows: [[Reading; 4]; 1] = [[1_000_000_000, -1_000_000_000, -1_000_000_000, -1_000_000_000]]
+  expect firings("each above cells 1000000000 from median cells", rows) == ["0: cell1"]
+  expect firings("each below cell4,cell1 -1000000000 from median cell1", rows) == ["0: cell4"]
+}
