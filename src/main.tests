@@ -309,6 +309,29 @@ test "with each, channels rearm apart, and are named in the trigger's order" {
   })
 }
 
+test "every channel of the largest pack can be named at once" {
+  with_flags("--cells=1000 --temps=1000", () => {
+    subscribe("ann", "all before 1 after 2 when each fall all -5")
+    quiet = List.filled(2001, "0").join(" ")
+    low = List.filled(2001, "-999999999.999999").join(" ")
+    publish([quiet, low, quiet, low])
+    cells = List.filled_by(1000, at => "cell{at + 1}")
+    temps = List.filled_by(1000, at => "temp{at + 1}")
+    names = "{cells.join(",")},{temps.join(",")},current"
+    reply = write_bytes_until("ann", [], 10s, _ => false)
+    expect reply.bytes().utf8_lossy() == """
+      capture 1 first 0 last 3 missing 0 by {names}
+      sample 0 0 {quiet}
+      sample 1 10 {low}
+      sample 2 20 {quiet}
+      again 3 by {names}
+      sample 3 30 {low}
+      end
+
+      """
+  })
+}
+
 test "from the median, a load pulse fires nothing, and a dip is found at any charge" {
   with_four_cells(() => {
     subscribe("ann", "cells before 1 after 0 when each dip cells -0.1 within 2 from median cells")

@@ -1,11 +1,10 @@
 // However often colleagues' triggers fire, the rig keeps its pace and my captures come within a
 // second. Work takes no time in a scene, so this runs the built broker.
 import cores
-import exec
 import net
 import settings
-import streams
 import tasks
+import ./client { join, start_broker, stop_broker }
 
 const quiet_samples = 10_000
 
@@ -55,11 +54,7 @@ fn main() {
 
 fn run(load: Load, port: net.Port) {
   Log.line("{load}")
-  program = Env.get("PROGRAM") else panic("PROGRAM isn't set")
-  command = exec.any_program(program, ["--listen=127.0.0.1:{port}", "--cells=96", "--temps=8"])
-  :started(broker) = exec.start(command, exec.Start { output: :pipe, error: :inherit })
-    else panic("the broker didn't start")
-  if Exec.stream(broker, :output)?.next() is none { panic("the broker didn't start") }
+  broker = start_broker(port, cells: 96, temps: 8)
 
   others = " 3.700001".repeat(95) + " 25".repeat(8)
   samples = List.filled_by(quiet_samples + load.seconds * load.samples_per_second, number => {
@@ -75,7 +70,7 @@ fn run(load: Load, port: net.Port) {
     })
   }
 
-  if exec.stop(broker, :term, 10s) is not :exited(0) { panic("the broker didn't stop cleanly") }
+  stop_broker(broker)
 }
 
 fn is_event(number: Int, period: Int) -> Bool {
@@ -147,30 +142,4 @@ fn play_colleague(load: Load, samples: [Text], port: net.Port) {
     captures += 1
     if captures >= 2 and Clock.monotonic() > stop_at { return }
   }
-}
-
-type Client { socket: net.Conn, lines: streams.LineReader }
-
-// Connects, sends a first line and waits for it to be accepted.
-fn join(port: net.Port, first_line: Str) -> Client {
-  socket = net.connect("127.0.0.1", port)
-  socket.add("{first_line}\n")
-  var lines = streams.LineReader.new(1 << 20)
-  if not socket.next_line(edit lines) or not lines.line().starts_with("ok next ") {
-    panic("{first_line} was refused")
-  }
-
-  Client { socket, lines }
-}
-
-fn Client.expect_line(edit self, expected: Str) { _ = @hears(expected, may_be_cut_off: false) }
-
-// Returns false if the client is told that it's too slow, and panics at any other surprise.
-fn Client.hears(edit self, expected: Str, may_be_cut_off: Bool) -> Bool {
-  if @socket.next_line(edit @lines) {
-    if @lines.line() == expected.bytes { return true }
-    if may_be_cut_off and @lines.line().starts_with("error too slow: ") { return false }
-  }
-
-  panic("expected a line that begins {expected.first_bytes(40)}")
 }
