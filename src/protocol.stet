@@ -14,7 +14,8 @@ const each_usage = "expected each above|below|rise|fall CHANNELS LEVEL, or each 
 // Why a client's session can't go on. The client is told, and then disconnected.
 pub data Refusal { reason: Text }
 
-pub type Role = rig(is_takeover: Bool) | subscriber(Request)
+// A request can list thousands of channels, so it's shared with its subscription and not copied.
+pub type Role = rig(is_takeover: Bool) | subscriber(Frozen<Request>)
 
 // Reads a connection's first line.
 pub fn parse_role(line: Str, pack: Pack) -> Role {
@@ -22,7 +23,7 @@ pub fn parse_role(line: Str, pack: Pack) -> Role {
     match result {
       :rig(false) => line.words().list() == ["rig"]
       :rig(true) => line.words().list() == ["rig", "takeover"]
-      :subscriber(request) => spells_request(line.words().list(), request, pack)
+      :subscriber(request) => spells_request(line.words().list(), request.value, pack)
     }
   }
 
@@ -30,12 +31,14 @@ pub fn parse_role(line: Str, pack: Pack) -> Role {
   match words {
     ["rig"] => :rig(is_takeover: false)
     ["rig", "takeover"] => :rig(is_takeover: true)
-    ["subscribe", channels, "before", before, "after", after, "when", ..] => :subscriber(Request {
-      channels: parse_channels(channels, pack),
-      before: parse_count(before),
-      after: parse_count(after),
-      trigger: parse_trigger(words[7..], pack),
-    })
+    ["subscribe", channels, "before", before, "after", after, "when", ..] => :subscriber(
+      Frozen.of(Request {
+        channels: parse_channels(channels, pack),
+        before: parse_count(before),
+        after: parse_count(after),
+        trigger: parse_trigger(words[7..], pack),
+      })
+    )
     else => fail Refusal {
       reason: "expected rig, or subscribe CHANNELS before COUNT after COUNT when TRIGGER",
     }

@@ -137,12 +137,12 @@ test "a subscription at every limit is accepted" {
     rearm: 1_000_000_000,
   }
 
-  expect parse_role(line, largest) == :subscriber(Request {
+  expect parse_role(line, largest) == :subscriber(Frozen.of(Request {
     channels,
     before: 1_000_000_000,
     after: 1_000_000_000,
     trigger: Trigger { kind: :pulse(1_000_000_000), condition },
-  })
+  }))
 }
 
 test "listing every channel by name costs about as much as reading a sample of them" {

@@ -28,7 +28,7 @@ pub type Message =
   | end
 
 pub type Subscription {
-  pub readonly request: Request,
+  pub readonly request: Frozen<Request>,
   history: SampleCount,            // The longest lead-up that the feed keeps.
   pub readonly cursor: Size,       // The sample that `accept` needs next.
   pub readonly unwatched: Size,    // The first sample that the trigger hasn't seen.
@@ -38,7 +38,7 @@ pub type Subscription {
   capture: Window? = none,
   pub readonly sent: ProofOnly<List<Message>> = proof_only([]),
 }
-  claim @watcher.trigger == @request.trigger
+  claim @watcher.follows(@request.trigger)
 
   // The cursor is never further back than the longest lead-up of the last sample that was watched.
   claim @cursor >= @unwatched - 1 - @history
@@ -55,7 +55,11 @@ pub type Subscription {
   }
 
 // The trigger watches from sample `start` on, but a lead-up can reach back before that.
-pub fn Subscription.new(take request: Request, history: SampleCount, start: Size) -> Subscription {
+pub fn Subscription.new(
+  take request: Frozen<Request>,
+  history: SampleCount,
+  start: Size,
+) -> Subscription {
   claim result.request == old request and result.history == history
   claim result.cursor == start and result.unwatched == start
   claim result.sent.size == 0 and result.watcher.seen.size == 0
@@ -101,7 +105,7 @@ pub fn Subscription.accept(edit self, sample: Frozen<Sample>) -> List<Message> {
   // The trigger has already seen a lead-up's samples, and mustn't fire on them again.
   var firing: Firing? = none
   if sample.number == @unwatched {
-    firing = @watcher.observe(sample.value)
+    firing = @watcher.observe(@request.trigger, sample.value)
     @unwatched += 1
   }
 

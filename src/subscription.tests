@@ -9,7 +9,7 @@ fn heard(
 ) -> Text {
   condition = trigger.Condition { comparison: :over, channels: [0], level: 0, rearm: 0 }
   request = Request { channels: [0], before, after, trigger: Trigger { kind: :level, condition } }
-  var subscription = Subscription.new(request, history, start), description = ""
+  var subscription = Subscription.new(Frozen.of(request), history, start), description = ""
   while picture.get(subscription.cursor) is some(mark) {
     reading: pack.Reading = if mark == '#' { 1 } else { 0 }
     sample = Sample { number: subscription.cursor, time: 0, readings: [reading] }

@@ -132,7 +132,7 @@ fn refuse_if_displaced(key: RigKey) {
 // one to read, and nothing piles up for one that's slow.
 fn serve_subscriber(
   edit connection: Connection,
-  request: Request,
+  request: Frozen<Request>,
   pack: Pack,
   history: SampleCount,
   backlog: SampleCount,

@@ -6,29 +6,30 @@ import ./trigger { Comparison, Condition, Detector, Trigger, Zone, should_fire }
 // The channels that fired at a sample, in the trigger's order. Only `each` names any.
 pub data Firing { by: List<Size> = [] }
 
+// It keeps no copy of its trigger, since a subscriber's memory has no room for one on a large pack.
 pub type Watcher {
-  pub readonly trigger: Trigger,
   detectors: List<Detector>,  // One for each channel, or just one if they're watched together.
   pub readonly seen: ProofOnly<List<Sample>> = proof_only([]),
 }
 
-pub fn Watcher.new(take trigger: Trigger) -> Watcher {
-  claim result.trigger == old trigger and result.seen.size == 0
+pub fn Watcher.new(trigger: Trigger) -> Watcher {
+  claim result.follows(trigger) and result.seen.size == 0
 
   count = if trigger.scope is :together { 1 } else { trigger.condition.channels.size }
   detectors = List.filled(count, Detector.new(trigger.kind))
-  Watcher { trigger, detectors }
+  Watcher { detectors }
 }
 
 // Takes the next sample, and returns none unless the trigger fires there.
-pub fn Watcher.observe(edit self, sample: Sample) -> Firing? {
-  claim @seen == old @seen + [sample] and @trigger == old @trigger
-  claim (result is not none) == fires_at(@trigger, old @seen, sample)
-  claim if result is some(firing) { firing.by == named_at(@trigger, old @seen, sample) }
+pub fn Watcher.observe(edit self, trigger: Trigger, sample: Sample) -> Firing? {
+  proved require @follows(trigger)
+  claim @seen == old @seen + [sample] and @follows(trigger)
+  claim (result is not none) == fires_at(trigger, old @seen, sample)
+  claim if result is some(firing) { firing.by == named_at(trigger, old @seen, sample) }
 
   @seen = proof_only(@seen + [sample])
-  condition = @trigger.condition
-  :apart(median_of) = @trigger.scope else {
+  condition = trigger.condition
+  :apart(median_of) = trigger.scope else {
     return if @detectors[0].observe(condition.zone(sample)) { Firing {} } else { none }
   }
 
@@ -64,20 +65,43 @@ fn is_past(twice_difference: Int, comparison: Comparison, level: Reading) -> Boo
   if comparison is :under { twice_difference < twice_level } else { twice_difference > twice_level }
 }
 
+// Whether each detector has been given just what this trigger makes of the samples so far.
+pub spec fn Watcher.follows(self, trigger: Trigger) -> Bool {
+  channels = trigger.condition.channels
+  if trigger.scope is :together {
+    return @detectors is [detector]
+      and detector.kind == trigger.kind
+      and detector.seen == joint_zones(trigger, @seen)
+  }
+
+  @detectors.size == channels.size and every at, detector in @detectors {
+    detector.kind == trigger.kind and detector.seen == channel_zones(trigger, channels[at], @seen)
+  }
+}
+
 // Whether a trigger that has seen the `earlier` samples is meant to fire at the next.
 pub spec fn fires_at(trigger: Trigger, earlier: [Sample], sample: Sample) -> Bool {
   if trigger.scope is not :together { return named_at(trigger, earlier, sample).size > 0 }
-  zones = earlier.map(seen => trigger.condition.zone(seen))
-  should_fire(trigger.kind, zones, trigger.condition.zone(sample))
+  should_fire(trigger.kind, joint_zones(trigger, earlier), trigger.condition.zone(sample))
 }
 
 // The channels that it's meant to name there.
 pub spec fn named_at(trigger: Trigger, earlier: [Sample], sample: Sample) -> [Size] {
   if trigger.scope is :together { return [] }
-  trigger.condition.channels.filter(channel => {
-    zones = earlier.map(seen => channel_zone(trigger, channel, seen))
-    should_fire(trigger.kind, zones, channel_zone(trigger, channel, sample))
-  })
+  trigger.condition.channels.filter(channel => channel_fires(trigger, channel, earlier, sample))
+}
+
+spec fn channel_fires(trigger: Trigger, channel: Int, earlier: [Sample], sample: Sample) -> Bool {
+  zones = channel_zones(trigger, channel, earlier)
+  should_fire(trigger.kind, zones, channel_zone(trigger, channel, sample))
+}
+
+spec fn joint_zones(trigger: Trigger, samples: [Sample]) -> [Zone] {
+  samples.map(sample => trigger.condition.zone(sample))
+}
+
+spec fn channel_zones(trigger: Trigger, channel: Int, samples: [Sample]) -> [Zone] {
+  samples.map(sample => channel_zone(trigger, channel, sample))
 }
 
 spec fn channel_zone(trigger: Trigger, channel: Int, sample: Sample) -> Zone {

@@ -8,7 +8,8 @@ fn firings(trigger: Str, rows: [[Reading; 4]]) -> List<Text> {
     protocol.parse_role(line, Pack { cells: 4, temps: 1 }) else panic("that's a subscription")
   var watcher = Watcher.new(request.trigger), described = List<Text>()
   for number, row in rows {
-    if watcher.observe(Sample { number, time: 0, readings: copy row[..] }) is some(firing) {
+    if watcher.observe(request.trigger, Sample { number, time: 0, readings: copy row[..] })
+        is some(firing) {
       described.push("{number}:" + firing.by.map(channel => " cell{channel + 1}").join(""))
     }
   }

@@ -30,14 +30,15 @@ samples() {
     { print "sample", $1, "0" readings, current }'
 }
 
+# $2 is the trigger, and $3 is what it adds to the `capture` line.
 try() (
-  history=$1
+  history=$1 trigger=$2 names=$3
   start_broker "$history"
 
   # The lead-up is about 1 MB, which is more than a socket holds.
   before=$((1000000 / (36 * sensors + 16))) event=$((2 * history))
   capture=$(samples $((event - before)) $((event - 1)) -999999999.999999 0; samples $event $event 0 1)
-  printf 'capture %s first %s last %s missing 0\n%s\nend\n' $event $((event - before)) $event "$capture" >"expected$sensors"
+  printf 'capture %s first %s last %s missing 0%s\n%s\nend\n' $event $((event - before)) $event "$names" "$capture" >"expected$sensors"
 
   exec {rig}<>"/dev/tcp/127.0.0.1/$PORT"
   { echo rig; samples 0 $((event - before - 1)) 0 0; } >&"$rig"
@@ -45,7 +46,7 @@ try() (
   subscribers=()
   for _ in {1..200}; do
     exec {client}<>"/dev/tcp/127.0.0.1/$PORT"
-    echo "subscribe all before $before after 0 when above current 0" >&"$client"
+    echo "subscribe all before $before after 0 when $trigger" >&"$client"
     read -r -t 30 reply <&"$client"
     if [[ $reply != 'ok next '* ]]; then break; fi
     subscribers+=("$client")
@@ -67,8 +68,9 @@ for sensors in 1000 96 1; do
   (
     PORT=$((PORT + ${#runs[@]}))
     largest=$(largest_history)
-    try "$largest"
-    try $((largest * 2 / 3))
+    try "$largest" 'above current 0'
+    try $((largest * 2 / 3)) 'above current 0'
+    try "$largest" 'each above all 0' ' by current'
   ) &
   runs+=($!)
 done
