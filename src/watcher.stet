@@ -1,7 +1,7 @@
 // Runs a trigger over the samples, on its channels together or on each by itself.
 import ./median { middle_two, twice_median }
 import ./pack { Channels, Reading, Sample }
-import ./trigger { Comparison, Condition, Detector, Trigger, Zone, should_fire }
+import ./trigger { Condition, Detector, Trigger, Zone, should_fire }
 
 // The channels that fired at a sample, in the trigger's order. Only `each` names any.
 pub data Firing { by: List<Size> = [] }
@@ -33,36 +33,38 @@ pub fn Watcher.observe(edit self, trigger: Trigger, sample: Sample) -> Firing? {
     return if @detectors[0].observe(condition.zone(sample)) { Firing {} } else { none }
   }
 
-  baseline = twice_baseline(median_of, sample)
+  bounds = Bounds.new(condition, twice_baseline(median_of, sample))
   var fired = List<Size>()
   for at, channel in condition.channels {
-    difference = 2 * sample.readings[channel].units - baseline
-    if @detectors[at].observe(zone_of(difference, condition)) { fired.push(channel) }
+    if @detectors[at].observe(bounds.zone(sample.readings[channel])) { fired.push(channel) }
   }
 
   if fired.is_empty() { none } else { Firing { by: fired } }
 }
 
-// What readings are measured from. A median can have a seventh decimal place, so this and the
-// differences from it are in halves of a millionth.
+// What readings are measured from. A median can have a seventh decimal place, so this is in
+// halves of a millionth.
 fn twice_baseline(median_of: Channels?, sample: Sample) -> Int {
   channels = median_of else return 0
   twice_median(channels.map(channel => sample.readings[channel].units))
 }
 
-fn zone_of(twice_difference: Int, condition: Condition) -> Zone {
-  if is_past(twice_difference, condition.comparison, condition.level) {
-    :tripped
-  } else if is_past(twice_difference, condition.comparison, condition.rearm) {
-    :between
-  } else {
-    :clear
+// Where a condition's levels lie at one sample, worked out once for all of its channels. `scale`
+// turns a reading into halves of a millionth, and is negative if low readings trip the condition.
+type Bounds { scale: Int, level: Int, rearm: Int }
+
+fn Bounds.new(condition: Condition, twice_baseline: Int) -> Bounds {
+  sign = if condition.comparison is :under { -1 } else { 1 }
+  Bounds {
+    scale: sign * 2,
+    level: sign * (twice_baseline + 2 * condition.level.units),
+    rearm: sign * (twice_baseline + 2 * condition.rearm.units),
   }
 }
 
-fn is_past(twice_difference: Int, comparison: Comparison, level: Reading) -> Bool {
-  twice_level = 2 * level.units
-  if comparison is :under { twice_difference < twice_level } else { twice_difference > twice_level }
+fn Bounds.zone(self, reading: Reading) -> Zone {
+  scaled = @scale * reading.units
+  if scaled > @level { :tripped } else if scaled > @rearm { :between } else { :clear }
 }
 
 // Whether each detector has been given just what this trigger makes of the samples so far.
