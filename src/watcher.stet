@@ -1,5 +1,5 @@
 // Runs a trigger over the samples, on its channels together or on each by itself.
-import ./median { middle_two, twice_median }
+import ./median { median_moves_with_values, middle_two, twice_median }
 import ./pack { Channels, Reading, Sample }
 import ./trigger { Condition, Detector, Trigger, Zone, should_fire }
 
@@ -27,6 +27,7 @@ pub fn Watcher.observe(edit self, trigger: Trigger, sample: Sample) -> Firing? {
   claim (result is not none) == fires_at(trigger, old @seen, sample)
   claim if result is some(firing) { firing.by == named_at(trigger, old @seen, sample) }
 
+  spec earlier = @seen
   @seen = proof_only(@seen + [sample])
   condition = trigger.condition
   :apart(median_of) = trigger.scope else {
@@ -36,7 +37,19 @@ pub fn Watcher.observe(edit self, trigger: Trigger, sample: Sample) -> Firing? {
   bounds = Bounds.new(condition, twice_baseline(median_of, sample))
   var fired = List<Size>()
   for at, channel in condition.channels {
-    if @detectors[at].observe(bounds.zone(sample.readings[channel])) { fired.push(channel) }
+    invariant fired
+      == condition.channels[..at].filter(done => channel_fires(trigger, done, earlier, sample))
+
+    invariant @detectors.size == condition.channels.size
+    invariant every i, detector in @detectors {
+      detector.kind == trigger.kind
+        and detector.seen
+          == channel_zones(trigger, condition.channels[i], if i < at { @seen } else { earlier })
+    }
+
+    zone = bounds.zone(sample.readings[channel])
+    prove zone == channel_zone(trigger, channel, sample)
+    if @detectors[at].observe(zone) { fired.push(channel) }
   }
 
   if fired.is_empty() { none } else { Firing { by: fired } }
@@ -45,6 +58,11 @@ pub fn Watcher.observe(edit self, trigger: Trigger, sample: Sample) -> Firing? {
 // What readings are measured from. A median can have a seventh decimal place, so this is in
 // halves of a millionth.
 fn twice_baseline(median_of: Channels?, sample: Sample) -> Int {
+  claim result == match median_of {
+    some(channels) => middle_two(channels.map(other => millionths(sample, other)))
+    none => 0
+  }
+
   channels = median_of else return 0
   twice_median(channels.map(channel => sample.readings[channel].units))
 }
@@ -84,7 +102,7 @@ pub spec fn Watcher.follows(self, trigger: Trigger) -> Bool {
 // Whether a trigger that has seen the `earlier` samples is meant to fire at the next.
 pub spec fn fires_at(trigger: Trigger, earlier: [Sample], sample: Sample) -> Bool {
   if trigger.scope is not :together { return named_at(trigger, earlier, sample).size > 0 }
-  should_fire(trigger.kind, joint_zones(trigger, earlier), trigger.condition.zone(sample))
+  should_fire(trigger.kind, joint_zones(trigger, earlier), joint_zone(trigger, sample))
 }
 
 // The channels that it's meant to name there.
@@ -99,7 +117,13 @@ spec fn channel_fires(trigger: Trigger, channel: Int, earlier: [Sample], sample:
 }
 
 spec fn joint_zones(trigger: Trigger, samples: [Sample]) -> [Zone] {
-  samples.map(sample => trigger.condition.zone(sample))
+  samples.map(sample => joint_zone(trigger, sample))
+}
+
+spec fn joint_zone(trigger: Trigger, sample: Sample) -> Zone {
+  condition = trigger.condition
+  if condition.has_reading_past(condition.level, sample) { return :tripped }
+  if condition.has_reading_past(condition.rearm, sample) { :between } else { :clear }
 }
 
 spec fn channel_zones(trigger: Trigger, channel: Int, samples: [Sample]) -> [Zone] {
@@ -125,4 +149,98 @@ spec fn channel_zone(trigger: Trigger, channel: Int, sample: Sample) -> Zone {
 spec fn millionths(sample: Sample, channel: Int) -> Int {
   reading = sample.readings.get(channel) else return 0
   reading.units
+}
+
+// A channel is named exactly when the same trigger would fire with only that channel in its list.
+// Unless there's a median, that one needn't even have `each`.
+pub proof fn is_named_as_if_alone(
+  trigger: Trigger,
+  alone: Trigger,
+  channel: Size,
+  earlier: [Sample],
+  sample: Sample,
+) {
+  require trigger.scope is :apart(_) and trigger.condition.channels.has(channel)
+  require alone.kind == trigger.kind
+  require alone.condition == Condition { ..trigger.condition, channels: [channel] }
+  require alone.scope == trigger.scope
+    or (alone.scope is :together and trigger.scope is :apart(none))
+  require every seen in earlier + [sample] { channel < seen.readings.size }
+  claim named_at(trigger, earlier, sample).has(channel) == fires_at(alone, earlier, sample)
+
+  prove named_at(trigger, earlier, sample).has(channel)
+    == channel_fires(trigger, channel, earlier, sample)
+
+  if alone.scope is :together {
+    prove every seen in earlier + [sample] {
+      joint_zone(alone, seen) == channel_zone(trigger, channel, seen)
+    }
+
+    prove joint_zones(alone, earlier) == channel_zones(trigger, channel, earlier)
+    prove joint_zone(alone, sample) == channel_zone(trigger, channel, sample)
+  } else {
+    prove channel_zones(alone, channel, earlier) == channel_zones(trigger, channel, earlier)
+    prove channel_fires(alone, channel, earlier, sample)
+      == channel_fires(trigger, channel, earlier, sample)
+  }
+}
+
+// Moving all of each sample's readings by its own amount changes nothing for `from median`.
+pub proof fn median_ignores_common_moves(
+  trigger: Trigger,
+  run: [Sample],
+  moved: [Sample],
+  amounts: [Int],
+  at: Int,
+) {
+  require trigger.scope is :apart(some(_))
+  require 0 <= at < run.size and moved.size == run.size and amounts.size == run.size
+  require every i, sample in run { is_moved(trigger, sample, moved[i], amounts[i]) }
+  claim named_at(trigger, moved[..at], moved[at]) == named_at(trigger, run[..at], run[at])
+  claim fires_at(trigger, moved[..at], moved[at]) == fires_at(trigger, run[..at], run[at])
+
+  prove every channel in trigger.condition.channels {
+    every i, sample in run {
+      channel_zone(trigger, channel, moved[i]) == channel_zone(trigger, channel, sample)
+    }
+  } by {
+    zone_ignores_common_move(trigger, channel, sample, moved[i], amounts[i])
+  }
+
+  prove every channel in trigger.condition.channels {
+    channel_zones(trigger, channel, moved[..at]) == channel_zones(trigger, channel, run[..at])
+  }
+
+  prove every channel in trigger.condition.channels {
+    channel_fires(trigger, channel, moved[..at], moved[at])
+      == channel_fires(trigger, channel, run[..at], run[at])
+  }
+}
+
+proof fn zone_ignores_common_move(
+  trigger: Trigger,
+  channel: Size,
+  sample: Sample,
+  moved: Sample,
+  amount: Int,
+) {
+  require trigger.scope is :apart(some(_)) and trigger.condition.channels.has(channel)
+  require is_moved(trigger, sample, moved, amount)
+  claim channel_zone(trigger, channel, moved) == channel_zone(trigger, channel, sample)
+
+  if trigger.scope is :apart(some(channels)) {
+    median_moves_with_values(
+      channels.map(other => millionths(sample, other)),
+      channels.map(other => millionths(moved, other)),
+      amount,
+    )
+  }
+}
+
+// Whether each channel that the trigger names is higher in `moved` by `amount` millionths.
+spec fn is_moved(trigger: Trigger, sample: Sample, moved: Sample, amount: Int) -> Bool {
+  trigger.scope is :apart(some(median_of))
+    and every channel in trigger.condition.channels + median_of {
+      millionths(moved, channel) == millionths(sample, channel) + amount
+    }
 }
