@@ -44,9 +44,6 @@ proof fn least_of_top_is_nth(values: [Int], n: Int, found: Int) {
   require every value in values[..n] { value <= found }
   require every value in values[n..] { value >= found }
   claim is_nth(values, n, found)
-
-  prove values[n..].count(value => value < found) == 0
-  prove values[..n + 1].count(value => value <= found) == n + 1
 }
 
 proof fn greatest_of_bottom_is_nth(values: [Int], n: Int, found: Int) {
@@ -54,17 +51,11 @@ proof fn greatest_of_bottom_is_nth(values: [Int], n: Int, found: Int) {
   require every value in values[..n + 1] { value <= found }
   require every value in values[n + 1..] { value >= found }
   claim is_nth(values, n, found)
-
-  prove values[n + 1..].count(value => value < found) == 0
-  prove values[..n + 1].count(value => value < found) <= n
-  prove values[..n + 1].count(value => value <= found) == n + 1
 }
 
 proof fn nth_is_found(values: [Int], shuffled: [Int], n: Int, found: Int) {
   require is_permutation(shuffled, values) and shuffled.has(found) and is_nth(shuffled, n, found)
   claim nth_least(values, n) == found
-
-  prove is_nth(values, n, found) and values.has(found)
 
   only_one_is_nth(values, n, found, nth_least(values, n))
 }
@@ -72,14 +63,6 @@ proof fn nth_is_found(values: [Int], shuffled: [Int], n: Int, found: Int) {
 proof fn only_one_is_nth(values: [Int], n: Int, a: Int, b: Int) {
   require is_nth(values, n, a) and is_nth(values, n, b)
   claim a == b
-
-  prove if a < b {
-    values.count(value => value <= a) <= values.count(value => value < b)
-  }
-
-  prove if b < a {
-    values.count(value => value <= b) <= values.count(value => value < a)
-  }
 }
 
 // Moving every value by the same amount moves their median by that amount.
@@ -95,15 +78,5 @@ proof fn nth_moves_with_values(values: [Int], moved: [Int], amount: Int, n: Int)
   require values.size > 0 and moved == values.map(value => value + amount)
   claim nth_least(moved, n) == nth_least(values, n) + amount
 
-  prove every at in 0..values.size {
-    is_nth(moved, n, moved[at]) == is_nth(values, n, values[at])
-  } by {
-    rank_is_kept(values, amount, values[at])
-  }
-}
-
-proof fn rank_is_kept(values: [Int], amount: Int, found: Int) {
-  spec moved = values.map(value => value + amount)
-  claim moved.count(value => value < found + amount) == values.count(value => value < found)
-  claim moved.count(value => value <= found + amount) == values.count(value => value <= found)
+  prove every at in 0..values.size { is_nth(moved, n, moved[at]) == is_nth(values, n, values[at]) }
 }

@@ -40,7 +40,6 @@ pub fn Watcher.observe(edit self, trigger: Trigger, sample: Sample) -> Firing? {
     invariant fired
       == condition.channels[..at].filter(done => channel_fires(trigger, done, earlier, sample))
 
-    invariant @detectors.size == condition.channels.size
     invariant every i, detector in @detectors {
       detector.kind == trigger.kind
         and detector.seen
@@ -168,20 +167,8 @@ pub proof fn is_named_as_if_alone(
   require every seen in earlier + [sample] { channel < seen.readings.size }
   claim named_at(trigger, earlier, sample).has(channel) == fires_at(alone, earlier, sample)
 
-  prove named_at(trigger, earlier, sample).has(channel)
-    == channel_fires(trigger, channel, earlier, sample)
-
   if alone.scope is :together {
-    prove every seen in earlier + [sample] {
-      joint_zone(alone, seen) == channel_zone(trigger, channel, seen)
-    }
-
     prove joint_zones(alone, earlier) == channel_zones(trigger, channel, earlier)
-    prove joint_zone(alone, sample) == channel_zone(trigger, channel, sample)
-  } else {
-    prove channel_zones(alone, channel, earlier) == channel_zones(trigger, channel, earlier)
-    prove channel_fires(alone, channel, earlier, sample)
-      == channel_fires(trigger, channel, earlier, sample)
   }
 }
 
