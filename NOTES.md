@@ -28,6 +28,7 @@ None.
 ## Other rules
 - If captures that don't overlap need more than the broker can send, it slows the rig: rule 9 comes
   before rule 8. That includes the first lead-ups of noisy triggers, if very many fire together.
+- The same goes if the triggers together need more than the one core, as very many medians can.
 - There's no sign-in. Anyone who can reach the port can subscribe, or take over as the rig.
 - Nothing is saved, so history doesn't survive a restart, and numbers start again from 0.
 - A firing within a capture is marked. It doesn't extend that capture or start another.

@@ -43,6 +43,37 @@ sample 3 1030 3.7 2
 end
 ```
 
+## Find a bad cell
+Start a fresh broker for four cells:
+
+    tmp/main --listen 127.0.0.1:9001 --cells 4 --temps 1
+
+This hunts for a cell that briefly falls more than 0.1 V behind the pack. The level is negative
+because it applies to the cell's reading minus the median. The load pulse at sample 1 pulls every
+cell down and fires nothing, but cell3's much smaller dip at sample 2 is caught as it ends.
+
+```bash
+exec 3<>/dev/tcp/127.0.0.1/9001 4<>/dev/tcp/127.0.0.1/9001
+echo 'subscribe cells before 2 after 0 when each dip cells -0.1 within 5 from median cells' >&3
+head -n 1 <&3
+cat >&4 <<END
+rig
+sample 0 1000 3.90 3.91 3.90 3.89 25 2
+sample 1 1010 2.90 2.91 2.88 2.89 25 200
+sample 2 1020 3.80 3.81 3.62 3.79 25 2
+sample 3 1030 3.80 3.81 3.78 3.79 25 2
+END
+head -n 5 <&3
+```
+```
+ok next 0 channels cell1 cell2 cell3 cell4
+capture 3 first 1 last 3 missing 0 by cell3
+sample 1 1010 2.9 2.91 2.88 2.89
+sample 2 1020 3.8 3.81 3.62 3.79
+sample 3 1030 3.8 3.81 3.78 3.79
+end
+```
+
 ## The protocol
 Each message is a line of words. A connection's first line makes it the rig or a subscriber, and is
 answered by `ok next NUMBER channels NAME…`, which gives the next sample's number and the order of
@@ -81,6 +112,24 @@ A trigger rearms once all of its channels are back at the level or short of it. 
 add `rearm LEVEL` to say how far back they must come, as in `rise current 50 rearm 45`. A dip then
 lasts until that level too.
 
+    each KIND CHANNELS LEVEL [within COUNT] [rearm LEVEL] [from median CHANNELS]
+
+With `each`, every listed channel is watched as if it had the trigger to itself, so one that stays
+past the level hides nothing. KIND is any of the above but `spread`. Every `capture` and `again` line
+then ends in the channels that fired at that sample, in the trigger's order, as in
+`again 43 by cell7,cell9`. They needn't be among those that you receive.
+
+With `from median`, the level and `rearm` apply to a channel's reading minus the median of the second
+list in the same sample. That's **negative under the median**: `below cells -0.1` finds a cell more
+than 0.1 V under it, and `above cells 0.1` one that far over it. `below cells 0.1` would be true of
+every healthy cell. The median of an even count is halfway between the middle two, and nothing is
+rounded. A channel can trip or rearm just because the median moved. Captures still carry the rig's
+own readings.
+
+The two lists may share channels, and the second may be just one, as in
+`each above temp1 5 from median temp2`. Together they need two channels or more, which are all cells
+or all temperatures.
+
 | The subscriber gets | Meaning |
 |-|-|
 | `capture N first A last B missing M` | The trigger fired at sample N, and samples A to B follow. The lead-up is M short of `before` |
@@ -118,11 +167,28 @@ every 20th sample. The broker sent about 500 MB a second in all.
 | 100 | 5,000 | 30 ms |
 | 200 | 5,000 | 2.2 s during their first lead-ups, and then 1 ms |
 
+These are for hunts from the median, on the same kind of machine with `--temps 8`. Each had
+`all before 20 after 20 when each dip cells -0.1 within 5 rearm -0.05 from median cells`. Every
+reading was drawn afresh with six decimal places, and one cell dipped each second.
+
+| Cells | Hunts | The rig's samples a second | The longest delay of another engineer's small capture | Of a hunt's own |
+|-|-|-|-|-|
+| 96 | 30 | 5,000 | 1 ms | 2 ms |
+| 96 | 30 | 20,000 | 1 ms | 5 ms |
+| 96 | 200 | 5,000 | 1 ms | 30 ms |
+| 1,000 | 30 | 1,000 | 1 ms | 15 ms |
+| 1,000 | 100 | 1,000 | 3 ms | 130 ms |
+| 1,000 | 30 | 5,000 | 4 ms | 50 ms |
+
 What still slows the rig:
+- More medians than the core can work out, since each hunt takes its own at every sample. Beside
+  thirty hunts, the rig reached about 50,000 samples a second on 96 cells, and 5,500 to 6,800 on
+  1,000. Forty hunts on 1,000 cells couldn't quite keep up with 5,000.
 - Captures that don't overlap, if together they need more than the broker can send. Once such a
   subscriber is a quarter of `--backlog` behind, the rig is slowed so that it isn't cut off. That
   happened with the 200 first lead-ups above, and can when many stalled subscribers read again at
-  once. At 5,000 samples a second, 120 endless captures of `all` just fitted.
+  once. At 5,000 samples a second, 120 endless captures of `all` just fitted. Names count too: a
+  level within the noise of 1,000 cells adds kilobytes of them to every sample.
 - Any other work, if the rig sends as fast as it can. Alone, it reached 350,000 samples a second.
   That fell to 160,000 beside one noisy subscriber, 60,000 beside thirty, and 150,000 beside ten that
   sent blank lines nonstop.
@@ -142,7 +208,13 @@ Proved:
 - A subscriber whose trigger is at most `--backlog` samples behind finds the sample that it needs,
   even at the start of a lead-up as long as `--history`.
 - A trigger looks at each sample once, from the next to be published on, and is reported
-  exactly when the table above says it fires.
+  exactly when "A subscriber" above says it fires.
+- With `each`, a channel is named at a sample exactly when the trigger on that channel alone would
+  fire there. Names come in the trigger's order, and a subscription without `each` gets none.
+- `from median` compares the exact difference from the exact median. That the library has picked out
+  the middle readings is checked on every call.
+- Moving all of a sample's readings by the same amount never changes when a `from median` trigger
+  fires, or whom it names.
 - A condition that stays true fires only once. After it clears, the trigger is ready again.
 - A capture's samples run from its first to its last with no gap or repeat, and no sample is sent
   outside a capture.
@@ -163,15 +235,16 @@ Only tested:
 - The `ok` and `error` lines, and that a subscriber is told before the broker hangs up.
 - That a subscriber is woken for each new sample, and that one which stops reading holds up nobody.
 - That a burst doesn't overrun a subscriber that keeps up, and that a long request is cheap to read.
-- That noisy triggers and floods of input don't hold up the rig or another engineer's captures.
+- That noisy triggers, medians and floods of input don't hold up the rig or another engineer's captures.
 - That subscribers can't lock the rig out, and that a paused one isn't reset when memory is short.
 - That a takeover is answered at once, even by a full broker, and that the old rig is told.
 - The timeouts, a full broker and shutdown.
 
 Only measured by hand: the figures under "Under load". The tests allow a capture a second.
 
-The tests compare the whole broker with a plain model, try every trigger on each channel of a
-96-cell pack, and run the built program with 2,001 channels and with 200 subscribers. slow/stall.sh
+The tests compare the whole broker with a plain model, try every kind of trigger on each channel of a
+96-cell pack, and name 2,001 channels on one line. They run the built program with 2,001 channels,
+with 200 subscribers, and with thirty hunts from the median on 96 cells and on 1,000. slow/stall.sh
 stops reading a real socket for minutes, so it's run by hand.
 
 Checked at run time: that the full buffer will fit in memory, by an estimate when the broker starts.
