@@ -1,7 +1,9 @@
 # Notes
 
 ## Open questions
-None.
+- What should a trigger make of a sensor that fails *during* an event? The ticket on `nan` doesn't
+  say. Taking `nan` for a recovery would break rule 3, and waiting for the sensor would silence its
+  list. The rules under "Failed sensors" do neither.
 
 ## Rules that must always hold
 1. I hear no readings until my trigger fires, and none after its capture ends.
@@ -24,6 +26,9 @@ None.
 13. Moving all of a sample's readings by the same amount never changes when a `from median` trigger
     fires, or whom it names.
 14. A subscription without `each` is never sent `by`, and its channels are one condition.
+15. A `nan` reading never disconnects the rig. In a capture it reaches me as `nan`, never as a number.
+16. A trigger that names none of the failed channels, in either list, fires exactly as if they had
+    readings.
 
 ## Other rules
 - If captures that don't overlap need more than the broker can send, it slows the rig: rule 9 comes
@@ -41,7 +46,8 @@ None.
 - Without `each`, while one cell stays past the level, a second that passes it isn't a new event.
 - With `each`, channels that fire at the same sample give one capture, or one `again`.
 - A median, and a reading's difference from it, are never rounded or refused.
-- A dip that was under way at the first sample doesn't fire, since its length isn't known.
+- A dip that was under way at the first sample doesn't fire, since its length isn't known. One
+  whose sensor was out then counts from its first reading under the level.
 - If the rig disconnects, subscriptions and open captures wait for it. Numbers carry on where they
   stopped. A half-sent line is dropped.
 - Readings and levels lie within a billion of zero, and one with more than six decimal places is
@@ -62,3 +68,13 @@ None.
 - Subscribers can have all but four of the broker's places, so that the rig can always reconnect.
 - The broker doesn't start if its full buffer wouldn't fit in memory, or if it has no place for a
   subscriber.
+
+### Failed sensors
+- A sample with too few readings to judge neither starts an event nor ends one.
+- A `nan` isn't a recovery. A sensor that fails during an event, and comes back still past the level
+  or `rearm`, doesn't fire again.
+- While all of an event's sensors are out, and the list's other channels have been seen clear, one of
+  those that passes the level is a new event.
+- A dip ends when one of its channels is seen to recover, and no reading is still under. Its length
+  includes the samples at which its sensor was out.
+- A median can move because a sensor fails or comes back, and that can trip or rearm other channels.
