@@ -393,6 +393,135 @@ test "one temperature is measured from another" {
   })
 }
 
+test "a failed sensor's reading is passed on as nan" {
+  with_four_cells(() => {
+    subscribe("ann", "cell1,temps before 4 after 1 when fall cell1 3")
+    publish([
+      "3.3 3.3 3.3 3.3 25 NaN 0",
+      "nan nan nan nan nan nan nan",
+      "3.3 3.3 3.3 3.3 -nan +NAN 0",
+      "2.9 3.3 3.3 3.3 -1000000000 nan 0",
+      "2.9 3.3 3.3 3.3 1000000000 0 0",
+    ])
+    expect receive("ann") == """
+      capture 3 first 0 last 4 missing 1
+      sample 0 0 3.3 25 nan
+      sample 1 10 nan nan nan
+      sample 2 20 3.3 nan nan
+      sample 3 30 2.9 -1000000000 nan
+      sample 4 40 2.9 1000000000 0
+      end
+
+      """
+  })
+}
+
+// A trigger, and each sample at which it should fire, with the end of that `capture` line.
+data Outcome { trigger: Text, firings: List<(Int, Text)> }
+
+fn expect_firings(rows: [Str], outcomes: [Outcome]) {
+  with_four_cells(() => {
+    for i, outcome in outcomes {
+      subscribe("engineer-{i}", "current before 0 after 0 when {outcome.trigger}")
+    }
+
+    publish_cells(rows)
+    for i, outcome in outcomes {
+      captures = outcome.firings.map(((at, names)) => {
+        "capture {at} first {at} last {at} missing 0{names}\nsample {at} {10 * at} 0\nend\n"
+      })
+
+      expect receive("engineer-{i}") == captures.join("")
+    }
+  })
+}
+
+test "a dead sensor fires nothing and hides nothing" {
+  rows = [
+    "3.3 3.3 3.3 3.3",
+    "nan 3.3 3.3 3.3",
+    "nan 2.9 3.3 3.3",
+    "nan 3.3 3.3 3.3",
+    "nan 3.3 2.9 3.3",
+    "nan 3.3 3.3 3.3",
+    "3.3 3.3 3.3 3.3",
+  ]
+  expect_firings(rows, [
+    Outcome { trigger: "fall cells 3", firings: [(2, ""), (4, "")] },
+    Outcome { trigger: "each dip cells 3 within 9", firings: [(3, " by cell2"), (5, " by cell3")] },
+    Outcome { trigger: "above cells 4", firings: [] },
+    Outcome { trigger: "below cell1 3", firings: [] },
+  ])
+}
+
+test "a spread leaves out a failed sensor" {
+  rows = [
+    "3.3 nan 3.3 3.4",
+    "nan nan 3.9 nan",
+    "nan nan nan nan",
+    "3.3 nan nan 3.6",
+    "3.3 nan nan 3.5",
+    "3.3 3   nan 3.3",
+  ]
+  expect_firings(rows, [Outcome { trigger: "spread cells 0.2", firings: [(3, ""), (5, "")] }])
+}
+
+test "a median leaves out a failed sensor" {
+  rows = [
+    "3.3  3.3 3.3 3.3",
+    "3.2  3.3 3.5 nan",
+    "3.15 3.3 3.5 nan",
+    "3.3  3.3 3.3 nan",
+    "2    nan nan nan",
+    "3.3  nan 3   nan",
+  ]
+  expect_firings(rows, [
+    Outcome {
+      trigger: "each below cells -0.1 from median cells",
+      firings: [(2, " by cell1"), (5, " by cell3")],
+    },
+    Outcome { trigger: "each above cell1 0.1 from median cell2,cell4", firings: [] },
+  ])
+}
+
+test "an event that begins while its sensor is out counts from its first reading" {
+  rows =
+    ["nan", "nan", "2.9", "3.3", "nan", "nan", "2.9", "3.3"].map(cell1 => "{cell1} 3.3 3.3 3.3")
+  expect_firings(rows.map(row => row[..]), [
+    Outcome { trigger: "fall cell1 3", firings: [(2, ""), (6, "")] },
+    Outcome { trigger: "dip cell1 3 within 1", firings: [(3, ""), (7, "")] },
+  ])
+}
+
+test "nan is refused in a subscription" {
+  request = each(
+    "all before 0 after 0 when above cell1 nan",
+    "all before 0 after 0 when above cell1 4 rearm nan",
+    "all before nan after 0 when above cell1 4",
+    "all before 0 after 0 when dip cell1 3 within nan",
+  )
+  with_four_cells(() => {
+    expect send("ann", "subscribe {request}\n").starts_with("error 'nan' isn't ")
+  })
+}
+
+test "nan is refused as a sample's number or time, and excuses no other fault" {
+  line = each(
+    "sample nan 0 3.3 3.3 3.3 3.3 25 25 0",
+    "sample 0 nan 3.3 3.3 3.3 3.3 25 25 0",
+    "sample 0 0 inf 3.3 3.3 3.3 25 25 0",
+    "sample 0 0 nano 3.3 3.3 3.3 25 25 0",
+    "sample 0 0 --nan 3.3 3.3 3.3 25 25 0",
+    "sample 0 0 nan 3.3 3.3 3.3 25 25",
+  )
+  ok = "ok next 0 channels cell1 cell2 cell3 cell4 temp1 temp2 current\n"
+  with_four_cells(() => {
+    expect send("rig", "rig\n") == ok
+    expect send("rig", "{line}\n").starts_with("error ")
+    expect send("next rig", "rig\n") == ok
+  })
+}
+
 // The rig is away for ten minutes in a dip, and is left connected after sample 3.
 fn capture_dip_across_outage() {
   subscribe("ann", "cell1 before 2 after 1 when dip cell1 3 within 2")

@@ -16,12 +16,26 @@ pub type SampleCount = Int where 0 <= it <= 1_000_000_000
 pub data Sample {
   number: SampleNumber,
   time: Int,
-  readings: List<Reading>,
+  readings: List<Reading?>,  // A sensor that has failed has none.
   is_resumed: Bool = false,  // The sample before it came over another of the rig's connections.
 }
 
 // Positions in a sample's readings.
 pub type Channels = List<Size> where it.size > 0
+
+pub fn Sample.readings_of(self, channels: Channels) -> List<Reading?> {
+  claim result == @listed(channels)
+
+  channels.map(channel => @readings[channel])
+}
+
+pub spec fn Sample.listed(self, channels: [Size]) -> [Reading?] {
+  channels.map(channel => @reading(channel))
+}
+
+pub spec fn Sample.reading(self, channel: Int) -> Reading? {
+  if 0 <= channel < @readings.size { @readings[channel] } else { none }
+}
 
 pub data Pack { cells: SensorCount, temps: SensorCount }
 

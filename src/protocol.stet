@@ -177,11 +177,22 @@ pub fn parse_sample(line: Str, pack: Pack) -> Sample {
   Sample {
     number: parse_sample_number(number) else fail invalid(number, "a sample number"),
     time: time.to_int() else fail invalid(time, "a whole number"),
-    readings: readings.map(parse_reading),
+    readings: readings.map(parse_reading_or_nan),
   }
 }
 
 fn parse_sample_number(word: Str) -> SampleNumber? { SampleNumber.of(try word.to_int()) }
+
+fn parse_reading_or_nan(word: Str) -> Reading? {
+  if is_nan(word) { none } else { parse_reading(word) }
+}
+
+fn is_nan(word: [u8]) -> Bool {
+  claim result == spells_nan(word)
+
+  unsigned = if word is ['+' | '-', ..] { word[1..] } else { word }
+  unsigned.equals_no_case_ascii("nan")
+}
 
 fn parse_reading(word: Str) -> Reading {
   if Quantity.read(word) is some(quantity) and Reading.of(quantity) is some(reading) {
@@ -246,7 +257,10 @@ fn add_sample(edit output: Text, sample: Sample, channels: Channels) {
     invariant output == start + channels[..at].flat_map(done => reading_field(sample, done))
 
     output.push(' ')
-    add_reading(edit output, sample.readings[channel])
+    match sample.readings[channel] {
+      some(reading) => add_reading(edit output, reading)
+      none => output.add("nan")
+    }
   }
 
   output.push('\n')
@@ -344,7 +358,17 @@ pub spec fn spells_sample(words: [Str], sample: Sample) -> Bool {
     and parsed_int(number) == sample.number
     and parsed_int(time) == sample.time
     and words.size == 3 + sample.readings.size
-    and every channel, reading in sample.readings { spells_reading(words[3 + channel], reading) }
+    and every channel, reading in sample.readings {
+      match reading {
+        some(value) =>
+          spells_reading(words[3 + channel], value) and not spells_nan(words[3 + channel])
+        none => spells_nan(words[3 + channel])
+      }
+    }
+}
+
+spec fn spells_nan(word: [u8]) -> Bool {
+  word is ['n' | 'N', 'a' | 'A', 'n' | 'N'] or word is ['+' | '-', 'n' | 'N', 'a' | 'A', 'n' | 'N']
 }
 
 spec fn spells_reading(word: Str, reading: Reading) -> Bool {

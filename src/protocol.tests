@@ -7,6 +7,16 @@ test "a sample has a number, a time and an exact reading for each channel" {
     == Sample { number: 7, time: 1500, readings: [3.701, 3.7, 25, -0.000001] }
 }
 
+test "nan may have any capitals and one sign" {
+  word = "{each("", "+", "-")}{each("n", "N")}{each("a", "A")}{each("n", "N")}"
+  expect parse_sample("sample 0 0 1 {word} 3 4", small_pack).readings == [1, none, 3, 4]
+}
+
+test "nothing else is nan" {
+  word = each("-", "na", "+-nan", "nan-", "nan(1)", "1nan", "nan.0", "-inf")
+  expect parse_sample("sample 0 0 1 {word} 3 4", small_pack) fails Refusal { .. }
+}
+
 test "a malformed sample is refused" {
   line = each(
     "sample",
@@ -15,7 +25,7 @@ test "a malformed sample is refused" {
     "sample 0 0 1 2 3 4 5",
     "sample -1 0 1 2 3 4",
     "sample 0 0.5 1 2 3 4",
-    "sample 0 0 1 2 3 nan",
+    "sample 0 0 1 2 3 inf",
     "sample 0 0 1 2 3 0.0000001",
     "sample 0 0 1 2 3 -1000000001",
   )
@@ -198,7 +208,7 @@ test "a greeting names every channel, in the order of the readings" {
 test "a sample that's written reads back the same" (
   number: SampleNumber,
   time: Int,
-  readings: [Reading; 4],
+  readings: [Reading?; 4],
 ) {
   sample = Sample { number, time, readings: copy readings[..] }
   var line = ""

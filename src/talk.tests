@@ -55,7 +55,7 @@ fn overrun_by_readings(
   subscribers: Size,
   backlog: SampleCount,
   line_size: Size,
-  readings_at: fn(Int) -> List<Reading>,
+  readings_at: fn(Int) -> List<Reading?>,
 ) -> Int {
   samples = 4 * backlog + 100
   with Feed = Buffer.new(history: 30, backlog: backlog),
@@ -85,7 +85,7 @@ fn overrun_by_burst(request: Str, subscribers: Size, period: Int, backlog: Sampl
   pack = Pack { cells: 48, temps: 48 }
   line_size = 96 * " 1e9".size  // No reading grows more as it's written out.
   overrun_by_readings(request, pack, subscribers, backlog, line_size, number => {
-    var readings: List<Reading> = List.filled(96, 1_000_000_000)
+    var readings: List<Reading?> = List.filled(96, 1_000_000_000)
     readings.push(if number % period == 0 { 1 } else { 0 })
     readings
   })
@@ -149,7 +149,7 @@ test "a batch stays within 64 KiB, however its longest lines fall" {
   pack = Pack { cells: sensors, temps: sensors }
   var subscription = subscribe("all before 0 after 999 when below all 0", pack)
   with Feed = Buffer.new(history: 30, backlog: 1000) {
-    readings: List<Reading> = List.filled(pack.channel_count(), -999_999_999.999999)
+    readings: List<Reading?> = List.filled(pack.channel_count(), -999_999_999.999999)
     for number in 0..min(1000, 4000 / sensors) {
       rig = new_rig()  // This gives every sample but the first a `resumed` line.
       expect Feed.publish(rig.key, Sample { number, time: Int.min_value(), readings })
@@ -171,7 +171,7 @@ test "a batch stays within 64 KiB, even if every channel is named" {
       rig = new_rig()
       fires = number % 2 == first_firing
       reading: Reading = if fires { -999_999_999.999999 } else { -999_999_999.111111 }
-      readings = List.filled(pack.channel_count(), reading)
+      readings: List<Reading?> = List.filled(pack.channel_count(), reading)
       expect Feed.publish(rig.key, Sample { number, time: Int.min_value(), readings })
     }
 

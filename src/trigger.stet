@@ -1,5 +1,5 @@
 // Decides at which samples a trigger fires.
-import ./pack { Channels, Quantity, Reading, Sample, SampleCount }
+import ./pack { Channels, Quantity, Reading, SampleCount }
 
 // What a condition looks for in its channels: a reading over the level, a reading under it, or a
 // difference between two readings that's over it.
@@ -9,64 +9,69 @@ pub type Comparison = over | under | spread
 // between the two keeps noise around the level from firing a trigger again and again.
 pub data Condition { comparison: Comparison, channels: Channels, level: Reading, rearm: Reading }
 
-// Where a sample stands in relation to a condition.
+// Where a sample stands in relation to a condition. One that's `between` neither starts an event
+// nor ends one.
 pub type Zone = tripped | between | clear
 
-pub fn Condition.zone(self, sample: Sample) -> Zone {
-  claim (result is :tripped) == @has_reading_past(@level, sample)
-  claim (result is :clear)
-    == not (@has_reading_past(@level, sample) or @has_reading_past(@rearm, sample))
+// Takes the readings of the condition's channels. Returns none if there are too few to judge.
+pub fn Condition.zone(self, readings: [Reading?]) -> Zone? {
+  claim result == @zone_meant(readings)
 
-  if @is_past(@level, sample) {
+  Extremes { lowest, highest, count } = Extremes.of(readings)
+  needed = if @comparison is :spread { 2 } else { 1 }
+  if count < needed { none } else { @zone_of_range(lowest, highest) }
+}
+
+fn Condition.zone_of_range(self, lowest: Reading, highest: Reading) -> Zone {
+  if @is_past(@level, lowest, highest) {
     :tripped
-  } else if @is_past(@rearm, sample) {
+  } else if @is_past(@rearm, lowest, highest) {
     :between
   } else {
     :clear
   }
 }
 
-pub spec fn Condition.has_reading_past(self, level: Reading, sample: Sample) -> Bool {
-  readings = sample.readings
-  match @comparison {
-    :over => any channel in @channels { channel < readings.size and readings[channel] > level }
-    :under => any channel in @channels { channel < readings.size and readings[channel] < level }
-    :spread => any high in @channels {
-      any low in @channels {
-        high < readings.size
-          and low < readings.size
-          and readings[high].units - readings[low].units > level.units
-      }
-    }
-  }
-}
-
-fn Condition.is_past(self, level: Reading, sample: Sample) -> Bool {
-  claim result == @has_reading_past(level, sample)
-
-  var lowest = sample.readings[@channels[0]], highest = lowest
-  for at, channel in @channels {
-    invariant every done in @channels[..at] {
-      done < sample.readings.size and lowest <= sample.readings[done] <= highest
-    }
-
-    invariant any low in @channels {
-      low < sample.readings.size and sample.readings[low] == lowest
-    }
-
-    invariant any high in @channels {
-      high < sample.readings.size and sample.readings[high] == highest
-    }
-
-    lowest = min(lowest, sample.readings[channel])
-    highest = max(highest, sample.readings[channel])
-  }
-
+fn Condition.is_past(self, level: Reading, lowest: Reading, highest: Reading) -> Bool {
   spread: Quantity = highest - lowest
   match @comparison {
     :over => highest > level
     :under => lowest < level
     :spread => spread > level
+  }
+}
+
+// `count` is how many readings there are. With none, the other two mean nothing.
+data Extremes { lowest: Reading, highest: Reading, count: Size }
+
+fn Extremes.of(readings: [Reading?]) -> Extremes {
+  var lowest: Reading = 1_000_000_000, highest: Reading = -1_000_000_000, count: Size = 0
+  for reading in readings {
+    value = reading else continue
+    lowest = min(lowest, value)
+    highest = max(highest, value)
+    count += 1
+  }
+
+  Extremes { lowest, highest, count }
+}
+
+pub spec fn Condition.zone_meant(self, readings: [Reading?]) -> Zone? {
+  count = readings.count(reading => reading is not none)
+  if count == 0 or (count == 1 and @comparison is :spread) { return none }
+  if @has_reading_past(@level, readings) { return :tripped }
+  if @has_reading_past(@rearm, readings) { :between } else { :clear }
+}
+
+spec fn Condition.has_reading_past(self, level: Reading, readings: [Reading?]) -> Bool {
+  match @comparison {
+    :over => any reading in readings { reading is some(value) and value > level }
+    :under => any reading in readings { reading is some(value) and value < level }
+    :spread => any first in readings {
+      any second in readings {
+        first is some(high) and second is some(low) and high.units - low.units > level.units
+      }
+    }
   }
 }
 

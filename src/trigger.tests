@@ -49,9 +49,10 @@ test "a pulse lasts from passing the level until it clears" {
 }
 
 // The third channel isn't watched.
-fn zone_of(comparison: Comparison, level: Reading, rearm: Reading? = none) -> Zone {
+fn zone_of(comparison: Comparison, level: Reading, rearm: Reading? = none) -> Zone? {
   condition = Condition { comparison, channels: [0, 1, 3], level, rearm: rearm else level }
-  condition.zone(Sample { number: 0, time: 0, readings: [3.7, 3.9, 99, 3.6] })
+  sample = pack.Sample { number: 0, time: 0, readings: [3.7, 3.9, 99, 3.6] }
+  condition.zone(sample.readings_of(condition.channels))
 }
 
 test "any watched channel trips a condition, but only past its level" {

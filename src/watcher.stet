@@ -31,10 +31,11 @@ pub fn Watcher.observe(edit self, trigger: Trigger, sample: Sample) -> Firing? {
   @seen = proof_only(@seen + [sample])
   condition = trigger.condition
   :apart(median_of) = trigger.scope else {
-    return if @detectors[0].observe(condition.zone(sample)) { Firing {} } else { none }
+    zone = condition.zone(sample.readings_of(condition.channels)) else :between
+    return if @detectors[0].observe(zone) { Firing {} } else { none }
   }
 
-  bounds = Bounds.new(condition, twice_baseline(median_of, sample))
+  bounds = twice_baseline(median_of, sample).map(baseline => Bounds.new(condition, baseline))
   var fired = List<Size>()
   for at, channel in condition.channels {
     invariant fired
@@ -46,7 +47,11 @@ pub fn Watcher.observe(edit self, trigger: Trigger, sample: Sample) -> Firing? {
           == channel_zones(trigger, condition.channels[i], if i < at { @seen } else { earlier })
     }
 
-    zone = bounds.zone(sample.readings[channel])
+    zone: Zone = match (bounds, sample.readings[channel]) {
+      (some(known), some(reading)) => known.zone(reading)
+      else => :between
+    }
+
     prove zone == channel_zone(trigger, channel, sample)
     if @detectors[at].observe(zone) { fired.push(channel) }
   }
@@ -55,15 +60,13 @@ pub fn Watcher.observe(edit self, trigger: Trigger, sample: Sample) -> Firing? {
 }
 
 // What readings are measured from. A median can have a seventh decimal place, so this is in
-// halves of a millionth.
-fn twice_baseline(median_of: Channels?, sample: Sample) -> Int {
-  claim result == match median_of {
-    some(channels) => middle_two(channels.map(other => millionths(sample, other)))
-    none => 0
-  }
+// halves of a millionth. It's none if every sensor in the median's list has failed.
+fn twice_baseline(median_of: Channels?, sample: Sample) -> Int? {
+  claim result == baseline_meant(median_of, sample)
 
   channels = median_of else return 0
-  twice_median(channels.map(channel => sample.readings[channel].units))
+  values = channels.filter_map(channel => sample.readings[channel]?.units)
+  if values.is_empty() { none } else { twice_median(values) }
 }
 
 // Where a condition's levels lie at one sample, worked out once for all of its channels. `scale`
@@ -120,9 +123,7 @@ spec fn joint_zones(trigger: Trigger, samples: [Sample]) -> [Zone] {
 }
 
 spec fn joint_zone(trigger: Trigger, sample: Sample) -> Zone {
-  condition = trigger.condition
-  if condition.has_reading_past(condition.level, sample) { return :tripped }
-  if condition.has_reading_past(condition.rearm, sample) { :between } else { :clear }
+  trigger.condition.zone_meant(sample.listed(trigger.condition.channels)) else :between
 }
 
 spec fn channel_zones(trigger: Trigger, channel: Int, samples: [Sample]) -> [Zone] {
@@ -130,11 +131,10 @@ spec fn channel_zones(trigger: Trigger, channel: Int, samples: [Sample]) -> [Zon
 }
 
 spec fn channel_zone(trigger: Trigger, channel: Int, sample: Sample) -> Zone {
-  twice_difference = 2 * millionths(sample, channel) - match trigger.scope {
-    :apart(some(channels)) => middle_two(channels.map(other => millionths(sample, other)))
-    else => 0
-  }
-
+  :apart(median_of) = trigger.scope else return :between
+  baseline = baseline_meant(median_of, sample) else return :between
+  reading = sample.reading(channel) else return :between
+  twice_difference = 2 * reading.units - baseline
   Condition { comparison, level, rearm, .. } = trigger.condition
   match comparison {
     :over if twice_difference > 2 * level.units => :tripped
@@ -145,9 +145,15 @@ spec fn channel_zone(trigger: Trigger, channel: Int, sample: Sample) -> Zone {
   }
 }
 
-spec fn millionths(sample: Sample, channel: Int) -> Int {
-  reading = sample.readings.get(channel) else return 0
-  reading.units
+spec fn baseline_meant(median_of: Channels?, sample: Sample) -> Int? {
+  channels = median_of else return 0
+  values = millionths(sample, channels)
+  if values.size == 0 { none } else { middle_two(values) }
+}
+
+// The readings that there are.
+spec fn millionths(sample: Sample, channels: [Size]) -> [Int] {
+  channels.filter_map(channel => sample.reading(channel)?.units)
 }
 
 // A channel is named exactly when the same trigger would fire with only that channel in its list.
@@ -215,19 +221,19 @@ proof fn zone_ignores_common_move(
   require is_moved(trigger, sample, moved, amount)
   claim channel_zone(trigger, channel, moved) == channel_zone(trigger, channel, sample)
 
-  if trigger.scope is :apart(some(channels)) {
-    median_moves_with_values(
-      channels.map(other => millionths(sample, other)),
-      channels.map(other => millionths(moved, other)),
-      amount,
-    )
+  if trigger.scope is :apart(some(channels)) and millionths(sample, channels).size > 0 {
+    median_moves_with_values(millionths(sample, channels), millionths(moved, channels), amount)
   }
 }
 
-// Whether each channel that the trigger names is higher in `moved` by `amount` millionths.
+// Whether each reading that the trigger uses is higher in `moved` by `amount` millionths.
 spec fn is_moved(trigger: Trigger, sample: Sample, moved: Sample, amount: Int) -> Bool {
   trigger.scope is :apart(some(median_of))
     and every channel in trigger.condition.channels + median_of {
-      millionths(moved, channel) == millionths(sample, channel) + amount
+      match sample.reading(channel) {
+        some(before) =>
+          moved.reading(channel) is some(after) and after.units == before.units + amount
+        none => moved.reading(channel) is none
+      }
     }
 }

@@ -30,7 +30,10 @@ pub spec fn sample_line(sample: Sample, channels: [Size]) -> [u8] {
 
 pub spec fn reading_field(sample: Sample, channel: Int) -> [u8] {
   reading = sample.readings.get(channel) else return []
-  " " + reading_text(reading.units)
+  match reading {
+    some(value) => " " + reading_text(value.units)
+    none => " nan"
+  }
 }
 
 pub spec fn reading_text(millionths: Int) -> [u8] {
