@@ -1,4 +1,5 @@
 // These tests run the real main on a simulated network and clock.
+import arrays
 import tasks
 import server/scenarios { checkpoint, close, send_sigterm, wait, write_bytes, write_bytes_until }
 
@@ -854,7 +855,7 @@ test "a subscriber that arrives as the rig publishes gets a whole capture, once"
 type Small = Int where 0 <= it <= 3
 type LeadUp = Int where 0 <= it <= 6
 type Event = above | below | spread | rise | fall | dip
-type Row = [Small; 6]
+type Row = [Small?; 6]
 
 // Each name stands for a run of a row's columns.
 table Name | first: Size | count: Size {
@@ -892,6 +893,10 @@ fn columns(names: [Name]) -> List<Int> {
 
 fn spelled(names: [Name]) -> Text {
   names.map(name => if name is :whole { "all" } else { "{name.name}" }).join(",")
+}
+
+fn written(readings: [Small?]) -> Text {
+  readings.map(reading => if reading is some(value) { "{value}" } else { "nan" }).join(" ")
 }
 
 // Leaves out each name that would repeat a channel, since the broker refuses those.
@@ -958,39 +963,71 @@ fn Hunt.request(self) -> Text {
 }
 
 // Floats are exact for these small numbers and their halves.
-fn Hunt.baseline(self, row: Row) -> F64 {
+fn Hunt.baseline(self, row: Row) -> F64? {
   if @mode is not :from_median { return 0.0 }
-  readings = columns(@median_of).map(column => F64(row[column])).sorted()
+  readings = columns(@median_of).filter_map(column => row[column]).map(value => F64(value)).sorted()
+  if readings.is_empty() { return none }
   half = readings.size / 2
   if readings.size % 2 == 1 { readings[half] } else { (readings[half - 1] + readings[half]) / 2.0 }
 }
 
-fn Hunt.is_past(self, watched: [Int], whole_level: Int, row: Row) -> Bool {
+// Each watched column that has a reading, with its distance from the baseline.
+fn Hunt.measured(self, watched: [Int], row: Row) -> List<(Int, F64)> {
+  baseline = @baseline(row) else return []
+  watched.filter_map(column => row[column].map(value => (column, F64(value) - baseline)))
+}
+
+type Side = high | low
+
+// The columns that are past a level, and on which side. A spread has some on both.
+fn Hunt.culprits(self, readings: [(Int, F64)], whole_level: Int) -> List<(Int, Side)> {
   level = F64(whole_level)
-  readings = watched.map(column => F64(row[column]) - @baseline(row))
-  if @event is :spread {
-    return readings.any(high => readings.any(low => high - low > level))
+  var found = List<(Int, Side)>()
+  for (column, value) in readings {
+    if @event is :spread {
+      if readings.any(other => value - other.1 > level) { found.push((column, :high)) }
+      if readings.any(other => other.1 - value > level) { found.push((column, :low)) }
+    } else if @looks_down() {
+      if value < level { found.push((column, :low)) }
+    } else if value > level {
+      found.push((column, :high))
+    }
   }
 
-  readings.any(reading => if @looks_down() { reading < level } else { reading > level })
+  found
+}
+
+fn Hunt.is_past(self, readings: [(Int, F64)], level: Int) -> Bool {
+  not @culprits(readings, level).is_empty()
 }
 
 // The samples at which a trigger on those columns fires, if it watches from `start` on.
 fn Hunt.firings(self, watched: [Int], run: [Row], start: Int) -> List<Int> {
-  var firings = List<Int>(), at = start
-  while at < run.size {
-    if not @is_past(watched, @threshold(), run[at]) {
-      at += 1
-      continue
+  ends = if @event is :spread { 2 } else { 1 }
+  var firings = List<Int>(), began: Int? = none, was_true = false
+  var unfinished = List<(Int, F64)>()  // The latest readings of an event that may still be on.
+  for at in start..run.size {
+    now = @measured(watched, run[at])
+    if now.size < ends { continue }
+    working = unfinished.filter(reading => run[at][reading.0] is not none)
+    failed = unfinished.filter(reading => run[at][reading.0] is none)
+    same = @culprits(now, @rearm()).filter(culprit => @culprits(unfinished, @rearm()).has(culprit))
+    is_back = Set.of(same.map(culprit => culprit.1)).size == ends
+    goes_on = is_back or (was_true and @is_past(now, @rearm()))
+    begins = not goes_on and @is_past(now, @threshold())
+    recovers = @is_past(working, @rearm()) and not @is_past(now, @rearm())
+    fires = match @event {
+      :above | :below | :spread => begins
+      :rise | :fall => begins and at > start
+      :dip => recovers and began is some(first) and first > start and at - first <= @within + 1
     }
 
-    began = at
-    while at < run.size and @is_past(watched, @rearm(), run[at]) { at += 1 }
-    match @event {
-      :above | :below | :spread => firings.push(began)
-      :rise | :fall => if began > start { firings.push(began) }
-      :dip => if began > start and at < run.size and at - began <= @within + 1 { firings.push(at) }
-    }
+    if fires { firings.push(at) }
+    if begins { began = at }
+    if recovers { began = none }
+    was_true = begins or goes_on
+    if was_true or recovers { unfinished = now + failed }
+    if not @is_past(unfinished, @rearm()) { unfinished.clear() }
   }
 
   firings
@@ -1024,8 +1061,8 @@ fn Hunt.transcript(self, run: [Row], connections: [Int], start: Int) -> Text {
       }
 
       if number > fired and endings[number] is some(names) { text.add("again {number}{names}\n") }
-      readings = columns(@shown).map(column => "{run[number][column]}")
-      text.add("sample {number} {10 * number} {readings.join(" ")}\n")
+      readings = columns(@shown).map(column => run[number][column])
+      text.add("sample {number} {10 * number} {written(readings)}\n")
     }
 
     if last < run.size { text.add("end\n") }
@@ -1034,16 +1071,27 @@ fn Hunt.transcript(self, run: [Row], connections: [Int], start: Int) -> Text {
   text
 }
 
+data Sensor { value: Small, health: Small }
+type DrawnRow = [Sensor; 6]
+
+// The rate is in quarters, so no sensor fails at 0.
+fn with_failures(row: DrawnRow, rate: Int) -> Row {
+  arrays.map(row, sensor => if sensor.health < rate { none } else { sensor.value })
+}
+
 fn publish_rows(run: [Row]) {
-  lines = run.map(row => row.map(reading => "{reading}").join(" "))
+  lines = run.map(row => written(row))
   publish(lines.map(line => line[..]))
 }
 
 test "subscribers hear what the model says" (
   drawn: [Hunt; 6],
-  earlier: List<Row>,
-  later: [Row; 24],
+  drawn_earlier: List<DrawnRow>,
+  drawn_later: [DrawnRow; 24],
 ) {
+  failure_rate = each(0, 1, 2)
+  earlier = drawn_earlier.map(row => with_failures(row, failure_rate))
+  later = drawn_later.map(row => with_failures(row, failure_rate))
   hunts = drawn.map(hunt => hunt.made_valid())
   connections = earlier.map(_ => 1) + later.map(_ => 2)
   with_flags("--cells=3 --temps=2 --history=4 --backlog=1000", () => {
@@ -1059,7 +1107,7 @@ test "subscribers hear what the model says" (
 
 // What the rig does before it sends a row.
 type Interlude = nothing | pause | reconnect | reconnect_twice | refused_line | takeover(Small)
-data Step { interlude: Interlude, row: Row }
+data Step { interlude: Interlude, row: DrawnRow }
 
 // The rig's latest connection, and the one that each sample so far was sent over.
 type ModelRig { connection: Int = 0, connections: List<Int> = [] }
@@ -1076,10 +1124,10 @@ fn ModelRig.reconnect(edit self) {
   @connect()
 }
 
-fn ModelRig.play(edit self, step: Step) {
+fn ModelRig.play(edit self, interlude: Interlude, row: Row) {
   number = @connections.size
-  line = "sample {number} {10 * number} {step.row.map(reading => "{reading}").join(" ")}"
-  match step.interlude {
+  line = "sample {number} {10 * number} {written(row)}"
+  match interlude {
     :nothing => {}
     :pause => wait(30s)
     :reconnect => @reconnect()
@@ -1110,13 +1158,14 @@ test "subscribers hear what the model says, however the rig comes and goes" (
   later: [Step; 12],
 ) {
   hunts = drawn.map(hunt => hunt.made_valid())
-  run = (earlier[..] + later[..]).map(step => step.row)
+  failure_rate = each(0, 1)
+  run = (earlier[..] + later[..]).map(step => with_failures(step.row, failure_rate))
   with_flags("--cells=3 --temps=2 --history=4 --backlog=1000", () => {
     var rig = ModelRig {}
     rig.connect()
-    for step in earlier { rig.play(step) }
+    for at, step in earlier { rig.play(step.interlude, run[at]) }
     for i, hunt in hunts { subscribe("engineer-{i}", hunt.request()) }
-    for step in later { rig.play(step) }
+    for at, step in later { rig.play(step.interlude, run[earlier.size + at]) }
     for i, hunt in hunts {
       expect receive("engineer-{i}") == hunt.transcript(run, rig.connections, earlier.size)
     }

@@ -10,8 +10,8 @@ pub type Comparison = over | under | spread
 pub data Condition { comparison: Comparison, channels: Channels, level: Reading, rearm: Reading }
 
 // Where a sample stands in relation to a condition. One that's `between` neither starts an event
-// nor ends one.
-pub type Zone = tripped | between | clear
+// nor ends one. `tripped_anew` starts an event in place of one whose sensors have failed.
+pub type Zone = tripped | tripped_anew | between | clear
 
 // Takes the readings of the condition's channels. Returns none if there are too few to judge.
 pub fn Condition.zone(self, readings: [Reading?]) -> Zone? {
@@ -20,6 +20,30 @@ pub fn Condition.zone(self, readings: [Reading?]) -> Zone? {
   Extremes { lowest, highest, count } = Extremes.of(readings)
   needed = if @comparison is :spread { 2 } else { 1 }
   if count < needed { none } else { @zone_of_range(lowest, highest) }
+}
+
+// Whether these readings would keep an event going.
+pub fn Condition.holds(self, readings: [Reading?]) -> Bool {
+  @zone(readings) is some(:tripped | :between)
+}
+
+// Whether some channel keeps an event going in both sets of readings. A spread needs one such
+// channel at its high end, and one at its low end.
+pub fn Condition.is_same_event(self, earlier: [Reading?], later: [Reading?]) -> Bool {
+  then = Extremes.of(earlier)
+  now = Extremes.of(later)
+  var stays_high = false, stays_low = false
+  for at, reading in later {
+    (some(before), some(after)) = (earlier[at], reading) else continue
+    if @holds_over(then.lowest, before) and @holds_over(now.lowest, after) { stays_high = true }
+    if @holds_over(before, then.highest) and @holds_over(after, now.highest) { stays_low = true }
+  }
+
+  stays_high and stays_low
+}
+
+fn Condition.holds_over(self, lowest: Reading, highest: Reading) -> Bool {
+  @zone_of_range(lowest, highest) is not :clear
 }
 
 fn Condition.zone_of_range(self, lowest: Reading, highest: Reading) -> Zone {
@@ -116,6 +140,7 @@ pub fn Detector.observe(edit self, zone: Zone) -> Bool {
 
   @seen = proof_only(@seen + [zone])
   if zone is :clear { return replace(edit @phase, :armed) is :in_pulse(_) }
+  if zone is :tripped_anew and @phase is not :starting { @phase = :armed }
 
   // Until the level is passed, the condition hasn't turned true.
   if zone is :between and @phase is :starting | :armed {
@@ -140,10 +165,11 @@ pub fn Detector.observe(edit self, zone: Zone) -> Bool {
 // For how many samples the condition has been true, at the end of `zones`.
 pub spec fn time_true(zones: [Zone]) -> Int {
   claim 0 <= result <= zones.size
-  claim if result > 0 { zones[zones.size - result] is :tripped }
+  claim if result > 0 { zones[zones.size - result] is :tripped | :tripped_anew }
   claim every at in zones.size - result..zones.size { zones[at] is not :clear }
 
   last = zones.last() else return 0
+  if last is :tripped_anew { return 1 }
   so_far = time_true(zones[..zones.size - 1])
   if last is :tripped or (last is :between and so_far > 0) { so_far + 1 } else { 0 }
 }
@@ -156,7 +182,7 @@ pub spec fn is_brief_so_far(kind: Kind, zones: [Zone]) -> Bool {
 
 // Whether a trigger that has seen `earlier` is meant to fire at a sample in `zone`.
 pub spec fn should_fire(kind: Kind, earlier: [Zone], zone: Zone) -> Bool {
-  turns_true = zone is :tripped and time_true(earlier) == 0
+  turns_true = zone is :tripped_anew or (zone is :tripped and time_true(earlier) == 0)
   match kind {
     :level => turns_true
     :edge => turns_true and earlier.size > 0
@@ -164,13 +190,14 @@ pub spec fn should_fire(kind: Kind, earlier: [Zone], zone: Zone) -> Bool {
   }
 }
 
-// A condition that stays true fires only once: to fire again, it has to both clear and trip anew.
+// A condition that stays true fires only once: to fire again, it has to both clear and trip again,
+// or be hidden by a failed sensor and tripped by another.
 pub proof fn fires_once_for_each_event(kind: Kind, zones: [Zone], first: Int, second: Int) {
   require 0 <= first < second < zones.size
   require should_fire(kind, zones[..first], zones[first])
   require should_fire(kind, zones[..second], zones[second])
-  claim any at in first + 1..=second { zones[at] is :clear }
-  claim any at in first + 1..=second { zones[at] is :tripped }
+  claim any at in first + 1..=second { zones[at] is :clear | :tripped_anew }
+  claim any at in first + 1..=second { zones[at] is :tripped | :tripped_anew }
 
   if kind is not :pulse(_) { stays_true_until_clear(zones[..second], first) }
 }

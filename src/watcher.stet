@@ -1,4 +1,5 @@
 // Runs a trigger over the samples, on its channels together or on each by itself.
+import ./event { Event }
 import ./median { median_moves_with_values, middle_two, twice_median }
 import ./pack { Channels, Reading, Sample }
 import ./trigger { Condition, Detector, Trigger, Zone, should_fire }
@@ -8,7 +9,8 @@ pub data Firing { by: List<Size> = [] }
 
 // It keeps no copy of its trigger, since a subscriber's memory has no room for one on a large pack.
 pub type Watcher {
-  detectors: List<Detector>,  // One for each channel, or just one if they're watched together.
+  detectors: List<Detector>,   // One for each channel, or just one if they're watched together.
+  event: Event = Event.new(),  // Only for channels that are watched together.
   pub readonly seen: ProofOnly<List<Sample>> = proof_only([]),
 }
 
@@ -31,7 +33,7 @@ pub fn Watcher.observe(edit self, trigger: Trigger, sample: Sample) -> Firing? {
   @seen = proof_only(@seen + [sample])
   condition = trigger.condition
   :apart(median_of) = trigger.scope else {
-    zone = condition.zone(sample.readings_of(condition.channels)) else :between
+    zone = @event.observe(condition, sample.readings_of(condition.channels))
     return if @detectors[0].observe(zone) { Firing {} } else { none }
   }
 

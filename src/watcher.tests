@@ -1,3 +1,4 @@
+import arrays
 import ./pack { Pack }
 import ./protocol
 
@@ -61,6 +62,9 @@ test "a sensor that comes and goes during an event doesn't fire it again" {
     ("below cell1 3", ""),
     ("fall cell1 3", ""),
     ("spread cell1,cell2 0.2", ""),
+    ("below cells 3", ""),
+    ("fall cells 3", ""),
+    ("spread cells 0.2", ""),
     ("each fall cells 3", " cell1"),
     ("each below cells -0.1 from median cells", " cell1"),
     ("each rise cell2 0.1 from median cell1", " cell2"),
@@ -70,8 +74,77 @@ test "a sensor that comes and goes during an event doesn't fire it again" {
 }
 
 test "a failure doesn't end a dip, and counts toward its length" {
-  (dip, names) = each(("dip cell1 3", ""), ("each dip cells 3", " cell1"))
+  (dip, names) = each(("dip cell1 3", ""), ("dip cells 3", ""), ("each dip cells 3", " cell1"))
   expect cell1_firings("{dip} within 9", [3.3, 2.9, none, none]) == []
   expect cell1_firings("{dip} within 3", [3.3, 2.9, none, none, 3.3]) == ["4:{names}"]
   expect cell1_firings("{dip} within 2", [3.3, 2.9, none, none, 3.3]) == []
+}
+
+test "a sensor that comes back short of rearm hasn't rearmed" {
+  trigger = each("fall cells 3 rearm 3.1", "spread cells 0.3 rearm 0.2")
+  expect cell1_firings(trigger, [3.3, 2.9, none, 3.05, none, 2.9, 3.1, 3.05, none, 2.9])
+    == ["1:", "9:"]
+}
+
+test "a sensor that dies past the level doesn't silence the others, or fire as it comes back" {
+  rows: [[Reading?; 4]; 10] = [
+    [3.3, 3.3, 3.3, 3.3],
+    [2.9, 3.3, 3.3, 3.3],
+    [none, 3.3, 3.3, 3.3],
+    [none, 2.9, 3.3, 3.3],
+    [none, 3.3, 3.3, 3.3],
+    [none, 2.9, 3.3, 3.3],
+    [none, 3.3, 3.3, 3.3],
+    [2.9, 3.3, 3.3, 3.3],
+    [2.9, 3.3, 3.3, 3.3],
+    [3.3, 3.3, 3.3, 3.3],
+  ]
+  expect firings(each("fall cells 3", "below cells 3", "spread cells 0.2"), rows)
+    == ["1:", "3:", "5:"]
+  expect firings("dip cells 3 within 1", rows) == ["4:", "6:"]
+}
+
+test "a sensor that comes back healthy doesn't hide an event that starts at that sample" {
+  rows: [[Reading?; 4]; 3] = [
+    each([2.9, 3.3, 3.3, 3.3], [3.3, 2.9, 3.3, 3.3]),
+    [none, 3.3, 3.3, 3.3],
+    [3.3, 2.9, 3.3, 3.3],
+  ]
+  expect firings(each("below cells 3", "spread cells 0.2"), rows) == ["0:", "2:"]
+}
+
+test "a healthy sensor that fails in another's event can come back with its own" {
+  rows: [[Reading?; 4]; 3] = [[3.3, 2.9, 3.3, 3.3], [none, 3.3, 3.3, 3.3], [2.9, 3.3, 3.3, 3.3]]
+  expect firings(each("below cells 3", "spread cells 0.2"), rows) == ["0:", "2:"]
+}
+
+test "a dip of two cells ends when the one whose sensor works recovers" {
+  rows: [[Reading?; 4]; 4] = [[3, 3, 3, 3], [2, 2, 3, 3], [none, 2, 3, 3], [none, 3, 3, 3]]
+  expect firings("dip cells 3 within 2", rows) == ["3:"]
+}
+
+test "a spread is the same event if the whole pack moves while its low sensor is out" {
+  rows: [[Reading?; 4]; 3] = [[2.9, 3.3, 3.3, 3.3], [none, 2.9, 2.9, 2.9], [2.5, 2.9, 2.9, 2.9]]
+  expect firings("spread cells 0.2", rows) == ["0:"]
+}
+
+type Small = Int where 0 <= it <= 3
+
+test "if no reading changes, sensors that come and go fire nothing" (
+  values: [Small; 4],
+  failures: [[Bool; 4]; 12],
+) {
+  trigger = each("above cells 1", "fall cells 2 rearm 3", "spread cells 1", "dip cells 2 within 99")
+  steady: [Reading?; 4] = arrays.map(values, value => pack.Quantity.units(value * 1_000_000))
+  start: List<[Reading?; 4]> = [[2, 2, 2, 2], steady]
+  flickers = failures.map(failed => {
+    var row = steady
+    for at in 0..4 {
+      if failed[at] { row[at] = none }
+    }
+
+    row
+  })
+
+  expect firings(trigger, start + flickers) == firings(trigger, start)
 }
