@@ -4,6 +4,25 @@
 pub type Quantity = Decimal(6)
 pub type Reading = Quantity where -1_000_000_000 <= it <= 1_000_000_000
 
+// A reading, or none if its sensor has failed. A `Reading?` would take a ninth byte, which makes
+// the buffer larger and triggers slower.
+pub type Slot { quantity: Quantity } where failed_mark <= quantity <= 1_000_000_000
+
+const failed_mark: Quantity = -1_000_000_000.000001
+
+pub fn Slot.new(reading: Reading?) -> Slot {
+  claim result.reading() == reading
+
+  match reading {
+    some(quantity) => Slot { quantity }
+    none => Slot { quantity: failed_mark }
+  }
+}
+
+pub fn Slot.reading(self) -> Reading? {
+  if @quantity == failed_mark { none } else { Reading(@quantity) }
+}
+
 pub const max_sensors = 1000
 pub type SensorCount = Int where 1 <= it <= max_sensors
 
@@ -16,7 +35,7 @@ pub type SampleCount = Int where 0 <= it <= 1_000_000_000
 pub data Sample {
   number: SampleNumber,
   time: Int,
-  readings: List<Reading?>,  // A sensor that has failed has none.
+  readings: List<Slot>,
   is_resumed: Bool = false,  // The sample before it came over another of the rig's connections.
 }
 
@@ -26,7 +45,7 @@ pub type Channels = List<Size> where it.size > 0
 pub fn Sample.readings_of(self, channels: Channels) -> List<Reading?> {
   claim result == @listed(channels)
 
-  channels.map(channel => @readings[channel])
+  channels.map(channel => @readings[channel].reading())
 }
 
 pub spec fn Sample.listed(self, channels: [Size]) -> [Reading?] {
@@ -34,7 +53,7 @@ pub spec fn Sample.listed(self, channels: [Size]) -> [Reading?] {
 }
 
 pub spec fn Sample.reading(self, channel: Int) -> Reading? {
-  if 0 <= channel < @readings.size { @readings[channel] } else { none }
+  if 0 <= channel < @readings.size { @readings[channel].reading() } else { none }
 }
 
 pub data Pack { cells: SensorCount, temps: SensorCount }

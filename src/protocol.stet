@@ -1,5 +1,5 @@
 // Reads the lines that clients send, and writes the broker's. README.md describes them.
-import ./pack { Channels, Pack, Quantity, Reading, Sample, SampleCount, SampleNumber }
+import ./pack { Channels, Pack, Quantity, Reading, Sample, SampleCount, SampleNumber, Slot }
 import ./subscription { Message, Request, Window }
 import ./trigger { Comparison, Condition, Kind, Scope, Trigger }
 import ./wording {
@@ -183,8 +183,8 @@ pub fn parse_sample(line: Str, pack: Pack) -> Sample {
 
 fn parse_sample_number(word: Str) -> SampleNumber? { SampleNumber.of(try word.to_int()) }
 
-fn parse_reading_or_nan(word: Str) -> Reading? {
-  if is_nan(word) { none } else { parse_reading(word) }
+fn parse_reading_or_nan(word: Str) -> Slot {
+  if is_nan(word) { Slot(none) } else { Slot(parse_reading(word)) }
 }
 
 fn is_nan(word: [u8]) -> Bool {
@@ -257,7 +257,7 @@ fn add_sample(edit output: Text, sample: Sample, channels: Channels) {
     invariant output == start + channels[..at].flat_map(done => reading_field(sample, done))
 
     output.push(' ')
-    match sample.readings[channel] {
+    match sample.readings[channel].reading() {
       some(reading) => add_reading(edit output, reading)
       none => output.add("nan")
     }
@@ -358,8 +358,8 @@ pub spec fn spells_sample(words: [Str], sample: Sample) -> Bool {
     and parsed_int(number) == sample.number
     and parsed_int(time) == sample.time
     and words.size == 3 + sample.readings.size
-    and every channel, reading in sample.readings {
-      match reading {
+    and every channel, slot in sample.readings {
+      match slot.reading() {
         some(value) =>
           spells_reading(words[3 + channel], value) and not spells_nan(words[3 + channel])
         none => spells_nan(words[3 + channel])

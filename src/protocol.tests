@@ -1,15 +1,16 @@
+import ./pack { slots }
 import ./work { steps_of }
 
 const small_pack = Pack { cells: 2, temps: 1 }
 
 test "a sample has a number, a time and an exact reading for each channel" {
   expect parse_sample("sample 7 1500  3.701 3.7e0 25 -0.000001", small_pack)
-    == Sample { number: 7, time: 1500, readings: [3.701, 3.7, 25, -0.000001] }
+    == Sample { number: 7, time: 1500, readings: slots([3.701, 3.7, 25, -0.000001]) }
 }
 
 test "nan may have any capitals and one sign" {
   word = "{each("", "+", "-")}{each("n", "N")}{each("a", "A")}{each("n", "N")}"
-  expect parse_sample("sample 0 0 1 {word} 3 4", small_pack).readings == [1, none, 3, 4]
+  expect parse_sample("sample 0 0 1 {word} 3 4", small_pack).readings == slots([1, none, 3, 4])
 }
 
 test "nothing else is nan" {
@@ -210,7 +211,7 @@ test "a sample that's written reads back the same" (
   time: Int,
   readings: [Reading?; 4],
 ) {
-  sample = Sample { number, time, readings: copy readings[..] }
+  sample = Sample { number, time, readings: slots(readings) }
   var line = ""
   add_sample(edit line, sample, [0, 1, 2, 3])
   expect parse_sample(line.trim(), small_pack) == sample

@@ -1,3 +1,5 @@
+import ./pack { slots }
+
 // Runs a subscription over a picture of one channel, in which # is over the level, and describes
 // its messages. A capture is in brackets, and begins with the number of samples that it's missing.
 fn heard(
@@ -12,7 +14,7 @@ fn heard(
   var subscription = Subscription.new(Frozen.of(request), history, start), description = ""
   while picture.get(subscription.cursor) is some(mark) {
     reading: pack.Reading = if mark == '#' { 1 } else { 0 }
-    sample = Sample { number: subscription.cursor, time: 0, readings: [reading] }
+    sample = Sample { number: subscription.cursor, time: 0, readings: slots([reading]) }
     for message in subscription.accept(Frozen.of(sample)) {
       description.add(match message {
         :begin(window, _) => "[missing {window.missing}:"

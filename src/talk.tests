@@ -1,5 +1,5 @@
 import ./feed { Buffer }
-import ./pack { Reading, Sample, SensorCount }
+import ./pack { Reading, Sample, SensorCount, slots }
 import ./work { steps_of }
 
 const small_pack = Pack { cells: 1, temps: 1 }
@@ -20,7 +20,7 @@ fn steps_for_one_batch(behind: Size) -> Int {
   with Feed = Buffer.new(history: 30, backlog: 50_000) {
     rig = new_rig()
     for number in 0..behind {
-      expect Feed.publish(rig.key, Sample { number, time: 0, readings: [1, 2, 3] })
+      expect Feed.publish(rig.key, Sample { number, time: 0, readings: slots([1, 2, 3]) })
     }
 
     steps_of(() => { _ = next_batch(edit subscription, small_pack) })
@@ -39,7 +39,7 @@ test "a subscriber's batch covers more than the rig's turn, unless it fills a wr
     rig = new_rig()
     for number in 0..2000 {
       current: Reading = if number % gap == 0 { 1 } else { 0 }
-      expect Feed.publish(rig.key, Sample { number, time: 0, readings: [0, 0, current] })
+      expect Feed.publish(rig.key, Sample { number, time: 0, readings: slots([0, 0, current]) })
     }
 
     batch = next_batch(edit subscription, small_pack)
@@ -69,7 +69,12 @@ fn overrun_by_readings(
       rig = new_rig()
       var turn = RigTurn { backlog }
       for number in 0..samples {
-        expect Feed.publish(rig.key, Sample { number, time: 0, readings: readings_at(number) })
+        expect Feed.publish(rig.key, Sample {
+          number,
+          time: 0,
+          readings: slots(readings_at(number)),
+        })
+
         turn.after_sample(line_size)
       }
 
@@ -152,7 +157,11 @@ test "a batch stays within 64 KiB, however its longest lines fall" {
     readings: List<Reading?> = List.filled(pack.channel_count(), -999_999_999.999999)
     for number in 0..min(1000, 4000 / sensors) {
       rig = new_rig()  // This gives every sample but the first a `resumed` line.
-      expect Feed.publish(rig.key, Sample { number, time: Int.min_value(), readings })
+      expect Feed.publish(rig.key, Sample {
+        number,
+        time: Int.min_value(),
+        readings: slots(readings),
+      })
     }
 
     expect 32 << 10 < next_batch(edit subscription, pack).size <= 64 << 10
@@ -172,7 +181,11 @@ test "a batch stays within 64 KiB, even if every channel is named" {
       fires = number % 2 == first_firing
       reading: Reading = if fires { -999_999_999.999999 } else { -999_999_999.111111 }
       readings: List<Reading?> = List.filled(pack.channel_count(), reading)
-      expect Feed.publish(rig.key, Sample { number, time: Int.min_value(), readings })
+      expect Feed.publish(rig.key, Sample {
+        number,
+        time: Int.min_value(),
+        readings: slots(readings),
+      })
     }
 
     while subscription.cursor < samples {

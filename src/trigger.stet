@@ -1,5 +1,5 @@
 // Decides at which samples a trigger fires.
-import ./pack { Channels, Quantity, Reading, SampleCount }
+import ./pack { Channels, Quantity, Reading, Sample, SampleCount }
 
 // What a condition looks for in its channels: a reading over the level, a reading under it, or a
 // difference between two readings that's over it.
@@ -13,18 +13,18 @@ pub data Condition { comparison: Comparison, channels: Channels, level: Reading,
 // nor ends one. `tripped_anew` starts an event in place of one whose sensors have failed.
 pub type Zone = tripped | tripped_anew | between | clear
 
-// Takes the readings of the condition's channels. Returns none if there are too few to judge.
-pub fn Condition.zone(self, readings: [Reading?]) -> Zone? {
-  claim result == @zone_meant(readings)
+// Returns none if there are too few readings to judge.
+pub fn Condition.zone(self, sample: Sample) -> Zone? {
+  claim result == @zone_meant(sample.listed(@channels))
 
-  Extremes { lowest, highest, count } = Extremes.of(readings)
-  needed = if @comparison is :spread { 2 } else { 1 }
-  if count < needed { none } else { @zone_of_range(lowest, highest) }
+  var extremes = Extremes {}
+  for channel in @channels { extremes.add(sample.readings[channel].reading()) }
+  @zone_of(extremes)
 }
 
-// Whether these readings would keep an event going.
+// Whether these readings of its channels would keep an event going.
 pub fn Condition.holds(self, readings: [Reading?]) -> Bool {
-  @zone(readings) is some(:tripped | :between)
+  @zone_of(Extremes.of(readings)) is some(:tripped | :between)
 }
 
 // Whether some channel keeps an event going in both sets of readings. A spread needs one such
@@ -44,6 +44,11 @@ pub fn Condition.is_same_event(self, earlier: [Reading?], later: [Reading?]) -> 
 
 fn Condition.holds_over(self, lowest: Reading, highest: Reading) -> Bool {
   @zone_of_range(lowest, highest) is not :clear
+}
+
+fn Condition.zone_of(self, extremes: Extremes) -> Zone? {
+  needed = if @comparison is :spread { 2 } else { 1 }
+  if extremes.count < needed { none } else { @zone_of_range(extremes.lowest, extremes.highest) }
 }
 
 fn Condition.zone_of_range(self, lowest: Reading, highest: Reading) -> Zone {
@@ -66,18 +71,19 @@ fn Condition.is_past(self, level: Reading, lowest: Reading, highest: Reading) ->
 }
 
 // `count` is how many readings there are. With none, the other two mean nothing.
-data Extremes { lowest: Reading, highest: Reading, count: Size }
+data Extremes { lowest: Reading = 1_000_000_000, highest: Reading = -1_000_000_000, count: Int = 0 }
 
 fn Extremes.of(readings: [Reading?]) -> Extremes {
-  var lowest: Reading = 1_000_000_000, highest: Reading = -1_000_000_000, count: Size = 0
-  for reading in readings {
-    value = reading else continue
-    lowest = min(lowest, value)
-    highest = max(highest, value)
-    count += 1
-  }
+  var extremes = Extremes {}
+  for reading in readings { extremes.add(reading) }
+  extremes
+}
 
-  Extremes { lowest, highest, count }
+fn Extremes.add(edit self, reading: Reading?) {
+  value = reading else return
+  @lowest = min(@lowest, value)
+  @highest = max(@highest, value)
+  @count += 1
 }
 
 pub spec fn Condition.zone_meant(self, readings: [Reading?]) -> Zone? {

@@ -1,3 +1,5 @@
+import ./pack { slots }
+
 // Returns the positions at which a trigger fires. Each character is a sample: # if it's tripped,
 // ~ if it's between, and . if it's clear.
 fn firings(kind: Kind, picture: Str) -> List<Int> {
@@ -51,8 +53,7 @@ test "a pulse lasts from passing the level until it clears" {
 // The third channel isn't watched.
 fn zone_of(comparison: Comparison, level: Reading, rearm: Reading? = none) -> Zone? {
   condition = Condition { comparison, channels: [0, 1, 3], level, rearm: rearm else level }
-  sample = pack.Sample { number: 0, time: 0, readings: [3.7, 3.9, 99, 3.6] }
-  condition.zone(sample.readings_of(condition.channels))
+  condition.zone(Sample { number: 0, time: 0, readings: slots([3.7, 3.9, 99, 3.6]) })
 }
 
 test "any watched channel trips a condition, but only past its level" {

@@ -1,4 +1,4 @@
-import ./pack { Pack, Reading, Sample }
+import ./pack { Pack, Reading, Sample, slots }
 import ./protocol
 
 fn subscribe(window: Str) -> Subscription {
@@ -13,7 +13,7 @@ fn run_to(edit subscription: Subscription, end: Size, period: Int) {
   while subscription.cursor < end {
     number = subscription.cursor
     current: Reading = if number % period == 0 { 1 } else { 0 }
-    _ = subscription.accept(Frozen.of(Sample { number, time: 0, readings: [0, 0, current] }))
+    _ = subscription.accept(Frozen.of(Sample { number, time: 0, readings: slots([0, 0, current]) }))
   }
 }
 

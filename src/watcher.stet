@@ -1,7 +1,7 @@
 // Runs a trigger over the samples, on its channels together or on each by itself.
 import ./event { Event }
 import ./median { median_moves_with_values, middle_two, twice_median }
-import ./pack { Channels, Reading, Sample }
+import ./pack { Channels, Reading, Sample, Slot }
 import ./trigger { Condition, Detector, Trigger, Zone, should_fire }
 
 // The channels that fired at a sample, in the trigger's order. Only `each` names any.
@@ -33,11 +33,11 @@ pub fn Watcher.observe(edit self, trigger: Trigger, sample: Sample) -> Firing? {
   @seen = proof_only(@seen + [sample])
   condition = trigger.condition
   :apart(median_of) = trigger.scope else {
-    zone = @event.observe(condition, sample.readings_of(condition.channels))
+    zone = @event.observe(condition, sample)
     return if @detectors[0].observe(zone) { Firing {} } else { none }
   }
 
-  bounds = twice_baseline(median_of, sample).map(baseline => Bounds.new(condition, baseline))
+  bounds = Bounds.new(condition, twice_baseline(median_of, sample))
   var fired = List<Size>()
   for at, channel in condition.channels {
     invariant fired
@@ -49,11 +49,7 @@ pub fn Watcher.observe(edit self, trigger: Trigger, sample: Sample) -> Firing? {
           == channel_zones(trigger, condition.channels[i], if i < at { @seen } else { earlier })
     }
 
-    zone: Zone = match (bounds, sample.readings[channel]) {
-      (some(known), some(reading)) => known.zone(reading)
-      else => :between
-    }
-
+    zone = bounds.zone(sample.readings[channel])
     prove zone == channel_zone(trigger, channel, sample)
     if @detectors[at].observe(zone) { fired.push(channel) }
   }
@@ -67,7 +63,14 @@ fn twice_baseline(median_of: Channels?, sample: Sample) -> Int? {
   claim result == baseline_meant(median_of, sample)
 
   channels = median_of else return 0
-  values = channels.filter_map(channel => sample.readings[channel]?.units)
+  var values = List.filled(channels.size, 0), count = 0
+  for channel in channels {
+    reading = sample.readings[channel].reading() else continue
+    values[count] = reading.units
+    count += 1
+  }
+
+  values.truncate(count)
   if values.is_empty() { none } else { twice_median(values) }
 }
 
@@ -75,16 +78,19 @@ fn twice_baseline(median_of: Channels?, sample: Sample) -> Int? {
 // turns a reading into halves of a millionth, and is negative if low readings trip the condition.
 type Bounds { scale: Int, level: Int, rearm: Int }
 
-fn Bounds.new(condition: Condition, twice_baseline: Int) -> Bounds {
+fn Bounds.new(condition: Condition, baseline: Int?) -> Bounds {
+  // With nothing to measure from, every reading falls between the levels.
+  halves = baseline else return Bounds { scale: 0, level: 1, rearm: -1 }
   sign = if condition.comparison is :under { -1 } else { 1 }
   Bounds {
     scale: sign * 2,
-    level: sign * (twice_baseline + 2 * condition.level.units),
-    rearm: sign * (twice_baseline + 2 * condition.rearm.units),
+    level: sign * (halves + 2 * condition.level.units),
+    rearm: sign * (halves + 2 * condition.rearm.units),
   }
 }
 
-fn Bounds.zone(self, reading: Reading) -> Zone {
+fn Bounds.zone(self, slot: Slot) -> Zone {
+  reading = slot.reading() else return :between
   scaled = @scale * reading.units
   if scaled > @level { :tripped } else if scaled > @rearm { :between } else { :clear }
 }

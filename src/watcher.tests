@@ -1,5 +1,5 @@
 import arrays
-import ./pack { Pack }
+import ./pack { Pack, slots }
 import ./protocol
 
 // Runs a trigger over rows of four cells. Describes each firing by its sample and its channels.
@@ -9,7 +9,7 @@ fn firings(trigger: Str, rows: [[Reading?; 4]]) -> List<Text> {
     protocol.parse_role(line, Pack { cells: 4, temps: 1 }) else panic("that's a subscription")
   var watcher = Watcher.new(request.trigger), described = List<Text>()
   for number, row in rows {
-    if watcher.observe(request.trigger, Sample { number, time: 0, readings: copy row[..] })
+    if watcher.observe(request.trigger, Sample { number, time: 0, readings: slots(row) })
         is some(firing) {
       described.push("{number}:" + firing.by.map(channel => " cell{channel + 1}").join(""))
     }

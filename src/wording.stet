@@ -29,8 +29,8 @@ pub spec fn sample_line(sample: Sample, channels: [Size]) -> [u8] {
 }
 
 pub spec fn reading_field(sample: Sample, channel: Int) -> [u8] {
-  reading = sample.readings.get(channel) else return []
-  match reading {
+  slot = sample.readings.get(channel) else return []
+  match slot.reading() {
     some(value) => " " + reading_text(value.units)
     none => " nan"
   }

@@ -1,0 +1,1 @@
+pub fn slots(readings: [Reading?]) -> List<Slot> { readings.map(reading => Slot(reading)) }
