@@ -72,7 +72,9 @@
 ### Failed sensors
 - A sample with too few readings to judge neither starts an event nor ends one.
 - A `nan` isn't a recovery. A sensor that fails during an event, and comes back still past the level
-  or `rearm`, doesn't fire again.
+  or `rearm`, doesn't fire again. A spread is the same event if its highest or its lowest channel is
+  still that far from one that it was that far from before, unless the sensors that kept working
+  trip it by themselves.
 - While all of an event's sensors are out, and the list's other channels have been seen clear, one of
   those that passes the level is a new event.
 - A dip ends when one of its channels is seen to recover, and no reading is still under. Its length

@@ -4,25 +4,34 @@
 // as soon as it came back, and waiting for it would silence the rest. So the event is set aside,
 // and recognized by its readings if it comes back.
 import ./pack { Channels, Reading, Sample }
-import ./trigger { Condition, Zone }
+import ./trigger { Condition, Kind, Zone, should_fire, time_true }
 
 // An event is `hidden` if no reading shows it, but it hasn't been seen to end.
 type Status = over | in_view | hidden
 
 pub type Event {
   status: Status = :over,
-  latest: List<Reading?> = [],  // What each channel last read in the event.
+  latest: List<Reading?> = [],    // What each channel last read in the event.
+  previous: List<Reading?> = [],  // While it's hidden, the readings that were last judged.
 }
 
-pub fn Event.new() -> Event { Event {} }
+pub fn Event.new() -> Event {
+  claim result.memory() is :over
+
+  Event {}
+}
 
 // Takes the next sample, and returns the zone that it counts as.
 pub fn Event.observe(edit self, condition: Condition, sample: Sample) -> Zone {
+  proved require @memory().fits(condition)
+  spec meant = step(condition, (old self).memory(), sample.listed(condition.channels))
+  claim result == meant.zone and @memory() == meant.memory
+
   channels = condition.channels
   zone = condition.zone(sample) else return :between
   if @status is :over {
     if zone is :tripped {
-      self = Event { status: :in_view, latest: sample.readings_of(channels) }
+      self = Event { status: :in_view, latest: readings_of(channels, sample) }
     }
 
     return zone
@@ -33,34 +42,193 @@ pub fn Event.observe(edit self, condition: Condition, sample: Sample) -> Zone {
     return :clear
   }
 
-  goes_on = zone is not :clear
-    and (@status is :in_view or condition.is_same_event(@latest, sample.readings_of(channels)))
-  if goes_on or zone is :tripped {
+  if zone is not :clear and @status is :in_view {
+    @remember(channels, sample)
+    return :between
+  }
+
+  // Only a failed sensor leads here.
+  readings = readings_of(channels, sample)
+  is_back = zone is not :clear and @is_back(condition, readings)
+  if is_back or zone is :tripped {
     @remember(channels, sample)
     @status = :in_view
-    return if goes_on { :between } else { :tripped_anew }
+    return if is_back { :between } else { :tripped_anew }
   }
 
   // It's a recovery only if the sensors that work now were enough to show the event.
-  if zone is :clear and condition.holds(@still_read(channels, sample)) {
-    @remember(channels, sample)
-    @status = if condition.holds(@latest) { :hidden } else { :over }
-    return :clear
-  }
+  has_recovered = zone is :clear and holds(condition, only_working(@latest, readings))
+  if has_recovered { @remember(channels, sample) }
+  @status = if has_recovered and not holds(condition, @latest) { :over } else { :hidden }
+  @previous = readings
+  if has_recovered { :clear } else { :between }
+}
 
-  @status = :hidden
-  :between
+fn Event.is_back(self, condition: Condition, readings: [Reading?]) -> Bool {
+  // Healthy channels are at one end of every spread, so a new one can look like the old. It's new
+  // if it shows among the sensors that were working already.
+  is_new_spread = condition.comparison is :spread
+    and condition.zone_of_readings(only_working(readings, @previous)) is some(:tripped)
+  not is_new_spread and condition.shares_cause(only_working(@latest, readings), readings)
 }
 
 fn Event.remember(edit self, channels: Channels, sample: Sample) {
+  proved require @latest.size == channels.size
+  claim @latest == updated(old @latest, sample.listed(channels))
+
   for at, channel in channels {
+    invariant every i, reading in @latest {
+      reading
+        == if i < at { sample.reading(channels[i]) else (old @latest)[i] } else { (old @latest)[i] }
+    }
+
     if sample.readings[channel].reading() is some(reading) { @latest[at] = reading }
   }
 }
 
-// The event's readings, without those whose sensors are now out.
-fn Event.still_read(self, channels: Channels, sample: Sample) -> List<Reading?> {
-  List.filled_by(channels.size, at => {
-    if sample.readings[channels[at]].reading() is none { none } else { @latest[at] }
-  })
+fn holds(condition: Condition, readings: [Reading?]) -> Bool {
+  condition.zone_of_readings(readings) is some(:tripped | :between)
+}
+
+fn readings_of(channels: Channels, sample: Sample) -> List<Reading?> {
+  claim result == sample.listed(channels)
+
+  channels.map(channel => sample.readings[channel].reading())
+}
+
+// Leaves out the readings of the sensors that are out in `other`.
+fn only_working(readings: [Reading?], other: [Reading?]) -> List<Reading?> {
+  require readings.size == other.size
+  claim result == without_failed(readings, other)
+
+  List.filled_by(readings.size, at => if other[at] is none { none } else { readings[at] })
+}
+
+// The rules that an Event keeps to, which README.md gives in words.
+pub spec type Memory =
+  | over
+  | in_view(latest: List<Reading?>)
+  | hidden(latest: List<Reading?>, previous: List<Reading?>)
+
+pub spec data Step { memory: Memory, zone: Zone }
+
+pub spec fn Event.memory(self) -> Memory {
+  match @status {
+    :over => :over
+    :in_view => :in_view(@latest)
+    :hidden => :hidden(@latest, @previous)
+  }
+}
+
+pub spec fn Memory.fits(self, condition: Condition) -> Bool {
+  (:in_view(latest) | :hidden(latest, _)) = self else return true
+  latest.size == condition.channels.size
+}
+
+pub spec fn step(condition: Condition, memory: Memory, readings: [Reading?]) -> Step {
+  zone = condition.zone_meant(readings) else return Step { memory, zone: :between }
+  (:in_view(latest) | :hidden(latest, _)) = memory
+    else return Step { memory: if zone is :tripped { :in_view(readings) } else { :over }, zone }
+
+  earlier = without_failed(latest, readings)
+  now = updated(latest, readings)
+  goes_on = match memory {
+    :hidden(_, previous) => condition.has_same_cause(earlier, readings)
+      and (condition.comparison is not :spread
+        or condition.zone_meant(without_failed(readings, previous)) != :tripped)
+    else => true
+  }
+
+  match zone {
+    :clear if not readings.has(none) => Step { memory: :over, zone }
+    :clear if condition.is_held(earlier) => Step {
+      memory: if condition.is_held(now) { :hidden(now, readings) } else { :over },
+      zone,
+    }
+    :tripped | :between if goes_on => Step { memory: :in_view(now), zone: :between }
+    :tripped => Step { memory: :in_view(now), zone: :tripped_anew }
+    else => Step { memory: :hidden(latest, readings), zone: :between }
+  }
+}
+
+pub spec fn updated(latest: [Reading?], readings: [Reading?]) -> [Reading?] {
+  range_list(0, min(latest.size, readings.size)).map(at => readings[at] else latest[at])
+}
+
+pub spec fn without_failed(latest: [Reading?], readings: [Reading?]) -> [Reading?] {
+  range_list(0, min(latest.size, readings.size))
+    .map(at => if readings[at] is none { none } else { latest[at] })
+}
+
+pub spec fn memory_after(condition: Condition, samples: [Sample]) -> Memory {
+  claim result.fits(condition)
+
+  last = samples.last() else return :over
+  step(
+    condition,
+    memory_after(condition, samples[..samples.size - 1]),
+    last.listed(condition.channels),
+  ).memory
+}
+
+// The zone that a sample counts as, after the `earlier` ones.
+pub spec fn joint_zone(condition: Condition, earlier: [Sample], sample: Sample) -> Zone {
+  step(condition, memory_after(condition, earlier), sample.listed(condition.channels)).zone
+}
+
+pub spec fn joint_zones(condition: Condition, samples: [Sample]) -> [Zone] {
+  claim result.size == samples.size
+
+  last = samples.last() else return []
+  earlier = samples[..samples.size - 1]
+  joint_zones(condition, earlier) + [joint_zone(condition, earlier, last)]
+}
+
+// The zone of a sample that's judged by itself, with no memory.
+pub spec fn plain_zone(condition: Condition, sample: Sample) -> Zone {
+  condition.zone_meant(sample.listed(condition.channels)) else :between
+}
+
+pub spec fn plain_zones(condition: Condition, samples: [Sample]) -> [Zone] {
+  samples.map(sample => plain_zone(condition, sample))
+}
+
+// Whether a sample has enough readings to be judged, but not all of them.
+pub spec fn is_partial(condition: Condition, sample: Sample) -> Bool {
+  readings = sample.listed(condition.channels)
+  readings.has(none) and condition.zone_meant(readings) is not none
+}
+
+// The memory makes no difference to a run with no nan, or to a trigger on one channel.
+pub proof fn fires_plainly_unless_partial(
+  kind: Kind,
+  condition: Condition,
+  earlier: [Sample],
+  sample: Sample,
+) {
+  require every seen in earlier { not is_partial(condition, seen) }
+  require not is_partial(condition, sample)
+  claim should_fire(kind, joint_zones(condition, earlier), joint_zone(condition, earlier, sample))
+    == should_fire(kind, plain_zones(condition, earlier), plain_zone(condition, sample))
+
+  nothing_is_hidden_unless_partial(condition, earlier)
+}
+
+proof fn nothing_is_hidden_unless_partial(condition: Condition, samples: [Sample]) {
+  require every sample in samples { not is_partial(condition, sample) }
+
+  spec length = time_true(plain_zones(condition, samples))
+  claim time_true(joint_zones(condition, samples)) == length
+  claim match memory_after(condition, samples) {
+    :over => length == 0
+    :in_view(_) => length > 0
+    :hidden(_, _) => false
+  }
+
+  if samples.last() is some(last) {
+    earlier = samples[..samples.size - 1]
+    nothing_is_hidden_unless_partial(condition, earlier)
+    prove plain_zones(condition, samples)
+      == plain_zones(condition, earlier) + [plain_zone(condition, last)]
+  }
 }

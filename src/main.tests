@@ -977,42 +977,48 @@ fn Hunt.measured(self, watched: [Int], row: Row) -> List<(Int, F64)> {
   watched.filter_map(column => row[column].map(value => (column, F64(value) - baseline)))
 }
 
-type Side = high | low
-
-// The columns that are past a level, and on which side. A spread has some on both.
-fn Hunt.culprits(self, readings: [(Int, F64)], whole_level: Int) -> List<(Int, Side)> {
+// The columns that are past a level, each twice. For a spread, they're the high one and the low
+// one.
+fn Hunt.culprits(self, readings: [(Int, F64)], whole_level: Int) -> List<(Int, Int)> {
   level = F64(whole_level)
-  var found = List<(Int, Side)>()
-  for (column, value) in readings {
-    if @event is :spread {
-      if readings.any(other => value - other.1 > level) { found.push((column, :high)) }
-      if readings.any(other => other.1 - value > level) { found.push((column, :low)) }
-    } else if @looks_down() {
-      if value < level { found.push((column, :low)) }
-    } else if value > level {
-      found.push((column, :high))
-    }
+  if @event is :spread {
+    return readings.flat_map(high => {
+      readings.filter(low => high.1 - low.1 > level).map(low => (high.0, low.0))
+    })
   }
 
-  found
+  past =
+    readings.filter(reading => if @looks_down() { reading.1 < level } else { reading.1 > level })
+  past.map(reading => (reading.0, reading.0))
 }
 
 fn Hunt.is_past(self, readings: [(Int, F64)], level: Int) -> Bool {
   not @culprits(readings, level).is_empty()
 }
 
+fn Hunt.has_same_culprit(self, earlier: [(Int, F64)], now: [(Int, F64)]) -> Bool {
+  lowest = earlier.min_by(reading => reading.1) else return false
+  highest = earlier.min_by(reading => -reading.1) else return false
+  @culprits(earlier, @rearm()).any(pair => {
+    @culprits(now, @rearm()).has(pair)
+      and (@event is not :spread or pair.0 == highest.0 or pair.1 == lowest.0)
+  })
+}
+
 // The samples at which a trigger on those columns fires, if it watches from `start` on.
 fn Hunt.firings(self, watched: [Int], run: [Row], start: Int) -> List<Int> {
-  ends = if @event is :spread { 2 } else { 1 }
-  var firings = List<Int>(), began: Int? = none, was_true = false
+  needed = if @event is :spread { 2 } else { 1 }
+  var firings = List<Int>(), began: Int? = none, was_true = false, judged = start
   var unfinished = List<(Int, F64)>()  // The latest readings of an event that may still be on.
   for at in start..run.size {
     now = @measured(watched, run[at])
-    if now.size < ends { continue }
+    if now.size < needed { continue }
     working = unfinished.filter(reading => run[at][reading.0] is not none)
     failed = unfinished.filter(reading => run[at][reading.0] is none)
-    same = @culprits(now, @rearm()).filter(culprit => @culprits(unfinished, @rearm()).has(culprit))
-    is_back = Set.of(same.map(culprit => culprit.1)).size == ends
+    steady = now.filter(reading => run[judged][reading.0] is not none)
+    judged = at
+    is_new_spread = @event is :spread and @is_past(steady, @threshold())
+    is_back = @has_same_culprit(working, now) and not is_new_spread
     goes_on = is_back or (was_true and @is_past(now, @rearm()))
     begins = not goes_on and @is_past(now, @threshold())
     recovers = @is_past(working, @rearm()) and not @is_past(now, @rearm())

@@ -42,12 +42,6 @@ pub data Sample {
 // Positions in a sample's readings.
 pub type Channels = List<Size> where it.size > 0
 
-pub fn Sample.readings_of(self, channels: Channels) -> List<Reading?> {
-  claim result == @listed(channels)
-
-  channels.map(channel => @readings[channel].reading())
-}
-
 pub spec fn Sample.listed(self, channels: [Size]) -> [Reading?] {
   channels.map(channel => @reading(channel))
 }

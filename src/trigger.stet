@@ -18,32 +18,48 @@ pub fn Condition.zone(self, sample: Sample) -> Zone? {
   claim result == @zone_meant(sample.listed(@channels))
 
   var extremes = Extremes {}
-  for channel in @channels { extremes.add(sample.readings[channel].reading()) }
+  for at, channel in @channels {
+    invariant extremes.describes(sample.listed(@channels)[..at])
+
+    extremes.add(sample.readings[channel].reading())
+  }
+
+  proof extremes_decide(self, extremes, sample.listed(@channels))
   @zone_of(extremes)
 }
 
-// Whether these readings of its channels would keep an event going.
-pub fn Condition.holds(self, readings: [Reading?]) -> Bool {
-  @zone_of(Extremes.of(readings)) is some(:tripped | :between)
+// The same, given just the readings of its channels.
+pub fn Condition.zone_of_readings(self, readings: [Reading?]) -> Zone? {
+  claim result == @zone_meant(readings)
+
+  extremes = Extremes.of(readings)
+  proof extremes_decide(self, extremes, readings)
+  @zone_of(extremes)
 }
 
-// Whether some channel keeps an event going in both sets of readings. A spread needs one such
-// channel at its high end, and one at its low end.
-pub fn Condition.is_same_event(self, earlier: [Reading?], later: [Reading?]) -> Bool {
-  then = Extremes.of(earlier)
-  now = Extremes.of(later)
-  var stays_high = false, stays_low = false
-  for at, reading in later {
-    (some(before), some(after)) = (earlier[at], reading) else continue
-    if @holds_over(then.lowest, before) and @holds_over(now.lowest, after) { stays_high = true }
-    if @holds_over(before, then.highest) and @holds_over(after, now.highest) { stays_low = true }
+// Whether some channel keeps an event going in both sets of readings. For a spread that takes a
+// pair, of which one was the lowest or the highest.
+pub fn Condition.shares_cause(self, earlier: [Reading?], later: [Reading?]) -> Bool {
+  claim result == @has_same_cause(earlier, later)
+
+  extremes = Extremes.of(earlier)
+  low = earlier.find(extremes.lowest) else return false
+  high = earlier.find(extremes.highest) else return false
+  for at in 0..earlier.size {
+    if @holds_across(earlier, low, at) and @holds_across(later, low, at) { return true }
+    if @holds_across(earlier, at, high) and @holds_across(later, at, high) { return true }
   }
 
-  stays_high and stays_low
+  false
 }
 
-fn Condition.holds_over(self, lowest: Reading, highest: Reading) -> Bool {
-  @zone_of_range(lowest, highest) is not :clear
+// Whether an event would go on, if the readings at these positions were the lowest and the highest.
+fn Condition.holds_across(self, readings: [Reading?], low: Size, high: Size) -> Bool {
+  claim result == @is_held_across(readings, low, high)
+
+  readings[low] is some(lowest)
+    and readings[high] is some(highest)
+    and @zone_of_range(lowest, highest) is not :clear
 }
 
 fn Condition.zone_of(self, extremes: Extremes) -> Zone? {
@@ -74,8 +90,15 @@ fn Condition.is_past(self, level: Reading, lowest: Reading, highest: Reading) ->
 data Extremes { lowest: Reading = 1_000_000_000, highest: Reading = -1_000_000_000, count: Int = 0 }
 
 fn Extremes.of(readings: [Reading?]) -> Extremes {
+  claim result.describes(readings)
+
   var extremes = Extremes {}
-  for reading in readings { extremes.add(reading) }
+  for at, reading in readings {
+    invariant extremes.describes(readings[..at])
+
+    extremes.add(reading)
+  }
+
   extremes
 }
 
@@ -84,6 +107,23 @@ fn Extremes.add(edit self, reading: Reading?) {
   @lowest = min(@lowest, value)
   @highest = max(@highest, value)
   @count += 1
+}
+
+spec fn Extremes.describes(self, readings: [Reading?]) -> Bool {
+  @count == readings.count(reading => reading is not none)
+    and (every reading in readings {
+      if reading is some(value) { @lowest <= value <= @highest }
+    })
+    and if @count == 0 {
+      self == Extremes {}
+    } else {
+      readings.has(@lowest) and readings.has(@highest)
+    }
+}
+
+proof fn extremes_decide(condition: Condition, extremes: Extremes, readings: [Reading?]) {
+  require extremes.describes(readings)
+  claim condition.zone_of(extremes) == condition.zone_meant(readings)
 }
 
 pub spec fn Condition.zone_meant(self, readings: [Reading?]) -> Zone? {
@@ -102,6 +142,41 @@ spec fn Condition.has_reading_past(self, level: Reading, readings: [Reading?]) -
         first is some(high) and second is some(low) and high.units - low.units > level.units
       }
     }
+  }
+}
+
+pub spec fn Condition.is_held(self, readings: [Reading?]) -> Bool {
+  @zone_meant(readings) is some(:tripped | :between)
+}
+
+pub spec fn Condition.has_same_cause(self, earlier: [Reading?], later: [Reading?]) -> Bool {
+  low = earlier.find_where(reading => is_lowest(reading, earlier)) else return false
+  high = earlier.find_where(reading => is_highest(reading, earlier)) else return false
+  any at in 0..earlier.size {
+    (@is_held_across(earlier, low, at) and @is_held_across(later, low, at))
+      or (@is_held_across(earlier, at, high) and @is_held_across(later, at, high))
+  }
+}
+
+spec fn is_lowest(reading: Reading?, readings: [Reading?]) -> Bool {
+  reading is some(lowest) and every other in readings {
+    if other is some(value) { lowest <= value }
+  }
+}
+
+spec fn is_highest(reading: Reading?, readings: [Reading?]) -> Bool {
+  reading is some(highest) and every other in readings {
+    if other is some(value) { value <= highest }
+  }
+}
+
+pub spec fn Condition.is_held_across(self, readings: [Reading?], low: Int, high: Int) -> Bool {
+  (some(some(lowest)), some(some(highest))) =
+    (readings.get(low), readings.get(high)) else return false
+  match @comparison {
+    :over => highest > min(@level, @rearm)
+    :under => lowest < max(@level, @rearm)
+    :spread => highest.units - lowest.units > min(@level.units, @rearm.units)
   }
 }
 
@@ -209,7 +284,7 @@ pub proof fn fires_once_for_each_event(kind: Kind, zones: [Zone], first: Int, se
 }
 
 proof fn stays_true_until_clear(zones: [Zone], start: Int) {
-  require 0 <= start < zones.size and zones[start] is :tripped
+  require 0 <= start < zones.size and zones[start] is :tripped | :tripped_anew
   claim time_true(zones) > 0 or any at in start + 1..zones.size { zones[at] is :clear }
 
   if start < zones.size - 1 { stays_true_until_clear(zones[..zones.size - 1], start) }

@@ -1,5 +1,8 @@
 // Runs a trigger over the samples, on its channels together or on each by itself.
-import ./event { Event }
+import ./event {
+  Event, fires_plainly_unless_partial, joint_zone, joint_zones, memory_after, plain_zone,
+  plain_zones,
+}
 import ./median { median_moves_with_values, middle_two, twice_median }
 import ./pack { Channels, Reading, Sample, Slot }
 import ./trigger { Condition, Detector, Trigger, Zone, should_fire }
@@ -64,7 +67,9 @@ fn twice_baseline(median_of: Channels?, sample: Sample) -> Int? {
 
   channels = median_of else return 0
   var values = List.filled(channels.size, 0), count = 0
-  for channel in channels {
+  for at, channel in channels {
+    invariant 0 <= count <= at and values[..count] == millionths(sample, channels[..at])
+
     reading = sample.readings[channel].reading() else continue
     values[count] = reading.units
     count += 1
@@ -101,7 +106,8 @@ pub spec fn Watcher.follows(self, trigger: Trigger) -> Bool {
   if trigger.scope is :together {
     return @detectors is [detector]
       and detector.kind == trigger.kind
-      and detector.seen == joint_zones(trigger, @seen)
+      and detector.seen == joint_zones(trigger.condition, @seen)
+      and @event.memory() == memory_after(trigger.condition, @seen)
   }
 
   @detectors.size == channels.size and every at, detector in @detectors {
@@ -112,7 +118,11 @@ pub spec fn Watcher.follows(self, trigger: Trigger) -> Bool {
 // Whether a trigger that has seen the `earlier` samples is meant to fire at the next.
 pub spec fn fires_at(trigger: Trigger, earlier: [Sample], sample: Sample) -> Bool {
   if trigger.scope is not :together { return named_at(trigger, earlier, sample).size > 0 }
-  should_fire(trigger.kind, joint_zones(trigger, earlier), joint_zone(trigger, sample))
+  should_fire(
+    trigger.kind,
+    joint_zones(trigger.condition, earlier),
+    joint_zone(trigger.condition, earlier, sample),
+  )
 }
 
 // The channels that it's meant to name there.
@@ -124,14 +134,6 @@ pub spec fn named_at(trigger: Trigger, earlier: [Sample], sample: Sample) -> [Si
 spec fn channel_fires(trigger: Trigger, channel: Int, earlier: [Sample], sample: Sample) -> Bool {
   zones = channel_zones(trigger, channel, earlier)
   should_fire(trigger.kind, zones, channel_zone(trigger, channel, sample))
-}
-
-spec fn joint_zones(trigger: Trigger, samples: [Sample]) -> [Zone] {
-  samples.map(sample => joint_zone(trigger, sample))
-}
-
-spec fn joint_zone(trigger: Trigger, sample: Sample) -> Zone {
-  trigger.condition.zone_meant(sample.listed(trigger.condition.channels)) else :between
 }
 
 spec fn channel_zones(trigger: Trigger, channel: Int, samples: [Sample]) -> [Zone] {
@@ -182,7 +184,9 @@ pub proof fn is_named_as_if_alone(
   claim named_at(trigger, earlier, sample).has(channel) == fires_at(alone, earlier, sample)
 
   if alone.scope is :together {
-    prove joint_zones(alone, earlier) == channel_zones(trigger, channel, earlier)
+    fires_plainly_unless_partial(alone.kind, alone.condition, earlier, sample)
+    prove plain_zone(alone.condition, sample) == channel_zone(trigger, channel, sample)
+    prove plain_zones(alone.condition, earlier) == channel_zones(trigger, channel, earlier)
   }
 }
 
@@ -229,8 +233,21 @@ proof fn zone_ignores_common_move(
   require is_moved(trigger, sample, moved, amount)
   claim channel_zone(trigger, channel, moved) == channel_zone(trigger, channel, sample)
 
-  if trigger.scope is :apart(some(channels)) and millionths(sample, channels).size > 0 {
-    median_moves_with_values(millionths(sample, channels), millionths(moved, channels), amount)
+  if trigger.scope is :apart(some(channels)) {
+    readings_move_together(channels, sample, moved, amount)
+    values = millionths(sample, channels)
+    if values.size > 0 {
+      median_moves_with_values(values, millionths(moved, channels), amount)
+    }
+  }
+}
+
+proof fn readings_move_together(channels: [Size], sample: Sample, moved: Sample, amount: Int) {
+  require every channel in channels { is_channel_moved(channel, sample, moved, amount) }
+  claim millionths(moved, channels) == millionths(sample, channels).map(value => value + amount)
+
+  if channels.size > 0 {
+    readings_move_together(channels[..channels.size - 1], sample, moved, amount)
   }
 }
 
@@ -238,10 +255,11 @@ proof fn zone_ignores_common_move(
 spec fn is_moved(trigger: Trigger, sample: Sample, moved: Sample, amount: Int) -> Bool {
   trigger.scope is :apart(some(median_of))
     and every channel in trigger.condition.channels + median_of {
-      match sample.reading(channel) {
-        some(before) =>
-          moved.reading(channel) is some(after) and after.units == before.units + amount
-        none => moved.reading(channel) is none
-      }
+      is_channel_moved(channel, sample, moved, amount)
     }
+}
+
+spec fn is_channel_moved(channel: Int, sample: Sample, moved: Sample, amount: Int) -> Bool {
+  before = sample.reading(channel) else return moved.reading(channel) is none
+  moved.reading(channel) is some(after) and after.units == before.units + amount
 }

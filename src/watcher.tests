@@ -148,3 +148,12 @@ test "if no reading changes, sensors that come and go fire nothing" (
 
   expect firings(trigger, start + flickers) == firings(trigger, start)
 }
+
+test "sensors that die at both ends of a spread don't make a later one look like theirs" {
+  rows: [[Reading?; 4]; 3] = [
+    [2.3, 4.3, 3.3, 3.3],
+    [none, none, 3.3, 3.3],
+    each([none, none, 3.3, 2.9], [3.1, 3.1, 3.3, 2.9], [3.3, 3.3, 3.3, 2.9]),
+  ]
+  expect firings("spread cells 0.2", rows) == ["0:", "2:"]
+}
