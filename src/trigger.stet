@@ -158,6 +158,29 @@ pub spec fn Condition.has_same_cause(self, earlier: [Reading?], later: [Reading?
   }
 }
 
+pub proof fn one_channel_is_a_cause(
+  condition: Condition,
+  earlier: [Reading?],
+  later: [Reading?],
+  at: Int,
+) {
+  require condition.comparison is not :spread and earlier.size == later.size
+  require condition.is_held_across(earlier, at, at) and condition.is_held_across(later, at, at)
+  require every i, reading in earlier { reading is none or later[i] is not none }
+  claim condition.has_same_cause(earlier, later)
+
+  extremes_exist(earlier)
+}
+
+proof fn extremes_exist(readings: [Reading?]) {
+  require any reading in readings { reading is not none }
+  claim any reading in readings { is_lowest(reading, readings) }
+  claim any reading in readings { is_highest(reading, readings) }
+
+  rest = readings[..readings.size - 1]
+  if any reading in rest { reading is not none } { extremes_exist(rest) }
+}
+
 spec fn is_lowest(reading: Reading?, readings: [Reading?]) -> Bool {
   reading is some(lowest) and every other in readings {
     if other is some(value) { lowest <= value }

@@ -1,11 +1,15 @@
 // Runs a trigger over the samples, on its channels together or on each by itself.
+part failures
+
 import ./event {
   Event, fires_plainly_unless_partial, joint_zone, joint_zones, memory_after, plain_zone,
-  plain_zones,
+  plain_zones, without_failed,
 }
 import ./median { median_moves_with_values, middle_two, twice_median }
 import ./pack { Channels, Reading, Sample, Slot }
-import ./trigger { Condition, Detector, Trigger, Zone, should_fire }
+import ./trigger {
+  Condition, Detector, Trigger, Zone, one_channel_is_a_cause, should_fire, time_true,
+}
 
 // The channels that fired at a sample, in the trigger's order. Only `each` names any.
 pub data Firing { by: List<Size> = [] }

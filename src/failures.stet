@@ -1,0 +1,143 @@
+// The harm that a failed sensor must never do to a trigger. None of this is built.
+part of watcher
+
+// A trigger fires the same, whatever happens to the channels that it doesn't name.
+pub proof fn other_channels_dont_matter(trigger: Trigger, run: [Sample], other: [Sample], at: Int) {
+  require 0 <= at < run.size and other.size == run.size
+  require every i, sample in run { looks_the_same(trigger, sample, other[i]) }
+  claim named_at(trigger, other[..at], other[at]) == named_at(trigger, run[..at], run[at])
+  claim fires_at(trigger, other[..at], other[at]) == fires_at(trigger, run[..at], run[at])
+
+  memory_is_the_same(trigger, run[..at], other[..at])
+  prove every channel in trigger.condition.channels {
+    every i, sample in run {
+      channel_zone(trigger, channel, other[i]) == channel_zone(trigger, channel, sample)
+    }
+  } by {
+    zone_is_the_same(trigger, channel, sample, other[i])
+  }
+
+  prove every channel in trigger.condition.channels {
+    channel_zones(trigger, channel, other[..at]) == channel_zones(trigger, channel, run[..at])
+  }
+
+  prove every channel in trigger.condition.channels {
+    channel_fires(trigger, channel, other[..at], other[at])
+      == channel_fires(trigger, channel, run[..at], run[at])
+  }
+}
+
+spec fn looks_the_same(trigger: Trigger, sample: Sample, other: Sample) -> Bool {
+  channels = trigger.condition.channels
+  if sample.listed(channels) != other.listed(channels) { return false }
+  :apart(some(median_of)) = trigger.scope else return true
+  sample.listed(median_of) == other.listed(median_of)
+}
+
+proof fn zone_is_the_same(trigger: Trigger, channel: Size, sample: Sample, other: Sample) {
+  require trigger.condition.channels.has(channel) and looks_the_same(trigger, sample, other)
+  claim channel_zone(trigger, channel, other) == channel_zone(trigger, channel, sample)
+
+  if trigger.scope is :apart(some(channels)) {
+    readings_move_together(channels, sample, other, 0)
+    prove millionths(other, channels) == millionths(sample, channels)
+  }
+}
+
+proof fn memory_is_the_same(trigger: Trigger, run: [Sample], other: [Sample]) {
+  require other.size == run.size
+  require every i, sample in run { looks_the_same(trigger, sample, other[i]) }
+  claim memory_after(trigger.condition, other) == memory_after(trigger.condition, run)
+  claim joint_zones(trigger.condition, other) == joint_zones(trigger.condition, run)
+
+  if run.size > 0 {
+    memory_is_the_same(trigger, run[..run.size - 1], other[..run.size - 1])
+  }
+}
+
+// A channel is never named while its sensor is out, so a failure doesn't pass for the end of a dip.
+pub proof fn failed_channel_isnt_named(
+  trigger: Trigger,
+  channel: Size,
+  earlier: [Sample],
+  sample: Sample,
+) {
+  require sample.reading(channel) is none
+  claim not named_at(trigger, earlier, sample).has(channel)
+}
+
+// A channel passes the level, and is never read back at `rearm`. However often its sensor fails,
+// and whatever the other channels do, its list never fires again at a sample where it has a
+// reading.
+pub proof fn returning_sensor_fires_nothing(
+  trigger: Trigger,
+  position: Int,
+  run: [Sample],
+  began: Int,
+  at: Int,
+) {
+  require trigger.scope is :together and began < at < run.size
+  require never_recovers(trigger.condition, position, run, began)
+  require run[at].reading(trigger.condition.channels[position]) is not none
+  claim not fires_at(trigger, run[..at], run[at])
+
+  event_is_remembered(trigger.condition, position, run, began, at)
+  readings = run[at].listed(trigger.condition.channels)
+  if memory_after(trigger.condition, run[..at]) is :hidden(latest, _) {
+    one_channel_is_a_cause(trigger.condition, without_failed(latest, readings), readings, position)
+  }
+}
+
+spec fn never_recovers(condition: Condition, position: Int, run: [Sample], began: Int) -> Bool {
+  condition.comparison is not :spread
+    and 0 <= position < condition.channels.size
+    and 0 <= began < run.size
+    and plain_zone(condition, run[began]) is :tripped
+    and every at in began..run.size {
+      readings = run[at].listed(condition.channels)
+      readings[position] is none and at > began
+        or condition.is_held_across(readings, position, position)
+    }
+}
+
+proof fn event_is_remembered(
+  condition: Condition,
+  position: Int,
+  run: [Sample],
+  began: Int,
+  at: Int,
+) {
+  require never_recovers(condition, position, run, began) and began < at <= run.size
+  claim memory_after(condition, run[..at]) is :in_view(latest) | :hidden(latest, _)
+    and condition.is_held_across(latest, position, position)
+
+  if at > began + 1 { event_is_remembered(condition, position, run, began, at - 1) }
+}
+
+// Whichever sensors are dead, and whatever they read as they died, a list fires when the others go
+// from clear to tripped.
+pub proof fn dead_sensors_silence_nothing(
+  trigger: Trigger,
+  earlier: [Sample],
+  quiet: Sample,
+  sample: Sample,
+) {
+  require trigger.scope is :together and trigger.kind is :level | :edge
+  require plain_zone(trigger.condition, quiet) is :clear
+  require plain_zone(trigger.condition, sample) is :tripped
+  require every channel in trigger.condition.channels {
+    (sample.reading(channel) is none) == (quiet.reading(channel) is none)
+  }
+
+  claim fires_at(trigger, earlier + [quiet], sample)
+
+  is_armed_once_over(trigger.condition, earlier + [quiet])
+  readings = sample.listed(trigger.condition.channels)
+  prove without_failed(readings, quiet.listed(trigger.condition.channels)) == readings
+}
+
+proof fn is_armed_once_over(condition: Condition, run: [Sample]) {
+  claim if memory_after(condition, run) is :over { time_true(joint_zones(condition, run)) == 0 }
+
+  if run.size > 0 { is_armed_once_over(condition, run[..run.size - 1]) }
+}
