@@ -5,12 +5,14 @@ import settings
 import streams
 import tasks
 
-// A capture's samples are numbered from 0 to `last`, and its trigger fires halfway.
-data Load { sensors: Int, subscribers: Int, last: Int }
+// A capture's samples are numbered from 0 to `last`, and its trigger fires halfway. By default, the
+// sensors' readings are as long as a reading can be.
+data Load { sensors: Int, subscribers: Int, last: Int, reading: Text = "-999999999.999999" }
 
 fn main() {
   port = settings.port("PORT") else panic("PORT isn't set")
   run(Load { sensors: 1000, subscribers: 2, last: 2000 }, port)
+  run(Load { sensors: 1000, subscribers: 2, last: 2000, reading: "nan" }, port)
   run(Load { sensors: 1, subscribers: 200, last: 20_000 }, port)
 }
 
@@ -30,8 +32,7 @@ fn run(load: Load, port: net.Port) {
   var subscribers = List<net.Conn>()
   for _ in 0..load.subscribers { subscribers.push(join(port, request)) }
 
-  // The sensors' readings are as long as a reading can be.
-  readings = " -999999999.999999".repeat(2 * load.sensors)
+  readings = " {load.reading}".repeat(2 * load.sensors)
   samples = List.filled_by(
     load.last + 1,
     number => "sample {number} {number}{readings} {if number < half { 0 } else { 51 }}",

@@ -6,13 +6,24 @@ import settings
 import tasks
 import ./client { Client, join, start_broker, stop_broker }
 
-// cell1 dips at the end of each second, and the rig goes on for another fifth of one.
-data Load { cells: Size, colleagues: Size, samples_per_second: Size, seconds: Size }
+// cell1 dips at the end of each second, and the rig goes on for another fifth of one. The last
+// `failing` cells each read nan half of the time.
+data Load {
+  cells: Size,
+  colleagues: Size,
+  samples_per_second: Size,
+  seconds: Size,
+  failing: Size = 0,
+}
 
 fn main() {
   port = settings.port("PORT") else panic("PORT isn't set")
   run(Load { cells: 96, colleagues: 30, samples_per_second: 5000, seconds: 8 }, port)
   run(Load { cells: 1000, colleagues: 30, samples_per_second: 1000, seconds: 3 }, port)
+  run(
+    Load { cells: 1000, colleagues: 30, samples_per_second: 1000, seconds: 3, failing: 500 },
+    port,
+  )
 }
 
 fn run(load: Load, port: net.Port) {
@@ -63,6 +74,11 @@ fn Load.samples(self) -> List<Text> {
   List.filled_by(@seconds * @samples_per_second + @samples_per_second / 5, number => {
     var line = "sample {number} {number}"
     for cell in 1..=@cells {
+      if cell > @cells - @failing and rng.below(2) == 0 {
+        line.add(" nan")
+        continue
+      }
+
       is_dip = cell == 1 and number > 0 and number % @samples_per_second == 0
       millionths = if is_dip { 2_500_000 } else { 3_690_000 + rng.below(20_001) }
       line.add(" {Volts.units(millionths).text().without_trailing_zeros()}")

@@ -30,18 +30,28 @@ samples() {
     { print "sample", $1, "0" readings, current }'
 }
 
-# $2 is the trigger, and $3 is what it adds to the `capture` line.
+# $2 is the trigger, and $3 is what it adds to the `capture` line. With $4, every sensor reads that
+# until the lead-up starts, and then fails for one sample.
 try() (
   history=$1 trigger=$2 names=$3
   start_broker "$history"
 
   # The lead-up is about 1 MB, which is more than a socket holds.
   before=$((1000000 / (36 * sensors + 16))) event=$((2 * history))
-  capture=$(samples $((event - before)) $((event - 1)) -999999999.999999 0; samples $event $event 0 1)
+  capture=$(
+    first=$((event - before))
+    if [ "$4" ]; then
+      samples $first $first "$4" 0
+      samples $((first + 1)) $((first + 1)) nan 0
+      first=$((first + 2))
+    fi
+    samples $first $((event - 1)) -999999999.999999 0
+    samples $event $event 0 1
+  )
   printf 'capture %s first %s last %s missing 0%s\n%s\nend\n' $event $((event - before)) $event "$names" "$capture" >"expected$sensors"
 
   exec {rig}<>"/dev/tcp/127.0.0.1/$PORT"
-  { echo rig; samples 0 $((event - before - 1)) 0 0; } >&"$rig"
+  { echo rig; samples 0 $((event - before - 1)) "${4:-0}" 0; } >&"$rig"
 
   subscribers=()
   for _ in {1..200}; do
@@ -71,6 +81,7 @@ for sensors in 1000 96 1; do
     try "$largest" 'above current 0'
     try $((largest * 2 / 3)) 'above current 0'
     try "$largest" 'each above all 0' ' by current'
+    try "$largest" 'rise all 0' '' 1
   ) &
   runs+=($!)
 done
