@@ -228,7 +228,5 @@ proof fn nothing_is_hidden_unless_partial(condition: Condition, samples: [Sample
   if samples.last() is some(last) {
     earlier = samples[..samples.size - 1]
     nothing_is_hidden_unless_partial(condition, earlier)
-    prove plain_zones(condition, samples)
-      == plain_zones(condition, earlier) + [plain_zone(condition, last)]
   }
 }

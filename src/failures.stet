@@ -38,10 +38,7 @@ proof fn zone_is_the_same(trigger: Trigger, channel: Size, sample: Sample, other
   require trigger.condition.channels.has(channel) and looks_the_same(trigger, sample, other)
   claim channel_zone(trigger, channel, other) == channel_zone(trigger, channel, sample)
 
-  if trigger.scope is :apart(some(channels)) {
-    readings_move_together(channels, sample, other, 0)
-    prove millionths(other, channels) == millionths(sample, channels)
-  }
+  if trigger.scope is :apart(some(channels)) { readings_move_together(channels, sample, other, 0) }
 }
 
 proof fn memory_is_the_same(trigger: Trigger, run: [Sample], other: [Sample]) {

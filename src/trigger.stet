@@ -24,7 +24,6 @@ pub fn Condition.zone(self, sample: Sample) -> Zone? {
     extremes.add(sample.readings[channel].reading())
   }
 
-  proof extremes_decide(self, extremes, sample.listed(@channels))
   @zone_of(extremes)
 }
 
@@ -32,9 +31,7 @@ pub fn Condition.zone(self, sample: Sample) -> Zone? {
 pub fn Condition.zone_of_readings(self, readings: [Reading?]) -> Zone? {
   claim result == @zone_meant(readings)
 
-  extremes = Extremes.of(readings)
-  proof extremes_decide(self, extremes, readings)
-  @zone_of(extremes)
+  @zone_of(Extremes.of(readings))
 }
 
 // Whether some channel keeps an event going in both sets of readings. For a spread that takes a
@@ -93,12 +90,7 @@ fn Extremes.of(readings: [Reading?]) -> Extremes {
   claim result.describes(readings)
 
   var extremes = Extremes {}
-  for at, reading in readings {
-    invariant extremes.describes(readings[..at])
-
-    extremes.add(reading)
-  }
-
+  for reading in readings { extremes.add(reading) }
   extremes
 }
 
@@ -119,11 +111,6 @@ spec fn Extremes.describes(self, readings: [Reading?]) -> Bool {
     } else {
       readings.has(@lowest) and readings.has(@highest)
     }
-}
-
-proof fn extremes_decide(condition: Condition, extremes: Extremes, readings: [Reading?]) {
-  require extremes.describes(readings)
-  claim condition.zone_of(extremes) == condition.zone_meant(readings)
 }
 
 pub spec fn Condition.zone_meant(self, readings: [Reading?]) -> Zone? {
