@@ -3,7 +3,7 @@
 ## Open questions
 - What should a trigger make of a sensor that fails *during* an event? The ticket on `nan` doesn't
   say. Taking `nan` for a recovery would break rule 3, and waiting for the sensor would silence its
-  list. The rules under "Failed sensors" do neither.
+  list. The rules in README.md's "When a sensor fails", and under "Failed sensors" here, do neither.
 
 ## Rules that must always hold
 1. I hear no readings until my trigger fires, and none after its capture ends.
@@ -70,13 +70,12 @@
   subscriber.
 
 ### Failed sensors
-- A sample with too few readings to judge neither starts an event nor ends one.
-- A `nan` isn't a recovery. A sensor that fails during an event, and comes back still past the level
-  or `rearm`, doesn't fire again. A spread is the same event if its highest or its lowest channel is
-  still that far from one that it was that far from before, unless the sensors that kept working
-  trip it by themselves.
-- While all of an event's sensors are out, and the list's other channels have been seen clear, one of
-  those that passes the level is a new event.
-- A dip ends when one of its channels is seen to recover, and no reading is still under. Its length
-  includes the samples at which its sensor was out.
+- A sample with too few readings to judge neither starts an event nor ends one. So if one channel of
+  a list is past the level before a total outage, and another is after it, that's one event.
+- A sensor that fails during an event is still in that event if it comes back short of `rearm`,
+  however much later, and even if its list has fired for others meanwhile.
+- A spread that comes back is the same event if its highest or lowest channel, and one other, are
+  over `rearm` apart both before and after. But it's new if the sensors that kept working trip it.
+- A dip of several channels ends when those whose sensors work have recovered. It's forgotten if all
+  of its sensors are out and another channel starts a dip.
 - A median can move because a sensor fails or comes back, and that can trip or rearm other channels.

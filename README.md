@@ -85,7 +85,8 @@ the readings. Anything that's refused gets `error REASON`, and the connection is
 
 There's one rig at a time, and its samples get no reply. Each has the next number, so a rig that
 reconnects can't skip or repeat one. TIME is a whole number in any unit, and is passed on unchanged.
-A reading has at most six decimal places. A rig that's silent for a minute is disconnected, so one
+A reading has at most six decimal places, or is `nan` if its sensor has failed. That may have any
+capitals and one sign, as in `NaN` or `-nan`. A rig that's silent for a minute is disconnected, so one
 that pauses should send blank lines.
 
 Plain `rig` is refused while a rig is connected. `rig takeover` is accepted either way, so a rig that
@@ -133,7 +134,7 @@ or all temperatures.
 | The subscriber gets | Meaning |
 |-|-|
 | `capture N first A last B missing M` | The trigger fired at sample N, and samples A to B follow. The lead-up is M short of `before` |
-| `sample NUMBER TIME READING…` | One sample of the subscribed channels |
+| `sample NUMBER TIME READING…` | One sample of the subscribed channels. A failed sensor reads `nan` |
 | `resumed N` | Sample N, which follows, was the first over a new rig connection. Any `again N` comes between |
 | `again N` | The trigger fired again at sample N, which comes next in this capture |
 | `end` | The capture is whole. One that stops without this was cut short |
@@ -149,6 +150,22 @@ after a `capture` line, if that lead-up has gone.
 
 A subscriber may stop reading for any time. When it reads again, it gets the rest of its captures or
 that error. But if the broker is shut down meanwhile, the connection is reset without a message.
+
+### When a sensor fails
+A sample with `nan` is numbered, kept and captured like any other. Triggers go by the readings that
+there are:
+- A `nan` is neither over nor under any level, and the list's other channels go on working.
+- A spread and a median leave it out. With fewer than two readings for a spread, or none for a
+  median, nothing trips and nothing rearms.
+- An event that begins while its sensor is out counts from its first reading past the level, even if
+  the sensor has been out since you subscribed.
+
+A sensor can also fail during an event:
+- That isn't a recovery. The readings `2.9 nan 2.9` fire `below cells 3` once.
+- A dip ends only when a channel is seen to recover, and its length includes the samples without a
+  reading. So `3.3 2.9 nan nan 3.3` is a dip of three samples.
+- The rest of the list doesn't wait for that sensor. Once its other channels have been seen clear,
+  one that passes the level is a new event.
 
 ## Under load
 The broker runs on one core. There's no holdoff or quota, and no event is dropped. A noisy trigger
@@ -182,8 +199,10 @@ reading was drawn afresh with six decimal places, and one cell dipped each secon
 
 What still slows the rig:
 - More medians than the core can work out, since each hunt takes its own at every sample. Beside
-  thirty hunts, the rig reached about 50,000 samples a second on 96 cells, and 5,500 to 6,800 on
+  thirty hunts, the rig reached about 45,000 samples a second on 96 cells, and about 5,900 on
   1,000. Forty hunts on 1,000 cells couldn't quite keep up with 5,000.
+- Long lists without `each`, while a sensor that failed during their event is out. They then cost two
+  or three times as much. Beside thirty on 1,000 cells, the rig reached 5,300 to 7,000 samples a second.
 - Captures that don't overlap, if together they need more than the broker can send. Once such a
   subscriber is a quarter of `--backlog` behind, the rig is slowed so that it isn't cut off. That
   happened with the 200 first lead-ups above, and can when many stalled subscribers read again at
@@ -199,7 +218,7 @@ while a reader pauses, which in a burst is hundreds of samples each millisecond.
 ## What's proved and what's tested
 Proved:
 - A subscription that's accepted has exactly the channels, counts and trigger that its line names,
-  and a sample has exactly the readings that its line lists.
+  and a sample has exactly the readings that its line lists, with a failed sensor just where it has `nan`.
 - The buffer takes samples only in order, returns each as it was published, and drops none early.
 - It takes them only from the latest rig connection to be let in. Only `rig takeover` displaces a
   rig, and one that's been displaced can't free its successor's place.
@@ -208,7 +227,7 @@ Proved:
 - A subscriber whose trigger is at most `--backlog` samples behind finds the sample that it needs,
   even at the start of a lead-up as long as `--history`.
 - A trigger looks at each sample once, from the next to be published on, and is reported
-  exactly when "A subscriber" above says it fires.
+  exactly when "A subscriber" and "When a sensor fails" above say it fires.
 - With `each`, a channel is named at a sample exactly when the trigger on that channel alone would
   fire there. Names come in the trigger's order, and a subscription without `each` gets none.
 - `from median` compares the exact difference from the exact median. That the library has picked out
@@ -216,12 +235,20 @@ Proved:
 - Moving all of a sample's readings by the same amount never changes when a `from median` trigger
   fires, or whom it names.
 - A condition that stays true fires only once. After it clears, the trigger is ready again.
+- A trigger fires the same whatever happens to the channels that it doesn't name. If none that it
+  names ever fails, the rules for failed sensors change nothing.
+- With `each`, a channel is never named while its sensor is out.
+- A sensor that comes back still past the level doesn't fire its list again. For a spread, that's
+  only tested.
+- Whichever sensors stay dead, a list fires when its others go from clear to tripped. For a dip,
+  that's only tested.
 - A capture's samples run from its first to its last with no gap or repeat, and no sample is sent
   outside a capture.
 - The lead-up that's sent and the count that's missing add up to `before`. Samples are missing only
   if they'd come before sample 0 or lie beyond `--history`.
 - Each `capture`, `resumed`, `again`, `sample` and `end` line is handed to the connection once and in
-  order. A sample's line has the readings of the subscribed channels, in their order and unrounded.
+  order. A sample's line has the readings of the subscribed channels, in their order and unrounded,
+  and `nan` for each failed sensor.
 - However far behind a subscriber is, its trigger looks at no more than 1,024 samples in one batch.
 - A subscriber gives way between batches while it's behind, and between reads of whatever it sends
   after its first line. That says nothing of how long anyone waits.
@@ -231,7 +258,8 @@ rely on Stet's library to read a number and to give each rig connection a differ
 rule out a panic outside the buffer, which would end that connection without a message.
 
 Only tested:
-- That a valid line is accepted, and that a trigger which could never work is refused.
+- That a valid line is accepted, with or without `nan`, and that a trigger which could never work is
+  refused.
 - The `ok` and `error` lines, and that a subscriber is told before the broker hangs up.
 - That a subscriber is woken for each new sample, and that one which stops reading holds up nobody.
 - That a burst doesn't overrun a subscriber that keeps up, and that a long request is cheap to read.
@@ -244,8 +272,9 @@ Only measured by hand: the figures under "Under load". The tests allow a capture
 
 The tests compare the whole broker with a plain model, try every kind of trigger on each channel of a
 96-cell pack, and name 2,001 channels on one line. They run the built program with 2,001 channels,
-with 200 subscribers, and with thirty hunts from the median on 96 cells and on 1,000. slow/stall.sh
-stops reading a real socket for minutes, so it's run by hand.
+with 200 subscribers, and with thirty hunts from the median on 96 cells and on 1,000. The largest
+packs are also run with failed sensors. slow/stall.sh stops reading a real socket for minutes, so
+it's run by hand.
 
 Checked at run time: that the full buffer will fit in memory, by an estimate when the broker starts.
 A test fills the largest buffer that it accepts, for three sizes of pack.
