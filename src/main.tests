@@ -1,5 +1,4 @@
 // These tests run the real main on a simulated network and clock.
-import arrays
 import tasks
 import server/scenarios { checkpoint, close, send_sigterm, wait, write_bytes, write_bytes_until }
 
@@ -1082,7 +1081,12 @@ type DrawnRow = [Sensor; 6]
 
 // The rate is in quarters, so no sensor fails at 0.
 fn with_failures(row: DrawnRow, rate: Int) -> Row {
-  arrays.map(row, sensor => if sensor.health < rate { none } else { sensor.value })
+  var readings: Row = [none; 6]
+  for at, sensor in row {
+    if sensor.health >= rate { readings[at] = sensor.value }
+  }
+
+  readings
 }
 
 fn publish_rows(run: [Row]) {

@@ -1,4 +1,3 @@
-import arrays
 import ./pack { Pack, slots }
 import ./protocol
 
@@ -135,7 +134,8 @@ test "if no reading changes, sensors that come and go fire nothing" (
   failures: [[Bool; 4]; 12],
 ) {
   trigger = each("above cells 1", "fall cells 2 rearm 3", "spread cells 1", "dip cells 2 within 99")
-  steady: [Reading?; 4] = arrays.map(values, value => pack.Quantity.units(value * 1_000_000))
+  var steady: [Reading?; 4] = [none; 4]
+  for at, value in values { steady[at] = pack.Quantity.units(value * 1_000_000) }
   start: List<[Reading?; 4]> = [[2, 2, 2, 2], steady]
   flickers = failures.map(failed => {
     var row = steady
