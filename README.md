@@ -216,42 +216,55 @@ The rig never waits for a subscriber's socket. So `--backlog` has to cover all t
 while a reader pauses, which in a burst is hundreds of samples each millisecond.
 
 ## What's proved and what's tested
-Proved:
-- A subscription that's accepted has exactly the channels, counts and trigger that its line names,
-  and a sample has exactly the readings that its line lists, with a failed sensor just where it has `nan`.
+Proved about what comes in:
+- A subscription that's accepted has exactly the channels, counts and trigger that its line names.
+- A sample that's accepted has exactly its line's readings, and a failed sensor just where it has `nan`.
 - The buffer takes samples only in order, returns each as it was published, and drops none early.
-- It takes them only from the latest rig connection to be let in. Only `rig takeover` displaces a
-  rig, and one that's been displaced can't free its successor's place.
-- A sample is marked exactly when the one before it came over a different rig connection. A capture
-  sends `resumed` for each marked sample and no other, ahead of any `again`.
-- A subscriber whose trigger is at most `--backlog` samples behind finds the sample that it needs,
-  even at the start of a lead-up as long as `--history`.
-- A trigger looks at each sample once, from the next to be published on, and is reported
-  exactly when "A subscriber" and "When a sensor fails" above say it fires.
+- Only the latest rig to be let in can publish. Only `rig takeover` displaces a rig, and the new rig
+  keeps its place when the old connection closes.
+
+Proved about triggers:
+- A trigger looks once at each sample that's published after you subscribe.
+- If none of its sensors has failed since then, it fires exactly when "A subscriber" above says. So a
+  condition that stays true fires only once, and after it clears, the trigger is ready again.
+- A trigger fires the same whatever happens to the channels that it doesn't name.
 - With `each`, a channel is named at a sample exactly when the trigger on that channel alone would
   fire there. Names come in the trigger's order, and a subscription without `each` gets none.
-- `from median` compares the exact difference from the exact median. That the library has picked out
-  the middle readings is checked on every call.
+- `from median` compares the exact difference from the exact median. Stet's library picks out the
+  middle readings, and its answer is checked on every call.
 - Moving all of a sample's readings by the same amount never changes when a `from median` trigger
   fires, or whom it names.
-- A condition that stays true fires only once. After it clears, the trigger is ready again.
-- A trigger fires the same whatever happens to the channels that it doesn't name. If none that it
-  names ever fails, the rules for failed sensors change nothing.
-- With `each`, a channel is never named while its sensor is out.
-- A sensor that comes back still past the level doesn't fire its list again. For a spread, that's
-  only tested.
-- Whichever sensors stay dead, a list fires when its others go from clear to tripped. For a dip,
-  that's only tested.
+
+Proved about triggers whose sensors fail:
+- With `each`, or on just one channel, a trigger fires exactly when "When a sensor fails" says. A
+  channel is never named while its sensor is out.
+- A sensor that comes back still past the level doesn't fire its list again. This isn't proved for
+  a spread.
+- Whichever sensors stay dead, a list fires if its others are clear at one sample and past the level
+  at the next. This isn't proved for a dip.
+
+For a list without `each`, the rest of "When a sensor fails" is only tested. The code is proved to
+match a model of those rules, but the model shares its mistakes. After a sensor fails during an event,
+such a trigger can miss an event, report one twice or report a dip that hasn't ended. REVIEWS.md has
+the cases.
+
+Proved about captures:
 - A capture's samples run from its first to its last with no gap or repeat, and no sample is sent
   outside a capture.
 - The lead-up that's sent and the count that's missing add up to `before`. Samples are missing only
   if they'd come before sample 0 or lie beyond `--history`.
+- A sample in a capture has a `resumed` line exactly when the sample before it came over a different
+  rig connection. That line comes ahead of any `again`.
 - Each `capture`, `resumed`, `again`, `sample` and `end` line is handed to the connection once and in
   order. A sample's line has the readings of the subscribed channels, in their order and unrounded,
   and `nan` for each failed sensor.
-- However far behind a subscriber is, its trigger looks at no more than 1,024 samples in one batch.
-- A subscriber gives way between batches while it's behind, and between reads of whatever it sends
-  after its first line. That says nothing of how long anyone waits.
+
+Proved about subscribers that fall behind:
+- If your trigger is at most `--backlog` samples behind, the sample that you need is still kept, even
+  at the start of a lead-up as long as `--history`.
+- While you catch up, other connections get a turn at least once for every 1,024 samples that your
+  trigger looks at. They also get one between reads of whatever you send after your first line. How
+  long anyone waits isn't proved.
 
 The proofs start at a line that's been read, and stop where bytes are handed to the connection. They
 rely on Stet's library to read a number and to give each rig connection a different key. They don't
