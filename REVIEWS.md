@@ -86,3 +86,73 @@ README.md or NOTES.md allows each of these, and I saw each happen. Rows are set 
   that got an `error` and didn't close kept every place, so that a new one was refused.
 - **A shutdown loses data.** A stalled subscriber is reset partway through its capture, with no
   message. After a restart the history is gone, and numbers begin again at 0.
+
+## 2027-01-07, at a25e4ce
+Two more bugs, again in lists without `each` whose sensors fail during an event. The code hasn't
+changed since the review above, so its four are still open.
+
+Tried on the built program, with nothing found but what's below:
+- Several hundred thousand short random runs with `nan`, for `fall`, `dip` and `spread` without
+  `each`. I compared them with the list reversed and with a dead sensor added. For `fall` and `dip`, I
+  also compared them with `each`, and made a healthy sensor flicker.
+- Real timeouts: subscribers silent for two minutes, a rig that stops halfway through a line or sends
+  only blank lines, and a broker that's suspended for 70 s.
+- Nearly the largest buffer that's accepted, filled twice, for 11 sizes of pack in 256 MB or 1 GB.
+  15,000 subscribers and rigs that came and went left memory where it was.
+- Bursts of short lines during a lead-up of long ones, on up to 2,001 channels.
+- A cluster of events beside noisy colleagues, and takeovers while clients crowd a full broker.
+
+### Bugs, worst first
+They're set up as in the review above.
+
+1. **A cell's whole dip is lost if another cell's sensor fails just after it.** `dip cells 3 within 9`:
+
+       0:        3.3 3.3
+       1:        2.9 2.9
+       2:        2.9 3.3    cell2 has recovered
+       3 to 102: nan 3.3
+       103:      3.3 3.3
+
+   It should fire at 3. "A dip of several channels ends when those whose sensors work have recovered"
+   (NOTES.md), and "the rest of the list doesn't wait for that sensor" (README.md). **It never fires.**
+   With row 2 as `2.9 2.9` it fires at 3, and as `nan 3.3` at 2.
+
+   One stray reading from a failed sensor does the same. `3.3 3.3 / 2.9 3.3 / nan 3.3 / nan 2.9 /
+   2.9 3.3`, followed by rows 3 to 103, never reports cell2's dip, though that began as a new event.
+   With `nan` for that last 2.9, it fires at 4.
+
+2. **A spread that stays true fires twice, if cells tie for lowest and highest.** `spread cells 0.2`:
+
+       0: 3.1   3.1 3.301 3.301
+       1: 3.1   3.1 nan   nan
+       2: 3.101 3.1 3.3   3.301
+
+   It should fire only at 0. cell2 and cell4 are lowest and highest, and 0.201 apart, both before and
+   after, so NOTES.md calls it the same event. **It fires at 0 and 2.** The same cells in another order,
+   `spread cell2,cell1,cell3,cell4 0.2`, fire only at 0. Unlike in bug 3 above, the pack doesn't move.
+
+### For the owner to decide
+I saw each of these happen. README.md or NOTES.md allows the first four, and the last two come from
+the server library and from TCP. The loads had `--cells 96 --temps 8` and the default buffer, and each
+colleague's trigger fired at every 20th sample.
+- **A flickering sensor can hide another cell's events.** `fall cells 3` on `3.3 3.3 / 2.9 3.3`, and
+  then ten times `nan 3.3 / 2.9 3.3 / nan 2 / nan 3.3`, reports none of cell2's ten falls.
+  `fall cells 3 rearm 3.2` on `3.3 3.3 / 2.9 3.3 / nan 3.3 / 3.1 2 / 3.3 2` also fires only at 1. NOTES.md
+  has cell1 still in its event there, but README.md says that cell2's is a new one.
+- **A cell that never passed the level can end another's dip.** `dip cells 3 within 2 rearm 3.2` on
+  `3.3 3.3 / 2.9 3.1 / nan 3.3` fires at 2, though cell1 then comes back at 2.9 for twenty samples.
+- **Noisy colleagues can cut off an engineer whose rare events come in a cluster.** I had
+  `all before 10000 after 10`, and ten events 100 samples apart, at 20,000 samples a second. Alone, I had
+  them all in 0.2 s. Beside thirty with `all before 25 after 10`, I got eight and then `error too slow`,
+  in both of two runs. At 5,000 a second, the last of twenty took 10 s beside thirty with
+  `all before 100 after 10`, and 0.4 s alone. "Under load" allows it, but rule 8 begins by promising more.
+- **Captures that overlap a little still hold up the rig.** Beside 100 with `all before 20 after 1`, a rig
+  at 10,000 samples a second needed 24 s to send 10 s of them. With `all before 25 after 0` it kept its
+  pace. NOTES.md counts the first as not overlapping, which README.md doesn't say.
+- **Three silent connections can keep the rig out of a full broker.** Subscribers had all their places,
+  the old rig's connection was still open, and three clients reconnected every 4 s and sent nothing.
+  `rig takeover` got `error the broker is full` on all of 35 tries in 19 s. Thirty refused subscribers
+  that kept sending blank lines delayed its `ok` by up to 8 s.
+- **A rig that closes without reading its `ok` can lose its last samples, and nobody is told.** Replaying
+  200,000 samples with `cat FILE >/dev/tcp/…` succeeded, but only 99,608 were published. A rig that read
+  the `ok` lost none. README.md doesn't warn of it.
