@@ -493,6 +493,62 @@ test "an event that begins while its sensor is out counts from its first reading
   ])
 }
 
+// Runs a trigger on a broker with as many cells as a row has readings.
+fn expect_fires_at(trigger: Str, rows: [Str], numbers: [Int]) {
+  with_flags("--cells={rows[0].words().count()} --temps=1", () => {
+    subscribe("ann", "current before 0 after 0 when {trigger}")
+    lines = rows.map(cells => "{cells} 25 0")
+    publish(lines.map(line => line[..]))
+    captures = numbers.map(at => {
+      "capture {at} first {at} last {at} missing 0\nsample {at} {10 * at} 0\nend\n"
+    })
+
+    expect receive("ann") == captures.join("")
+  })
+}
+
+test "a cell that had no part in a spread fires if it collapses while its sensor is out" {
+  rows = [
+    "3.3  3.3  3.3 3.3",
+    "2.85 3.15 3   3",
+    "3.3  3.3  3.3 nan",
+    "3.3  3.3  3.3 2.5",
+  ]
+  expect_fires_at("spread cells 0.2", rows, [1, 3])
+}
+
+test "a cell at the healthy end of a spread fires if it collapses while its sensor is out" {
+  rows = ["3.3 3.3 3.3 2.9", "nan 3.3 3.3 3.3", "2.5 3.3 3.3 3.3"]
+  expect_fires_at("spread cells 0.2", rows, [0, 2])
+}
+
+test "a spread fires once if the pack moves while a sensor is out" {
+  rows = ["3 3.05 3.3 3.3", "nan 3 3.1 3.1", "2.8 3 3.1 3.1"]
+  expect_fires_at("spread cells 0.2", rows, [0])
+}
+
+test "a spread fires once if cells tie for lowest and highest" {
+  rows = ["3.1 3.1 3.301 3.301", "3.1 3.1 nan nan", "3.101 3.1 3.3 3.301"]
+  expect_fires_at("spread cells 0.2", rows, [0])
+}
+
+test "a spread fires once if two boards drop out in turn" {
+  rows = ["2.9 2.9 3.3 3.3", "2.9 2.9 nan nan", "nan nan 3.3 3.3", "2.9 2.9 3.3 3.3"]
+  expect_fires_at("spread cells 0.2", rows, [0])
+}
+
+test "a sensor that dies in a spread doesn't silence the rest" {
+  rows = [
+    "3.3 3.3 3.3 3.3",
+    "2.9 3.3 3.3 3.3",
+    "nan 3.3 3.3 3.3",
+    "nan 2.9 3.3 3.3",
+    "nan 3.3 3.3 3.3",
+    "nan 3.3 2.9 3.3",
+  ]
+  expect_fires_at("spread cells 0.2", rows, [1, 3, 5])
+}
+
 test "nan is refused in a subscription" {
   request = each(
     "all before 0 after 0 when above cell1 nan",
