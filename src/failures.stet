@@ -52,6 +52,26 @@ proof fn memory_is_the_same(trigger: Trigger, run: [Sample], other: [Sample]) {
   }
 }
 
+// The order of a list never changes when it fires. Nor does adding channels whose sensors never
+// work.
+pub proof fn order_and_dead_channels_dont_matter(
+  trigger: Trigger,
+  other: Trigger,
+  dead: [Size],
+  run: [Sample],
+  at: Int,
+) {
+  require trigger.scope is :together and other.scope is :together and other.kind == trigger.kind
+  require other.condition == Condition { ..trigger.condition, channels: other.condition.channels }
+  require is_permutation(other.condition.channels, trigger.condition.channels + dead)
+  require every sample in run {
+    every channel in dead { sample.reading(channel) is none }
+  }
+
+  require 0 <= at < run.size
+  claim fires_at(other, run[..at], run[at]) == fires_at(trigger, run[..at], run[at])
+}
+
 // A channel is never named while its sensor is out, so a failure doesn't pass for the end of a dip.
 pub proof fn failed_channel_isnt_named(
   trigger: Trigger,

@@ -1,5 +1,5 @@
 // Runs a trigger over the samples, on its channels together or on each by itself.
-part failures
+part failures, spread_failures
 
 import ./event {
   Event, fires_plainly_unless_partial, joint_zone, joint_zones, memory_after, plain_zone,
