@@ -29,6 +29,12 @@
 15. A `nan` reading never disconnects the rig. In a capture it reaches me as `nan`, never as a number.
 16. A trigger that names none of the failed channels, in either list, fires exactly as if they had
     readings.
+17. The order of a list without `each` never changes when it fires. Nor does adding a channel whose
+    sensor never works.
+18. Moving all of one sample's readings by the same amount never changes when a spread fires,
+    whichever sensors have failed.
+19. Once a spread has been seen with all of its sensors working, and while their readings stay the
+    same, no pattern of failures and returns fires it again.
 
 ## Other rules
 - If captures that don't overlap need more than the broker can send, it slows the rig: rule 9 comes
@@ -73,9 +79,8 @@
 - A sample with too few readings to judge neither starts an event nor ends one. So if one channel of
   a list is past the level before a total outage, and another is after it, that's one event.
 - A sensor that fails during an event is still in that event if it comes back short of `rearm`,
-  however much later, and even if its list has fired for others meanwhile.
-- A spread that comes back is the same event if its highest or lowest channel, and one other, are
-  over `rearm` apart both before and after. But it's new if the sensors that kept working trip it.
+  however much later, and even if its list has fired for others meanwhile. A spread goes by
+  README.md's "When a spread comes back".
 - A dip of several channels ends when those whose sensors work have recovered. It's forgotten if all
   of its sensors are out and another channel starts a dip.
 - A median can move because a sensor fails or comes back, and that can trip or rearm other channels.

@@ -167,6 +167,33 @@ A sensor can also fail during an event:
 - The rest of the list doesn't wait for that sensor. Once its other channels have been seen clear,
   one that passes the level is a new event.
 
+### When a spread comes back
+If a spread shows as sensors come back, the readings can't always tell whether it's the old event.
+The broker goes by this rule, in which `rearm` is the level if you gave none:
+1. Each sample of a spread marks every channel that's more than `rearm` under another as *low*, and
+   the other as *high*.
+2. A low mark lasts until that channel is next read with every high sensor working, and a high mark
+   until it's next read with every low sensor working.
+3. If it's only the sensors that have just come back that take a spread past the level, or past
+   `rearm`, it's the old event when some low channel is more than `rearm` under a high one.
+
+Anything else that passes the level after a clear sample is new. A sample with fewer than two readings
+is skipped.
+
+The rule can guess wrong either way. `spread cells 0.2` **misses** sample 3 here. cell1 had recovered,
+but it kept its mark, since cell2's sensor was out then:
+
+    0: 2.9 3.3 3.3
+    1: 3.3 nan 3.3
+    2: nan 3.3 3.3
+    3: 2.9 3.3 3.3
+
+And it **repeats** itself at sample 2 here. cell1 never recovered, but the only high channel is out:
+
+    0: 2.9 3.3 3.1 3.1
+    1: nan nan 3.1 3.1
+    2: 2.8 nan 3.1 3.1
+
 ## Under load
 The broker runs on one core. There's no holdoff or quota, and no event is dropped. A noisy trigger
 with a long lead-up gets the same samples again and again, and subscribers that fall behind for that

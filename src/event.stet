@@ -1,18 +1,17 @@
-// Keeps track of an event whose sensors may fail, for channels that are watched together.
+// Keeps track of an event whose sensors may fail, for channels that are held to a level together.
 //
 // When the channel that's past the level fails, the rest look clear. Rearming then would fire again
 // as soon as it came back, and waiting for it would silence the rest. So the event is set aside,
 // and recognized by its readings if it comes back.
 import ./pack { Channels, Reading, Sample }
-import ./trigger { Condition, Kind, Zone, should_fire, time_true }
+import ./trigger { Condition, Zone }
 
 // An event is `hidden` if no reading shows it, but it hasn't been seen to end.
 type Status = over | in_view | hidden
 
 pub type Event {
   status: Status = :over,
-  latest: List<Reading?> = [],    // What each channel last read in the event.
-  previous: List<Reading?> = [],  // While it's hidden, the readings that were last judged.
+  latest: List<Reading?> = [],  // What each channel last read in the event.
 }
 
 pub fn Event.new() -> Event {
@@ -49,7 +48,7 @@ pub fn Event.observe(edit self, condition: Condition, sample: Sample) -> Zone {
 
   // Only a failed sensor leads here.
   readings = readings_of(channels, sample)
-  is_back = zone is not :clear and @is_back(condition, readings)
+  is_back = zone is not :clear and condition.shares_cause(only_working(@latest, readings), readings)
   if is_back or zone is :tripped {
     @remember(channels, sample)
     @status = :in_view
@@ -60,16 +59,7 @@ pub fn Event.observe(edit self, condition: Condition, sample: Sample) -> Zone {
   has_recovered = zone is :clear and holds(condition, only_working(@latest, readings))
   if has_recovered { @remember(channels, sample) }
   @status = if has_recovered and not holds(condition, @latest) { :over } else { :hidden }
-  @previous = readings
   if has_recovered { :clear } else { :between }
-}
-
-fn Event.is_back(self, condition: Condition, readings: [Reading?]) -> Bool {
-  // Healthy channels are at one end of every spread, so a new one can look like the old. It's new
-  // if it shows among the sensors that were working already.
-  is_new_spread = condition.comparison is :spread
-    and condition.zone_of_readings(only_working(readings, @previous)) is some(:tripped)
-  not is_new_spread and condition.shares_cause(only_working(@latest, readings), readings)
 }
 
 fn Event.remember(edit self, channels: Channels, sample: Sample) {
@@ -105,10 +95,7 @@ fn only_working(readings: [Reading?], other: [Reading?]) -> List<Reading?> {
 }
 
 // The rules that an Event keeps to, which README.md gives in words.
-pub spec type Memory =
-  | over
-  | in_view(latest: List<Reading?>)
-  | hidden(latest: List<Reading?>, previous: List<Reading?>)
+pub spec type Memory = over | in_view(latest: List<Reading?>) | hidden(latest: List<Reading?>)
 
 pub spec data Step { memory: Memory, zone: Zone }
 
@@ -116,38 +103,32 @@ pub spec fn Event.memory(self) -> Memory {
   match @status {
     :over => :over
     :in_view => :in_view(@latest)
-    :hidden => :hidden(@latest, @previous)
+    :hidden => :hidden(@latest)
   }
 }
 
 pub spec fn Memory.fits(self, condition: Condition) -> Bool {
-  (:in_view(latest) | :hidden(latest, _)) = self else return true
+  (:in_view(latest) | :hidden(latest)) = self else return true
   latest.size == condition.channels.size
 }
 
 pub spec fn step(condition: Condition, memory: Memory, readings: [Reading?]) -> Step {
   zone = condition.zone_meant(readings) else return Step { memory, zone: :between }
-  (:in_view(latest) | :hidden(latest, _)) = memory
+  (:in_view(latest) | :hidden(latest)) = memory
     else return Step { memory: if zone is :tripped { :in_view(readings) } else { :over }, zone }
 
   earlier = without_failed(latest, readings)
   now = updated(latest, readings)
-  goes_on = match memory {
-    :hidden(_, previous) => condition.has_same_cause(earlier, readings)
-      and (condition.comparison is not :spread
-        or condition.zone_meant(without_failed(readings, previous)) != :tripped)
-    else => true
-  }
-
+  goes_on = memory is :in_view(_) or condition.has_same_cause(earlier, readings)
   match zone {
     :clear if not readings.has(none) => Step { memory: :over, zone }
     :clear if condition.is_held(earlier) => Step {
-      memory: if condition.is_held(now) { :hidden(now, readings) } else { :over },
+      memory: if condition.is_held(now) { :hidden(now) } else { :over },
       zone,
     }
     :tripped | :between if goes_on => Step { memory: :in_view(now), zone: :between }
     :tripped => Step { memory: :in_view(now), zone: :tripped_anew }
-    else => Step { memory: :hidden(latest, readings), zone: :between }
+    else => Step { memory: :hidden(latest), zone: :between }
   }
 }
 
@@ -169,64 +150,4 @@ pub spec fn memory_after(condition: Condition, samples: [Sample]) -> Memory {
     memory_after(condition, samples[..samples.size - 1]),
     last.listed(condition.channels),
   ).memory
-}
-
-// The zone that a sample counts as, after the `earlier` ones.
-pub spec fn joint_zone(condition: Condition, earlier: [Sample], sample: Sample) -> Zone {
-  step(condition, memory_after(condition, earlier), sample.listed(condition.channels)).zone
-}
-
-pub spec fn joint_zones(condition: Condition, samples: [Sample]) -> [Zone] {
-  claim result.size == samples.size
-
-  last = samples.last() else return []
-  earlier = samples[..samples.size - 1]
-  joint_zones(condition, earlier) + [joint_zone(condition, earlier, last)]
-}
-
-// The zone of a sample that's judged by itself, with no memory.
-pub spec fn plain_zone(condition: Condition, sample: Sample) -> Zone {
-  condition.zone_meant(sample.listed(condition.channels)) else :between
-}
-
-pub spec fn plain_zones(condition: Condition, samples: [Sample]) -> [Zone] {
-  samples.map(sample => plain_zone(condition, sample))
-}
-
-// Whether a sample has enough readings to be judged, but not all of them.
-pub spec fn is_partial(condition: Condition, sample: Sample) -> Bool {
-  readings = sample.listed(condition.channels)
-  readings.has(none) and condition.zone_meant(readings) is not none
-}
-
-// The memory makes no difference to a run with no nan, or to a trigger on one channel.
-pub proof fn fires_plainly_unless_partial(
-  kind: Kind,
-  condition: Condition,
-  earlier: [Sample],
-  sample: Sample,
-) {
-  require every seen in earlier { not is_partial(condition, seen) }
-  require not is_partial(condition, sample)
-  claim should_fire(kind, joint_zones(condition, earlier), joint_zone(condition, earlier, sample))
-    == should_fire(kind, plain_zones(condition, earlier), plain_zone(condition, sample))
-
-  nothing_is_hidden_unless_partial(condition, earlier)
-}
-
-proof fn nothing_is_hidden_unless_partial(condition: Condition, samples: [Sample]) {
-  require every sample in samples { not is_partial(condition, sample) }
-
-  spec length = time_true(plain_zones(condition, samples))
-  claim time_true(joint_zones(condition, samples)) == length
-  claim match memory_after(condition, samples) {
-    :over => length == 0
-    :in_view(_) => length > 0
-    :hidden(_, _) => false
-  }
-
-  if samples.last() is some(last) {
-    earlier = samples[..samples.size - 1]
-    nothing_is_hidden_unless_partial(condition, earlier)
-  }
 }

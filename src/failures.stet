@@ -44,7 +44,8 @@ proof fn zone_is_the_same(trigger: Trigger, channel: Size, sample: Sample, other
 proof fn memory_is_the_same(trigger: Trigger, run: [Sample], other: [Sample]) {
   require other.size == run.size
   require every i, sample in run { looks_the_same(trigger, sample, other[i]) }
-  claim memory_after(trigger.condition, other) == memory_after(trigger.condition, run)
+  claim event.memory_after(trigger.condition, other) == event.memory_after(trigger.condition, run)
+  claim spread.memory_after(trigger.condition, other) == spread.memory_after(trigger.condition, run)
   claim joint_zones(trigger.condition, other) == joint_zones(trigger.condition, run)
 
   if run.size > 0 {
@@ -100,8 +101,13 @@ pub proof fn returning_sensor_fires_nothing(
 
   event_is_remembered(trigger.condition, position, run, began, at)
   readings = run[at].listed(trigger.condition.channels)
-  if memory_after(trigger.condition, run[..at]) is :hidden(latest, _) {
-    one_channel_is_a_cause(trigger.condition, without_failed(latest, readings), readings, position)
+  if event.memory_after(trigger.condition, run[..at]) is :hidden(latest) {
+    one_channel_is_a_cause(
+      trigger.condition,
+      event.without_failed(latest, readings),
+      readings,
+      position,
+    )
   }
 }
 
@@ -125,7 +131,7 @@ proof fn event_is_remembered(
   at: Int,
 ) {
   require never_recovers(condition, position, run, began) and began < at <= run.size
-  claim memory_after(condition, run[..at]) is :in_view(latest) | :hidden(latest, _)
+  claim event.memory_after(condition, run[..at]) is :in_view(latest) | :hidden(latest)
     and condition.is_held_across(latest, position, position)
 
   if at > began + 1 { event_is_remembered(condition, position, run, began, at - 1) }
@@ -150,11 +156,13 @@ pub proof fn dead_sensors_silence_nothing(
 
   is_armed_once_over(trigger.condition, earlier + [quiet])
   readings = sample.listed(trigger.condition.channels)
-  prove without_failed(readings, quiet.listed(trigger.condition.channels)) == readings
+  prove event.without_failed(readings, quiet.listed(trigger.condition.channels)) == readings
 }
 
 proof fn is_armed_once_over(condition: Condition, run: [Sample]) {
-  claim if memory_after(condition, run) is :over { time_true(joint_zones(condition, run)) == 0 }
+  claim if event.memory_after(condition, run) is :over {
+    time_true(joint_zones(condition, run)) == 0
+  }
 
   if run.size > 0 { is_armed_once_over(condition, run[..run.size - 1]) }
 }

@@ -537,6 +537,17 @@ test "a spread fires once if two boards drop out in turn" {
   expect_fires_at("spread cells 0.2", rows, [0])
 }
 
+// README.md gives these two runs as the limit of its rule.
+test "a new spread between channels that are still marked is taken for the old one" {
+  rows = ["2.9 3.3 3.3", "3.3 nan 3.3", "nan 3.3 3.3", "2.9 3.3 3.3"]
+  expect_fires_at("spread cells 0.2", rows, [0])
+}
+
+test "an old spread that comes back with only one end marked is taken for a new one" {
+  rows = ["2.9 3.3 3.1 3.1", "nan nan 3.1 3.1", "2.8 nan 3.1 3.1"]
+  expect_fires_at("spread cells 0.2", rows, [0, 2])
+}
+
 test "a sensor that dies in a spread doesn't silence the rest" {
   rows = [
     "3.3 3.3 3.3 3.3",
@@ -1052,28 +1063,52 @@ fn Hunt.is_past(self, readings: [(Int, F64)], level: Int) -> Bool {
 }
 
 fn Hunt.has_same_culprit(self, earlier: [(Int, F64)], now: [(Int, F64)]) -> Bool {
-  lowest = earlier.min_by(reading => reading.1) else return false
-  highest = earlier.min_by(reading => -reading.1) else return false
-  @culprits(earlier, @rearm()).any(pair => {
-    @culprits(now, @rearm()).has(pair)
-      and (@event is not :spread or pair.0 == highest.0 or pair.1 == lowest.0)
-  })
+  @culprits(earlier, @rearm()).any(pair => @culprits(now, @rearm()).has(pair))
+}
+
+// The samples at which a spread fires, if it watches from `start` on.
+fn Hunt.spread_firings(self, watched: [Int], run: [Row], start: Int) -> List<Int> {
+  var firings = List<Int>(), low = List<Int>(), high = List<Int>(), was_true = false, judged = start
+  for at in start..run.size {
+    now = @measured(watched, run[at])
+    if now.size < 2 { continue }
+    steady = now.filter(reading => run[judged][reading.0] is not none)
+    judged = at
+    pairs = @culprits(now, @rearm())
+    is_back = pairs.any(pair => high.has(pair.0) and low.has(pair.1))
+      and [@threshold(), @rearm()].any(
+        level => @is_past(now, level) and not @is_past(steady, level)
+      )
+    goes_on = is_back or (was_true and not pairs.is_empty())
+    begins = not goes_on and @is_past(now, @threshold())
+    if begins { firings.push(at) }
+    was_true = begins or goes_on
+
+    failed = watched.filter(column => run[at][column] is none)
+    is_low_out = failed.any(column => low.has(column))
+    is_high_out = failed.any(column => high.has(column))
+    low.retain(column => is_high_out or failed.has(column))
+    high.retain(column => is_low_out or failed.has(column))
+    if was_true {
+      high += pairs.map(pair => pair.0)
+      low += pairs.map(pair => pair.1)
+    }
+  }
+
+  firings
 }
 
 // The samples at which a trigger on those columns fires, if it watches from `start` on.
 fn Hunt.firings(self, watched: [Int], run: [Row], start: Int) -> List<Int> {
-  needed = if @event is :spread { 2 } else { 1 }
-  var firings = List<Int>(), began: Int? = none, was_true = false, judged = start
+  if @event is :spread { return @spread_firings(watched, run, start) }
+  var firings = List<Int>(), began: Int? = none, was_true = false
   var unfinished = List<(Int, F64)>()  // The latest readings of an event that may still be on.
   for at in start..run.size {
     now = @measured(watched, run[at])
-    if now.size < needed { continue }
+    if now.is_empty() { continue }
     working = unfinished.filter(reading => run[at][reading.0] is not none)
     failed = unfinished.filter(reading => run[at][reading.0] is none)
-    steady = now.filter(reading => run[judged][reading.0] is not none)
-    judged = at
-    is_new_spread = @event is :spread and @is_past(steady, @threshold())
-    is_back = @has_same_culprit(working, now) and not is_new_spread
+    is_back = @has_same_culprit(working, now)
     goes_on = is_back or (was_true and @is_past(now, @rearm()))
     begins = not goes_on and @is_past(now, @threshold())
     recovers = @is_past(working, @rearm()) and not @is_past(now, @rearm())

@@ -10,7 +10,7 @@ pub type Comparison = over | under | spread
 pub data Condition { comparison: Comparison, channels: Channels, level: Reading, rearm: Reading }
 
 // Where a sample stands in relation to a condition. One that's `between` neither starts an event
-// nor ends one. `tripped_anew` starts an event in place of one whose sensors have failed.
+// nor ends one. `tripped_anew` starts an event even if the last one wasn't seen to end.
 pub type Zone = tripped | tripped_anew | between | clear
 
 // Returns none if there are too few readings to judge.
@@ -34,8 +34,7 @@ pub fn Condition.zone_of_readings(self, readings: [Reading?]) -> Zone? {
   @zone_of(Extremes.of(readings))
 }
 
-// Whether some channel keeps an event going in both sets of readings. For a spread that takes a
-// pair, of which one was the lowest or the highest.
+// Whether some channel keeps an event going in both sets of readings.
 pub fn Condition.shares_cause(self, earlier: [Reading?], later: [Reading?]) -> Bool {
   claim result == @has_same_cause(earlier, later)
 
@@ -59,7 +58,7 @@ fn Condition.holds_across(self, readings: [Reading?], low: Size, high: Size) -> 
     and @zone_of_range(lowest, highest) is not :clear
 }
 
-fn Condition.zone_of(self, extremes: Extremes) -> Zone? {
+pub fn Condition.zone_of(self, extremes: Extremes) -> Zone? {
   needed = if @comparison is :spread { 2 } else { 1 }
   if extremes.count < needed { none } else { @zone_of_range(extremes.lowest, extremes.highest) }
 }
@@ -84,7 +83,11 @@ fn Condition.is_past(self, level: Reading, lowest: Reading, highest: Reading) ->
 }
 
 // `count` is how many readings there are. With none, the other two mean nothing.
-data Extremes { lowest: Reading = 1_000_000_000, highest: Reading = -1_000_000_000, count: Int = 0 }
+pub data Extremes {
+  lowest: Reading = 1_000_000_000,
+  highest: Reading = -1_000_000_000,
+  count: Int = 0,
+}
 
 fn Extremes.of(readings: [Reading?]) -> Extremes {
   claim result.describes(readings)
@@ -94,14 +97,14 @@ fn Extremes.of(readings: [Reading?]) -> Extremes {
   extremes
 }
 
-fn Extremes.add(edit self, reading: Reading?) {
+pub fn Extremes.add(edit self, reading: Reading?) {
   value = reading else return
   @lowest = min(@lowest, value)
   @highest = max(@highest, value)
   @count += 1
 }
 
-spec fn Extremes.describes(self, readings: [Reading?]) -> Bool {
+pub spec fn Extremes.describes(self, readings: [Reading?]) -> Bool {
   @count == readings.count(reading => reading is not none)
     and (every reading in readings {
       if reading is some(value) { @lowest <= value <= @highest }

@@ -1,14 +1,12 @@
 // Runs a trigger over the samples, on its channels together or on each by itself.
-part failures, spread_failures
+part failures, joint, spread_failures
 
-import ./event {
-  Event, fires_plainly_unless_partial, joint_zone, joint_zones, memory_after, plain_zone,
-  plain_zones, without_failed,
-}
+import ./event { Event }
 import ./median { median_moves_with_values, middle_two, twice_median }
 import ./pack { Channels, Reading, Sample, Slot }
+import ./spread { Spread }
 import ./trigger {
-  Condition, Detector, Trigger, Zone, one_channel_is_a_cause, should_fire, time_true,
+  Condition, Detector, Kind, Trigger, Zone, one_channel_is_a_cause, should_fire, time_true,
 }
 
 // The channels that fired at a sample, in the trigger's order. Only `each` names any.
@@ -16,8 +14,9 @@ pub data Firing { by: List<Size> = [] }
 
 // It keeps no copy of its trigger, since a subscriber's memory has no room for one on a large pack.
 pub type Watcher {
-  detectors: List<Detector>,   // One for each channel, or just one if they're watched together.
-  event: Event = Event.new(),  // Only for channels that are watched together.
+  detectors: List<Detector>,      // One for each channel, or just one if they're watched together.
+  event: Event = Event.new(),     // Only for channels that are held to a level together.
+  spread: Spread = Spread.new(),  // Only for a spread.
   pub readonly seen: ProofOnly<List<Sample>> = proof_only([]),
 }
 
@@ -40,7 +39,12 @@ pub fn Watcher.observe(edit self, trigger: Trigger, sample: Sample) -> Firing? {
   @seen = proof_only(@seen + [sample])
   condition = trigger.condition
   :apart(median_of) = trigger.scope else {
-    zone = @event.observe(condition, sample)
+    zone = if condition.comparison is :spread {
+      @spread.observe(condition, sample)
+    } else {
+      @event.observe(condition, sample)
+    }
+
     return if @detectors[0].observe(zone) { Firing {} } else { none }
   }
 
@@ -111,7 +115,12 @@ pub spec fn Watcher.follows(self, trigger: Trigger) -> Bool {
     return @detectors is [detector]
       and detector.kind == trigger.kind
       and detector.seen == joint_zones(trigger.condition, @seen)
-      and @event.memory() == memory_after(trigger.condition, @seen)
+      and if trigger.condition.comparison is :spread {
+        @spread.remembers(trigger.condition)
+          and @spread.memory == spread.memory_after(trigger.condition, @seen)
+      } else {
+        @event.memory() == event.memory_after(trigger.condition, @seen)
+      }
   }
 
   @detectors.size == channels.size and every at, detector in @detectors {

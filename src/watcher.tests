@@ -157,3 +157,26 @@ test "sensors that die at both ends of a spread don't make a later one look like
   ]
   expect firings("spread cells 0.2", rows) == ["0:", "2:"]
 }
+
+test "a new spread fires if it grows slowly through rearm, whichever sensors come back" {
+  rows: [[Reading?; 4]; 4] = each(
+    [[2.3, 4.3, 3.3, 3.3], [none, none, 3.3, 3.3], [none, none, 3.3, 3.05], [none, none, 3.3, 2.9]],
+    [[3.3, 2.9, 3.3, 3.3], [none, 3.3, 3.3, 3.3], [3.3, 3.05, 3.3, 3.3], [3.3, 2.9, 3.3, 3.3]],
+  )
+  expect firings("spread cells 0.3 rearm 0.2", rows) == ["0:", "3:"]
+}
+
+test "a spread that comes back is the old one, even if the others have drifted past rearm" {
+  rows: [[Reading?; 4]; 3] = [[2.9, 3.3, 3.3, 3.3], [none, 3.3, 3.3, 3.3], [2.9, 3.05, 3.3, 3.3]]
+  expect firings("spread cells 0.3 rearm 0.2", rows) == ["0:"]
+}
+
+test "beside a sensor that died in a spread, a cell that recovered can collapse in an outage" {
+  rows: [[Reading?; 4]; 4] = [
+    each([3.3, 2.9, 3.3, 3.3], [2.9, 2.9, 3.3, 3.3]),
+    [none, 3.3, 3.3, 3.3],
+    [none, none, 3.3, 3.3],
+    [none, 2.5, 3.3, 3.3],
+  ]
+  expect firings("spread cells 0.2", rows) == ["0:", "3:"]
+}

@@ -1,0 +1,196 @@
+// Keeps track of a spread whose sensors may fail.
+//
+// When the sensors at one end fail, the rest look clear. A spread that shows as they come back may
+// be the old one or a new one, and the readings can't always tell which. So this goes by which end
+// each channel was at. It never compares two samples' readings, since the whole pack may move.
+import ./pack { Channels, Quantity, Reading, Sample, Slot }
+import ./trigger { Condition, Extremes, Zone }
+
+pub type Spread {
+  is_on: Bool = false,
+  marks: Marks = Marks {},
+  slots: List<Slot> = [],  // Room for one sample's readings, so that it isn't allocated each time.
+  pub readonly memory: ProofOnly<Memory> = proof_only(Memory {}),
+}
+
+// Each list has an item for each channel, or is empty while there's nothing to remember. They're
+// kept apart so that `update` is vectorized, without which a long spread costs a quarter more.
+data Marks {
+  is_low: List<Bool> = [],
+  is_high: List<Bool> = [],
+  was_working: List<Bool> = [],  // In the last sample that had enough readings to be judged.
+}
+
+pub fn Spread.new() -> Spread {
+  claim result.memory == Memory {} and every condition: Condition { result.remembers(condition) }
+
+  Spread {}
+}
+
+// Takes the next sample, and returns the zone that it counts as.
+pub fn Spread.observe(edit self, condition: Condition, sample: Sample) -> Zone {
+  proved require @remembers(condition)
+  claim result == (old @memory).zone(condition, sample)
+  claim @memory == (old @memory).after(condition, sample) and @remembers(condition)
+
+  @memory = proof_only(@memory.after(condition, sample))
+  if @marks.is_empty() {
+    zone = condition.zone(sample) else return :between
+    if zone is not :tripped { return zone }
+  }
+
+  survey = @marks.survey(condition.channels, sample, edit @slots)
+  zone = condition.zone_of(survey.extremes) else return :between
+  goes_on = zone is not :clear and (@is_on or @marks.is_back(condition, @slots, zone))
+  begins = zone is :tripped and not goes_on
+  @is_on = begins or goes_on
+  if @is_on or survey.is_low_out or survey.is_high_out {
+    @marks.update(@slots, survey, condition.rearm, @is_on)
+  } else {
+    @marks = Marks {}
+  }
+
+  if begins { :tripped_anew } else if zone is :clear { :clear } else { :between }
+}
+
+fn Marks.is_empty(self) -> Bool { @was_working.is_empty() }
+
+// A sample's extremes, and whether any low or high channel's sensor is out.
+data Survey { extremes: Extremes, is_low_out: Bool, is_high_out: Bool }
+
+// Also gathers the channels' readings in `slots`.
+fn Marks.survey(self, channels: Channels, sample: Sample, edit slots: List<Slot>) -> Survey {
+  slots.grow_to(channels.size, Slot(none))
+  var extremes = Extremes {}, is_low_out = false, is_high_out = false
+  for at, channel in channels {
+    slot = sample.readings[channel]
+    slots[at] = slot
+    extremes.add(slot.reading())
+    if slot.reading() is none and not @is_empty() {
+      is_low_out |= @is_low[at]
+      is_high_out |= @is_high[at]
+    }
+  }
+
+  Survey { extremes, is_low_out, is_high_out }
+}
+
+// Whether it's only returning sensors that take the spread into this zone, with a low channel still
+// under a high one.
+fn Marks.is_back(self, condition: Condition, slots: [Slot], zone: Zone) -> Bool {
+  var low = Extremes {}, high = Extremes {}, steady = Extremes {}
+  for at, was_working in @was_working {
+    reading = slots[at].reading()
+    if @is_low[at] { low.add(reading) }
+    if @is_high[at] { high.add(reading) }
+    if was_working { steady.add(reading) }
+  }
+
+  passed = if zone is :tripped { condition.level } else { condition.rearm }
+  has_gap(low, high, condition.rearm) and not has_gap(steady, steady, passed)
+}
+
+fn has_gap(lower: Extremes, upper: Extremes, width: Reading) -> Bool {
+  gap: Quantity = upper.highest - lower.lowest
+  lower.count > 0 and upper.count > 0 and gap > width
+}
+
+simd fn Marks.update(edit self, slots: [Slot], survey: Survey, rearm: Reading, is_on: Bool) {
+  Survey { extremes, is_low_out, is_high_out } = survey
+  low_under: Quantity = extremes.highest - rearm
+  high_over: Quantity = extremes.lowest + rearm
+  @is_low.grow_to(slots.size, false)
+  @is_high.grow_to(slots.size, false)
+  @was_working.grow_to(slots.size, false)
+  for at, slot in slots {
+    var is_low = @is_low[at], is_high = @is_high[at], is_working = false
+    if slot.reading() is some(reading) {
+      is_low = (is_on & (reading < low_under)) | (is_low & is_high_out)
+      is_high = (is_on & (reading > high_over)) | (is_high & is_low_out)
+      is_working = true
+    }
+
+    @is_low[at] = is_low
+    @is_high[at] = is_high
+    @was_working[at] = is_working
+  }
+}
+
+// The rule that a Spread keeps to, which README.md gives in words. The lists hold channels.
+pub spec data Memory {
+  is_on: Bool = false,
+  low: [Size] = [],
+  high: [Size] = [],
+  working: [Size] = [],
+}
+
+pub spec fn Spread.remembers(self, condition: Condition) -> Bool {
+  channels = condition.channels
+  Memory { is_on, low, high, working } = @memory
+  @is_on == is_on
+    and if @marks.was_working.size == 0 {
+      @marks == Marks {} and not is_on and low.size == 0 and high.size == 0
+    } else {
+      @marks.is_low == channels.map(channel => low.has(channel))
+        and @marks.is_high == channels.map(channel => high.has(channel))
+        and @marks.was_working == channels.map(channel => working.has(channel))
+    }
+}
+
+pub spec fn memory_after(condition: Condition, run: [Sample]) -> Memory {
+  last = run.last() else return Memory {}
+  memory_after(condition, run[..run.size - 1]).after(condition, last)
+}
+
+pub spec fn Memory.after(self, condition: Condition, sample: Sample) -> Memory {
+  Condition { channels, rearm, .. } = condition
+  zone = condition.zone_meant(sample.listed(channels)) else return self
+  is_on = zone is :tripped or @goes_on(condition, sample)
+  Memory {
+    is_on,
+    low: channels.filter(channel => {
+      (is_on and are_apart(sample, [channel], channels, rearm))
+        or (@low.has(channel) and is_any_out(sample, [channel] + @high))
+    }),
+    high: channels.filter(channel => {
+      (is_on and are_apart(sample, channels, [channel], rearm))
+        or (@high.has(channel) and is_any_out(sample, [channel] + @low))
+    }),
+    working: channels.filter(channel => sample.reading(channel) is not none),
+  }
+}
+
+pub spec fn Memory.zone(self, condition: Condition, sample: Sample) -> Zone {
+  match condition.zone_meant(sample.listed(condition.channels)) {
+    some(:clear) => :clear
+    some(:tripped) if not @goes_on(condition, sample) => :tripped_anew
+    else => :between
+  }
+}
+
+spec fn Memory.goes_on(self, condition: Condition, sample: Sample) -> Bool {
+  passed = match condition.zone_meant(sample.listed(condition.channels)) {
+    some(:tripped) => condition.level
+    some(:between) => condition.rearm
+    else => return false
+  }
+
+  @is_on
+    or (are_apart(sample, @low, @high, condition.rearm)
+      and not are_apart(sample, @working, @working, passed))
+}
+
+// Whether one of the `lower` channels reads more than `width` under one of the `upper` ones.
+pub spec fn are_apart(sample: Sample, lower: [Size], upper: [Size], width: Reading) -> Bool {
+  any under in lower {
+    any over in upper {
+      sample.reading(under) is some(low)
+        and sample.reading(over) is some(high)
+        and high.units - low.units > width.units
+    }
+  }
+}
+
+spec fn is_any_out(sample: Sample, channels: [Size]) -> Bool {
+  any channel in channels { sample.reading(channel) is none }
+}
