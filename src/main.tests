@@ -560,6 +560,11 @@ test "a sensor that dies in a spread doesn't silence the rest" {
   expect_fires_at("spread cells 0.2", rows, [1, 3, 5])
 }
 
+test "a cell that recovered between two outages fires when it falls again" {
+  rows = ["3.3 3.3", "2.9 3.3", "nan 3.3", "3.3 3.1", "nan 3.3", "2.9 3.3"]
+  expect_fires_at("fall cells 3 rearm 3.2", rows, [1, 5])
+}
+
 test "nan is refused in a subscription" {
   request = each(
     "all before 0 after 0 when above cell1 nan",
