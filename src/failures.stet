@@ -137,6 +137,28 @@ proof fn event_is_remembered(
   if at > began + 1 { event_is_remembered(condition, position, run, began, at - 1) }
 }
 
+// A recovery always counts, whatever came with it. So after a clear sample, a list fires at the
+// next one past the level, unless a channel that was last read short of `rearm` has come back still
+// so.
+pub proof fn recovered_channel_fires_again(
+  trigger: Trigger,
+  earlier: [Sample],
+  quiet: Sample,
+  sample: Sample,
+) {
+  spec condition = trigger.condition
+
+  require trigger.scope is :together and trigger.kind is :level | :edge
+  require condition.comparison is not :spread
+  require plain_zone(condition, quiet) is :clear and plain_zone(condition, sample) is :tripped
+  require every channel in condition.channels {
+    condition.last_zone_alone(earlier + [quiet], channel) is none | some(:clear)
+      or condition.zone_alone(sample, channel) is none | some(:clear)
+  }
+
+  claim fires_at(trigger, earlier + [quiet], sample)
+}
+
 // Whichever sensors are dead, and whatever they read as they died, a list fires when the others go
 // from clear to tripped.
 pub proof fn dead_sensors_silence_nothing(

@@ -135,6 +135,24 @@ spec fn Condition.has_reading_past(self, level: Reading, readings: [Reading?]) -
   }
 }
 
+// Where one channel stands by itself, or none if its sensor is out. This isn't for a spread.
+pub spec fn Condition.zone_alone(self, sample: Sample, channel: Int) -> Zone? {
+  reading = try sample.reading(channel)
+  match @comparison {
+    :over if reading > @level => :tripped
+    :under if reading < @level => :tripped
+    :over if reading > @rearm => :between
+    :under if reading < @rearm => :between
+    else => :clear
+  }
+}
+
+// Where it stood when it was last read.
+pub spec fn Condition.last_zone_alone(self, run: [Sample], channel: Int) -> Zone? {
+  last = try run.last()
+  @zone_alone(last, channel) else @last_zone_alone(run[..run.size - 1], channel)
+}
+
 pub spec fn Condition.is_held(self, readings: [Reading?]) -> Bool {
   @zone_meant(readings) is some(:tripped | :between)
 }
