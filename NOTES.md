@@ -81,6 +81,7 @@
 - A sensor that fails during an event is still in that event if it comes back short of `rearm`,
   however much later, and even if its list has fired for others meanwhile. A spread goes by
   README.md's "When a spread comes back".
+- A channel leaves its event at its first reading back at `rearm`, whatever the others read then.
 - A dip of several channels ends when those whose sensors work have recovered. It's forgotten if all
   of its sensors are out and another channel starts a dip.
 - A median can move because a sensor fails or comes back, and that can trip or rearm other channels.

@@ -1,153 +1,103 @@
 // Keeps track of an event whose sensors may fail, for channels that are held to a level together.
 //
-// When the channel that's past the level fails, the rest look clear. Rearming then would fire again
-// as soon as it came back, and waiting for it would silence the rest. So the event is set aside,
-// and recognized by its readings if it comes back.
-import ./pack { Channels, Reading, Sample }
+// When the channel that's past the level fails, the rest look clear. Rearming for it would fire
+// again as soon as it came back, and waiting for it would silence the rest. So the list rearms, but
+// that channel stays in its event until it's read back at `rearm`.
+import ./pack { Sample }
 import ./trigger { Condition, Zone }
 
-// An event is `hidden` if no reading shows it, but it hasn't been seen to end.
-type Status = over | in_view | hidden
-
 pub type Event {
-  status: Status = :over,
-  latest: List<Reading?> = [],  // What each channel last read in the event.
+  is_on: Bool = false,         // Whether the last sample that could be judged showed an event.
+  is_member: List<Bool> = [],  // For each channel, or empty while none is in an event.
+  pub readonly memory: ProofOnly<Memory> = proof_only(Memory {}),
 }
 
 pub fn Event.new() -> Event {
-  claim result.memory() is :over
+  claim result.memory == Memory {} and every condition: Condition { result.remembers(condition) }
 
   Event {}
 }
 
 // Takes the next sample, and returns the zone that it counts as.
 pub fn Event.observe(edit self, condition: Condition, sample: Sample) -> Zone {
-  proved require @memory().fits(condition)
-  spec meant = step(condition, (old self).memory(), sample.listed(condition.channels))
-  claim result == meant.zone and @memory() == meant.memory
+  proved require condition.comparison is not :spread and @remembers(condition)
+  claim result == (old @memory).zone(condition, sample)
+  claim @memory == (old @memory).after(condition, sample) and @remembers(condition)
 
-  channels = condition.channels
+  @memory = proof_only(@memory.after(condition, sample))
   zone = condition.zone(sample) else return :between
-  if @status is :over {
-    if zone is :tripped {
-      self = Event { status: :in_view, latest: readings_of(channels, sample) }
+  if @is_member.is_empty() and zone is not :tripped { return :between }
+
+  goes_on = zone is not :clear and (@is_on or @is_back(condition, sample))
+  begins = zone is :tripped and not goes_on
+  @is_on = begins or goes_on
+  @is_member.grow_to(condition.channels.size, false)
+  var has_recovered = false
+  for at, channel in condition.channels {
+    reading = sample.readings[channel].reading() else continue
+    has_recovered |= @is_member[at]
+    @is_member[at] = @is_on and condition.zone_of_reading(reading) is not :clear
+  }
+
+  if not @is_on and not @is_member.has(true) { @is_member.clear() }
+  if begins { :tripped_anew } else if zone is :clear and has_recovered { :clear } else { :between }
+}
+
+// Whether a channel that's still in an event is read short of `rearm`.
+fn Event.is_back(self, condition: Condition, sample: Sample) -> Bool {
+  for at, is_member in @is_member {
+    if is_member
+        and sample.readings[condition.channels[at]].reading() is some(reading)
+        and condition.zone_of_reading(reading) is not :clear {
+      return true
     }
-
-    return zone
   }
 
-  if zone is :clear and channels.all(channel => sample.readings[channel].reading() is not none) {
-    @status = :over
-    return :clear
-  }
-
-  if zone is not :clear and @status is :in_view {
-    @remember(channels, sample)
-    return :between
-  }
-
-  // Only a failed sensor leads here.
-  readings = readings_of(channels, sample)
-  is_back = zone is not :clear and condition.shares_cause(only_working(@latest, readings), readings)
-  if is_back or zone is :tripped {
-    @remember(channels, sample)
-    @status = :in_view
-    return if is_back { :between } else { :tripped_anew }
-  }
-
-  // It's a recovery only if the sensors that work now were enough to show the event.
-  has_recovered = zone is :clear and holds(condition, only_working(@latest, readings))
-  if has_recovered { @remember(channels, sample) }
-  @status = if has_recovered and not holds(condition, @latest) { :over } else { :hidden }
-  if has_recovered { :clear } else { :between }
+  false
 }
 
-fn Event.remember(edit self, channels: Channels, sample: Sample) {
-  proved require @latest.size == channels.size
-  claim @latest == updated(old @latest, sample.listed(channels))
+// The rules that an Event keeps to, which README.md gives in words. `members` are the channels that
+// are in an event.
+pub spec data Memory { is_on: Bool = false, members: [Size] = [] }
 
-  for at, channel in channels {
-    invariant every i, reading in @latest {
-      reading
-        == if i < at { sample.reading(channels[i]) else (old @latest)[i] } else { (old @latest)[i] }
+pub spec fn Event.remembers(self, condition: Condition) -> Bool {
+  @is_on == @memory.is_on
+    and if @is_member.size == 0 {
+      not @is_on and @memory.members.size == 0
+    } else {
+      @is_member == condition.channels.map(channel => @memory.members.has(channel))
     }
+}
 
-    if sample.readings[channel].reading() is some(reading) { @latest[at] = reading }
+pub spec fn memory_after(condition: Condition, run: [Sample]) -> Memory {
+  last = run.last() else return Memory {}
+  memory_after(condition, run[..run.size - 1]).after(condition, last)
+}
+
+pub spec fn Memory.after(self, condition: Condition, sample: Sample) -> Memory {
+  zone = condition.zone_meant(sample.listed(condition.channels)) else return self
+  is_on = zone is :tripped or @goes_on(condition, sample)
+  Memory {
+    is_on,
+    members: condition.channels.filter(channel => match condition.zone_alone(sample, channel) {
+      none => @members.has(channel)
+      some(:clear) => false
+      some(_) => is_on
+    }),
   }
 }
 
-fn holds(condition: Condition, readings: [Reading?]) -> Bool {
-  condition.zone_of_readings(readings) is some(:tripped | :between)
-}
-
-fn readings_of(channels: Channels, sample: Sample) -> List<Reading?> {
-  claim result == sample.listed(channels)
-
-  channels.map(channel => sample.readings[channel].reading())
-}
-
-// Leaves out the readings of the sensors that are out in `other`.
-fn only_working(readings: [Reading?], other: [Reading?]) -> List<Reading?> {
-  require readings.size == other.size
-  claim result == without_failed(readings, other)
-
-  List.filled_by(readings.size, at => if other[at] is none { none } else { readings[at] })
-}
-
-// The rules that an Event keeps to, which README.md gives in words.
-pub spec type Memory = over | in_view(latest: List<Reading?>) | hidden(latest: List<Reading?>)
-
-pub spec data Step { memory: Memory, zone: Zone }
-
-pub spec fn Event.memory(self) -> Memory {
-  match @status {
-    :over => :over
-    :in_view => :in_view(@latest)
-    :hidden => :hidden(@latest)
+pub spec fn Memory.zone(self, condition: Condition, sample: Sample) -> Zone {
+  match condition.zone_meant(sample.listed(condition.channels)) {
+    some(:clear) if any channel in @members { sample.reading(channel) is not none } => :clear
+    some(:tripped) if not @goes_on(condition, sample) => :tripped_anew
+    else => :between
   }
 }
 
-pub spec fn Memory.fits(self, condition: Condition) -> Bool {
-  (:in_view(latest) | :hidden(latest)) = self else return true
-  latest.size == condition.channels.size
-}
-
-pub spec fn step(condition: Condition, memory: Memory, readings: [Reading?]) -> Step {
-  zone = condition.zone_meant(readings) else return Step { memory, zone: :between }
-  (:in_view(latest) | :hidden(latest)) = memory
-    else return Step { memory: if zone is :tripped { :in_view(readings) } else { :over }, zone }
-
-  earlier = without_failed(latest, readings)
-  now = updated(latest, readings)
-  goes_on = memory is :in_view(_) or condition.has_same_cause(earlier, readings)
-  match zone {
-    :clear if not readings.has(none) => Step { memory: :over, zone }
-    :clear if condition.is_held(earlier) => Step {
-      memory: if condition.is_held(now) { :hidden(now) } else { :over },
-      zone,
-    }
-    :tripped | :between if goes_on => Step { memory: :in_view(now), zone: :between }
-    :tripped => Step { memory: :in_view(now), zone: :tripped_anew }
-    else => Step { memory: :hidden(latest), zone: :between }
+spec fn Memory.goes_on(self, condition: Condition, sample: Sample) -> Bool {
+  any channel in condition.channels {
+    condition.zone_alone(sample, channel) is some(:tripped | :between)
+      and (@is_on or @members.has(channel))
   }
-}
-
-pub spec fn updated(latest: [Reading?], readings: [Reading?]) -> [Reading?] {
-  range_list(0, min(latest.size, readings.size)).map(at => readings[at] else latest[at])
-}
-
-pub spec fn without_failed(latest: [Reading?], readings: [Reading?]) -> [Reading?] {
-  range_list(0, min(latest.size, readings.size))
-    .map(at => if readings[at] is none { none } else { latest[at] })
-}
-
-pub spec fn memory_after(condition: Condition, samples: [Sample]) -> Memory {
-  claim result.fits(condition)
-
-  last = samples.last() else return :over
-  step(
-    condition,
-    memory_after(condition, samples[..samples.size - 1]),
-    last.listed(condition.channels),
-  ).memory
 }

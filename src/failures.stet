@@ -100,15 +100,6 @@ pub proof fn returning_sensor_fires_nothing(
   claim not fires_at(trigger, run[..at], run[at])
 
   event_is_remembered(trigger.condition, position, run, began, at)
-  readings = run[at].listed(trigger.condition.channels)
-  if event.memory_after(trigger.condition, run[..at]) is :hidden(latest) {
-    one_channel_is_a_cause(
-      trigger.condition,
-      event.without_failed(latest, readings),
-      readings,
-      position,
-    )
-  }
 }
 
 spec fn never_recovers(condition: Condition, position: Int, run: [Sample], began: Int) -> Bool {
@@ -117,9 +108,8 @@ spec fn never_recovers(condition: Condition, position: Int, run: [Sample], began
     and 0 <= began < run.size
     and plain_zone(condition, run[began]) is :tripped
     and every at in began..run.size {
-      readings = run[at].listed(condition.channels)
-      readings[position] is none and at > began
-        or condition.is_held_across(readings, position, position)
+      zone = condition.zone_alone(run[at], condition.channels[position])
+      (zone is none and at > began) or zone is some(:tripped | :between)
     }
 }
 
@@ -131,8 +121,7 @@ proof fn event_is_remembered(
   at: Int,
 ) {
   require never_recovers(condition, position, run, began) and began < at <= run.size
-  claim event.memory_after(condition, run[..at]) is :in_view(latest) | :hidden(latest)
-    and condition.is_held_across(latest, position, position)
+  claim event.memory_after(condition, run[..at]).members.has(condition.channels[position])
 
   if at > began + 1 { event_is_remembered(condition, position, run, began, at - 1) }
 }
@@ -175,16 +164,4 @@ pub proof fn dead_sensors_silence_nothing(
   }
 
   claim fires_at(trigger, earlier + [quiet], sample)
-
-  is_armed_once_over(trigger.condition, earlier + [quiet])
-  readings = sample.listed(trigger.condition.channels)
-  prove event.without_failed(readings, quiet.listed(trigger.condition.channels)) == readings
-}
-
-proof fn is_armed_once_over(condition: Condition, run: [Sample]) {
-  claim if event.memory_after(condition, run) is :over {
-    time_true(joint_zones(condition, run)) == 0
-  }
-
-  if run.size > 0 { is_armed_once_over(condition, run[..run.size - 1]) }
 }

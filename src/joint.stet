@@ -7,11 +7,7 @@ spec fn joint_zone(condition: Condition, earlier: [Sample], sample: Sample) -> Z
     return spread.memory_after(condition, earlier).zone(condition, sample)
   }
 
-  event.step(
-    condition,
-    event.memory_after(condition, earlier),
-    sample.listed(condition.channels),
-  ).zone
+  event.memory_after(condition, earlier).zone(condition, sample)
 }
 
 spec fn joint_zones(condition: Condition, samples: [Sample]) -> [Zone] {
@@ -61,11 +57,8 @@ proof fn nothing_is_hidden_unless_partial(condition: Condition, samples: [Sample
     memory = spread.memory_after(condition, samples)
     memory.is_on == (length > 0) and (memory.is_on or memory.low.size == 0)
   } else {
-    match event.memory_after(condition, samples) {
-      :over => length == 0
-      :in_view(_) => length > 0
-      :hidden(_) => false
-    }
+    memory = event.memory_after(condition, samples)
+    memory.is_on == (length > 0) and memory.is_on == (memory.members.size > 0)
   }
 
   if samples.last() is some(last) {

@@ -1127,7 +1127,7 @@ fn Hunt.firings(self, watched: [Int], run: [Row], start: Int) -> List<Int> {
     if begins { began = at }
     if recovers { began = none }
     was_true = begins or goes_on
-    if was_true or recovers { unfinished = now + failed }
+    unfinished = if was_true { now + failed } else { failed }
     if not @is_past(unfinished, @rearm()) { unfinished.clear() }
   }
 

@@ -27,35 +27,9 @@ pub fn Condition.zone(self, sample: Sample) -> Zone? {
   @zone_of(extremes)
 }
 
-// The same, given just the readings of its channels.
-pub fn Condition.zone_of_readings(self, readings: [Reading?]) -> Zone? {
-  claim result == @zone_meant(readings)
-
-  @zone_of(Extremes.of(readings))
-}
-
-// Whether some channel keeps an event going in both sets of readings.
-pub fn Condition.shares_cause(self, earlier: [Reading?], later: [Reading?]) -> Bool {
-  claim result == @has_same_cause(earlier, later)
-
-  extremes = Extremes.of(earlier)
-  low = earlier.find(extremes.lowest) else return false
-  high = earlier.find(extremes.highest) else return false
-  for at in 0..earlier.size {
-    if @holds_across(earlier, low, at) and @holds_across(later, low, at) { return true }
-    if @holds_across(earlier, at, high) and @holds_across(later, at, high) { return true }
-  }
-
-  false
-}
-
-// Whether an event would go on, if the readings at these positions were the lowest and the highest.
-fn Condition.holds_across(self, readings: [Reading?], low: Size, high: Size) -> Bool {
-  claim result == @is_held_across(readings, low, high)
-
-  readings[low] is some(lowest)
-    and readings[high] is some(highest)
-    and @zone_of_range(lowest, highest) is not :clear
+// Where one channel's reading stands by itself. This isn't for a spread.
+pub fn Condition.zone_of_reading(self, reading: Reading) -> Zone {
+  @zone_of_range(reading, reading)
 }
 
 pub fn Condition.zone_of(self, extremes: Extremes) -> Zone? {
@@ -87,14 +61,6 @@ pub data Extremes {
   lowest: Reading = 1_000_000_000,
   highest: Reading = -1_000_000_000,
   count: Int = 0,
-}
-
-fn Extremes.of(readings: [Reading?]) -> Extremes {
-  claim result.describes(readings)
-
-  var extremes = Extremes {}
-  for reading in readings { extremes.add(reading) }
-  extremes
 }
 
 pub fn Extremes.add(edit self, reading: Reading?) {
@@ -151,64 +117,6 @@ pub spec fn Condition.zone_alone(self, sample: Sample, channel: Int) -> Zone? {
 pub spec fn Condition.last_zone_alone(self, run: [Sample], channel: Int) -> Zone? {
   last = try run.last()
   @zone_alone(last, channel) else @last_zone_alone(run[..run.size - 1], channel)
-}
-
-pub spec fn Condition.is_held(self, readings: [Reading?]) -> Bool {
-  @zone_meant(readings) is some(:tripped | :between)
-}
-
-pub spec fn Condition.has_same_cause(self, earlier: [Reading?], later: [Reading?]) -> Bool {
-  low = earlier.find_where(reading => is_lowest(reading, earlier)) else return false
-  high = earlier.find_where(reading => is_highest(reading, earlier)) else return false
-  any at in 0..earlier.size {
-    (@is_held_across(earlier, low, at) and @is_held_across(later, low, at))
-      or (@is_held_across(earlier, at, high) and @is_held_across(later, at, high))
-  }
-}
-
-pub proof fn one_channel_is_a_cause(
-  condition: Condition,
-  earlier: [Reading?],
-  later: [Reading?],
-  at: Int,
-) {
-  require condition.comparison is not :spread and earlier.size == later.size
-  require condition.is_held_across(earlier, at, at) and condition.is_held_across(later, at, at)
-  require every i, reading in earlier { reading is none or later[i] is not none }
-  claim condition.has_same_cause(earlier, later)
-
-  extremes_exist(earlier)
-}
-
-proof fn extremes_exist(readings: [Reading?]) {
-  require any reading in readings { reading is not none }
-  claim any reading in readings { is_lowest(reading, readings) }
-  claim any reading in readings { is_highest(reading, readings) }
-
-  rest = readings[..readings.size - 1]
-  if any reading in rest { reading is not none } { extremes_exist(rest) }
-}
-
-spec fn is_lowest(reading: Reading?, readings: [Reading?]) -> Bool {
-  reading is some(lowest) and every other in readings {
-    if other is some(value) { lowest <= value }
-  }
-}
-
-spec fn is_highest(reading: Reading?, readings: [Reading?]) -> Bool {
-  reading is some(highest) and every other in readings {
-    if other is some(value) { value <= highest }
-  }
-}
-
-pub spec fn Condition.is_held_across(self, readings: [Reading?], low: Int, high: Int) -> Bool {
-  (some(some(lowest)), some(some(highest))) =
-    (readings.get(low), readings.get(high)) else return false
-  match @comparison {
-    :over => highest > min(@level, @rearm)
-    :under => lowest < max(@level, @rearm)
-    :spread => highest.units - lowest.units > min(@level.units, @rearm.units)
-  }
 }
 
 // A `level` trigger fires even if its condition is true from the first sample that it sees. An

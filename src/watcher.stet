@@ -5,9 +5,7 @@ import ./event { Event }
 import ./median { median_moves_with_values, middle_two, twice_median }
 import ./pack { Channels, Reading, Sample, Slot }
 import ./spread { Spread }
-import ./trigger {
-  Condition, Detector, Kind, Trigger, Zone, one_channel_is_a_cause, should_fire, time_true,
-}
+import ./trigger { Condition, Detector, Kind, Trigger, Zone, should_fire, time_true }
 
 // The channels that fired at a sample, in the trigger's order. Only `each` names any.
 pub data Firing { by: List<Size> = [] }
@@ -119,7 +117,8 @@ pub spec fn Watcher.follows(self, trigger: Trigger) -> Bool {
         @spread.remembers(trigger.condition)
           and @spread.memory == spread.memory_after(trigger.condition, @seen)
       } else {
-        @event.memory() == event.memory_after(trigger.condition, @seen)
+        @event.remembers(trigger.condition)
+          and @event.memory == event.memory_after(trigger.condition, @seen)
       }
   }
 
