@@ -565,6 +565,45 @@ test "a cell that recovered between two outages fires when it falls again" {
   expect_fires_at("fall cells 3 rearm 3.2", rows, [1, 5])
 }
 
+test "a cell that recovered between two outages has its dip reported" {
+  rows = ["3.3 3.3", "2.9 3.3", "nan 3.3", "3.3 3.1", "nan 3.3", "2.9 3.3"]
+  expect_fires_at("dip cells 3 within 9 rearm 3.2", rows, [4])
+}
+
+test "a dip of two cells ends if one has recovered and the other's sensor then fails" {
+  rows: List<Str> = ["3.3 3.3", "2.9 2.9", "2.9 3.3"] + List.filled(100, "nan 3.3") + ["3.3 3.3"]
+  within = each(9, 2, 1)
+  expect_fires_at("dip cells 3 within {within}", rows, if within == 1 { [] } else { [3] })
+}
+
+test "a stray reading from a failed sensor doesn't lose another cell's dip" {
+  start: List<Str> = ["3.3 3.3", "2.9 3.3", "nan 3.3", "nan 2.9", "2.9 3.3"]
+  expect_fires_at("dip cells 3 within 9", start + List.filled(100, "nan 3.3") + ["3.3 3.3"], [5])
+}
+
+test "a sensor that comes back healthy from an earlier sag doesn't end another cell's dip" {
+  rows = [
+    "3.3 3.3",
+    "2.9 3.3",
+    "2.9 3.3",
+    "2.9 3.3",
+    "nan 3.3",
+    "nan 2.9",
+    "3.3 nan",
+    "3.3 2.9",
+    "3.3 2.9",
+    "3.3 2.9",
+    "3.3 3.3",
+  ]
+  within = each(2, 5)
+  expect_fires_at("dip cells 3 within {within}", rows, if within == 2 { [] } else { [10] })
+}
+
+test "a cell that never passed the level doesn't end another's dip" {
+  rows = ["3.3 3.3", "2.9 3.1", "nan 3.3", "2.9 3.3", "3.3 3.3"]
+  expect_fires_at("dip cells 3 within 9 rearm 3.2", rows, [4])
+}
+
 test "nan is refused in a subscription" {
   request = each(
     "all before 0 after 0 when above cell1 nan",
