@@ -1106,10 +1106,6 @@ fn Hunt.is_past(self, readings: [(Int, F64)], level: Int) -> Bool {
   not @culprits(readings, level).is_empty()
 }
 
-fn Hunt.has_same_culprit(self, earlier: [(Int, F64)], now: [(Int, F64)]) -> Bool {
-  @culprits(earlier, @rearm()).any(pair => @culprits(now, @rearm()).has(pair))
-}
-
 // The samples at which a spread fires, if it watches from `start` on.
 fn Hunt.spread_firings(self, watched: [Int], run: [Row], start: Int) -> List<Int> {
   var firings = List<Int>(), low = List<Int>(), high = List<Int>(), was_true = false, judged = start
@@ -1146,31 +1142,36 @@ fn Hunt.spread_firings(self, watched: [Int], run: [Row], start: Int) -> List<Int
 fn Hunt.firings(self, watched: [Int], run: [Row], start: Int) -> List<Int> {
   if @event is :spread { return @spread_firings(watched, run, start) }
   var firings = List<Int>(), began: Int? = none, was_true = false
-  var unfinished = List<(Int, F64)>()  // The latest readings of an event that may still be on.
+  var unfinished = List<Int>()  // The columns that are in an event.
   for at in start..run.size {
     now = @measured(watched, run[at])
     if now.is_empty() { continue }
-    working = unfinished.filter(reading => run[at][reading.0] is not none)
-    failed = unfinished.filter(reading => run[at][reading.0] is none)
-    is_back = @has_same_culprit(working, now)
-    goes_on = is_back or (was_true and @is_past(now, @rearm()))
+    held = @culprits(now, @rearm()).map(pair => pair.0)
+    goes_on = held.any(column => was_true or unfinished.has(column))
     begins = not goes_on and @is_past(now, @threshold())
-    recovers = @is_past(working, @rearm()) and not @is_past(now, @rearm())
+    if begins { began = at }
+    ends = held.is_empty()
+      and began is some(first)
+      and watched.any(column => @has_dipped_and_recovered(column, run[first..=at]))
     fires = match @event {
       :above | :below | :spread => begins
       :rise | :fall => begins and at > start
-      :dip => recovers and began is some(first) and first > start and at - first <= @within + 1
+      :dip => ends and began is some(first) and first > start and at - first <= @within + 1
     }
 
     if fires { firings.push(at) }
-    if begins { began = at }
-    if recovers { began = none }
+    if ends { began = none }
     was_true = begins or goes_on
-    unfinished = if was_true { now + failed } else { failed }
-    if not @is_past(unfinished, @rearm()) { unfinished.clear() }
+    unfinished.retain(column => run[at][column] is none)
+    if was_true { unfinished += held }
   }
 
   firings
+}
+
+fn Hunt.has_dipped_and_recovered(self, column: Int, dip: [Row]) -> Bool {
+  readings = dip.flat_map(row => @measured([column], row))
+  @is_past(readings, @threshold()) and not @is_past(readings.last_items(1), @rearm())
 }
 
 // What ends the line for a firing at sample `number`, or none if there's no firing there.

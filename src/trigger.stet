@@ -119,6 +119,20 @@ pub spec fn Condition.last_zone_alone(self, run: [Sample], channel: Int) -> Zone
   @zone_alone(last, channel) else @last_zone_alone(run[..run.size - 1], channel)
 }
 
+// Whether a dip that began at the first of these samples is over at the last. Every sensor that
+// works is back at `rearm`, and some channel that was read past the level was last read back there.
+pub spec fn Condition.has_ended(self, dip: [Sample]) -> Bool {
+  dip.last() is some(last)
+    and @zone_meant(last.listed(@channels)) is some(:clear)
+    and any channel in @channels {
+      @has_tripped_alone(dip, channel) and @last_zone_alone(dip, channel) is some(:clear)
+    }
+}
+
+pub spec fn Condition.has_tripped_alone(self, run: [Sample], channel: Int) -> Bool {
+  any sample in run { @zone_alone(sample, channel) is some(:tripped) }
+}
+
 // A `level` trigger fires even if its condition is true from the first sample that it sees. An
 // `edge` has to see the condition turn true. A `pulse` fires when the condition clears again, if it
 // lasted no longer than that many samples.

@@ -1,5 +1,5 @@
 // Runs a trigger over the samples, on its channels together or on each by itself.
-part failures, joint, spread_failures
+part dip_failures, failures, joint, spread_failures
 
 import ./event { Event }
 import ./median { median_moves_with_values, middle_two, twice_median }
