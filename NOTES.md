@@ -1,9 +1,7 @@
 # Notes
 
 ## Open questions
-- What should a trigger make of a sensor that fails *during* an event? The ticket on `nan` doesn't
-  say. Taking `nan` for a recovery would break rule 3, and waiting for the sensor would silence its
-  list. The rules in README.md's "When a sensor fails", and under "Failed sensors" here, do neither.
+None.
 
 ## Rules that must always hold
 1. I hear no readings until my trigger fires, and none after its capture ends.
@@ -81,7 +79,8 @@
 - A sensor that fails during an event is still in that event if it comes back short of `rearm`,
   however much later, and even if its list has fired for others meanwhile. A spread goes by
   README.md's "When a spread comes back".
-- A channel leaves its event at its first reading back at `rearm`, whatever the others read then.
-- A dip of several channels ends when those whose sensors work have recovered. It's forgotten if all
-  of its sensors are out and another channel starts a dip.
+- A dip of several channels is forgotten if another begins before it has been seen to end. That takes
+  a clear sample in between, in which all of its sensors were out.
+- A channel that's short of `rearm` during a list's event is in that event, even if it never passed
+  the level. But it can't end a dip.
 - A median can move because a sensor fails or comes back, and that can trip or rearm other channels.

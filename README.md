@@ -162,10 +162,18 @@ there are:
 
 A sensor can also fail during an event:
 - That isn't a recovery. The readings `2.9 nan 2.9` fire `below cells 3` once.
-- A dip ends only when a channel is seen to recover, and its length includes the samples without a
-  reading. So `3.3 2.9 nan nan 3.3` is a dip of three samples.
+- A channel leaves its event at its first reading back at `rearm`, or at the level if you gave none,
+  whatever the others read in that sample. A spread has its own rule, below.
+- A dip ends at the first sample in which every sensor that works is back at `rearm`, and some channel
+  that was read under the level during that dip was last read back there. At least one sensor must
+  work. Its length includes the samples without a reading, so `3.3 2.9 nan nan 3.3` is a dip of three.
 - The rest of the list doesn't wait for that sensor. Once its other channels have been seen clear,
-  one that passes the level is a new event.
+  one that passes the level is a new event, unless that sensor is back by then and still short of
+  `rearm`.
+
+So a flickering sensor can hide another cell's event. Whenever it comes back still past the level, its
+old event is on again, and a second cell that passes the level then is part of it. **Use `each` where
+every cell's events matter.**
 
 ### When a spread comes back
 If a spread shows as sensors come back, the readings can't always tell whether it's the old event.

@@ -6,9 +6,16 @@
 import ./pack { Sample }
 import ./trigger { Condition, Zone }
 
+// A channel's part in the latest event: whether it was read past the level, and back since then.
+type Part = none_yet | down | recovered
+
 pub type Event {
-  is_on: Bool = false,         // Whether the last sample that could be judged showed an event.
-  is_member: List<Bool> = [],  // For each channel, or empty while none is in an event.
+  is_on: Bool = false,    // The last sample that could be judged showed an event.
+  is_open: Bool = false,  // The latest event hasn't been seen to end, which is what fires a dip.
+
+  // Each list has an item for each channel, or is empty while there's nothing to remember.
+  is_member: List<Bool> = [],  // Whether it's still in an event, which needn't be the latest.
+  parts: List<Part> = [],
   pub readonly memory: ProofOnly<Memory> = proof_only(Memory {}),
 }
 
@@ -25,22 +32,60 @@ pub fn Event.observe(edit self, condition: Condition, sample: Sample) -> Zone {
   claim @memory == (old @memory).after(condition, sample) and @remembers(condition)
 
   @memory = proof_only(@memory.after(condition, sample))
-  zone = condition.zone(sample) else return :between
-  if @is_member.is_empty() and zone is not :tripped { return :between }
-
-  goes_on = zone is not :clear and (@is_on or @is_back(condition, sample))
-  begins = zone is :tripped and not goes_on
-  @is_on = begins or goes_on
-  @is_member.grow_to(condition.channels.size, false)
-  var has_recovered = false
-  for at, channel in condition.channels {
-    reading = sample.readings[channel].reading() else continue
-    has_recovered |= @is_member[at]
-    @is_member[at] = @is_on and condition.zone_of_reading(reading) is not :clear
+  var begins = false
+  if not @is_on {
+    zone = condition.zone(sample) else return :between
+    is_back = zone is not :clear and @is_back(condition, sample)
+    begins = zone is :tripped and not is_back
+    @is_on = begins or is_back
+    if begins { @begin(condition.channels.size) }
+    if @parts.is_empty() { return :between }
   }
 
-  if not @is_on and not @is_member.has(true) { @is_member.clear() }
-  if begins { :tripped_anew } else if zone is :clear and has_recovered { :clear } else { :between }
+  is_clear = @follow(condition, sample)
+  if not is_clear {
+    return if begins { :tripped_anew } else { :between }
+  }
+
+  ends = @is_open and @parts.has(:recovered)
+  @is_on = false
+  if ends { @is_open = false }
+  if not @is_open and not @is_member.has(true) {
+    @is_member.clear()
+    @parts.clear()
+  }
+
+  if ends { :clear } else { :between }
+}
+
+fn Event.begin(edit self, channel_count: Size) {
+  @is_open = true
+  @is_member.grow_to(channel_count, false)
+  @parts.clear()
+  @parts.grow_to(channel_count, :none_yet)
+}
+
+// Brings each channel that has a reading up to date, and returns whether the sample is clear. Doing
+// both in one pass keeps a long event as cheap as it can be.
+fn Event.follow(edit self, condition: Condition, sample: Sample) -> Bool {
+  require @is_member.size == condition.channels.size and @parts.size == condition.channels.size
+
+  var is_any_clear = false, is_any_short = false
+  for at, channel in condition.channels {
+    reading = sample.readings[channel].reading() else continue
+    zone = condition.zone_of_reading(reading)
+    if zone is :clear {
+      is_any_clear = true
+      @is_member[at] = false
+      if @parts[at] is :down { @parts[at] = :recovered }
+    } else {
+      is_any_short = true
+      @is_member[at] = @is_on
+      if zone is :tripped or @parts[at] is :recovered { @parts[at] = :down }
+    }
+  }
+
+  is_any_clear and not is_any_short
 }
 
 // Whether a channel that's still in an event is read short of `rearm`.
@@ -56,17 +101,36 @@ fn Event.is_back(self, condition: Condition, sample: Sample) -> Bool {
   false
 }
 
-// The rules that an Event keeps to, which README.md gives in words. `members` are the channels that
-// are in an event.
-pub spec data Memory { is_on: Bool = false, members: [Size] = [] }
+// The rules that an Event keeps to, which README.md gives in words. The lists hold channels.
+pub spec data Memory {
+  is_on: Bool = false,
+  is_open: Bool = false,
+  members: [Size] = [],
+  tripped: [Size] = [],    // Those that have been read past the level since the latest event began.
+  recovered: [Size] = [],  // Those of them that were last read back at `rearm`.
+}
 
 pub spec fn Event.remembers(self, condition: Condition) -> Bool {
-  @is_on == @memory.is_on
-    and if @is_member.size == 0 {
-      not @is_on and @memory.members.size == 0
+  channels = condition.channels
+  Memory { is_on, is_open, members, .. } = @memory
+  @is_on == is_on
+    and @is_open == is_open
+    and if @parts.size == 0 {
+      @is_member.size == 0 and not is_on and not is_open and members.size == 0
     } else {
-      @is_member == condition.channels.map(channel => @memory.members.has(channel))
+      @is_member == channels.map(channel => members.has(channel))
+        and @parts == channels.map(channel => @memory.part_of(channel))
     }
+}
+
+spec fn Memory.part_of(self, channel: Size) -> Part {
+  if not @tripped.has(channel) {
+    :none_yet
+  } else if @recovered.has(channel) {
+    :recovered
+  } else {
+    :down
+  }
 }
 
 pub spec fn memory_after(condition: Condition, run: [Sample]) -> Memory {
@@ -75,23 +139,39 @@ pub spec fn memory_after(condition: Condition, run: [Sample]) -> Memory {
 }
 
 pub spec fn Memory.after(self, condition: Condition, sample: Sample) -> Memory {
-  zone = condition.zone_meant(sample.listed(condition.channels)) else return self
+  channels = condition.channels
+  zone = condition.zone_meant(sample.listed(channels)) else return self
   is_on = zone is :tripped or @goes_on(condition, sample)
+  begins = zone is :tripped and not @goes_on(condition, sample)
+  recovered = channels.filter(channel => not begins and @has_recovered(condition, sample, channel))
   Memory {
     is_on,
-    members: condition.channels.filter(channel => match condition.zone_alone(sample, channel) {
+    is_open: begins or (@is_open and not (zone is :clear and recovered.size > 0)),
+    members: channels.filter(channel => match condition.zone_alone(sample, channel) {
       none => @members.has(channel)
       some(:clear) => false
       some(_) => is_on
     }),
+    tripped: channels.filter(channel => {
+      condition.zone_alone(sample, channel) is some(:tripped)
+        or (not begins and @tripped.has(channel))
+    }),
+    recovered,
   }
 }
 
 pub spec fn Memory.zone(self, condition: Condition, sample: Sample) -> Zone {
   match condition.zone_meant(sample.listed(condition.channels)) {
-    some(:clear) if any channel in @members { sample.reading(channel) is not none } => :clear
+    some(:clear) if @is_open and not @after(condition, sample).is_open => :clear
     some(:tripped) if not @goes_on(condition, sample) => :tripped_anew
     else => :between
+  }
+}
+
+spec fn Memory.has_recovered(self, condition: Condition, sample: Sample, channel: Size) -> Bool {
+  @tripped.has(channel) and match condition.zone_alone(sample, channel) {
+    none => @recovered.has(channel)
+    some(zone) => zone is :clear
   }
 }
 

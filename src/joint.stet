@@ -58,7 +58,9 @@ proof fn nothing_is_hidden_unless_partial(condition: Condition, samples: [Sample
     memory.is_on == (length > 0) and (memory.is_on or memory.low.size == 0)
   } else {
     memory = event.memory_after(condition, samples)
-    memory.is_on == (length > 0) and memory.is_on == (memory.members.size > 0)
+    memory.is_on == (length > 0)
+      and memory.is_open == memory.is_on
+      and if memory.is_on { memory.tripped.size > 0 } else { memory.members.size == 0 }
   }
 
   if samples.last() is some(last) {
