@@ -4,7 +4,7 @@
 // again as soon as it came back, and waiting for it would silence the rest. So the list rearms, but
 // that channel stays in its event until it's read back at `rearm`.
 import ./pack { Sample }
-import ./trigger { Condition, Zone }
+import ./trigger { Bounds, Condition, Zone }
 
 // A channel's part in the latest event: whether it was read past the level, and back since then.
 type Part = none_yet | down | recovered
@@ -70,10 +70,12 @@ fn Event.begin(edit self, channel_count: Size) {
 fn Event.follow(edit self, condition: Condition, sample: Sample) -> Bool {
   require @is_member.size == condition.channels.size and @parts.size == condition.channels.size
 
+  bounds = Bounds.new(condition)
   var is_any_clear = false, is_any_short = false
   for at, channel in condition.channels {
-    reading = sample.readings[channel].reading() else continue
-    zone = condition.zone_of_reading(reading)
+    slot = sample.readings[channel]
+    if slot.reading() is none { continue }
+    zone = bounds.zone(slot)
     if zone is :clear {
       is_any_clear = true
       @is_member[at] = false
@@ -90,12 +92,11 @@ fn Event.follow(edit self, condition: Condition, sample: Sample) -> Bool {
 
 // Whether a channel that's still in an event is read short of `rearm`.
 fn Event.is_back(self, condition: Condition, sample: Sample) -> Bool {
+  bounds = Bounds.new(condition)
   for at, is_member in @is_member {
-    if is_member
-        and sample.readings[condition.channels[at]].reading() is some(reading)
-        and condition.zone_of_reading(reading) is not :clear {
-      return true
-    }
+    if not is_member { continue }
+    slot = sample.readings[condition.channels[at]]
+    if slot.reading() is not none and bounds.zone(slot) is not :clear { return true }
   }
 
   false

@@ -1,5 +1,5 @@
 // Decides at which samples a trigger fires.
-import ./pack { Channels, Quantity, Reading, Sample, SampleCount }
+import ./pack { Channels, Quantity, Reading, Sample, SampleCount, Slot }
 
 // What a condition looks for in its channels: a reading over the level, a reading under it, or a
 // difference between two readings that's over it.
@@ -27,11 +27,6 @@ pub fn Condition.zone(self, sample: Sample) -> Zone? {
   @zone_of(extremes)
 }
 
-// Where one channel's reading stands by itself. This isn't for a spread.
-pub fn Condition.zone_of_reading(self, reading: Reading) -> Zone {
-  @zone_of_range(reading, reading)
-}
-
 pub fn Condition.zone_of(self, extremes: Extremes) -> Zone? {
   needed = if @comparison is :spread { 2 } else { 1 }
   if extremes.count < needed { none } else { @zone_of_range(extremes.lowest, extremes.highest) }
@@ -54,6 +49,28 @@ fn Condition.is_past(self, level: Reading, lowest: Reading, highest: Reading) ->
     :under => lowest < level
     :spread => spread > level
   }
+}
+
+// Where a condition's levels lie at one sample, worked out once for all of its channels. `scale`
+// turns a reading into halves of a millionth, and is negative if low readings trip the condition.
+pub type Bounds { scale: Int, level: Int, rearm: Int }
+
+// `baseline` is what readings are measured from, in the same halves.
+pub fn Bounds.new(condition: Condition, baseline: Int? = 0) -> Bounds {
+  // With nothing to measure from, every reading falls between the levels.
+  halves = baseline else return Bounds { scale: 0, level: 1, rearm: -1 }
+  sign = if condition.comparison is :under { -1 } else { 1 }
+  Bounds {
+    scale: sign * 2,
+    level: sign * (halves + 2 * condition.level.units),
+    rearm: sign * (halves + 2 * condition.rearm.units),
+  }
+}
+
+pub fn Bounds.zone(self, slot: Slot) -> Zone {
+  reading = slot.reading() else return :between
+  scaled = @scale * reading.units
+  if scaled > @level { :tripped } else if scaled > @rearm { :between } else { :clear }
 }
 
 // `count` is how many readings there are. With none, the other two mean nothing.

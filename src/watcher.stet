@@ -3,9 +3,9 @@ part dip_failures, failures, joint, spread_failures
 
 import ./event { Event }
 import ./median { median_moves_with_values, middle_two, twice_median }
-import ./pack { Channels, Reading, Sample, Slot }
+import ./pack { Channels, Reading, Sample }
 import ./spread { Spread }
-import ./trigger { Condition, Detector, Kind, Trigger, Zone, should_fire, time_true }
+import ./trigger { Bounds, Condition, Detector, Kind, Trigger, Zone, should_fire, time_true }
 
 // The channels that fired at a sample, in the trigger's order. Only `each` names any.
 pub data Firing { by: List<Size> = [] }
@@ -83,27 +83,6 @@ fn twice_baseline(median_of: Channels?, sample: Sample) -> Int? {
 
   values.truncate(count)
   if values.is_empty() { none } else { twice_median(values) }
-}
-
-// Where a condition's levels lie at one sample, worked out once for all of its channels. `scale`
-// turns a reading into halves of a millionth, and is negative if low readings trip the condition.
-type Bounds { scale: Int, level: Int, rearm: Int }
-
-fn Bounds.new(condition: Condition, baseline: Int?) -> Bounds {
-  // With nothing to measure from, every reading falls between the levels.
-  halves = baseline else return Bounds { scale: 0, level: 1, rearm: -1 }
-  sign = if condition.comparison is :under { -1 } else { 1 }
-  Bounds {
-    scale: sign * 2,
-    level: sign * (halves + 2 * condition.level.units),
-    rearm: sign * (halves + 2 * condition.rearm.units),
-  }
-}
-
-fn Bounds.zone(self, slot: Slot) -> Zone {
-  reading = slot.reading() else return :between
-  scaled = @scale * reading.units
-  if scaled > @level { :tripped } else if scaled > @rearm { :between } else { :clear }
 }
 
 // Whether each detector has been given just what this trigger makes of the samples so far.
