@@ -4,7 +4,7 @@
 // again as soon as it came back, and waiting for it would silence the rest. So the list rearms, but
 // that channel stays in its event until it's read back at `rearm`.
 import ./pack { Sample }
-import ./trigger { Bounds, Condition, Zone }
+import ./trigger { Bounds, Condition, Zone, zone_by_channel }
 
 // A channel's part in the latest event: whether it was read past the level, and back since then.
 type Part = none_yet | down | recovered
@@ -31,6 +31,9 @@ pub fn Event.observe(edit self, condition: Condition, sample: Sample) -> Zone {
   claim result == (old @memory).zone(condition, sample)
   claim @memory == (old @memory).after(condition, sample) and @remembers(condition)
 
+  spec before = @memory
+  spec channels = condition.channels
+  proof zone_by_channel(condition, sample)
   @memory = proof_only(@memory.after(condition, sample))
   var begins = false
   if not @is_on {
@@ -42,11 +45,18 @@ pub fn Event.observe(edit self, condition: Condition, sample: Sample) -> Zone {
     if @parts.is_empty() { return :between }
   }
 
+  prove begins == before.begins(condition, sample)
+  prove @is_on == (before.is_on or @memory.is_on)
   is_clear = @follow(condition, sample)
+  prove is_clear == (condition.zone_meant(sample.listed(channels)) is some(:clear))
+  prove every at, channel in channels { @is_member[at] == @memory.members.has(channel) }
+  prove every at, channel in channels { @parts[at] == @memory.part_of(channel) }
   if not is_clear {
     return if begins { :tripped_anew } else { :between }
   }
 
+  prove @parts.has(:recovered) == (@memory.recovered.size > 0)
+  prove @is_member.has(true) == (@memory.members.size > 0)
   ends = @is_open and @parts.has(:recovered)
   @is_on = false
   if ends { @is_open = false }
@@ -69,13 +79,32 @@ fn Event.begin(edit self, channel_count: Size) {
 // both in one pass keeps a long event as cheap as it can be.
 fn Event.follow(edit self, condition: Condition, sample: Sample) -> Bool {
   require @is_member.size == condition.channels.size and @parts.size == condition.channels.size
+  proved require condition.comparison is not :spread
+  claim result == (condition.zone_meant(sample.listed(condition.channels)) is some(:clear))
+  claim identical(self, Event { ..old self, is_member: @is_member, parts: @parts })
+  claim @is_member.size == condition.channels.size and @parts.size == condition.channels.size
+  claim every at, channel in condition.channels {
+    @has_followed(old self, at, condition.zone_alone(sample, channel))
+  }
 
+  proof zone_by_channel(condition, sample)
   bounds = Bounds.new(condition)
   var is_any_clear = false, is_any_short = false
   for at, channel in condition.channels {
+    invariant is_any_clear
+      == any done in condition.channels[..at] { condition.zone_alone(sample, done) is some(:clear) }
+    invariant is_any_short == any done in condition.channels[..at] {
+      condition.zone_alone(sample, done) is some(:tripped | :between)
+    }
+
+    invariant every i, each in condition.channels {
+      @has_followed(old self, i, if i < at { condition.zone_alone(sample, each) } else { none })
+    }
+
     slot = sample.readings[channel]
     if slot.reading() is none { continue }
     zone = bounds.zone(slot)
+    prove condition.zone_alone(sample, channel) == zone
     if zone is :clear {
       is_any_clear = true
       @is_member[at] = false
@@ -90,8 +119,25 @@ fn Event.follow(edit self, condition: Condition, sample: Sample) -> Bool {
   is_any_clear and not is_any_short
 }
 
+spec fn Event.has_followed(self, before: Event, at: Int, zone: Zone?) -> Bool {
+  (some(was_member), some(part)) =
+    (before.is_member.get(at), before.parts.get(at)) else return false
+  (some(is_member), some(now)) = (@is_member.get(at), @parts.get(at)) else return false
+  match zone {
+    none => is_member == was_member and now == part
+    some(:clear) => not is_member and now == if part is :none_yet { part } else { :recovered }
+    some(:tripped) => is_member == @is_on and now is :down
+    some(_) => is_member == @is_on and now == if part is :none_yet { part } else { :down }
+  }
+}
+
 // Whether a channel that's still in an event is read short of `rearm`.
 fn Event.is_back(self, condition: Condition, sample: Sample) -> Bool {
+  proved require condition.comparison is not :spread and @is_member.size <= condition.channels.size
+  claim result == any at, is_member in @is_member {
+    is_member and condition.zone_alone(sample, condition.channels[at]) is some(:tripped | :between)
+  }
+
   bounds = Bounds.new(condition)
   for at, is_member in @is_member {
     if not is_member { continue }
@@ -142,8 +188,8 @@ pub spec fn memory_after(condition: Condition, run: [Sample]) -> Memory {
 pub spec fn Memory.after(self, condition: Condition, sample: Sample) -> Memory {
   channels = condition.channels
   zone = condition.zone_meant(sample.listed(channels)) else return self
-  is_on = zone is :tripped or @goes_on(condition, sample)
-  begins = zone is :tripped and not @goes_on(condition, sample)
+  begins = @begins(condition, sample)
+  is_on = begins or @goes_on(condition, sample)
   recovered = channels.filter(channel => not begins and @has_recovered(condition, sample, channel))
   Memory {
     is_on,
@@ -162,11 +208,13 @@ pub spec fn Memory.after(self, condition: Condition, sample: Sample) -> Memory {
 }
 
 pub spec fn Memory.zone(self, condition: Condition, sample: Sample) -> Zone {
-  match condition.zone_meant(sample.listed(condition.channels)) {
-    some(:clear) if @is_open and not @after(condition, sample).is_open => :clear
-    some(:tripped) if not @goes_on(condition, sample) => :tripped_anew
-    else => :between
-  }
+  if @begins(condition, sample) { return :tripped_anew }
+  if @is_open and not @after(condition, sample).is_open { :clear } else { :between }
+}
+
+pub spec fn Memory.begins(self, condition: Condition, sample: Sample) -> Bool {
+  condition.zone_meant(sample.listed(condition.channels)) is some(:tripped)
+    and not @goes_on(condition, sample)
 }
 
 spec fn Memory.has_recovered(self, condition: Condition, sample: Sample, channel: Size) -> Bool {

@@ -29,10 +29,13 @@ pub fn Spread.new() -> Spread {
 
 // Takes the next sample, and returns the zone that it counts as.
 pub fn Spread.observe(edit self, condition: Condition, sample: Sample) -> Zone {
-  proved require @remembers(condition)
+  proved require condition.comparison is :spread and @remembers(condition)
   claim result == (old @memory).zone(condition, sample)
   claim @memory == (old @memory).after(condition, sample) and @remembers(condition)
 
+  spec before = @memory
+  spec channels = condition.channels
+  proof zone_by_pairs(condition, sample)
   @memory = proof_only(@memory.after(condition, sample))
   if @marks.is_empty() {
     zone = condition.zone(sample) else return :between
@@ -41,11 +44,27 @@ pub fn Spread.observe(edit self, condition: Condition, sample: Sample) -> Zone {
 
   survey = @marks.survey(condition.channels, sample, edit @slots)
   zone = condition.zone_of(survey.extremes) else return :between
-  goes_on = zone is not :clear and (@is_on or @marks.is_back(condition, @slots, zone))
+  prove condition.zone_meant(sample.listed(channels)) == zone
+  prove survey.is_low_out == is_any_out(sample, before.low)
+  prove survey.is_high_out == is_any_out(sample, before.high)
+  goes_on = zone is not :clear and (@is_on or @marks.is_back(condition, sample, zone))
+  prove goes_on == before.goes_on(condition, sample)
   begins = zone is :tripped and not goes_on
   @is_on = begins or goes_on
   if @is_on or survey.is_low_out or survey.is_high_out {
+    prove every at, channel in channels {
+      if @slots[at].reading() is some(reading) {
+        are_apart(sample, [channel], channels, condition.rearm)
+            == (reading.units < survey.extremes.highest.units - condition.rearm.units)
+          and are_apart(sample, channels, [channel], condition.rearm)
+            == (reading.units > survey.extremes.lowest.units + condition.rearm.units)
+      }
+    }
+
     @marks.update(@slots, survey, condition.rearm, @is_on)
+    prove every at, channel in channels { @marks.is_low[at] == @memory.low.has(channel) }
+    prove every at, channel in channels { @marks.is_high[at] == @memory.high.has(channel) }
+    prove every at, channel in channels { @marks.was_working[at] == @memory.working.has(channel) }
   } else {
     @marks = Marks {}
   }
@@ -55,14 +74,34 @@ pub fn Spread.observe(edit self, condition: Condition, sample: Sample) -> Zone {
 
 fn Marks.is_empty(self) -> Bool { @was_working.is_empty() }
 
+spec fn Marks.fits(self, size: Int) -> Bool {
+  @is_low.size == @is_high.size == @was_working.size and (@is_low.size == 0 or @is_low.size == size)
+}
+
 // A sample's extremes, and whether any low or high channel's sensor is out.
 data Survey { extremes: Extremes, is_low_out: Bool, is_high_out: Bool }
 
 // Also gathers the channels' readings in `slots`.
 fn Marks.survey(self, channels: Channels, sample: Sample, edit slots: List<Slot>) -> Survey {
+  proved require slots.size <= channels.size and @fits(channels.size)
+  claim slots.size == channels.size
+    and every at, channel in channels { slots[at].reading() == sample.reading(channel) }
+  claim result.extremes.describes(sample.listed(channels))
+  claim result.is_low_out
+    == any at, is_low in @is_low { is_low and sample.reading(channels[at]) is none }
+  claim result.is_high_out
+    == any at, is_high in @is_high { is_high and sample.reading(channels[at]) is none }
+
   slots.grow_to(channels.size, Slot(none))
   var extremes = Extremes {}, is_low_out = false, is_high_out = false
   for at, channel in channels {
+    invariant every i in 0..at { slots[i].reading() == sample.reading(channels[i]) }
+    invariant extremes.describes(sample.listed(channels)[..at])
+    invariant is_low_out
+      == any i, is_low in @is_low { i < at and is_low and sample.reading(channels[i]) is none }
+    invariant is_high_out
+      == any i, is_high in @is_high { i < at and is_high and sample.reading(channels[i]) is none }
+
     slot = sample.readings[channel]
     slots[at] = slot
     extremes.add(slot.reading())
@@ -77,25 +116,68 @@ fn Marks.survey(self, channels: Channels, sample: Sample, edit slots: List<Slot>
 
 // Whether it's only returning sensors that take the spread into this zone, with a low channel still
 // under a high one.
-fn Marks.is_back(self, condition: Condition, slots: [Slot], zone: Zone) -> Bool {
-  var low = Extremes {}, high = Extremes {}, steady = Extremes {}
-  for at, was_working in @was_working {
-    reading = slots[at].reading()
-    if @is_low[at] { low.add(reading) }
-    if @is_high[at] { high.add(reading) }
-    if was_working { steady.add(reading) }
-  }
-
-  passed = if zone is :tripped { condition.level } else { condition.rearm }
-  has_gap(low, high, condition.rearm) and not has_gap(steady, steady, passed)
+fn Marks.is_back(self, condition: Condition, sample: Sample, zone: Zone) -> Bool {
+  Condition { channels, level, rearm, .. } = condition
+  passed = if zone is :tripped { level } else { rearm }
+  has_gap(sample, channels, @is_low, @is_high, rearm)
+    and not has_gap(sample, channels, @was_working, @was_working, passed)
 }
 
-fn has_gap(lower: Extremes, upper: Extremes, width: Reading) -> Bool {
+// Whether a channel that's a lower one reads more than `width` under one that's an upper one.
+fn has_gap(
+  sample: Sample,
+  channels: Channels,
+  is_lower: [Bool],
+  is_upper: [Bool],
+  width: Reading,
+) -> Bool {
+  proved require is_upper.size == is_lower.size <= channels.size
+  claim result == any under in 0..is_lower.size {
+    any over in 0..is_lower.size {
+      is_lower[under]
+        and is_upper[over]
+        and is_under(sample, channels[under], channels[over], width)
+    }
+  }
+
+  var lower = Extremes {}, upper = Extremes {}
+  for at in 0..is_lower.size {
+    invariant lower.describes(picked(sample, channels, is_lower)[..at])
+    invariant upper.describes(picked(sample, channels, is_upper)[..at])
+
+    reading = sample.readings[channels[at]].reading()
+    if is_lower[at] { lower.add(reading) }
+    if is_upper[at] { upper.add(reading) }
+  }
+
   gap: Quantity = upper.highest - lower.lowest
   lower.count > 0 and upper.count > 0 and gap > width
 }
 
+spec fn picked(sample: Sample, channels: [Size], is_picked: [Bool]) -> [Reading?] {
+  range_list(0, min(channels.size, is_picked.size))
+    .map(at => if is_picked[at] { sample.reading(channels[at]) } else { none })
+}
+
 simd fn Marks.update(edit self, slots: [Slot], survey: Survey, rearm: Reading, is_on: Bool) {
+  proved require @fits(slots.size)
+  claim @is_low.size == slots.size
+    and @is_high.size == slots.size
+    and @was_working.size == slots.size
+  claim every at, slot in slots {
+    was_low = (old @is_low).get(at) else false
+    was_high = (old @is_high).get(at) else false
+    @was_working[at] == (slot.reading() is not none) and match slot.reading() {
+      some(reading) => @is_low[at]
+          == ((is_on and reading.units < survey.extremes.highest.units - rearm.units)
+            or (was_low and survey.is_high_out))
+        and @is_high[at]
+          == ((is_on and reading.units > survey.extremes.lowest.units + rearm.units)
+            or (was_high and survey.is_low_out))
+      none => @is_low[at] == was_low and @is_high[at] == was_high
+    }
+  }
+
   Survey { extremes, is_low_out, is_high_out } = survey
   low_under: Quantity = extremes.highest - rearm
   high_over: Quantity = extremes.lowest + rearm
@@ -128,6 +210,8 @@ pub spec fn Spread.remembers(self, condition: Condition) -> Bool {
   channels = condition.channels
   Memory { is_on, low, high, working } = @memory
   @is_on == is_on
+    and @slots.size <= channels.size
+    and (every channel in low + high + working { channels.has(channel) })
     and if @marks.was_working.size == 0 {
       @marks == Marks {} and not is_on and low.size == 0 and high.size == 0
     } else {
@@ -183,11 +267,31 @@ spec fn Memory.goes_on(self, condition: Condition, sample: Sample) -> Bool {
 // Whether one of the `lower` channels reads more than `width` under one of the `upper` ones.
 pub spec fn are_apart(sample: Sample, lower: [Size], upper: [Size], width: Reading) -> Bool {
   any under in lower {
-    any over in upper {
-      sample.reading(under) is some(low)
-        and sample.reading(over) is some(high)
-        and high.units - low.units > width.units
-    }
+    any over in upper { is_under(sample, under, over, width) }
+  }
+}
+
+pub spec fn is_under(sample: Sample, under: Int, over: Int, width: Reading) -> Bool {
+  sample.reading(under) is some(low)
+    and sample.reading(over) is some(high)
+    and high.units - low.units > width.units
+}
+
+// A spread stands where its widest pair does.
+pub proof fn zone_by_pairs(condition: Condition, sample: Sample) {
+  require condition.comparison is :spread
+
+  spec channels = condition.channels
+  spec zone = condition.zone_meant(sample.listed(channels))
+  claim if zone is some(judged) {
+    judged
+      == if are_apart(sample, channels, channels, condition.level) {
+        :tripped
+      } else if are_apart(sample, channels, channels, condition.rearm) {
+        :between
+      } else {
+        :clear
+      }
   }
 }
 

@@ -130,7 +130,23 @@ pub spec fn Condition.zone_alone(self, sample: Sample, channel: Int) -> Zone? {
   }
 }
 
-// Where it stood when it was last read.
+// A list stands where its worst channel does.
+pub proof fn zone_by_channel(condition: Condition, sample: Sample) {
+  require condition.comparison is not :spread
+
+  spec channels = condition.channels
+  spec zone = condition.zone_meant(sample.listed(channels))
+  claim (zone is none) == every channel in channels { sample.reading(channel) is none }
+  claim (zone is some(:tripped))
+    == any channel in channels { condition.zone_alone(sample, channel) is some(:tripped) }
+  claim (zone is some(:tripped | :between)) == any channel in channels {
+    condition.zone_alone(sample, channel) is some(:tripped | :between)
+  }
+
+  claim zone is not some(:tripped_anew)
+}
+
+// Where a channel stood when it was last read.
 pub spec fn Condition.last_zone_alone(self, run: [Sample], channel: Int) -> Zone? {
   last = try run.last()
   @zone_alone(last, channel) else @last_zone_alone(run[..run.size - 1], channel)
