@@ -12,6 +12,26 @@ pub proof fn dip_fires_as_it_ends(dip: Trigger, fall: Trigger, run: [Sample], be
 
   claim fires_at(dip, run[..at], run[at])
     == (dip.condition.has_ended(run[began..=at]) and at - began <= longest(dip))
+
+  prove every later in began..at {
+    fires_at(fall, run[..later], run[later]) == (later > 0 and begins_at(dip.condition, run, later))
+  }
+
+  dip_stays_open(dip.condition, run, began, at)
+  ends_as_read(dip.condition, run, began, at)
+}
+
+proof fn dip_stays_open(condition: Condition, run: [Sample], began: Int, at: Int) {
+  require is_latest(condition, run, began, at)
+  require every later in began + 1..at { not condition.has_ended(run[began..=later]) }
+  claim event.memory_after(condition, run[..at]).is_open
+  claim time_true(joint_zones(condition, run[..at])) == at - began
+
+  takes_one_more(condition, run, at - 1)
+  if at > began + 1 {
+    dip_stays_open(condition, run, began, at - 1)
+    ends_as_read(condition, run, began, at - 1)
+  }
 }
 
 // No dip is invented. When one fires, every sensor that works is back at `rearm`, and so is some
@@ -21,6 +41,71 @@ pub proof fn dip_fires_only_on_a_recovery(dip: Trigger, run: [Sample], at: Int) 
   claim any began in 0..at {
     at - began <= longest(dip) and dip.condition.has_ended(run[began..=at])
   }
+
+  length = time_true(joint_zones(dip.condition, run[..at]))
+  latest_is_known(dip.condition, run, at)
+  ends_as_read(dip.condition, run, at - length, at)
+}
+
+proof fn latest_is_known(condition: Condition, run: [Sample], at: Int) {
+  require condition.comparison is not :spread and 0 <= at <= run.size
+
+  spec length = time_true(joint_zones(condition, run[..at]))
+  claim if length > 0 { is_latest(condition, run, at - length, at) }
+
+  if at > 0 {
+    latest_is_known(condition, run, at - 1)
+    takes_one_more(condition, run, at - 1)
+  }
+}
+
+proof fn ends_as_read(condition: Condition, run: [Sample], began: Int, at: Int) {
+  require is_latest(condition, run, began, at) and at < run.size
+  require event.memory_after(condition, run[..at]).is_open
+  claim (joint_zone(condition, run[..at], run[at]) is :clear)
+    == condition.has_ended(run[began..=at])
+
+  takes_one_more(condition, run, at)
+  if not begins_at(condition, run, at) { parts_are_as_read(condition, run, began, at + 1) }
+}
+
+proof fn parts_are_as_read(condition: Condition, run: [Sample], began: Int, at: Int) {
+  require is_latest(condition, run, began, at)
+
+  spec memory = event.memory_after(condition, run[..at])
+  claim every channel in condition.channels {
+    memory.tripped.has(channel) == condition.has_tripped_alone(run[began..at], channel)
+  }
+
+  claim every channel in condition.channels {
+    memory.recovered.has(channel)
+      == (memory.tripped.has(channel)
+        and condition.last_zone_alone(run[began..at], channel) is some(:clear))
+  }
+
+  takes_one_more(condition, run, at - 1)
+  zone_by_channel(condition, run[at - 1])
+  prove run[began..at][..at - began - 1] == run[began..at - 1]
+  if at > began + 1 { parts_are_as_read(condition, run, began, at - 1) }
+}
+
+proof fn takes_one_more(condition: Condition, run: [Sample], at: Int) {
+  require 0 <= at < run.size
+  claim event.memory_after(condition, run[..at + 1])
+    == event.memory_after(condition, run[..at]).after(condition, run[at])
+  claim joint_zones(condition, run[..at + 1])
+    == joint_zones(condition, run[..at]) + [joint_zone(condition, run[..at], run[at])]
+}
+
+// Whether an event began at `began`, and no other has before `at`.
+spec fn is_latest(condition: Condition, run: [Sample], began: Int, at: Int) -> Bool {
+  condition.comparison is not :spread
+    and 0 <= began < at <= run.size
+    and every later in began..at { begins_at(condition, run, later) == (later == began) }
+}
+
+spec fn begins_at(condition: Condition, run: [Sample], at: Int) -> Bool {
+  0 <= at < run.size and event.memory_after(condition, run[..at]).begins(condition, run[at])
 }
 
 spec fn is_list_dip(trigger: Trigger) -> Bool {

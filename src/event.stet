@@ -188,21 +188,13 @@ pub spec fn memory_after(condition: Condition, run: [Sample]) -> Memory {
 pub spec fn Memory.after(self, condition: Condition, sample: Sample) -> Memory {
   channels = condition.channels
   zone = condition.zone_meant(sample.listed(channels)) else return self
-  begins = @begins(condition, sample)
-  is_on = begins or @goes_on(condition, sample)
-  recovered = channels.filter(channel => not begins and @has_recovered(condition, sample, channel))
+  recovered = channels.filter(channel => @is_recovered_after(condition, sample, channel))
   Memory {
-    is_on,
-    is_open: begins or (@is_open and not (zone is :clear and recovered.size > 0)),
-    members: channels.filter(channel => match condition.zone_alone(sample, channel) {
-      none => @members.has(channel)
-      some(:clear) => false
-      some(_) => is_on
-    }),
-    tripped: channels.filter(channel => {
-      condition.zone_alone(sample, channel) is some(:tripped)
-        or (not begins and @tripped.has(channel))
-    }),
+    is_on: @begins(condition, sample) or @goes_on(condition, sample),
+    is_open: @begins(condition, sample)
+      or (@is_open and not (zone is :clear and recovered.size > 0)),
+    members: channels.filter(channel => @is_member_after(condition, sample, channel)),
+    tripped: channels.filter(channel => @is_tripped_after(condition, sample, channel)),
     recovered,
   }
 }
@@ -217,16 +209,40 @@ pub spec fn Memory.begins(self, condition: Condition, sample: Sample) -> Bool {
     and not @goes_on(condition, sample)
 }
 
-spec fn Memory.has_recovered(self, condition: Condition, sample: Sample, channel: Size) -> Bool {
-  @tripped.has(channel) and match condition.zone_alone(sample, channel) {
-    none => @recovered.has(channel)
-    some(zone) => zone is :clear
-  }
-}
-
-spec fn Memory.goes_on(self, condition: Condition, sample: Sample) -> Bool {
+pub spec fn Memory.goes_on(self, condition: Condition, sample: Sample) -> Bool {
   any channel in condition.channels {
     condition.zone_alone(sample, channel) is some(:tripped | :between)
       and (@is_on or @members.has(channel))
   }
+}
+
+pub spec fn Memory.is_member_after(
+  self,
+  condition: Condition,
+  sample: Sample,
+  channel: Size,
+) -> Bool {
+  zone = condition.zone_alone(sample, channel) else return @members.has(channel)
+  zone is not :clear and (@begins(condition, sample) or @goes_on(condition, sample))
+}
+
+pub spec fn Memory.is_tripped_after(
+  self,
+  condition: Condition,
+  sample: Sample,
+  channel: Size,
+) -> Bool {
+  condition.zone_alone(sample, channel) is some(:tripped)
+    or (@tripped.has(channel) and not @begins(condition, sample))
+}
+
+pub spec fn Memory.is_recovered_after(
+  self,
+  condition: Condition,
+  sample: Sample,
+  channel: Size,
+) -> Bool {
+  if @begins(condition, sample) or not @tripped.has(channel) { return false }
+  zone = condition.zone_alone(sample, channel) else return @recovered.has(channel)
+  zone is :clear
 }

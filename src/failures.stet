@@ -8,7 +8,14 @@ pub proof fn other_channels_dont_matter(trigger: Trigger, run: [Sample], other: 
   claim named_at(trigger, other[..at], other[at]) == named_at(trigger, run[..at], run[at])
   claim fires_at(trigger, other[..at], other[at]) == fires_at(trigger, run[..at], run[at])
 
-  memory_is_the_same(trigger, run[..at], other[..at])
+  if trigger.scope is :together {
+    prove every i, sample in run {
+      reads_alike(trigger.condition, sample, trigger.condition, other[i], 0)
+    }
+
+    firings_are_alike(trigger, run, trigger, other, run.map(_ => 0), at)
+  }
+
   prove every channel in trigger.condition.channels {
     every i, sample in run {
       channel_zone(trigger, channel, other[i]) == channel_zone(trigger, channel, sample)
@@ -41,18 +48,6 @@ proof fn zone_is_the_same(trigger: Trigger, channel: Size, sample: Sample, other
   if trigger.scope is :apart(some(channels)) { readings_move_together(channels, sample, other, 0) }
 }
 
-proof fn memory_is_the_same(trigger: Trigger, run: [Sample], other: [Sample]) {
-  require other.size == run.size
-  require every i, sample in run { looks_the_same(trigger, sample, other[i]) }
-  claim event.memory_after(trigger.condition, other) == event.memory_after(trigger.condition, run)
-  claim spread.memory_after(trigger.condition, other) == spread.memory_after(trigger.condition, run)
-  claim joint_zones(trigger.condition, other) == joint_zones(trigger.condition, run)
-
-  if run.size > 0 {
-    memory_is_the_same(trigger, run[..run.size - 1], other[..run.size - 1])
-  }
-}
-
 // The order of a list never changes when it fires. Nor does adding channels whose sensors never
 // work.
 pub proof fn order_and_dead_channels_dont_matter(
@@ -71,6 +66,22 @@ pub proof fn order_and_dead_channels_dont_matter(
 
   require 0 <= at < run.size
   claim fires_at(other, run[..at], run[at]) == fires_at(trigger, run[..at], run[at])
+
+  prove every sample in run {
+    reads_alike(trigger.condition, sample, other.condition, sample, 0)
+  } by {
+    permutation_map(
+      other.condition.channels,
+      trigger.condition.channels + dead,
+      channel => sample.reading(channel),
+    )
+    prove working_count(other.condition, sample)
+      == sample.listed(trigger.condition.channels + dead).count(reading => reading is not none)
+    prove sample.listed(dead).count(reading => reading is not none) == 0
+    prove working_count(other.condition, sample) == working_count(trigger.condition, sample)
+  }
+
+  firings_are_alike(trigger, run, other, run, run.map(_ => 0), at)
 }
 
 // A channel is never named while its sensor is out, so a failure doesn't pass for the end of a dip.
@@ -146,6 +157,23 @@ pub proof fn recovered_channel_fires_again(
   }
 
   claim fires_at(trigger, earlier + [quiet], sample)
+
+  members_were_last_read_short(condition, earlier + [quiet])
+  zone_by_channel(condition, quiet)
+  prove not event.memory_after(condition, earlier + [quiet]).is_on
+}
+
+proof fn members_were_last_read_short(condition: Condition, run: [Sample]) {
+  require condition.comparison is not :spread
+  claim every channel in event.memory_after(condition, run).members {
+    condition.channels.has(channel)
+      and condition.last_zone_alone(run, channel) is some(:tripped | :between)
+  }
+
+  if run.last() is some(last) {
+    members_were_last_read_short(condition, run[..run.size - 1])
+    zone_by_channel(condition, last)
+  }
 }
 
 // Whichever sensors are dead, and whatever they read as they died, a list fires when the others go

@@ -46,6 +46,7 @@ pub proof fn fires_plainly_unless_partial(
     == should_fire(kind, plain_zones(condition, earlier), plain_zone(condition, sample))
 
   nothing_is_hidden_unless_partial(condition, earlier)
+  plain_step(condition, earlier, sample, time_true(plain_zones(condition, earlier)) > 0)
 }
 
 proof fn nothing_is_hidden_unless_partial(condition: Condition, samples: [Sample]) {
@@ -53,18 +54,60 @@ proof fn nothing_is_hidden_unless_partial(condition: Condition, samples: [Sample
 
   spec length = time_true(plain_zones(condition, samples))
   claim time_true(joint_zones(condition, samples)) == length
-  claim if condition.comparison is :spread {
-    memory = spread.memory_after(condition, samples)
-    memory.is_on == (length > 0) and (memory.is_on or memory.low.size == 0)
-  } else {
-    memory = event.memory_after(condition, samples)
-    memory.is_on == (length > 0)
-      and memory.is_open == memory.is_on
-      and if memory.is_on { memory.tripped.size > 0 } else { memory.members.size == 0 }
-  }
+  claim hides_nothing(condition, samples, length > 0)
 
   if samples.last() is some(last) {
     earlier = samples[..samples.size - 1]
     nothing_is_hidden_unless_partial(condition, earlier)
+    plain_step(condition, earlier, last, time_true(plain_zones(condition, earlier)) > 0)
+    prove earlier + [last] == samples
+    prove plain_zones(condition, samples)[..earlier.size] == plain_zones(condition, earlier)
+  }
+}
+
+// Whether all that's remembered after a run is that its condition `is_true`.
+spec fn hides_nothing(condition: Condition, run: [Sample], is_true: Bool) -> Bool {
+  if condition.comparison is :spread {
+    memory = spread.memory_after(condition, run)
+    memory.is_on == is_true
+      and (is_true or memory.low.size == 0)
+      and every channel in memory.high { condition.channels.has(channel) }
+  } else {
+    memory = event.memory_after(condition, run)
+    memory.is_on == is_true
+      and memory.is_open == is_true
+      and if is_true {
+        any channel in condition.channels { memory.tripped.has(channel) }
+      } else {
+        memory.members.size == 0
+      }
+  }
+}
+
+proof fn plain_step(condition: Condition, earlier: [Sample], sample: Sample, was_true: Bool) {
+  require hides_nothing(condition, earlier, was_true) and not is_partial(condition, sample)
+
+  spec plain = plain_zone(condition, sample)
+  spec joint = joint_zone(condition, earlier, sample)
+  claim hides_nothing(
+    condition,
+    earlier + [sample],
+    plain is :tripped or (was_true and plain is :between),
+  )
+  claim plain is not :tripped_anew and joint is not :tripped
+  claim (joint is :tripped_anew) == (plain is :tripped and not was_true)
+  claim if was_true { (joint is :clear) == (plain is :clear) }
+
+  if condition.zone_meant(sample.listed(condition.channels)) is not none {
+    prove every channel in condition.channels { sample.reading(channel) is not none }
+  }
+
+  if condition.comparison is :spread {
+    prove spread.memory_after(condition, earlier + [sample])
+      == spread.memory_after(condition, earlier).after(condition, sample)
+  } else {
+    zone_by_channel(condition, sample)
+    prove event.memory_after(condition, earlier + [sample])
+      == event.memory_after(condition, earlier).after(condition, sample)
   }
 }

@@ -117,6 +117,8 @@ fn Marks.survey(self, channels: Channels, sample: Sample, edit slots: List<Slot>
 // Whether it's only returning sensors that take the spread into this zone, with a low channel still
 // under a high one.
 fn Marks.is_back(self, condition: Condition, sample: Sample, zone: Zone) -> Bool {
+  proved require @fits(condition.channels.size)
+
   Condition { channels, level, rearm, .. } = condition
   passed = if zone is :tripped { level } else { rearm }
   has_gap(sample, channels, @is_low, @is_high, rearm)
@@ -227,21 +229,36 @@ pub spec fn memory_after(condition: Condition, run: [Sample]) -> Memory {
 }
 
 pub spec fn Memory.after(self, condition: Condition, sample: Sample) -> Memory {
-  Condition { channels, rearm, .. } = condition
-  zone = condition.zone_meant(sample.listed(channels)) else return self
-  is_on = zone is :tripped or @goes_on(condition, sample)
+  channels = condition.channels
+  if condition.zone_meant(sample.listed(channels)) is none { return self }
   Memory {
-    is_on,
-    low: channels.filter(channel => {
-      (is_on and are_apart(sample, [channel], channels, rearm))
-        or (@low.has(channel) and is_any_out(sample, [channel] + @high))
-    }),
-    high: channels.filter(channel => {
-      (is_on and are_apart(sample, channels, [channel], rearm))
-        or (@high.has(channel) and is_any_out(sample, [channel] + @low))
-    }),
+    is_on: @is_on_after(condition, sample),
+    low: channels.filter(channel => @is_low_after(condition, sample, channel)),
+    high: channels.filter(channel => @is_high_after(condition, sample, channel)),
     working: channels.filter(channel => sample.reading(channel) is not none),
   }
+}
+
+pub spec fn Memory.is_on_after(self, condition: Condition, sample: Sample) -> Bool {
+  condition.zone_meant(sample.listed(condition.channels)) is some(:tripped)
+    or @goes_on(condition, sample)
+}
+
+pub spec fn Memory.is_low_after(self, condition: Condition, sample: Sample, channel: Size) -> Bool {
+  (@is_on_after(condition, sample)
+      and are_apart(sample, [channel], condition.channels, condition.rearm))
+    or (@low.has(channel) and (sample.reading(channel) is none or is_any_out(sample, @high)))
+}
+
+pub spec fn Memory.is_high_after(
+  self,
+  condition: Condition,
+  sample: Sample,
+  channel: Size,
+) -> Bool {
+  (@is_on_after(condition, sample)
+      and are_apart(sample, condition.channels, [channel], condition.rearm))
+    or (@high.has(channel) and (sample.reading(channel) is none or is_any_out(sample, @low)))
 }
 
 pub spec fn Memory.zone(self, condition: Condition, sample: Sample) -> Zone {
@@ -252,7 +269,7 @@ pub spec fn Memory.zone(self, condition: Condition, sample: Sample) -> Zone {
   }
 }
 
-spec fn Memory.goes_on(self, condition: Condition, sample: Sample) -> Bool {
+pub spec fn Memory.goes_on(self, condition: Condition, sample: Sample) -> Bool {
   passed = match condition.zone_meant(sample.listed(condition.channels)) {
     some(:tripped) => condition.level
     some(:between) => condition.rearm
@@ -295,6 +312,6 @@ pub proof fn zone_by_pairs(condition: Condition, sample: Sample) {
   }
 }
 
-spec fn is_any_out(sample: Sample, channels: [Size]) -> Bool {
+pub spec fn is_any_out(sample: Sample, channels: [Size]) -> Bool {
   any channel in channels { sample.reading(channel) is none }
 }

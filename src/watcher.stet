@@ -1,11 +1,13 @@
 // Runs a trigger over the samples, on its channels together or on each by itself.
-part dip_failures, failures, joint, spread_failures
+part alike, dip_failures, failures, joint, spread_failures
 
 import ./event { Event }
 import ./median { median_moves_with_values, middle_two, twice_median }
 import ./pack { Channels, Reading, Sample }
-import ./spread { Spread }
-import ./trigger { Bounds, Condition, Detector, Kind, Trigger, Zone, should_fire, time_true }
+import ./spread { Spread, are_apart, is_any_out, is_under, zone_by_pairs }
+import ./trigger {
+  Bounds, Condition, Detector, Kind, Trigger, Zone, should_fire, time_true, zone_by_channel,
+}
 
 // The channels that fired at a sample, in the trigger's order. Only `each` names any.
 pub data Firing { by: List<Size> = [] }
