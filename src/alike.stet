@@ -94,12 +94,7 @@ proof fn firings_are_alike(
 
   claim fires_at(second, moved[..at], moved[at]) == fires_at(first, run[..at], run[at])
 
-  zones_are_alike(first.condition, run[..at], second.condition, moved[..at], amounts[..at])
   zones_are_alike(first.condition, run[..=at], second.condition, moved[..=at], amounts[..=at])
-  prove joint_zones(first.condition, run[..=at])[at]
-    == joint_zone(first.condition, run[..at], run[at])
-  prove joint_zones(second.condition, moved[..=at])[at]
-    == joint_zone(second.condition, moved[..at], moved[at])
 }
 
 // Whether two lists hold the same channels, all of which both conditions name.

@@ -13,10 +13,6 @@ pub proof fn dip_fires_as_it_ends(dip: Trigger, fall: Trigger, run: [Sample], be
   claim fires_at(dip, run[..at], run[at])
     == (dip.condition.has_ended(run[began..=at]) and at - began <= longest(dip))
 
-  prove every later in began..at {
-    fires_at(fall, run[..later], run[later]) == (later > 0 and begins_at(dip.condition, run, later))
-  }
-
   dip_stays_open(dip.condition, run, began, at)
   ends_as_read(dip.condition, run, began, at)
 }
@@ -27,7 +23,6 @@ proof fn dip_stays_open(condition: Condition, run: [Sample], began: Int, at: Int
   claim event.memory_after(condition, run[..at]).is_open
   claim time_true(joint_zones(condition, run[..at])) == at - began
 
-  takes_one_more(condition, run, at - 1)
   if at > began + 1 {
     dip_stays_open(condition, run, began, at - 1)
     ends_as_read(condition, run, began, at - 1)
@@ -53,10 +48,7 @@ proof fn latest_is_known(condition: Condition, run: [Sample], at: Int) {
   spec length = time_true(joint_zones(condition, run[..at]))
   claim if length > 0 { is_latest(condition, run, at - length, at) }
 
-  if at > 0 {
-    latest_is_known(condition, run, at - 1)
-    takes_one_more(condition, run, at - 1)
-  }
+  if at > 0 { latest_is_known(condition, run, at - 1) }
 }
 
 proof fn ends_as_read(condition: Condition, run: [Sample], began: Int, at: Int) {

@@ -104,7 +104,6 @@ fn Event.follow(edit self, condition: Condition, sample: Sample) -> Bool {
     slot = sample.readings[channel]
     if slot.reading() is none { continue }
     zone = bounds.zone(slot)
-    prove condition.zone_alone(sample, channel) == zone
     if zone is :clear {
       is_any_clear = true
       @is_member[at] = false

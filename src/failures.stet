@@ -67,20 +67,6 @@ pub proof fn order_and_dead_channels_dont_matter(
   require 0 <= at < run.size
   claim fires_at(other, run[..at], run[at]) == fires_at(trigger, run[..at], run[at])
 
-  prove every sample in run {
-    reads_alike(trigger.condition, sample, other.condition, sample, 0)
-  } by {
-    permutation_map(
-      other.condition.channels,
-      trigger.condition.channels + dead,
-      channel => sample.reading(channel),
-    )
-    prove working_count(other.condition, sample)
-      == sample.listed(trigger.condition.channels + dead).count(reading => reading is not none)
-    prove sample.listed(dead).count(reading => reading is not none) == 0
-    prove working_count(other.condition, sample) == working_count(trigger.condition, sample)
-  }
-
   firings_are_alike(trigger, run, other, run, run.map(_ => 0), at)
 }
 
@@ -159,7 +145,6 @@ pub proof fn recovered_channel_fires_again(
   claim fires_at(trigger, earlier + [quiet], sample)
 
   members_were_last_read_short(condition, earlier + [quiet])
-  zone_by_channel(condition, quiet)
   prove not event.memory_after(condition, earlier + [quiet]).is_on
 }
 

@@ -60,7 +60,6 @@ proof fn nothing_is_hidden_unless_partial(condition: Condition, samples: [Sample
     earlier = samples[..samples.size - 1]
     nothing_is_hidden_unless_partial(condition, earlier)
     plain_step(condition, earlier, last, time_true(plain_zones(condition, earlier)) > 0)
-    prove earlier + [last] == samples
     prove plain_zones(condition, samples)[..earlier.size] == plain_zones(condition, earlier)
   }
 }

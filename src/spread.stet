@@ -95,7 +95,6 @@ fn Marks.survey(self, channels: Channels, sample: Sample, edit slots: List<Slot>
   slots.grow_to(channels.size, Slot(none))
   var extremes = Extremes {}, is_low_out = false, is_high_out = false
   for at, channel in channels {
-    invariant every i in 0..at { slots[i].reading() == sample.reading(channels[i]) }
     invariant extremes.describes(sample.listed(channels)[..at])
     invariant is_low_out
       == any i, is_low in @is_low { i < at and is_low and sample.reading(channels[i]) is none }
