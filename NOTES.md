@@ -1,7 +1,10 @@
 # Notes
 
 ## Open questions
-None.
+- Should a dip be forgotten if its sensor comes back healthy just as another cell dips? On
+  `3.3 3.3 / 2.9 3.3 / nan 3.3 / 3.3 2.9 / 3.3 3.3`, the list had rearmed, so cell2's dip is a new one
+  and replaces cell1's. It fires with a length of 1, not 3. Had cell2's sensor died instead of
+  recovering, neither would be reported.
 
 ## Rules that must always hold
 1. I hear no readings until my trigger fires, and none after its capture ends.
@@ -78,7 +81,8 @@ None.
   a list is past the level before a total outage, and another is after it, that's one event.
 - A sensor that fails during an event is still in that event if it comes back short of `rearm`,
   however much later, and even if its list has fired for others meanwhile. A spread goes by
-  README.md's "When a spread comes back".
+  README.md's "When a spread comes back", which is a guess: rules 3 and 4 hold for it only as far as
+  rule 19 and that section say.
 - A dip of several channels is forgotten if another begins before it has been seen to end. That takes
   a clear sample in between, in which all of its sensors were out.
 - A channel that's short of `rearm` during a list's event is in that event, even if it never passed

@@ -172,21 +172,19 @@ A sensor can also fail during an event:
   `rearm`.
 
 So a flickering sensor can hide another cell's event. Whenever it comes back still past the level, its
-old event is on again, and a second cell that passes the level then is part of it. **Use `each` where
-every cell's events matter.**
+old event is on again, and a second cell that passes the level before the list is next clear is part of
+it. **Use `each` where every cell's events matter.**
 
 ### When a spread comes back
 If a spread shows as sensors come back, the readings can't always tell whether it's the old event.
-The broker goes by this rule, in which `rearm` is the level if you gave none:
+The broker goes by this rule, which skips samples with fewer than two readings. If you gave no
+`rearm`, that means the level.
 1. Each sample of a spread marks every channel that's more than `rearm` under another as *low*, and
    the other as *high*.
 2. A low mark lasts until that channel is next read with every high sensor working, and a high mark
    until it's next read with every low sensor working.
-3. If it's only the sensors that have just come back that take a spread past the level, or past
-   `rearm`, it's the old event when some low channel is more than `rearm` under a high one.
-
-Anything else that passes the level after a clear sample is new. A sample with fewer than two readings
-is skipped.
+3. If a spread is past the level, or past `rearm`, only because of sensors that have just come back,
+   it's the old event just when some low channel is more than `rearm` under a high one.
 
 The rule can guess wrong either way. `spread cells 0.2` **misses** sample 3 here. cell1 had recovered,
 but it kept its mark, since cell2's sensor was out then:
@@ -236,8 +234,9 @@ What still slows the rig:
 - More medians than the core can work out, since each hunt takes its own at every sample. Beside
   thirty hunts, the rig reached about 45,000 samples a second on 96 cells, and about 5,900 on
   1,000. Forty hunts on 1,000 cells couldn't quite keep up with 5,000.
-- Long lists without `each`, while a sensor that failed during their event is out. They then cost two
-  or three times as much. Beside thirty on 1,000 cells, the rig reached 5,300 to 7,000 samples a second.
+- Long lists without `each`, while a sensor that failed during their event is out or flickers. They
+  then cost up to twice as much. Beside thirty on 1,000 cells, the rig reached 10,000 to 14,000 samples
+  a second.
 - Captures that don't overlap, if together they need more than the broker can send. Once such a
   subscriber is a quarter of `--backlog` behind, the rig is slowed so that it isn't cut off. That
   happened with the 200 first lead-ups above, and can when many stalled subscribers read again at
@@ -273,15 +272,25 @@ Proved about triggers:
 Proved about triggers whose sensors fail:
 - With `each`, or on just one channel, a trigger fires exactly when "When a sensor fails" says. A
   channel is never named while its sensor is out.
+- The order of a list without `each` never changes when it fires. Nor does adding channels whose
+  sensors never work.
+- Whichever sensors stay dead, a list fires if its others are clear at one sample and past the level
+  at the next. For a dip, that's where it begins.
 - A sensor that comes back still past the level doesn't fire its list again. This isn't proved for
   a spread.
-- Whichever sensors stay dead, a list fires if its others are clear at one sample and past the level
-  at the next. This isn't proved for a dip.
+- After a clear sample, `above`, `below`, `rise` and `fall` fire at the next one if it's past the
+  level, unless a channel that was last read short of `rearm` is still short of it.
+- A list's dip begins where `fall` would fire. Unless another begins first, it fires where "When a
+  sensor fails" says that it ends, if that's within its count. A dip fires only when a channel that
+  was under the level within that count has been read back, and every sensor that works is clear.
+- Moving all of a sample's readings by the same amount never changes when a spread fires.
+- Once a spread has been seen with all of its sensors working, and while their readings stay the same,
+  no pattern of failures and returns fires it again.
+- A channel that has never been more than `rearm` from another fires a spread if it comes back past
+  the level, while the others are clear and read as they did in the sample before.
 
-For a list without `each`, the rest of "When a sensor fails" is only tested. The code is proved to
-match a model of those rules, but the model shares its mistakes. After a sensor fails during an event,
-such a trigger can miss an event, report one twice or report a dip that hasn't ended. REVIEWS.md has
-the cases.
+Beyond those, a list without `each` is proved to match a model of "When a sensor fails" and "When a
+spread comes back". That the model says what those words do is only tested, against a second one.
 
 Proved about captures:
 - A capture's samples run from its first to its last with no gap or repeat, and no sample is sent

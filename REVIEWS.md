@@ -1,4 +1,5 @@
 # Reviews
+The six bugs in these two reviews have since been fixed, and their inputs are in src/main.tests.
 
 ## 2027-01-07, at d30e1ac
 Four bugs, all in triggers on several channels without `each`, when a sensor fails during an event.

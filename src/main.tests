@@ -599,6 +599,16 @@ test "a sensor that comes back healthy from an earlier sag doesn't end another c
   expect_fires_at("dip cells 3 within {within}", rows, if within == 2 { [] } else { [10] })
 }
 
+test "a dip is replaced by one that begins just as its sensor comes back healthy" {
+  rows = ["3.3 3.3", "2.9 3.3", "nan 3.3", "3.3 2.9", "3.3 3.3"]
+  expect_fires_at("dip cells 3 within 1", rows, [4])
+}
+
+test "a flickering sensor hides another cell's fall" {
+  rows = ["3.3 3.3", "2.9 3.3", "nan 3.3", "2.9 3.3", "nan 2", "nan 3.3"]
+  expect_fires_at("fall cells 3", rows, [1])
+}
+
 test "a cell that never passed the level doesn't end another's dip" {
   rows = ["3.3 3.3", "2.9 3.1", "nan 3.3", "2.9 3.3", "3.3 3.3"]
   expect_fires_at("dip cells 3 within 9 rearm 3.2", rows, [4])

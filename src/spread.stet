@@ -81,7 +81,7 @@ spec fn Marks.fits(self, size: Int) -> Bool {
 // A sample's extremes, and whether any low or high channel's sensor is out.
 data Survey { extremes: Extremes, is_low_out: Bool, is_high_out: Bool }
 
-// Also gathers the channels' readings in `slots`.
+// The same pass gathers the channels' readings in `slots`, side by side for `update`.
 fn Marks.survey(self, channels: Channels, sample: Sample, edit slots: List<Slot>) -> Survey {
   proved require slots.size <= channels.size and @fits(channels.size)
   claim slots.size == channels.size
@@ -160,6 +160,7 @@ spec fn picked(sample: Sample, channels: [Size], is_picked: [Bool]) -> [Reading?
     .map(at => if is_picked[at] { sample.reading(channels[at]) } else { none })
 }
 
+// `&` and `|` keep the loop free of branches.
 simd fn Marks.update(edit self, slots: [Slot], survey: Survey, rearm: Reading, is_on: Bool) {
   proved require @fits(slots.size)
   claim @is_low.size == slots.size

@@ -258,7 +258,7 @@ pub spec fn should_fire(kind: Kind, earlier: [Zone], zone: Zone) -> Bool {
 }
 
 // A condition that stays true fires only once: to fire again, it has to both clear and trip again,
-// or be hidden by a failed sensor and tripped by another.
+// or a new event has to start in its place.
 pub proof fn fires_once_for_each_event(kind: Kind, zones: [Zone], first: Int, second: Int) {
   require 0 <= first < second < zones.size
   require should_fire(kind, zones[..first], zones[first])
