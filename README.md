@@ -173,7 +173,9 @@ A sensor can also fail during an event:
 
 So a flickering sensor can hide another cell's event. Whenever it comes back still past the level, its
 old event is on again, and a second cell that passes the level before the list is next clear is part of
-it. **Use `each` where every cell's events matter.**
+it. And a dip that begins before an earlier one has been seen to end replaces it, so the earlier one
+is never reported. That takes a clear sample in between, in which all of the earlier dip's sensors were
+out. **Use `each` where every cell's events matter.**
 
 ### When a spread comes back
 If a spread shows as sensors come back, the readings can't always tell whether it's the old event.
