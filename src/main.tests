@@ -37,7 +37,7 @@ pub fn subscribe(connection: Str, request: Str) {
 
 // Connects a rig, and publishes a sample for each line of readings. Its time is 10 times its
 // number. Each call is a new connection, so a capture marks the first of these samples.
-pub fn publish(lines: [Str]) {
+pub fn publish<Line: Shown>(lines: [Line]) {
   reply = send("rig", "rig\n")
   first = reply.words().get(2)?.to_int() else panic("the rig was refused")
   var text = ""
@@ -107,7 +107,7 @@ test "a trigger watches every channel that it names in a large pack, and no othe
     quiet = large_pack_readings(0, "3.7")
     var lines: List<Text> = [quiet]
     for channel in 0..105 { lines += [large_pack_readings(channel, odd_reading), quiet] }
-    publish(lines.map(line => line[..]))
+    publish(lines)
 
     var expected = ""
     for channel in first..=last {
@@ -134,10 +134,7 @@ test "a noisy reading fires once, until it's back at the rearm level" {
 fn with_four_cells(scenario: fn()) { with_flags("--cells=4 --temps=2", scenario) }
 
 // Publishes these readings of the cells, with both temperatures at 25 and no current.
-fn publish_cells(rows: [Str]) {
-  lines = rows.map(cells => "{cells} 25 25 0")
-  publish(lines.map(line => line[..]))
-}
+fn publish_cells(rows: [Str]) { publish(rows.map(cells => "{cells} 25 25 0")) }
 
 test "with each, a weak cell doesn't hide a dip in another" {
   with_four_cells(() => {
@@ -260,8 +257,7 @@ test "one temperature is measured from another" {
   with_four_cells(() => {
     subscribe("ann", "temps before 0 after 0 when each above temp1 5 from median temp2")
     temps = ["31 25", "41 35", "41 36", "1000000000 -1000000000"]
-    lines = temps.map(pair => "3.3 3.3 3.3 3.3 {pair} 0")
-    publish(lines.map(line => line[..]))
+    publish(temps.map(pair => "3.3 3.3 3.3 3.3 {pair} 0"))
     expect receive("ann") == """
       capture 0 first 0 last 0 missing 0 by temp1
       sample 0 0 31 25
@@ -297,24 +293,31 @@ test "a failed sensor's reading is passed on as nan" {
   })
 }
 
-// A trigger, and each sample at which it should fire, with the end of that `capture` line.
-data Outcome { trigger: Text, firings: List<(Int, Text)> }
-
-fn expect_firings(rows: [Str], outcomes: [Outcome]) {
-  with_four_cells(() => {
-    for i, outcome in outcomes {
-      subscribe("engineer-{i}", "current before 0 after 0 when {outcome.trigger}")
+// Gives each trigger a subscriber of its own, and publishes these rows of the cells' readings. With
+// each trigger are the samples where it has to fire, as in "1, 4", "3 by cell1,cell2" or "never".
+fn expect_firings<Row: Shown>(rows: [Row], triggers: [(Text, Text)]) {
+  cells = "{rows[0]}".words().count()
+  with_flags("--cells={cells} --temps=1", () => {
+    for i, (trigger, _) in triggers {
+      subscribe("engineer-{i}", "current before 0 after 0 when {trigger}")
     }
 
-    publish_cells(rows)
-    for i, outcome in outcomes {
-      captures = outcome.firings.map(((at, names)) => {
-        "capture {at} first {at} last {at} missing 0{names}\nsample {at} {10 * at} 0\nend\n"
-      })
-
-      expect receive("engineer-{i}") == captures.join("")
-    }
+    publish(rows.map(row => "{row} 25 0"))
+    for i, (_, firings) in triggers { expect receive("engineer-{i}") == captures_at(firings) }
   })
+}
+
+fn captures_at(firings: Str) -> Text {
+  if firings == "never" { return "" }
+  var text = ""
+  for firing in firings.split_text(", ") {
+    (number, _) = firing.cut(' ')
+    at = number.to_int() else panic("a firing begins with its sample's number")
+    text.add("capture {at} first {at} last {at} missing 0{firing[number.size..]}\n")
+    text.add("sample {at} {10 * at} 0\nend\n")
+  }
+
+  text
 }
 
 test "a dead sensor fires nothing and hides nothing" {
@@ -328,10 +331,10 @@ test "a dead sensor fires nothing and hides nothing" {
     "3.3 3.3 3.3 3.3",
   ]
   expect_firings(rows, [
-    Outcome { trigger: "fall cells 3", firings: [(2, ""), (4, "")] },
-    Outcome { trigger: "each dip cells 3 within 9", firings: [(3, " by cell2"), (5, " by cell3")] },
-    Outcome { trigger: "above cells 4", firings: [] },
-    Outcome { trigger: "below cell1 3", firings: [] },
+    ("fall cells 3", "2, 4"),
+    ("each dip cells 3 within 9", "3 by cell2, 5 by cell3"),
+    ("above cells 4", "never"),
+    ("below cell1 3", "never"),
   ])
 }
 
@@ -344,7 +347,7 @@ test "a spread leaves out a failed sensor" {
     "3.3 nan nan 3.5",
     "3.3 3   nan 3.3",
   ]
-  expect_firings(rows, [Outcome { trigger: "spread cells 0.2", firings: [(3, ""), (5, "")] }])
+  expect_firings(rows, [("spread cells 0.2", "3, 5")])
 }
 
 test "a median leaves out a failed sensor" {
@@ -357,35 +360,15 @@ test "a median leaves out a failed sensor" {
     "3.3  nan 3   nan",
   ]
   expect_firings(rows, [
-    Outcome {
-      trigger: "each below cells -0.1 from median cells",
-      firings: [(2, " by cell1"), (5, " by cell3")],
-    },
-    Outcome { trigger: "each above cell1 0.1 from median cell2,cell4", firings: [] },
+    ("each below cells -0.1 from median cells", "2 by cell1, 5 by cell3"),
+    ("each above cell1 0.1 from median cell2,cell4", "never"),
   ])
 }
 
 test "an event that begins while its sensor is out counts from its first reading" {
   rows =
     ["nan", "nan", "2.9", "3.3", "nan", "nan", "2.9", "3.3"].map(cell1 => "{cell1} 3.3 3.3 3.3")
-  expect_firings(rows.map(row => row[..]), [
-    Outcome { trigger: "fall cell1 3", firings: [(2, ""), (6, "")] },
-    Outcome { trigger: "dip cell1 3 within 1", firings: [(3, ""), (7, "")] },
-  ])
-}
-
-// Runs a trigger on a broker with as many cells as a row has readings.
-fn expect_fires_at(trigger: Str, rows: [Str], numbers: [Int]) {
-  with_flags("--cells={rows[0].words().count()} --temps=1", () => {
-    subscribe("ann", "current before 0 after 0 when {trigger}")
-    lines = rows.map(cells => "{cells} 25 0")
-    publish(lines.map(line => line[..]))
-    captures = numbers.map(at => {
-      "capture {at} first {at} last {at} missing 0\nsample {at} {10 * at} 0\nend\n"
-    })
-
-    expect receive("ann") == captures.join("")
-  })
+  expect_firings(rows, [("fall cell1 3", "2, 6"), ("dip cell1 3 within 1", "3, 7")])
 }
 
 test "a cell that had no part in a spread fires if it collapses while its sensor is out" {
@@ -395,38 +378,38 @@ test "a cell that had no part in a spread fires if it collapses while its sensor
     "3.3  3.3  3.3 nan",
     "3.3  3.3  3.3 2.5",
   ]
-  expect_fires_at("spread cells 0.2", rows, [1, 3])
+  expect_firings(rows, [("spread cells 0.2", "1, 3")])
 }
 
 test "a cell at the healthy end of a spread fires if it collapses while its sensor is out" {
   rows = ["3.3 3.3 3.3 2.9", "nan 3.3 3.3 3.3", "2.5 3.3 3.3 3.3"]
-  expect_fires_at("spread cells 0.2", rows, [0, 2])
+  expect_firings(rows, [("spread cells 0.2", "0, 2")])
 }
 
 test "a spread fires once if the pack moves while a sensor is out" {
   rows = ["3 3.05 3.3 3.3", "nan 3 3.1 3.1", "2.8 3 3.1 3.1"]
-  expect_fires_at("spread cells 0.2", rows, [0])
+  expect_firings(rows, [("spread cells 0.2", "0")])
 }
 
 test "a spread fires once if cells tie for lowest and highest" {
   rows = ["3.1 3.1 3.301 3.301", "3.1 3.1 nan nan", "3.101 3.1 3.3 3.301"]
-  expect_fires_at("spread cells 0.2", rows, [0])
+  expect_firings(rows, [("spread cells 0.2", "0")])
 }
 
 test "a spread fires once if two boards drop out in turn" {
   rows = ["2.9 2.9 3.3 3.3", "2.9 2.9 nan nan", "nan nan 3.3 3.3", "2.9 2.9 3.3 3.3"]
-  expect_fires_at("spread cells 0.2", rows, [0])
+  expect_firings(rows, [("spread cells 0.2", "0")])
 }
 
 // README.md gives these two runs as the limit of its rule.
 test "a new spread between channels that are still marked is taken for the old one" {
   rows = ["2.9 3.3 3.3", "3.3 nan 3.3", "nan 3.3 3.3", "2.9 3.3 3.3"]
-  expect_fires_at("spread cells 0.2", rows, [0])
+  expect_firings(rows, [("spread cells 0.2", "0")])
 }
 
 test "an old spread that comes back with only one end marked is taken for a new one" {
   rows = ["2.9 3.3 3.1 3.1", "nan nan 3.1 3.1", "2.8 nan 3.1 3.1"]
-  expect_fires_at("spread cells 0.2", rows, [0, 2])
+  expect_firings(rows, [("spread cells 0.2", "0, 2")])
 }
 
 test "a sensor that dies in a spread doesn't silence the rest" {
@@ -438,28 +421,32 @@ test "a sensor that dies in a spread doesn't silence the rest" {
     "nan 3.3 3.3 3.3",
     "nan 3.3 2.9 3.3",
   ]
-  expect_fires_at("spread cells 0.2", rows, [1, 3, 5])
+  expect_firings(rows, [("spread cells 0.2", "1, 3, 5")])
 }
 
 test "a cell that recovered between two outages fires when it falls again" {
   rows = ["3.3 3.3", "2.9 3.3", "nan 3.3", "3.3 3.1", "nan 3.3", "2.9 3.3"]
-  expect_fires_at("fall cells 3 rearm 3.2", rows, [1, 5])
+  expect_firings(rows, [("fall cells 3 rearm 3.2", "1, 5")])
 }
 
 test "a cell that recovered between two outages has its dip reported" {
   rows = ["3.3 3.3", "2.9 3.3", "nan 3.3", "3.3 3.1", "nan 3.3", "2.9 3.3"]
-  expect_fires_at("dip cells 3 within 9 rearm 3.2", rows, [4])
+  expect_firings(rows, [("dip cells 3 within 9 rearm 3.2", "4")])
 }
 
 test "a dip of two cells ends if one has recovered and the other's sensor then fails" {
   rows: List<Str> = ["3.3 3.3", "2.9 2.9", "2.9 3.3"] + List.filled(100, "nan 3.3") + ["3.3 3.3"]
-  within = each(9, 2, 1)
-  expect_fires_at("dip cells 3 within {within}", rows, if within == 1 { [] } else { [3] })
+  expect_firings(rows, [
+    ("dip cells 3 within 9", "3"),
+    ("dip cells 3 within 2", "3"),
+    ("dip cells 3 within 1", "never"),
+  ])
 }
 
 test "a stray reading from a failed sensor doesn't lose another cell's dip" {
   start: List<Str> = ["3.3 3.3", "2.9 3.3", "nan 3.3", "nan 2.9", "2.9 3.3"]
-  expect_fires_at("dip cells 3 within 9", start + List.filled(100, "nan 3.3") + ["3.3 3.3"], [5])
+  rows = start + List.filled(100, "nan 3.3") + ["3.3 3.3"]
+  expect_firings(rows, [("dip cells 3 within 9", "5")])
 }
 
 test "a sensor that comes back healthy from an earlier sag doesn't end another cell's dip" {
@@ -476,23 +463,22 @@ test "a sensor that comes back healthy from an earlier sag doesn't end another c
     "3.3 2.9",
     "3.3 3.3",
   ]
-  within = each(2, 5)
-  expect_fires_at("dip cells 3 within {within}", rows, if within == 2 { [] } else { [10] })
+  expect_firings(rows, [("dip cells 3 within 2", "never"), ("dip cells 3 within 5", "10")])
 }
 
 test "a dip is replaced by one that begins just as its sensor comes back healthy" {
   rows = ["3.3 3.3", "2.9 3.3", "nan 3.3", "3.3 2.9", "3.3 3.3"]
-  expect_fires_at("dip cells 3 within 1", rows, [4])
+  expect_firings(rows, [("dip cells 3 within 1", "4")])
 }
 
 test "a flickering sensor hides another cell's fall" {
   rows = ["3.3 3.3", "2.9 3.3", "nan 3.3", "2.9 3.3", "nan 2", "nan 3.3"]
-  expect_fires_at("fall cells 3", rows, [1])
+  expect_firings(rows, [("fall cells 3", "1")])
 }
 
 test "a cell that never passed the level doesn't end another's dip" {
   rows = ["3.3 3.3", "2.9 3.1", "nan 3.3", "2.9 3.3", "3.3 3.3"]
-  expect_fires_at("dip cells 3 within 9 rearm 3.2", rows, [4])
+  expect_firings(rows, [("dip cells 3 within 9 rearm 3.2", "4")])
 }
 
 test "nan is refused in a subscription" {

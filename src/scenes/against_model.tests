@@ -18,10 +18,7 @@ fn with_failures(row: DrawnRow, rate: Int) -> Row {
   readings
 }
 
-fn publish_rows(run: [Row]) {
-  lines = run.map(row => written(row))
-  publish(lines.map(line => line[..]))
-}
+fn publish_rows(run: [Row]) { publish(run.map(row => written(row))) }
 
 test "subscribers hear what the model says" (
   drawn: [Hunt; 6],

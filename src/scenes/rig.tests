@@ -105,7 +105,7 @@ test "a rig takes over from one that has gone silent, and captures show each cha
     expect send("bob", "subscribe cell1 before 3 after 0 when above current 50\n")
       == "ok next 4 channels cell1\n"
     close("rig")
-    publish([])
+    publish<Text>([])
     expect send("old", "rig takeover\n") == greeting(4)
     expect send("old", "sample 4 700000 3.6 3.7 25 60\n") == ""
     expect receive("ann") == ""
