@@ -131,7 +131,7 @@ test "a noisy reading fires once, until it's back at the rearm level" {
   })
 }
 
-fn with_four_cells(scenario: fn()) { with_flags("--cells=4 --temps=2", scenario) }
+pub fn with_four_cells(scenario: fn()) { with_flags("--cells=4 --temps=2", scenario) }
 
 // Publishes these readings of the cells, with both temperatures at 25 and no current.
 fn publish_cells(rows: [Str]) { publish(rows.map(cells => "{cells} 25 25 0")) }
@@ -270,32 +270,9 @@ test "one temperature is measured from another" {
   })
 }
 
-test "a failed sensor's reading is passed on as nan" {
-  with_four_cells(() => {
-    subscribe("ann", "cell1,temps before 4 after 1 when fall cell1 3")
-    publish([
-      "3.3 3.3 3.3 3.3 25 NaN 0",
-      "nan nan nan nan nan nan nan",
-      "3.3 3.3 3.3 3.3 -nan +NAN 0",
-      "2.9 3.3 3.3 3.3 -1000000000 nan 0",
-      "2.9 3.3 3.3 3.3 1000000000 0 0",
-    ])
-    expect receive("ann") == """
-      capture 3 first 0 last 4 missing 1
-      sample 0 0 3.3 25 nan
-      sample 1 10 nan nan nan
-      sample 2 20 3.3 nan nan
-      sample 3 30 2.9 -1000000000 nan
-      sample 4 40 2.9 1000000000 0
-      end
-
-      """
-  })
-}
-
 // Gives each trigger a subscriber of its own, and publishes these rows of the cells' readings. With
 // each trigger are the samples where it has to fire, as in "1, 4", "3 by cell1,cell2" or "never".
-fn expect_firings<Row: Shown>(rows: [Row], triggers: [(Text, Text)]) {
+pub fn expect_firings<Row: Shown>(rows: [Row], triggers: [(Text, Text)]) {
   cells = "{rows[0]}".words().count()
   with_flags("--cells={cells} --temps=1", () => {
     for i, (trigger, _) in triggers {
@@ -318,196 +295,6 @@ fn captures_at(firings: Str) -> Text {
   }
 
   text
-}
-
-test "a dead sensor fires nothing and hides nothing" {
-  rows = [
-    "3.3 3.3 3.3 3.3",
-    "nan 3.3 3.3 3.3",
-    "nan 2.9 3.3 3.3",
-    "nan 3.3 3.3 3.3",
-    "nan 3.3 2.9 3.3",
-    "nan 3.3 3.3 3.3",
-    "3.3 3.3 3.3 3.3",
-  ]
-  expect_firings(rows, [
-    ("fall cells 3", "2, 4"),
-    ("each dip cells 3 within 9", "3 by cell2, 5 by cell3"),
-    ("above cells 4", "never"),
-    ("below cell1 3", "never"),
-  ])
-}
-
-test "a spread leaves out a failed sensor" {
-  rows = [
-    "3.3 nan 3.3 3.4",
-    "nan nan 3.9 nan",
-    "nan nan nan nan",
-    "3.3 nan nan 3.6",
-    "3.3 nan nan 3.5",
-    "3.3 3   nan 3.3",
-  ]
-  expect_firings(rows, [("spread cells 0.2", "3, 5")])
-}
-
-test "a median leaves out a failed sensor" {
-  rows = [
-    "3.3  3.3 3.3 3.3",
-    "3.2  3.3 3.5 nan",
-    "3.15 3.3 3.5 nan",
-    "3.3  3.3 3.3 nan",
-    "2    nan nan nan",
-    "3.3  nan 3   nan",
-  ]
-  expect_firings(rows, [
-    ("each below cells -0.1 from median cells", "2 by cell1, 5 by cell3"),
-    ("each above cell1 0.1 from median cell2,cell4", "never"),
-  ])
-}
-
-test "an event that begins while its sensor is out counts from its first reading" {
-  rows =
-    ["nan", "nan", "2.9", "3.3", "nan", "nan", "2.9", "3.3"].map(cell1 => "{cell1} 3.3 3.3 3.3")
-  expect_firings(rows, [("fall cell1 3", "2, 6"), ("dip cell1 3 within 1", "3, 7")])
-}
-
-test "a cell that had no part in a spread fires if it collapses while its sensor is out" {
-  rows = [
-    "3.3  3.3  3.3 3.3",
-    "2.85 3.15 3   3",
-    "3.3  3.3  3.3 nan",
-    "3.3  3.3  3.3 2.5",
-  ]
-  expect_firings(rows, [("spread cells 0.2", "1, 3")])
-}
-
-test "a cell at the healthy end of a spread fires if it collapses while its sensor is out" {
-  rows = ["3.3 3.3 3.3 2.9", "nan 3.3 3.3 3.3", "2.5 3.3 3.3 3.3"]
-  expect_firings(rows, [("spread cells 0.2", "0, 2")])
-}
-
-test "a spread fires once if the pack moves while a sensor is out" {
-  rows = ["3 3.05 3.3 3.3", "nan 3 3.1 3.1", "2.8 3 3.1 3.1"]
-  expect_firings(rows, [("spread cells 0.2", "0")])
-}
-
-test "a spread fires once if cells tie for lowest and highest" {
-  rows = ["3.1 3.1 3.301 3.301", "3.1 3.1 nan nan", "3.101 3.1 3.3 3.301"]
-  expect_firings(rows, [("spread cells 0.2", "0")])
-}
-
-test "a spread fires once if two boards drop out in turn" {
-  rows = ["2.9 2.9 3.3 3.3", "2.9 2.9 nan nan", "nan nan 3.3 3.3", "2.9 2.9 3.3 3.3"]
-  expect_firings(rows, [("spread cells 0.2", "0")])
-}
-
-// README.md gives these two runs as the limit of its rule.
-test "a new spread between channels that are still marked is taken for the old one" {
-  rows = ["2.9 3.3 3.3", "3.3 nan 3.3", "nan 3.3 3.3", "2.9 3.3 3.3"]
-  expect_firings(rows, [("spread cells 0.2", "0")])
-}
-
-test "an old spread that comes back with only one end marked is taken for a new one" {
-  rows = ["2.9 3.3 3.1 3.1", "nan nan 3.1 3.1", "2.8 nan 3.1 3.1"]
-  expect_firings(rows, [("spread cells 0.2", "0, 2")])
-}
-
-test "a sensor that dies in a spread doesn't silence the rest" {
-  rows = [
-    "3.3 3.3 3.3 3.3",
-    "2.9 3.3 3.3 3.3",
-    "nan 3.3 3.3 3.3",
-    "nan 2.9 3.3 3.3",
-    "nan 3.3 3.3 3.3",
-    "nan 3.3 2.9 3.3",
-  ]
-  expect_firings(rows, [("spread cells 0.2", "1, 3, 5")])
-}
-
-test "a cell that recovered between two outages fires when it falls again" {
-  rows = ["3.3 3.3", "2.9 3.3", "nan 3.3", "3.3 3.1", "nan 3.3", "2.9 3.3"]
-  expect_firings(rows, [("fall cells 3 rearm 3.2", "1, 5")])
-}
-
-test "a cell that recovered between two outages has its dip reported" {
-  rows = ["3.3 3.3", "2.9 3.3", "nan 3.3", "3.3 3.1", "nan 3.3", "2.9 3.3"]
-  expect_firings(rows, [("dip cells 3 within 9 rearm 3.2", "4")])
-}
-
-test "a dip of two cells ends if one has recovered and the other's sensor then fails" {
-  rows: List<Str> = ["3.3 3.3", "2.9 2.9", "2.9 3.3"] + List.filled(100, "nan 3.3") + ["3.3 3.3"]
-  expect_firings(rows, [
-    ("dip cells 3 within 9", "3"),
-    ("dip cells 3 within 2", "3"),
-    ("dip cells 3 within 1", "never"),
-  ])
-}
-
-test "a stray reading from a failed sensor doesn't lose another cell's dip" {
-  start: List<Str> = ["3.3 3.3", "2.9 3.3", "nan 3.3", "nan 2.9", "2.9 3.3"]
-  rows = start + List.filled(100, "nan 3.3") + ["3.3 3.3"]
-  expect_firings(rows, [("dip cells 3 within 9", "5")])
-}
-
-test "a sensor that comes back healthy from an earlier sag doesn't end another cell's dip" {
-  rows = [
-    "3.3 3.3",
-    "2.9 3.3",
-    "2.9 3.3",
-    "2.9 3.3",
-    "nan 3.3",
-    "nan 2.9",
-    "3.3 nan",
-    "3.3 2.9",
-    "3.3 2.9",
-    "3.3 2.9",
-    "3.3 3.3",
-  ]
-  expect_firings(rows, [("dip cells 3 within 2", "never"), ("dip cells 3 within 5", "10")])
-}
-
-test "a dip is replaced by one that begins just as its sensor comes back healthy" {
-  rows = ["3.3 3.3", "2.9 3.3", "nan 3.3", "3.3 2.9", "3.3 3.3"]
-  expect_firings(rows, [("dip cells 3 within 1", "4")])
-}
-
-test "a flickering sensor hides another cell's fall" {
-  rows = ["3.3 3.3", "2.9 3.3", "nan 3.3", "2.9 3.3", "nan 2", "nan 3.3"]
-  expect_firings(rows, [("fall cells 3", "1")])
-}
-
-test "a cell that never passed the level doesn't end another's dip" {
-  rows = ["3.3 3.3", "2.9 3.1", "nan 3.3", "2.9 3.3", "3.3 3.3"]
-  expect_firings(rows, [("dip cells 3 within 9 rearm 3.2", "4")])
-}
-
-test "nan is refused in a subscription" {
-  request = each(
-    "all before 0 after 0 when above cell1 nan",
-    "all before 0 after 0 when above cell1 4 rearm nan",
-    "all before nan after 0 when above cell1 4",
-    "all before 0 after 0 when dip cell1 3 within nan",
-  )
-  with_four_cells(() => {
-    expect send("ann", "subscribe {request}\n").starts_with("error 'nan' isn't ")
-  })
-}
-
-test "nan is refused as a sample's number or time, and excuses no other fault" {
-  line = each(
-    "sample nan 0 3.3 3.3 3.3 3.3 25 25 0",
-    "sample 0 nan 3.3 3.3 3.3 3.3 25 25 0",
-    "sample 0 0 inf 3.3 3.3 3.3 25 25 0",
-    "sample 0 0 nano 3.3 3.3 3.3 25 25 0",
-    "sample 0 0 --nan 3.3 3.3 3.3 25 25 0",
-    "sample 0 0 nan 3.3 3.3 3.3 25 25",
-  )
-  ok = "ok next 0 channels cell1 cell2 cell3 cell4 temp1 temp2 current\n"
-  with_four_cells(() => {
-    expect send("rig", "rig\n") == ok
-    expect send("rig", "{line}\n").starts_with("error ")
-    expect send("next rig", "rig\n") == ok
-  })
 }
 
 // The lines for these samples, which read the same to the rig and to a subscriber to `all`.
