@@ -1,5 +1,5 @@
 // Sensors fail and come back. The scenes that are only about spreads are in spread_failures.tests.
-import server/scenarios
+import server/scenarios { write_bytes }
 import ../main { expect_firings, publish, receive, send, subscribe, with_four_cells }
 
 with scenarios
@@ -89,10 +89,87 @@ test "a median leaves out a failed sensor" {
   ])
 }
 
+// A row for each of these readings of cell1, in which three other cells read 3.3.
+fn cell1_reads(readings: Str) -> List<Text> { readings.words().map(cell1 => "{cell1} 3.3 3.3 3.3") }
+
 test "an event that begins while its sensor is out counts from its first reading" {
-  rows =
-    ["nan", "nan", "2.9", "3.3", "nan", "nan", "2.9", "3.3"].map(cell1 => "{cell1} 3.3 3.3 3.3")
-  expect_firings(rows, [("fall cell1 3", "2, 6"), ("dip cell1 3 within 1", "3, 7")])
+  expect_firings(cell1_reads("nan nan 2.9 3.3 nan nan 2.9 3.3"), [
+    ("fall cell1 3", "2, 6"),
+    ("dip cell1 3 within 1", "3, 7"),
+  ])
+}
+
+test "a sensor that comes and goes during an event doesn't fire it again" {
+  expect_firings(cell1_reads("3.3 2.9 nan 2.9 nan nan 2.9 nan 3.3 2.9"), [
+    ("below cell1 3", "1, 9"),
+    ("fall cell1 3", "1, 9"),
+    ("spread cell1,cell2 0.2", "1, 9"),
+    ("below cells 3", "1, 9"),
+    ("fall cells 3", "1, 9"),
+    ("spread cells 0.2", "1, 9"),
+    ("each fall cells 3", "1 by cell1, 9 by cell1"),
+    ("each below cells -0.1 from median cells", "1 by cell1, 9 by cell1"),
+    ("each rise cell2 0.1 from median cell1", "1 by cell2, 9 by cell2"),
+  ])
+}
+
+type Small = Int where 0 <= it <= 3
+
+test "if no reading changes, sensors that come and go fire nothing" (
+  values: [Small; 4],
+  failures: [[Bool; 4]; 12],
+) {
+  trigger = each("above cells 1", "fall cells 2 rearm 3", "spread cells 1", "dip cells 2 within 99")
+  with_four_cells(() => {
+    subscribe("ann", "current before 0 after 0 when {trigger}")
+    publish(["2 2 2 2 25 25 0", readings_line(values, has_failed: [false; 4])])
+    _ = receive("ann")
+    publish(failures.map(has_failed => readings_line(values, has_failed)))
+    reply = write_bytes("ann", "", 1s)
+    expect reply.bytes().is_empty() and not reply.is_closed()
+  })
+}
+
+fn readings_line(cells: [Small; 4], has_failed: [Bool; 4]) -> Text {
+  List.filled_by(4, at => if has_failed[at] { "nan" } else { "{cells[at]}" }).join(" ") + " 25 25 0"
+}
+
+test "a sensor that comes back short of rearm hasn't rearmed" {
+  expect_firings(cell1_reads("3.3 2.9 nan 3.05 nan 2.9 3.1 3.05 nan 2.9"), [
+    ("fall cells 3 rearm 3.1", "1, 9"),
+    ("spread cells 0.3 rearm 0.2", "1, 9"),
+  ])
+}
+
+test "a sensor that dies past the level doesn't silence the others, or fire as it comes back" {
+  rows = [
+    "3.3 3.3 3.3 3.3",
+    "2.9 3.3 3.3 3.3",
+    "nan 3.3 3.3 3.3",
+    "nan 2.9 3.3 3.3",
+    "nan 3.3 3.3 3.3",
+    "nan 2.9 3.3 3.3",
+    "nan 3.3 3.3 3.3",
+    "2.9 3.3 3.3 3.3",
+    "2.9 3.3 3.3 3.3",
+    "3.3 3.3 3.3 3.3",
+  ]
+  expect_firings(rows, [
+    ("fall cells 3", "1, 3, 5"),
+    ("below cells 3", "1, 3, 5"),
+    ("spread cells 0.2", "1, 3, 5"),
+    ("dip cells 3 within 1", "4, 6"),
+  ])
+}
+
+test "a sensor that comes back healthy doesn't hide an event that starts at that sample" {
+  rows = [each("2.9 3.3 3.3 3.3", "3.3 2.9 3.3 3.3"), "nan 3.3 3.3 3.3", "3.3 2.9 3.3 3.3"]
+  expect_firings(rows, [("below cells 3", "0, 2"), ("spread cells 0.2", "0, 2")])
+}
+
+test "a healthy sensor that fails in another's event can come back with its own" {
+  rows = ["3.3 2.9 3.3 3.3", "nan 3.3 3.3 3.3", "2.9 3.3 3.3 3.3"]
+  expect_firings(rows, [("below cells 3", "0, 2"), ("spread cells 0.2", "0, 2")])
 }
 
 test "a cell that recovered between two outages fires when it falls again" {
@@ -103,6 +180,20 @@ test "a cell that recovered between two outages fires when it falls again" {
 test "a cell that recovered between two outages has its dip reported" {
   rows = ["3.3 3.3", "2.9 3.3", "nan 3.3", "3.3 3.1", "nan 3.3", "2.9 3.3"]
   expect_firings(rows, [("dip cells 3 within 9 rearm 3.2", "4")])
+}
+
+test "a failure doesn't end a dip, and counts toward its length" {
+  (dip, names) = each(("dip cell1 3", ""), ("dip cells 3", ""), ("each dip cells 3", " by cell1"))
+  expect_firings(cell1_reads("3.3 2.9 nan nan 3.3"), [
+    ("{dip} within 9", "4{names}"),
+    ("{dip} within 3", "4{names}"),
+    ("{dip} within 2", "never"),
+  ])
+}
+
+test "a dip of two cells ends when the one whose sensor works recovers" {
+  rows = ["3 3 3 3", "2 2 3 3", "nan 2 3 3", "nan 3 3 3"]
+  expect_firings(rows, [("dip cells 3 within 2", "3")])
 }
 
 test "a dip of two cells ends if one has recovered and the other's sensor then fails" {

@@ -36,6 +36,11 @@ test "a spread fires once if the pack moves while a sensor is out" {
   expect_firings(rows, [("spread cells 0.2", "0")])
 }
 
+test "a spread is the same event if the whole pack moves while its low sensor is out" {
+  rows = ["2.9 3.3 3.3 3.3", "nan 2.9 2.9 2.9", "2.5 2.9 2.9 2.9"]
+  expect_firings(rows, [("spread cells 0.2", "0")])
+}
+
 test "a spread fires once if cells tie for lowest and highest" {
   rows = ["3.1 3.1 3.301 3.301", "3.1 3.1 nan nan", "3.101 3.1 3.3 3.301"]
   expect_firings(rows, [("spread cells 0.2", "0")])
@@ -67,4 +72,32 @@ test "a sensor that dies in a spread doesn't silence the rest" {
     "nan 3.3 2.9 3.3",
   ]
   expect_firings(rows, [("spread cells 0.2", "1, 3, 5")])
+}
+
+test "sensors that die at both ends of a spread don't make a later one look like theirs" {
+  last = each("nan nan 3.3 2.9", "3.1 3.1 3.3 2.9", "3.3 3.3 3.3 2.9")
+  expect_firings(["2.3 4.3 3.3 3.3", "nan nan 3.3 3.3", last], [("spread cells 0.2", "0, 2")])
+}
+
+test "a new spread fires if it grows slowly through rearm, whichever sensors come back" {
+  rows = each(
+    ["2.3 4.3 3.3 3.3", "nan nan 3.3 3.3", "nan nan 3.3 3.05", "nan nan 3.3 2.9"],
+    ["3.3 2.9 3.3 3.3", "nan 3.3 3.3 3.3", "3.3 3.05 3.3 3.3", "3.3 2.9 3.3 3.3"],
+  )
+  expect_firings(rows, [("spread cells 0.3 rearm 0.2", "0, 3")])
+}
+
+test "a spread that comes back is the old one, even if the others have drifted past rearm" {
+  rows = ["2.9 3.3 3.3 3.3", "nan 3.3 3.3 3.3", "2.9 3.05 3.3 3.3"]
+  expect_firings(rows, [("spread cells 0.3 rearm 0.2", "0")])
+}
+
+test "beside a sensor that died in a spread, a cell that recovered can collapse in an outage" {
+  rows = [
+    each("3.3 2.9 3.3 3.3", "2.9 2.9 3.3 3.3"),
+    "nan 3.3 3.3 3.3",
+    "nan nan 3.3 3.3",
+    "nan 2.5 3.3 3.3",
+  ]
+  expect_firings(rows, [("spread cells 0.2", "0, 3")])
 }

@@ -1,6 +1,8 @@
 // Where each kind of trigger fires, while all of its sensors work.
 import server/scenarios { write_bytes_until }
-import ../main { publish, receive, subscribe, with_broker, with_flags, with_four_cells }
+import ../main {
+  expect_firings, publish, receive, subscribe, with_broker, with_flags, with_four_cells,
+}
 
 with scenarios
 
@@ -89,6 +91,10 @@ test "a noisy reading fires once, until it's back at the rearm level" {
   })
 }
 
+test "channels that are watched together fire once, and aren't named" {
+  expect_firings(["4 3 3 3", "4 4 3 3"], [("above cells 3", "0")])
+}
+
 // Publishes these readings of the cells, with both temperatures at 25 and no current.
 fn publish_cells(rows: [Str]) { publish(rows.map(cells => "{cells} 25 25 0")) }
 
@@ -141,6 +147,18 @@ test "with each, channels rearm apart, and are named in the trigger's order" {
 
       """
   })
+}
+
+test "each channel is judged by itself at the first sample" {
+  expect_firings(
+    ["4 3 3 4", "4 4 3 4"],
+    [("each above cells 3", "0 by cell1,cell4, 1 by cell2"), ("each rise cells 3", "1 by cell2")],
+  )
+}
+
+test "each channel's dip has its own length" {
+  rows = ["3 3 3 2", "2 2 3 3", "2 2 2 3", "3 2 2 3", "3 3 3 3"]
+  expect_firings(rows, [("each dip cells 3 within 2", "3 by cell1, 4 by cell3")])
 }
 
 test "every channel of the largest pack can be named at once" {
@@ -197,6 +215,24 @@ test "from the median, a load pulse fires nothing, and a dip is found at any cha
     expect receive("ann") == first + second
     expect receive("bob") == second
   })
+}
+
+test "a channel trips and rearms as the median moves, and the level applies to the difference" {
+  rows = ["3 3 0 0", "3 5 0 0", "3 4 0 0", "3 3.5 0 0", "3 5 0 0"]
+  expect_firings(rows, [
+    ("each fall cell1 -1 rearm -0.5 from median cell2", "1 by cell1, 4 by cell1"),
+    ("each fall cell1 -1 rearm -0.4 from median cell2", "1 by cell1"),
+  ])
+}
+
+test "a difference can be two billion" {
+  expect_firings(
+    ["1000000000 -1000000000 -1000000000 -1000000000"],
+    [
+      ("each above cells 1000000000 from median cells", "0 by cell1"),
+      ("each below cell4,cell1 -1000000000 from median cell1", "0 by cell4"),
+    ],
+  )
 }
 
 test "the median isn't rounded" {
