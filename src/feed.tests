@@ -2,7 +2,7 @@ with Feed = Buffer.new(history: 1, backlog: 0)
 
 fn sample(number: pack.SampleNumber) -> Sample { Sample { number, time: 0, readings: [] } }
 
-fn take_over() -> Rig {
+pub fn take_over() -> Rig {
   Feed.attach_rig(is_takeover: true) else panic("a takeover is accepted")
 }
 

@@ -1,4 +1,17 @@
-import ./pack { slots }
+import ./pack { Pack, slots }
+import ./protocol
+
+// Takes what follows `subscribe` in a client's line.
+pub fn subscription_to(
+  words: Str,
+  pack: Pack,
+  history: SampleCount = 30,
+  start: Size = 0,
+) -> Subscription {
+  :subscriber(request) =
+    protocol.parse_role("subscribe {words}", pack) else panic("that's a subscription")
+  Subscription.new(request, history, start)
+}
 
 // Runs a subscription over a picture of one channel, in which # is over the level, and describes
 // its messages. A capture is in brackets, and begins with the number of samples that it's missing.

@@ -1,24 +1,15 @@
-import ./feed { Buffer }
+import ./feed { Buffer, take_over }
 import ./pack { Reading, Sample, SensorCount, slots }
+import ./subscription { subscription_to }
 import ./work { steps_of }
 
 const small_pack = Pack { cells: 1, temps: 1 }
 
-fn subscribe(words: Str, pack: Pack = small_pack) -> Subscription {
-  :subscriber(request) =
-    protocol.parse_role("subscribe {words}", pack) else panic("that's a subscription")
-  Subscription.new(request, history: 30, start: 0)
-}
-
-fn new_rig() -> feed.Rig {
-  Feed.attach_rig(is_takeover: true) else panic("a takeover is accepted")
-}
-
 // The work that a subscriber does in one go, if it's behind by this many samples with no event.
 fn steps_for_one_batch(behind: Size) -> Int {
-  var subscription = subscribe("all before 0 after 0 when above all 9")
+  var subscription = subscription_to("all before 0 after 0 when above all 9", small_pack)
   with Feed = Buffer.new(history: 30, backlog: 50_000) {
-    rig = new_rig()
+    rig = take_over()
     for number in 0..behind {
       expect Feed.publish(rig.key, Sample { number, time: 0, readings: slots([1, 2, 3]) })
     }
@@ -34,9 +25,10 @@ test "a subscriber that's far behind doesn't keep the rig waiting any longer for
 test "a subscriber's batch covers more than the rig's turn, unless it fills a write" {
   before = each(0, 1, 10, 30)
   gap = each(2, 10, 100)
-  var subscription = subscribe("current before {before} after 0 when above current 0")
+  var subscription =
+    subscription_to("current before {before} after 0 when above current 0", small_pack)
   with Feed = Buffer.new(history: 30, backlog: 2000) {
-    rig = new_rig()
+    rig = take_over()
     for number in 0..2000 {
       current: Reading = if number % gap == 0 { 1 } else { 0 }
       expect Feed.publish(rig.key, Sample { number, time: 0, readings: slots([0, 0, current]) })
@@ -63,10 +55,10 @@ fn overrun_by_readings(
       turns.OverlapQueue = semaphore.Semaphore.new(1) {
     outcomes = tasks.map_index(subscribers + 1, i => {
       if i < subscribers {
-        return is_overrun(subscribe(request, pack), pack, samples, backlog)
+        return is_overrun(subscription_to(request, pack), pack, samples, backlog)
       }
 
-      rig = new_rig()
+      rig = take_over()
       var turn = RigTurn { backlog }
       for number in 0..samples {
         expect Feed.publish(rig.key, Sample {
@@ -152,11 +144,11 @@ test "in a burst, the rig leaves large overlapping captures behind, but not smal
 test "a batch stays within 64 KiB, however its longest lines fall" {
   sensors: SensorCount = each(1, 96, 680, 1000)
   pack = Pack { cells: sensors, temps: sensors }
-  var subscription = subscribe("all before 0 after 999 when below all 0", pack)
+  var subscription = subscription_to("all before 0 after 999 when below all 0", pack)
   with Feed = Buffer.new(history: 30, backlog: 1000) {
     readings: List<Reading?> = List.filled(pack.channel_count(), -999_999_999.999999)
     for number in 0..min(1000, 4000 / sensors) {
-      rig = new_rig()  // This gives every sample but the first a `resumed` line.
+      rig = take_over()  // This gives every sample but the first a `resumed` line.
       expect Feed.publish(rig.key, Sample {
         number,
         time: Int.min_value(),
@@ -173,11 +165,11 @@ test "a batch stays within 64 KiB, even if every channel is named" {
   first_firing = each(0, 1)
   pack = Pack { cells: sensors, temps: sensors }
   request = "{each("all", "current")} before 0 after 999 when each below all -999999999.5"
-  var subscription = subscribe(request, pack)
+  var subscription = subscription_to(request, pack)
   with Feed = Buffer.new(history: 30, backlog: 1000) {
     samples = 20_000 / sensors
     for number in 0..samples {
-      rig = new_rig()
+      rig = take_over()
       fires = number % 2 == first_firing
       reading: Reading = if fires { -999_999_999.999999 } else { -999_999_999.111111 }
       readings: List<Reading?> = List.filled(pack.channel_count(), reading)

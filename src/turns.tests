@@ -1,12 +1,7 @@
 import ./pack { Pack, Reading, Sample, slots }
-import ./protocol
+import ./subscription { subscription_to }
 
-fn subscribe(window: Str) -> Subscription {
-  line = "subscribe all {window} when above current 0"
-  :subscriber(request) =
-    protocol.parse_role(line, Pack { cells: 1, temps: 1 }) else panic("that's a subscription")
-  Subscription.new(request, history: 100, start: 100)
-}
+const small_pack = Pack { cells: 1, temps: 1 }
 
 // Feeds a subscription the samples before `end`, with an event at every `period`th.
 fn run_to(edit subscription: Subscription, end: Size, period: Int) {
@@ -18,7 +13,8 @@ fn run_to(edit subscription: Subscription, end: Size, period: Int) {
 }
 
 test "captures that only touch repeat nothing, and are urgent a quarter of the backlog behind" {
-  var subscription = subscribe("before 40 after 9")
+  request = "all before 40 after 9 when above current 0"
+  var subscription = subscription_to(request, small_pack, history: 100, start: 100)
   pace = Pace.new(subscription, backlog: 400)
   run_to(edit subscription, 1000, period: 50)
   expect subscription.repeats == 0
@@ -27,7 +23,8 @@ test "captures that only touch repeat nothing, and are urgent a quarter of the b
 }
 
 test "one overlapping lead-up isn't queued, but two are, until the subscriber has caught up" {
-  var subscription = subscribe("before {each(100, 1_000_000_000)} after 0")
+  request = "all before {each(100, 1_000_000_000)} after 0 when above current 0"
+  var subscription = subscription_to(request, small_pack, history: 100, start: 100)
   var pace = Pace.new(subscription, backlog: 400)
   run_to(edit subscription, 111, period: 10)
   expect subscription.repeats == 91
