@@ -89,6 +89,11 @@ test "a median leaves out a failed sensor" {
   ])
 }
 
+test "a failure can move the median, and so trip a steady cell" {
+  rows = ["3.2 3.2 3.35 3.35", "3.2 nan 3.35 3.35", "3.2 3.2 3.35 3.35", "3.2 nan 3.35 3.35"]
+  expect_firings(rows, [("each below cells -0.1 from median cells", "1 by cell1, 3 by cell1")])
+}
+
 // A row for each of these readings of cell1, in which three other cells read 3.3.
 fn cell1_reads(readings: Str) -> List<Text> { readings.words().map(cell1 => "{cell1} 3.3 3.3 3.3") }
 
@@ -241,4 +246,25 @@ test "a flickering sensor hides another cell's fall" {
 test "a cell that never passed the level doesn't end another's dip" {
   rows = ["3.3 3.3", "2.9 3.1", "nan 3.3", "2.9 3.3", "3.3 3.3"]
   expect_firings(rows, [("dip cells 3 within 9 rearm 3.2", "4")])
+}
+
+test "a total outage joins two cells' events, except with each" {
+  expect_firings(
+    ["3.3 3.3", "2.9 3.3", "nan nan", "3.3 2.9"],
+    [("fall cells 3", "1"), ("each fall cells 3", "1 by cell1, 3 by cell2")],
+  )
+}
+
+test "a cell that's short of rearm is in another's event, except with each" {
+  expect_firings(
+    ["3.3 3.3", "2.9 3.1", "3.3 nan", "3.3 2"],
+    [("fall cells 3 rearm 3.2", "1"), ("each fall cells 3 rearm 3.2", "1 by cell1, 3 by cell2")],
+  )
+}
+
+test "a dip is replaced by one whose end is never seen, except with each" {
+  expect_firings(
+    ["3.3 3.3", "2.9 3.3", "nan 3.3", "3.3 2.9", "3.3 nan"],
+    [("dip cells 3 within 9", "never"), ("each dip cells 3 within 9", "3 by cell1")],
+  )
 }

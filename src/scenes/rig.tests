@@ -26,6 +26,27 @@ test "a rig can't skip or repeat a sample" {
   })
 }
 
+test "a reading with too many places disconnects the rig, and a capture waits for it" {
+  with_flags("--cells=2 --temps=1", () => {
+    subscribe("ann", "cell1 before 0 after 1 when below cell1 3")
+    expect send("rig", "rig\nsample 0 0 2.9 3.3 25 0\n") == greeting(0)
+    expect_refusal(
+      "rig",
+      "sample 1 1 3.3000000000000003 3.3 25 0\n",
+      "'3.3000000000000003' isn't a number within a billion of zero, with at most 6 decimal places",
+    )
+    expect send("next rig", "rig\nsample 1 1 3.3 3.3 25 0\n") == greeting(1)
+    expect receive("ann") == """
+      capture 0 first 0 last 1 missing 0
+      sample 0 0 2.9
+      resumed 1
+      sample 1 1 3.3
+      end
+
+      """
+  })
+}
+
 test "of several rigs that connect at once, one gets in" {
   with_broker(() => {
     replies = simulate(only: [], () => tasks.map_index(3, i => send("rig-{i}", "rig\n")))

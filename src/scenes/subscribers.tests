@@ -3,6 +3,7 @@ import tasks
 import server/scenarios { checkpoint, send_sigterm, wait, write_bytes }
 import ../main {
   expect_refusal, greeting, publish, receive, sample_lines, send, subscribe, with_broker,
+  with_flags,
 }
 
 with scenarios
@@ -66,6 +67,15 @@ test "a subscriber that arrives as the rig publishes gets a whole capture, once"
           + sample_lines(start - 3, start + 2, current: 51)
           + "end\n"
     }
+  })
+}
+
+test "lines may end in CR LF, and readings are sent plainly however they were spelled" {
+  with_flags("--cells=2 --temps=1 --history=0", () => {
+    expect send("ann", "subscribe all before 3 after 0 when above current 50\r\n") == greeting(0)
+    samples = "sample 0 0 3.3 3.3 25 0\r\nsample 1 -7 3.300000000 .5 -0.0 1e2\r\n"
+    expect send("rig", "rig\r\n{samples}") == greeting(0)
+    expect receive("ann") == "capture 1 first 1 last 1 missing 3\nsample 1 -7 3.3 0.5 0 100\nend\n"
   })
 }
 
