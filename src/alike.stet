@@ -35,7 +35,7 @@ proof fn zones_are_alike(
   require moved.size == run.size and amounts.size == run.size
   require second == Condition { ..first, channels: second.channels }
   require every i, sample in run { reads_alike(first, sample, second, moved[i], amounts[i]) }
-  claim joint_zones(second, moved) == joint_zones(first, run)
+  claim together_zones(second, moved) == together_zones(first, run)
   claim if first.comparison is :spread {
     are_spreads_alike(
       first,
@@ -205,22 +205,22 @@ proof fn spreads_stay_alike(
   zone_by_pairs(first, sample)
   zone_by_pairs(second, moved)
   prove every width in [first.level, first.rearm] {
-    are_apart(sample, first.channels, first.channels, width)
-        == are_apart(moved, second.channels, second.channels, width)
-      and are_apart(sample, one.working, one.working, width)
-        == are_apart(moved, other.working, other.working, width)
+    is_any_under(sample, first.channels, first.channels, width)
+        == is_any_under(moved, second.channels, second.channels, width)
+      and is_any_under(sample, one.working, one.working, width)
+        == is_any_under(moved, other.working, other.working, width)
   }
 
-  prove are_apart(sample, one.low, one.high, first.rearm)
-    == are_apart(moved, other.low, other.high, first.rearm)
+  prove is_any_under(sample, one.low, one.high, first.rearm)
+    == is_any_under(moved, other.low, other.high, first.rearm)
   prove first.zone_meant(sample.listed(first.channels))
     == second.zone_meant(moved.listed(second.channels))
   prove one.goes_on(first, sample) == other.goes_on(second, moved)
   prove every channel in first.channels + second.channels {
-    are_apart(sample, [channel], first.channels, first.rearm)
-        == are_apart(moved, [channel], second.channels, first.rearm)
-      and are_apart(sample, first.channels, [channel], first.rearm)
-        == are_apart(moved, second.channels, [channel], first.rearm)
+    is_any_under(sample, [channel], first.channels, first.rearm)
+        == is_any_under(moved, [channel], second.channels, first.rearm)
+      and is_any_under(sample, first.channels, [channel], first.rearm)
+        == is_any_under(moved, second.channels, [channel], first.rearm)
   }
 
   prove is_any_out(sample, one.low) == is_any_out(moved, other.low)

@@ -37,7 +37,7 @@ pub proof fn other_channels_dont_matter(trigger: Trigger, run: [Sample], other: 
 spec fn looks_the_same(trigger: Trigger, sample: Sample, other: Sample) -> Bool {
   channels = trigger.condition.channels
   if sample.listed(channels) != other.listed(channels) { return false }
-  :apart(some(median_of)) = trigger.scope else return true
+  :each(some(median_of)) = trigger.scope else return true
   sample.listed(median_of) == other.listed(median_of)
 }
 
@@ -45,7 +45,7 @@ proof fn zone_is_the_same(trigger: Trigger, channel: Size, sample: Sample, other
   require trigger.condition.channels.has(channel) and looks_the_same(trigger, sample, other)
   claim channel_zone(trigger, channel, other) == channel_zone(trigger, channel, sample)
 
-  if trigger.scope is :apart(some(channels)) { readings_move_together(channels, sample, other, 0) }
+  if trigger.scope is :each(some(channels)) { readings_move_together(channels, sample, other, 0) }
 }
 
 // The order of a list never changes when it fires. Nor does adding channels whose sensors never

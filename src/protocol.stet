@@ -52,7 +52,7 @@ fn parse_trigger(words: [Str], pack: Pack) -> Trigger {
     ["each", "spread", ..] => fail Refusal { reason: "each can't be used with spread" }
     ["each", ..] => parse_each(words[1..], pack)
     _ if mentions_median(words) => fail Refusal { reason: "from median needs each" }
-    else => parse_event(words, :together, pack)
+    else => parse_basic_trigger(words, :together, pack)
   }
 }
 
@@ -64,9 +64,10 @@ fn mentions_median(words: [Str]) -> Bool {
 fn parse_each(words: [Str], pack: Pack) -> Trigger {
   claim if succeeds { spells_each(words, result, pack) }
 
-  ["from", "median", names] = words.last_items(3) else return parse_event(words, :apart(none), pack)
+  ["from", "median", names] =
+    words.last_items(3) else return parse_basic_trigger(words, :each(none), pack)
   median_of = parse_channels(names, pack)
-  trigger = parse_event(words[..words.size - 3], :apart(median_of), pack)
+  trigger = parse_basic_trigger(words[..words.size - 3], :each(median_of), pack)
   check_median(trigger.condition.channels + median_of, pack)
   trigger
 }
@@ -83,10 +84,10 @@ fn check_median(channels: Channels, pack: Pack) {
   }
 }
 
-// Reads the part of a trigger that's the same in any scope.
-fn parse_event(all_words: [Str], take scope: Scope, pack: Pack) -> Trigger {
+// Reads a trigger without its `each` and its `from median`.
+fn parse_basic_trigger(all_words: [Str], take scope: Scope, pack: Pack) -> Trigger {
   claim if succeeds {
-    spells_event(all_words, result, pack) and result.scope == old scope
+    spells_basic_trigger(all_words, result, pack) and result.scope == old scope
   }
 
   (words, rearm): ([Str], Reading?) = match all_words.last_items(2) {
@@ -305,28 +306,28 @@ pub spec fn spells_request(words: [Str], request: Request, pack: Pack) -> Bool {
     and spells_trigger(words[7..], request.trigger, pack)
 }
 
-// EVENT, or `each` and what follows it.
+// A basic trigger, or `each` and what follows it.
 spec fn spells_trigger(words: [Str], trigger: Trigger, pack: Pack) -> Bool {
   match trigger.scope {
-    :together => spells_event(words, trigger, pack)
-    :apart(_) => words is ["each", ..] and spells_each(words[1..], trigger, pack)
+    :together => spells_basic_trigger(words, trigger, pack)
+    :each(_) => words is ["each", ..] and spells_each(words[1..], trigger, pack)
   }
 }
 
-// EVENT, and then perhaps `from median CHANNELS`.
+// A basic trigger, and then perhaps `from median CHANNELS`.
 spec fn spells_each(words: [Str], trigger: Trigger, pack: Pack) -> Bool {
   match trigger.scope {
     :together => false
-    :apart(none) => spells_event(words, trigger, pack)
-    :apart(some(median_of)) => words.size >= 3
+    :each(none) => spells_basic_trigger(words, trigger, pack)
+    :each(some(median_of)) => words.size >= 3
       and words[words.size - 3..] is ["from", "median", names]
       and median_of == listed_channels(names, pack)
-      and spells_event(words[..words.size - 3], trigger, pack)
+      and spells_basic_trigger(words[..words.size - 3], trigger, pack)
   }
 }
 
 // WORD CHANNELS LEVEL, then `within COUNT` for a dip, and then perhaps `rearm LEVEL`.
-spec fn spells_event(words: [Str], trigger: Trigger, pack: Pack) -> Bool {
+spec fn spells_basic_trigger(words: [Str], trigger: Trigger, pack: Pack) -> Bool {
   [word, channels, level, ..] = words else return false
   Trigger { kind, condition, .. } = trigger
   is_right_kind = match (kind, condition.comparison) {

@@ -14,7 +14,7 @@ pub type Spread {
 }
 
 // Each list has an item for each channel, or is empty while there's nothing to remember. They're
-// kept apart so that `update` is vectorized, without which a long spread costs a quarter more.
+// separate so that `update` is vectorized, without which a long spread costs a quarter more.
 data Marks {
   is_low: List<Bool> = [],
   is_high: List<Bool> = [],
@@ -54,9 +54,9 @@ pub fn Spread.observe(edit self, condition: Condition, sample: Sample) -> Zone {
   if @is_on or survey.is_low_out or survey.is_high_out {
     prove every at, channel in channels {
       if @slots[at].reading() is some(reading) {
-        are_apart(sample, [channel], channels, condition.rearm)
+        is_any_under(sample, [channel], channels, condition.rearm)
             == (reading.units < survey.extremes.highest.units - condition.rearm.units)
-          and are_apart(sample, channels, [channel], condition.rearm)
+          and is_any_under(sample, channels, [channel], condition.rearm)
             == (reading.units > survey.extremes.lowest.units + condition.rearm.units)
       }
     }
@@ -246,7 +246,7 @@ pub spec fn Memory.is_on_after(self, condition: Condition, sample: Sample) -> Bo
 
 pub spec fn Memory.is_low_after(self, condition: Condition, sample: Sample, channel: Size) -> Bool {
   (@is_on_after(condition, sample)
-      and are_apart(sample, [channel], condition.channels, condition.rearm))
+      and is_any_under(sample, [channel], condition.channels, condition.rearm))
     or (@low.has(channel) and (sample.reading(channel) is none or is_any_out(sample, @high)))
 }
 
@@ -257,7 +257,7 @@ pub spec fn Memory.is_high_after(
   channel: Size,
 ) -> Bool {
   (@is_on_after(condition, sample)
-      and are_apart(sample, condition.channels, [channel], condition.rearm))
+      and is_any_under(sample, condition.channels, [channel], condition.rearm))
     or (@high.has(channel) and (sample.reading(channel) is none or is_any_out(sample, @low)))
 }
 
@@ -277,12 +277,12 @@ pub spec fn Memory.goes_on(self, condition: Condition, sample: Sample) -> Bool {
   }
 
   @is_on
-    or (are_apart(sample, @low, @high, condition.rearm)
-      and not are_apart(sample, @working, @working, passed))
+    or (is_any_under(sample, @low, @high, condition.rearm)
+      and not is_any_under(sample, @working, @working, passed))
 }
 
 // Whether one of the `lower` channels reads more than `width` under one of the `upper` ones.
-pub spec fn are_apart(sample: Sample, lower: [Size], upper: [Size], width: Reading) -> Bool {
+pub spec fn is_any_under(sample: Sample, lower: [Size], upper: [Size], width: Reading) -> Bool {
   any under in lower {
     any over in upper { is_under(sample, under, over, width) }
   }
@@ -302,9 +302,9 @@ pub proof fn zone_by_pairs(condition: Condition, sample: Sample) {
   spec zone = condition.zone_meant(sample.listed(channels))
   claim if zone is some(judged) {
     judged
-      == if are_apart(sample, channels, channels, condition.level) {
+      == if is_any_under(sample, channels, channels, condition.level) {
         :tripped
-      } else if are_apart(sample, channels, channels, condition.rearm) {
+      } else if is_any_under(sample, channels, channels, condition.rearm) {
         :between
       } else {
         :clear

@@ -31,8 +31,8 @@ spec fn is_part_of(condition: Condition, sample: Sample, whole: Sample) -> Bool 
   }
 }
 
-// Every pair that's apart in `whole` is marked, and unless the spread is on, none of them worked
-// last.
+// Every pair that differs by more than `rearm` in `whole` is marked, and unless the spread is on,
+// none of them worked last.
 spec fn knows_ends(condition: Condition, memory: spread.Memory, whole: Sample) -> Bool {
   (every channel in memory.working { condition.channels.has(channel) })
     and every under in condition.channels {
@@ -67,9 +67,9 @@ proof fn steady_step(condition: Condition, memory: spread.Memory, whole: Sample,
 
   zone_by_pairs(condition, sample)
   if condition.zone_meant(sample.listed(condition.channels)) is some(:tripped | :between) {
-    prove are_apart(sample, condition.channels, condition.channels, condition.rearm)
-    prove are_apart(sample, memory.low, memory.high, condition.rearm)
-    prove memory.is_on or not are_apart(sample, memory.working, memory.working, condition.rearm)
+    prove is_any_under(sample, condition.channels, condition.channels, condition.rearm)
+    prove is_any_under(sample, memory.low, memory.high, condition.rearm)
+    prove memory.is_on or not is_any_under(sample, memory.working, memory.working, condition.rearm)
     prove memory.goes_on(condition, sample)
   }
 }
@@ -99,7 +99,7 @@ pub proof fn bystander_can_start_a_spread(
   memory = spread.memory_after(condition, earlier + [quiet])
   prove memory == spread.memory_after(condition, earlier).after(condition, quiet)
   prove not memory.is_on
-  prove not are_apart(sample, memory.low, memory.high, condition.rearm)
+  prove not is_any_under(sample, memory.low, memory.high, condition.rearm)
 }
 
 proof fn bystander_isnt_marked(condition: Condition, bystander: Size, run: [Sample]) {

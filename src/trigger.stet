@@ -173,7 +173,7 @@ pub type Kind = level | edge | pulse(max_length: SampleCount)
 
 // Whether a trigger's channels make one condition, or each is watched by itself. With
 // `median_of`, the condition is about a reading minus the median of those channels.
-pub type Scope = together | apart(median_of: Channels?)
+pub type Scope = together | each(median_of: Channels?)
 
 pub data Trigger { kind: Kind, condition: Condition, scope: Scope = :together }
   where scope is :together or condition.comparison is not :spread

@@ -1,10 +1,10 @@
 // Runs a trigger over the samples, on its channels together or on each by itself.
-part alike, dip_failures, failures, joint, spread_failures
+part alike, dip_failures, failures, no_failures, spread_failures
 
 import ./event { Event }
 import ./median { median_moves_with_values, middle_two, twice_median }
 import ./pack { Channels, Reading, Sample }
-import ./spread { Spread, are_apart, is_any_out, is_under, zone_by_pairs }
+import ./spread { Spread, is_any_under, is_any_out, is_under, zone_by_pairs }
 import ./trigger {
   Bounds, Condition, Detector, Kind, Trigger, Zone, should_fire, time_true, zone_by_channel,
 }
@@ -38,7 +38,7 @@ pub fn Watcher.observe(edit self, trigger: Trigger, sample: Sample) -> Firing? {
   spec earlier = @seen
   @seen = proof_only(@seen + [sample])
   condition = trigger.condition
-  :apart(median_of) = trigger.scope else {
+  :each(median_of) = trigger.scope else {
     zone = if condition.comparison is :spread {
       @spread.observe(condition, sample)
     } else {
@@ -93,7 +93,7 @@ pub spec fn Watcher.follows(self, trigger: Trigger) -> Bool {
   if trigger.scope is :together {
     return @detectors is [detector]
       and detector.kind == trigger.kind
-      and detector.seen == joint_zones(trigger.condition, @seen)
+      and detector.seen == together_zones(trigger.condition, @seen)
       and if trigger.condition.comparison is :spread {
         @spread.remembers(trigger.condition)
           and @spread.memory == spread.memory_after(trigger.condition, @seen)
@@ -113,8 +113,8 @@ pub spec fn fires_at(trigger: Trigger, earlier: [Sample], sample: Sample) -> Boo
   if trigger.scope is not :together { return named_at(trigger, earlier, sample).size > 0 }
   should_fire(
     trigger.kind,
-    joint_zones(trigger.condition, earlier),
-    joint_zone(trigger.condition, earlier, sample),
+    together_zones(trigger.condition, earlier),
+    together_zone(trigger.condition, earlier, sample),
   )
 }
 
@@ -134,7 +134,7 @@ spec fn channel_zones(trigger: Trigger, channel: Int, samples: [Sample]) -> [Zon
 }
 
 spec fn channel_zone(trigger: Trigger, channel: Int, sample: Sample) -> Zone {
-  :apart(median_of) = trigger.scope else return :between
+  :each(median_of) = trigger.scope else return :between
   baseline = baseline_meant(median_of, sample) else return :between
   reading = sample.reading(channel) else return :between
   twice_difference = 2 * reading.units - baseline
@@ -168,11 +168,11 @@ pub proof fn is_named_as_if_alone(
   earlier: [Sample],
   sample: Sample,
 ) {
-  require trigger.scope is :apart(_) and trigger.condition.channels.has(channel)
+  require trigger.scope is :each(_) and trigger.condition.channels.has(channel)
   require alone.kind == trigger.kind
   require alone.condition == Condition { ..trigger.condition, channels: [channel] }
   require alone.scope == trigger.scope
-    or (alone.scope is :together and trigger.scope is :apart(none))
+    or (alone.scope is :together and trigger.scope is :each(none))
   require every seen in earlier + [sample] { channel < seen.readings.size }
   claim named_at(trigger, earlier, sample).has(channel) == fires_at(alone, earlier, sample)
 
@@ -191,7 +191,7 @@ pub proof fn median_ignores_common_moves(
   amounts: [Int],
   at: Int,
 ) {
-  require trigger.scope is :apart(some(_))
+  require trigger.scope is :each(some(_))
   require 0 <= at < run.size and moved.size == run.size and amounts.size == run.size
   require every i, sample in run { is_moved(trigger, sample, moved[i], amounts[i]) }
   claim named_at(trigger, moved[..at], moved[at]) == named_at(trigger, run[..at], run[at])
@@ -222,11 +222,11 @@ proof fn zone_ignores_common_move(
   moved: Sample,
   amount: Int,
 ) {
-  require trigger.scope is :apart(some(_)) and trigger.condition.channels.has(channel)
+  require trigger.scope is :each(some(_)) and trigger.condition.channels.has(channel)
   require is_moved(trigger, sample, moved, amount)
   claim channel_zone(trigger, channel, moved) == channel_zone(trigger, channel, sample)
 
-  if trigger.scope is :apart(some(channels)) {
+  if trigger.scope is :each(some(channels)) {
     readings_move_together(channels, sample, moved, amount)
     values = millionths(sample, channels)
     if values.size > 0 {
@@ -246,7 +246,7 @@ proof fn readings_move_together(channels: [Size], sample: Sample, moved: Sample,
 
 // Whether each reading that the trigger uses is higher in `moved` by `amount` millionths.
 spec fn is_moved(trigger: Trigger, sample: Sample, moved: Sample, amount: Int) -> Bool {
-  trigger.scope is :apart(some(median_of))
+  trigger.scope is :each(some(median_of))
     and every channel in trigger.condition.channels + median_of {
       is_channel_moved(channel, sample, moved, amount)
     }

@@ -4,7 +4,7 @@
 // The numbers are small, so that events come close together.
 pub type Small = Int where 0 <= it <= 3
 type LeadUp = Int where 0 <= it <= 6
-type Event = above | below | spread | rise | fall | dip
+type Kind = above | below | spread | rise | fall | dip
 pub type Row = [Small?; 6]
 
 // Each name stands for a run of a row's columns.
@@ -22,11 +22,11 @@ table Name | first: Size | count: Size {
 
 type Names = List<Name> where 1 <= it.size <= 4
 
-type Mode = together | apart | from_median
+type Mode = together | each | from_median
 
 pub data Hunt {
   mode: Mode,
-  event: Event,
+  kind: Kind,
   watched: Names,
   median_of: Names,
   level: Small,
@@ -67,11 +67,11 @@ fn part_of(group: Name, names: [Name]) -> Names {
 
 pub fn Hunt.made_valid(self) -> Hunt {
   var watched = without_repeats(@watched)
-  if @event is :spread and columns(watched).size == 1 {
+  if @kind is :spread and columns(watched).size == 1 {
     watched.push(if watched.has(:cell1) { :cell2 } else { :cell1 })
   }
 
-  mode: Mode = if @event is :spread { :together } else { @mode }
+  mode: Mode = if @kind is :spread { :together } else { @mode }
   var median_of = without_repeats(@median_of)
   if mode is :from_median {
     // Both lists keep to the cells or to the temperatures, and name two channels between them.
@@ -84,7 +84,7 @@ pub fn Hunt.made_valid(self) -> Hunt {
   Hunt { ..self, mode, watched, median_of, shown: without_repeats(@shown) }
 }
 
-fn Hunt.looks_down(self) -> Bool { @event is :below | :fall | :dip }
+fn Hunt.looks_down(self) -> Bool { @kind is :below | :fall | :dip }
 
 // A difference from the median is as often negative as positive.
 fn Hunt.threshold(self) -> Int {
@@ -104,11 +104,11 @@ fn Hunt.rearm(self) -> Int {
 }
 
 pub fn Hunt.request(self) -> Text {
-  within = if @event is :dip { " within {@within + 1}" } else { "" }
+  within = if @kind is :dip { " within {@within + 1}" } else { "" }
   prefix = if @mode is :together { "" } else { "each " }
   suffix = if @mode is :from_median { " from median {spelled(@median_of)}" } else { "" }
   levels = "{@threshold()}{within} rearm {@rearm()}"
-  trigger = "{prefix}{@event.name} {spelled(@watched)} {levels}{suffix}"
+  trigger = "{prefix}{@kind.name} {spelled(@watched)} {levels}{suffix}"
   "{spelled(@shown)} before {@before} after {@after} when {trigger}"
 }
 
@@ -131,7 +131,7 @@ fn Hunt.measured(self, watched: [Int], row: Row) -> List<(Int, F64)> {
 // one.
 fn Hunt.culprits(self, readings: [(Int, F64)], whole_level: Int) -> List<(Int, Int)> {
   level = F64(whole_level)
-  if @event is :spread {
+  if @kind is :spread {
     return readings.flat_map(high => {
       readings.filter(low => high.1 - low.1 > level).map(low => (high.0, low.0))
     })
@@ -180,7 +180,7 @@ fn Hunt.spread_firings(self, watched: [Int], run: [Row], start: Int) -> List<Int
 
 // The samples at which a trigger on those columns fires, if it watches from `start` on.
 fn Hunt.firings(self, watched: [Int], run: [Row], start: Int) -> List<Int> {
-  if @event is :spread { return @spread_firings(watched, run, start) }
+  if @kind is :spread { return @spread_firings(watched, run, start) }
   var firings = List<Int>(), began: Int? = none, was_true = false
   var unfinished = List<Int>()  // The columns that are in an event.
   for at in start..run.size {
@@ -193,7 +193,7 @@ fn Hunt.firings(self, watched: [Int], run: [Row], start: Int) -> List<Int> {
     ends = held.is_empty()
       and began is some(first)
       and watched.any(column => @has_dipped_and_recovered(column, run[first..=at]))
-    fires = match @event {
+    fires = match @kind {
       :above | :below | :spread => begins
       :rise | :fall => begins and at > start
       :dip => ends and began is some(first) and first > start and at - first <= @within + 1

@@ -122,7 +122,7 @@ test "with each, a weak cell doesn't hide a dip in another" {
   })
 }
 
-test "with each, channels rearm apart, and are named in the trigger's order" {
+test "with each, channels rearm separately, and are named in the trigger's order" {
   with_four_cells(() => {
     subscribe("ann", "current before 2 after 2 when each fall cell4,cell1,cell2 3 rearm 3.1")
     publish_cells(["3.3 2.9 3.3 3.3", "2.9 2.9 3.3 2.9", "3.05 3.1 2.9 3.1"])

@@ -2,7 +2,7 @@
 part of watcher
 
 // The zone that a sample counts as, after the `earlier` ones.
-spec fn joint_zone(condition: Condition, earlier: [Sample], sample: Sample) -> Zone {
+spec fn together_zone(condition: Condition, earlier: [Sample], sample: Sample) -> Zone {
   if condition.comparison is :spread {
     return spread.memory_after(condition, earlier).zone(condition, sample)
   }
@@ -10,12 +10,12 @@ spec fn joint_zone(condition: Condition, earlier: [Sample], sample: Sample) -> Z
   event.memory_after(condition, earlier).zone(condition, sample)
 }
 
-spec fn joint_zones(condition: Condition, samples: [Sample]) -> [Zone] {
+spec fn together_zones(condition: Condition, samples: [Sample]) -> [Zone] {
   claim result.size == samples.size
 
   last = samples.last() else return []
   earlier = samples[..samples.size - 1]
-  joint_zones(condition, earlier) + [joint_zone(condition, earlier, last)]
+  together_zones(condition, earlier) + [together_zone(condition, earlier, last)]
 }
 
 // The zone of a sample that's judged by itself, with no memory.
@@ -42,8 +42,11 @@ pub proof fn fires_plainly_unless_partial(
 ) {
   require every seen in earlier { not is_partial(condition, seen) }
   require not is_partial(condition, sample)
-  claim should_fire(kind, joint_zones(condition, earlier), joint_zone(condition, earlier, sample))
-    == should_fire(kind, plain_zones(condition, earlier), plain_zone(condition, sample))
+  claim should_fire(
+    kind,
+    together_zones(condition, earlier),
+    together_zone(condition, earlier, sample),
+  ) == should_fire(kind, plain_zones(condition, earlier), plain_zone(condition, sample))
 
   nothing_is_hidden_unless_partial(condition, earlier)
   plain_step(condition, earlier, sample, time_true(plain_zones(condition, earlier)) > 0)
@@ -53,7 +56,7 @@ proof fn nothing_is_hidden_unless_partial(condition: Condition, samples: [Sample
   require every sample in samples { not is_partial(condition, sample) }
 
   spec length = time_true(plain_zones(condition, samples))
-  claim time_true(joint_zones(condition, samples)) == length
+  claim time_true(together_zones(condition, samples)) == length
   claim hides_nothing(condition, samples, length > 0)
 
   if samples.last() is some(last) {
@@ -87,15 +90,15 @@ proof fn plain_step(condition: Condition, earlier: [Sample], sample: Sample, was
   require hides_nothing(condition, earlier, was_true) and not is_partial(condition, sample)
 
   spec plain = plain_zone(condition, sample)
-  spec joint = joint_zone(condition, earlier, sample)
+  spec tracked = together_zone(condition, earlier, sample)
   claim hides_nothing(
     condition,
     earlier + [sample],
     plain is :tripped or (was_true and plain is :between),
   )
-  claim plain is not :tripped_anew and joint is not :tripped
-  claim (joint is :tripped_anew) == (plain is :tripped and not was_true)
-  claim if was_true { (joint is :clear) == (plain is :clear) }
+  claim plain is not :tripped_anew and tracked is not :tripped
+  claim (tracked is :tripped_anew) == (plain is :tripped and not was_true)
+  claim if was_true { (tracked is :clear) == (plain is :clear) }
 
   if condition.zone_meant(sample.listed(condition.channels)) is not none {
     prove every channel in condition.channels { sample.reading(channel) is not none }
