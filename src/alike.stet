@@ -44,11 +44,11 @@ proof fn zones_are_alike(
       spread.memory_after(second, moved),
     )
   } else {
-    are_events_alike(
+    are_crossings_alike(
       first,
-      event.memory_after(first, run),
+      crossing.memory_after(first, run),
       second,
-      event.memory_after(second, moved),
+      crossing.memory_after(second, moved),
     )
   }
 
@@ -66,12 +66,12 @@ proof fn zones_are_alike(
         amounts[last],
       )
     } else {
-      events_stay_alike(
+      crossings_stay_alike(
         first,
-        event.memory_after(first, run[..last]),
+        crossing.memory_after(first, run[..last]),
         run[last],
         second,
-        event.memory_after(second, moved[..last]),
+        crossing.memory_after(second, moved[..last]),
         moved[last],
       )
     }
@@ -121,30 +121,30 @@ proof fn filters_are_same(
   claim (first.channels.filter(keeps).size > 0) == (second.channels.filter(also_keeps).size > 0)
 }
 
-spec fn are_events_alike(
+spec fn are_crossings_alike(
   first: Condition,
-  one: event.Memory,
+  one: crossing.Memory,
   second: Condition,
-  other: event.Memory,
+  other: crossing.Memory,
 ) -> Bool {
-  one.is_on == other.is_on
-    and one.is_open == other.is_open
-    and are_same(first, one.members, second, other.members)
+  one.shows_event == other.shows_event
+    and one.awaits_end == other.awaits_end
+    and are_same(first, one.needing_rearm, second, other.needing_rearm)
     and are_same(first, one.tripped, second, other.tripped)
     and are_same(first, one.recovered, second, other.recovered)
 }
 
-proof fn events_stay_alike(
+proof fn crossings_stay_alike(
   first: Condition,
-  one: event.Memory,
+  one: crossing.Memory,
   sample: Sample,
   second: Condition,
-  other: event.Memory,
+  other: crossing.Memory,
   moved: Sample,
 ) {
   require first.comparison is not :spread and reads_alike(first, sample, second, moved, 0)
-  require are_events_alike(first, one, second, other)
-  claim are_events_alike(first, one.after(first, sample), second, other.after(second, moved))
+  require are_crossings_alike(first, one, second, other)
+  claim are_crossings_alike(first, one.after(first, sample), second, other.after(second, moved))
   claim one.zone(first, sample) == other.zone(second, moved)
 
   zone_by_channel(first, sample)
@@ -158,9 +158,9 @@ proof fn events_stay_alike(
   prove one.goes_on(first, sample) == other.goes_on(second, moved)
   filters_are_same(
     first,
-    c => one.is_member_after(first, sample, c),
+    c => one.needs_rearm_after(first, sample, c),
     second,
-    c => other.is_member_after(second, moved, c),
+    c => other.needs_rearm_after(second, moved, c),
   )
   filters_are_same(
     first,
@@ -182,7 +182,7 @@ spec fn are_spreads_alike(
   second: Condition,
   other: spread.Memory,
 ) -> Bool {
-  one.is_on == other.is_on
+  one.shows_event == other.shows_event
     and are_same(first, one.low, second, other.low)
     and are_same(first, one.high, second, other.high)
     and are_same(first, one.working, second, other.working)

@@ -13,18 +13,18 @@ pub proof fn dip_fires_as_it_ends(dip: Trigger, fall: Trigger, run: [Sample], be
   claim fires_at(dip, run[..at], run[at])
     == (dip.condition.has_ended(run[began..=at]) and at - began <= longest(dip))
 
-  dip_stays_open(dip.condition, run, began, at)
+  dip_awaits_its_end(dip.condition, run, began, at)
   ends_as_read(dip.condition, run, began, at)
 }
 
-proof fn dip_stays_open(condition: Condition, run: [Sample], began: Int, at: Int) {
+proof fn dip_awaits_its_end(condition: Condition, run: [Sample], began: Int, at: Int) {
   require is_latest(condition, run, began, at)
   require every later in began + 1..at { not condition.has_ended(run[began..=later]) }
-  claim event.memory_after(condition, run[..at]).is_open
+  claim crossing.memory_after(condition, run[..at]).awaits_end
   claim time_true(together_zones(condition, run[..at])) == at - began
 
   if at > began + 1 {
-    dip_stays_open(condition, run, began, at - 1)
+    dip_awaits_its_end(condition, run, began, at - 1)
     ends_as_read(condition, run, began, at - 1)
   }
 }
@@ -53,18 +53,18 @@ proof fn latest_is_known(condition: Condition, run: [Sample], at: Int) {
 
 proof fn ends_as_read(condition: Condition, run: [Sample], began: Int, at: Int) {
   require is_latest(condition, run, began, at) and at < run.size
-  require event.memory_after(condition, run[..at]).is_open
+  require crossing.memory_after(condition, run[..at]).awaits_end
   claim (together_zone(condition, run[..at], run[at]) is :clear)
     == condition.has_ended(run[began..=at])
 
   takes_one_more(condition, run, at)
-  if not begins_at(condition, run, at) { parts_are_as_read(condition, run, began, at + 1) }
+  if not begins_at(condition, run, at) { dip_stages_are_as_read(condition, run, began, at + 1) }
 }
 
-proof fn parts_are_as_read(condition: Condition, run: [Sample], began: Int, at: Int) {
+proof fn dip_stages_are_as_read(condition: Condition, run: [Sample], began: Int, at: Int) {
   require is_latest(condition, run, began, at)
 
-  spec memory = event.memory_after(condition, run[..at])
+  spec memory = crossing.memory_after(condition, run[..at])
   claim every channel in condition.channels {
     memory.tripped.has(channel) == condition.has_tripped_alone(run[began..at], channel)
   }
@@ -78,13 +78,13 @@ proof fn parts_are_as_read(condition: Condition, run: [Sample], began: Int, at: 
   takes_one_more(condition, run, at - 1)
   zone_by_channel(condition, run[at - 1])
   prove run[began..at][..at - began - 1] == run[began..at - 1]
-  if at > began + 1 { parts_are_as_read(condition, run, began, at - 1) }
+  if at > began + 1 { dip_stages_are_as_read(condition, run, began, at - 1) }
 }
 
 proof fn takes_one_more(condition: Condition, run: [Sample], at: Int) {
   require 0 <= at < run.size
-  claim event.memory_after(condition, run[..at + 1])
-    == event.memory_after(condition, run[..at]).after(condition, run[at])
+  claim crossing.memory_after(condition, run[..at + 1])
+    == crossing.memory_after(condition, run[..at]).after(condition, run[at])
   claim together_zones(condition, run[..at + 1])
     == together_zones(condition, run[..at]) + [together_zone(condition, run[..at], run[at])]
 }
@@ -97,7 +97,7 @@ spec fn is_latest(condition: Condition, run: [Sample], began: Int, at: Int) -> B
 }
 
 spec fn begins_at(condition: Condition, run: [Sample], at: Int) -> Bool {
-  0 <= at < run.size and event.memory_after(condition, run[..at]).begins(condition, run[at])
+  0 <= at < run.size and crossing.memory_after(condition, run[..at]).begins(condition, run[at])
 }
 
 spec fn is_list_dip(trigger: Trigger) -> Bool {

@@ -118,7 +118,7 @@ proof fn event_is_remembered(
   at: Int,
 ) {
   require never_recovers(condition, position, run, began) and began < at <= run.size
-  claim event.memory_after(condition, run[..at]).members.has(condition.channels[position])
+  claim crossing.memory_after(condition, run[..at]).needing_rearm.has(condition.channels[position])
 
   if at > began + 1 { event_is_remembered(condition, position, run, began, at - 1) }
 }
@@ -144,19 +144,19 @@ pub proof fn recovered_channel_fires_again(
 
   claim fires_at(trigger, earlier + [quiet], sample)
 
-  members_were_last_read_short(condition, earlier + [quiet])
-  prove not event.memory_after(condition, earlier + [quiet]).is_on
+  needs_rearm_only_if_last_read_short(condition, earlier + [quiet])
+  prove not crossing.memory_after(condition, earlier + [quiet]).shows_event
 }
 
-proof fn members_were_last_read_short(condition: Condition, run: [Sample]) {
+proof fn needs_rearm_only_if_last_read_short(condition: Condition, run: [Sample]) {
   require condition.comparison is not :spread
-  claim every channel in event.memory_after(condition, run).members {
+  claim every channel in crossing.memory_after(condition, run).needing_rearm {
     condition.channels.has(channel)
       and condition.last_zone_alone(run, channel) is some(:tripped | :between)
   }
 
   if run.last() is some(last) {
-    members_were_last_read_short(condition, run[..run.size - 1])
+    needs_rearm_only_if_last_read_short(condition, run[..run.size - 1])
     zone_by_channel(condition, last)
   }
 }

@@ -7,7 +7,7 @@ spec fn together_zone(condition: Condition, earlier: [Sample], sample: Sample) -
     return spread.memory_after(condition, earlier).zone(condition, sample)
   }
 
-  event.memory_after(condition, earlier).zone(condition, sample)
+  crossing.memory_after(condition, earlier).zone(condition, sample)
 }
 
 spec fn together_zones(condition: Condition, samples: [Sample]) -> [Zone] {
@@ -71,17 +71,17 @@ proof fn nothing_is_hidden_unless_partial(condition: Condition, samples: [Sample
 spec fn hides_nothing(condition: Condition, run: [Sample], is_true: Bool) -> Bool {
   if condition.comparison is :spread {
     memory = spread.memory_after(condition, run)
-    memory.is_on == is_true
+    memory.shows_event == is_true
       and (is_true or memory.low.size == 0)
       and every channel in memory.high { condition.channels.has(channel) }
   } else {
-    memory = event.memory_after(condition, run)
-    memory.is_on == is_true
-      and memory.is_open == is_true
+    memory = crossing.memory_after(condition, run)
+    memory.shows_event == is_true
+      and memory.awaits_end == is_true
       and if is_true {
         any channel in condition.channels { memory.tripped.has(channel) }
       } else {
-        memory.members.size == 0
+        memory.needing_rearm.size == 0
       }
   }
 }
@@ -109,7 +109,7 @@ proof fn plain_step(condition: Condition, earlier: [Sample], sample: Sample, was
       == spread.memory_after(condition, earlier).after(condition, sample)
   } else {
     zone_by_channel(condition, sample)
-    prove event.memory_after(condition, earlier + [sample])
-      == event.memory_after(condition, earlier).after(condition, sample)
+    prove crossing.memory_after(condition, earlier + [sample])
+      == crossing.memory_after(condition, earlier).after(condition, sample)
   }
 }

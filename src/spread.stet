@@ -6,8 +6,8 @@
 import ./pack { Channels, Quantity, Reading, Sample, Slot }
 import ./trigger { Condition, Extremes, Zone }
 
-pub type Spread {
-  is_on: Bool = false,
+pub type SpreadTracker {
+  shows_event: Bool = false,  // The last sample that could be judged showed an event.
   marks: Marks = Marks {},
   slots: List<Slot> = [],  // Room for one sample's readings, so that it isn't allocated each time.
   pub readonly memory: ProofOnly<Memory> = proof_only(Memory {}),
@@ -21,14 +21,14 @@ data Marks {
   was_working: List<Bool> = [],  // In the last sample that had enough readings to be judged.
 }
 
-pub fn Spread.new() -> Spread {
+pub fn SpreadTracker.new() -> SpreadTracker {
   claim result.memory == Memory {} and every condition: Condition { result.remembers(condition) }
 
-  Spread {}
+  SpreadTracker {}
 }
 
 // Takes the next sample, and returns the zone that it counts as.
-pub fn Spread.observe(edit self, condition: Condition, sample: Sample) -> Zone {
+pub fn SpreadTracker.observe(edit self, condition: Condition, sample: Sample) -> Zone {
   proved require condition.comparison is :spread and @remembers(condition)
   claim result == (old @memory).zone(condition, sample)
   claim @memory == (old @memory).after(condition, sample) and @remembers(condition)
@@ -47,11 +47,11 @@ pub fn Spread.observe(edit self, condition: Condition, sample: Sample) -> Zone {
   prove condition.zone_meant(sample.listed(channels)) == zone
   prove survey.is_low_out == is_any_out(sample, before.low)
   prove survey.is_high_out == is_any_out(sample, before.high)
-  goes_on = zone is not :clear and (@is_on or @marks.is_back(condition, sample, zone))
+  goes_on = zone is not :clear and (@shows_event or @marks.is_back(condition, sample, zone))
   prove goes_on == before.goes_on(condition, sample)
   begins = zone is :tripped and not goes_on
-  @is_on = begins or goes_on
-  if @is_on or survey.is_low_out or survey.is_high_out {
+  @shows_event = begins or goes_on
+  if @shows_event or survey.is_low_out or survey.is_high_out {
     prove every at, channel in channels {
       if @slots[at].reading() is some(reading) {
         is_any_under(sample, [channel], channels, condition.rearm)
@@ -61,7 +61,7 @@ pub fn Spread.observe(edit self, condition: Condition, sample: Sample) -> Zone {
       }
     }
 
-    @marks.update(@slots, survey, condition.rearm, @is_on)
+    @marks.update(@slots, survey, condition.rearm, @shows_event)
     prove every at, channel in channels { @marks.is_low[at] == @memory.low.has(channel) }
     prove every at, channel in channels { @marks.is_high[at] == @memory.high.has(channel) }
     prove every at, channel in channels { @marks.was_working[at] == @memory.working.has(channel) }
@@ -161,7 +161,7 @@ spec fn picked(sample: Sample, channels: [Size], is_picked: [Bool]) -> [Reading?
 }
 
 // `&` and `|` keep the loop free of branches.
-simd fn Marks.update(edit self, slots: [Slot], survey: Survey, rearm: Reading, is_on: Bool) {
+simd fn Marks.update(edit self, slots: [Slot], survey: Survey, rearm: Reading, shows_event: Bool) {
   proved require @fits(slots.size)
   claim @is_low.size == slots.size
     and @is_high.size == slots.size
@@ -171,10 +171,10 @@ simd fn Marks.update(edit self, slots: [Slot], survey: Survey, rearm: Reading, i
     was_high = (old @is_high).get(at) else false
     @was_working[at] == (slot.reading() is not none) and match slot.reading() {
       some(reading) => @is_low[at]
-          == ((is_on and reading.units < survey.extremes.highest.units - rearm.units)
+          == ((shows_event and reading.units < survey.extremes.highest.units - rearm.units)
             or (was_low and survey.is_high_out))
         and @is_high[at]
-          == ((is_on and reading.units > survey.extremes.lowest.units + rearm.units)
+          == ((shows_event and reading.units > survey.extremes.lowest.units + rearm.units)
             or (was_high and survey.is_low_out))
       none => @is_low[at] == was_low and @is_high[at] == was_high
     }
@@ -189,8 +189,8 @@ simd fn Marks.update(edit self, slots: [Slot], survey: Survey, rearm: Reading, i
   for at, slot in slots {
     var is_low = @is_low[at], is_high = @is_high[at], is_working = false
     if slot.reading() is some(reading) {
-      is_low = (is_on & (reading < low_under)) | (is_low & is_high_out)
-      is_high = (is_on & (reading > high_over)) | (is_high & is_low_out)
+      is_low = (shows_event & (reading < low_under)) | (is_low & is_high_out)
+      is_high = (shows_event & (reading > high_over)) | (is_high & is_low_out)
       is_working = true
     }
 
@@ -200,22 +200,22 @@ simd fn Marks.update(edit self, slots: [Slot], survey: Survey, rearm: Reading, i
   }
 }
 
-// The rule that a Spread keeps to, which README.md gives in words. The lists hold channels.
+// The rule that a SpreadTracker keeps to, which README.md gives in words. The lists hold channels.
 pub spec data Memory {
-  is_on: Bool = false,
+  shows_event: Bool = false,
   low: [Size] = [],
   high: [Size] = [],
   working: [Size] = [],
 }
 
-pub spec fn Spread.remembers(self, condition: Condition) -> Bool {
+pub spec fn SpreadTracker.remembers(self, condition: Condition) -> Bool {
   channels = condition.channels
-  Memory { is_on, low, high, working } = @memory
-  @is_on == is_on
+  Memory { shows_event, low, high, working } = @memory
+  @shows_event == shows_event
     and @slots.size <= channels.size
     and (every channel in low + high + working { channels.has(channel) })
     and if @marks.was_working.size == 0 {
-      @marks == Marks {} and not is_on and low.size == 0 and high.size == 0
+      @marks == Marks {} and not shows_event and low.size == 0 and high.size == 0
     } else {
       @marks.is_low == channels.map(channel => low.has(channel))
         and @marks.is_high == channels.map(channel => high.has(channel))
@@ -232,20 +232,20 @@ pub spec fn Memory.after(self, condition: Condition, sample: Sample) -> Memory {
   channels = condition.channels
   if condition.zone_meant(sample.listed(channels)) is none { return self }
   Memory {
-    is_on: @is_on_after(condition, sample),
+    shows_event: @shows_event_after(condition, sample),
     low: channels.filter(channel => @is_low_after(condition, sample, channel)),
     high: channels.filter(channel => @is_high_after(condition, sample, channel)),
     working: channels.filter(channel => sample.reading(channel) is not none),
   }
 }
 
-pub spec fn Memory.is_on_after(self, condition: Condition, sample: Sample) -> Bool {
+pub spec fn Memory.shows_event_after(self, condition: Condition, sample: Sample) -> Bool {
   condition.zone_meant(sample.listed(condition.channels)) is some(:tripped)
     or @goes_on(condition, sample)
 }
 
 pub spec fn Memory.is_low_after(self, condition: Condition, sample: Sample, channel: Size) -> Bool {
-  (@is_on_after(condition, sample)
+  (@shows_event_after(condition, sample)
       and is_any_under(sample, [channel], condition.channels, condition.rearm))
     or (@low.has(channel) and (sample.reading(channel) is none or is_any_out(sample, @high)))
 }
@@ -256,7 +256,7 @@ pub spec fn Memory.is_high_after(
   sample: Sample,
   channel: Size,
 ) -> Bool {
-  (@is_on_after(condition, sample)
+  (@shows_event_after(condition, sample)
       and is_any_under(sample, condition.channels, [channel], condition.rearm))
     or (@high.has(channel) and (sample.reading(channel) is none or is_any_out(sample, @low)))
 }
@@ -276,7 +276,7 @@ pub spec fn Memory.goes_on(self, condition: Condition, sample: Sample) -> Bool {
     else => return false
   }
 
-  @is_on
+  @shows_event
     or (is_any_under(sample, @low, @high, condition.rearm)
       and not is_any_under(sample, @working, @working, passed))
 }

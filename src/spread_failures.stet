@@ -31,7 +31,7 @@ spec fn is_part_of(condition: Condition, sample: Sample, whole: Sample) -> Bool 
   }
 }
 
-// Every pair that differs by more than `rearm` in `whole` is marked, and unless the spread is on,
+// Every pair that differs by more than `rearm` in `whole` is marked, and unless the spread shows,
 // none of them worked last.
 spec fn knows_ends(condition: Condition, memory: spread.Memory, whole: Sample) -> Bool {
   (every channel in memory.working { condition.channels.has(channel) })
@@ -40,7 +40,7 @@ spec fn knows_ends(condition: Condition, memory: spread.Memory, whole: Sample) -
         if is_under(whole, under, over, condition.rearm) {
           memory.low.has(under)
             and memory.high.has(over)
-            and (memory.is_on or not (memory.working.has(under) and memory.working.has(over)))
+            and (memory.shows_event or not (memory.working.has(under) and memory.working.has(over)))
         }
       }
     }
@@ -69,7 +69,8 @@ proof fn steady_step(condition: Condition, memory: spread.Memory, whole: Sample,
   if condition.zone_meant(sample.listed(condition.channels)) is some(:tripped | :between) {
     prove is_any_under(sample, condition.channels, condition.channels, condition.rearm)
     prove is_any_under(sample, memory.low, memory.high, condition.rearm)
-    prove memory.is_on or not is_any_under(sample, memory.working, memory.working, condition.rearm)
+    prove memory.shows_event
+      or not is_any_under(sample, memory.working, memory.working, condition.rearm)
     prove memory.goes_on(condition, sample)
   }
 }
@@ -98,7 +99,7 @@ pub proof fn bystander_can_start_a_spread(
   zone_by_pairs(condition, quiet)
   memory = spread.memory_after(condition, earlier + [quiet])
   prove memory == spread.memory_after(condition, earlier).after(condition, quiet)
-  prove not memory.is_on
+  prove not memory.shows_event
   prove not is_any_under(sample, memory.low, memory.high, condition.rearm)
 }
 

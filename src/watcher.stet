@@ -1,10 +1,10 @@
 // Runs a trigger over the samples, on its channels together or on each by itself.
 part alike, dip_failures, failures, no_failures, spread_failures
 
-import ./event { Event }
+import ./crossing { CrossingTracker }
 import ./median { median_moves_with_values, middle_two, twice_median }
 import ./pack { Channels, Reading, Sample }
-import ./spread { Spread, is_any_under, is_any_out, is_under, zone_by_pairs }
+import ./spread { SpreadTracker, is_any_under, is_any_out, is_under, zone_by_pairs }
 import ./trigger {
   Bounds, Condition, Detector, Kind, Trigger, Zone, should_fire, time_true, zone_by_channel,
 }
@@ -14,9 +14,10 @@ pub data Firing { by: List<Size> = [] }
 
 // It keeps no copy of its trigger, since a subscriber's memory has no room for one on a large pack.
 pub type Watcher {
-  detectors: List<Detector>,      // One for each channel, or just one if they're watched together.
-  event: Event = Event.new(),     // Only for channels that are held to a level together.
-  spread: Spread = Spread.new(),  // Only for a spread.
+  detectors: List<Detector>,  // One for each channel, or just one if they're watched together.
+  // Only for channels that are held to a level together.
+  crossing: CrossingTracker = CrossingTracker.new(),
+  spread: SpreadTracker = SpreadTracker.new(),  // Only for a spread.
   pub readonly seen: ProofOnly<List<Sample>> = proof_only([]),
 }
 
@@ -42,7 +43,7 @@ pub fn Watcher.observe(edit self, trigger: Trigger, sample: Sample) -> Firing? {
     zone = if condition.comparison is :spread {
       @spread.observe(condition, sample)
     } else {
-      @event.observe(condition, sample)
+      @crossing.observe(condition, sample)
     }
 
     return if @detectors[0].observe(zone) { Firing {} } else { none }
@@ -98,8 +99,8 @@ pub spec fn Watcher.follows(self, trigger: Trigger) -> Bool {
         @spread.remembers(trigger.condition)
           and @spread.memory == spread.memory_after(trigger.condition, @seen)
       } else {
-        @event.remembers(trigger.condition)
-          and @event.memory == event.memory_after(trigger.condition, @seen)
+        @crossing.remembers(trigger.condition)
+          and @crossing.memory == crossing.memory_after(trigger.condition, @seen)
       }
   }
 

@@ -1,4 +1,5 @@
-// Keeps track of an event whose sensors may fail, for channels that are held to a level together.
+// Keeps track of a list's events as its sensors fail, where an event is any of its channels
+// crossing the level. That's every trigger without `each` but a spread.
 //
 // When the channel that's past the level fails, the rest look clear. Rearming for it would fire
 // again as soon as it came back, and waiting for it would silence the rest. So the list rearms, but
@@ -6,27 +7,28 @@
 import ./pack { Sample }
 import ./trigger { Bounds, Condition, Zone, zone_by_channel }
 
-// A channel's part in the latest event: whether it was read past the level, and back since then.
-type Part = none_yet | down | recovered
+// Whether a channel has been read past the level in the latest event, and back at `rearm` since.
+// Only one that has recovered can end a dip.
+type DipStage = not_tripped | tripped | recovered
 
-pub type Event {
-  is_on: Bool = false,    // The last sample that could be judged showed an event.
-  is_open: Bool = false,  // The latest event hasn't been seen to end, which is what fires a dip.
+pub type CrossingTracker {
+  shows_event: Bool = false,  // The last sample that could be judged showed an event.
+  awaits_end: Bool = false,  // The latest event hasn't been seen to end, which is what fires a dip.
 
   // Each list has an item for each channel, or is empty while there's nothing to remember.
-  is_member: List<Bool> = [],  // Whether it's still in an event, which needn't be the latest.
-  parts: List<Part> = [],
+  needs_rearm: List<Bool> = [],  // Whether it's still in an event, which needn't be the latest.
+  dip_stages: List<DipStage> = [],
   pub readonly memory: ProofOnly<Memory> = proof_only(Memory {}),
 }
 
-pub fn Event.new() -> Event {
+pub fn CrossingTracker.new() -> CrossingTracker {
   claim result.memory == Memory {} and every condition: Condition { result.remembers(condition) }
 
-  Event {}
+  CrossingTracker {}
 }
 
 // Takes the next sample, and returns the zone that it counts as.
-pub fn Event.observe(edit self, condition: Condition, sample: Sample) -> Zone {
+pub fn CrossingTracker.observe(edit self, condition: Condition, sample: Sample) -> Zone {
   proved require condition.comparison is not :spread and @remembers(condition)
   claim result == (old @memory).zone(condition, sample)
   claim @memory == (old @memory).after(condition, sample) and @remembers(condition)
@@ -36,53 +38,59 @@ pub fn Event.observe(edit self, condition: Condition, sample: Sample) -> Zone {
   proof zone_by_channel(condition, sample)
   @memory = proof_only(@memory.after(condition, sample))
   var begins = false
-  if not @is_on {
+  if not @shows_event {
     zone = condition.zone(sample) else return :between
     is_back = zone is not :clear and @is_back(condition, sample)
     begins = zone is :tripped and not is_back
-    @is_on = begins or is_back
+    @shows_event = begins or is_back
     if begins { @begin(condition.channels.size) }
-    if @parts.is_empty() { return :between }
+    if @dip_stages.is_empty() { return :between }
   }
 
   prove begins == before.begins(condition, sample)
-  prove @is_on == (before.is_on or @memory.is_on)
+  prove @shows_event == (before.shows_event or @memory.shows_event)
   is_clear = @follow(condition, sample)
   prove is_clear == (condition.zone_meant(sample.listed(channels)) is some(:clear))
-  prove every at, channel in channels { @is_member[at] == @memory.members.has(channel) }
-  prove every at, channel in channels { @parts[at] == @memory.part_of(channel) }
+  prove every at, channel in channels { @needs_rearm[at] == @memory.needing_rearm.has(channel) }
+  prove every at, channel in channels { @dip_stages[at] == @memory.dip_stage_of(channel) }
   if not is_clear {
     return if begins { :tripped_anew } else { :between }
   }
 
-  prove @parts.has(:recovered) == (@memory.recovered.size > 0)
-  prove @is_member.has(true) == (@memory.members.size > 0)
-  ends = @is_open and @parts.has(:recovered)
-  @is_on = false
-  if ends { @is_open = false }
-  if not @is_open and not @is_member.has(true) {
-    @is_member.clear()
-    @parts.clear()
+  prove @dip_stages.has(:recovered) == (@memory.recovered.size > 0)
+  prove @needs_rearm.has(true) == (@memory.needing_rearm.size > 0)
+  ends = @awaits_end and @dip_stages.has(:recovered)
+  @shows_event = false
+  if ends { @awaits_end = false }
+  if not @awaits_end and not @needs_rearm.has(true) {
+    @needs_rearm.clear()
+    @dip_stages.clear()
   }
 
   if ends { :clear } else { :between }
 }
 
-fn Event.begin(edit self, channel_count: Size) {
-  @is_open = true
-  @is_member.grow_to(channel_count, false)
-  @parts.clear()
-  @parts.grow_to(channel_count, :none_yet)
+fn CrossingTracker.begin(edit self, channel_count: Size) {
+  @awaits_end = true
+  @needs_rearm.grow_to(channel_count, false)
+  @dip_stages.clear()
+  @dip_stages.grow_to(channel_count, :not_tripped)
 }
 
 // Brings each channel that has a reading up to date, and returns whether the sample is clear. Doing
 // both in one pass keeps a long event as cheap as it can be.
-fn Event.follow(edit self, condition: Condition, sample: Sample) -> Bool {
-  require @is_member.size == condition.channels.size and @parts.size == condition.channels.size
+fn CrossingTracker.follow(edit self, condition: Condition, sample: Sample) -> Bool {
+  require @needs_rearm.size == condition.channels.size
+    and @dip_stages.size == condition.channels.size
   proved require condition.comparison is not :spread
   claim result == (condition.zone_meant(sample.listed(condition.channels)) is some(:clear))
-  claim identical(self, Event { ..old self, is_member: @is_member, parts: @parts })
-  claim @is_member.size == condition.channels.size and @parts.size == condition.channels.size
+  claim identical(self, CrossingTracker {
+    ..old self,
+    needs_rearm: @needs_rearm,
+    dip_stages: @dip_stages,
+  })
+
+  claim @needs_rearm.size == condition.channels.size and @dip_stages.size == condition.channels.size
   claim every at, channel in condition.channels {
     @has_followed(old self, at, condition.zone_alone(sample, channel))
   }
@@ -106,40 +114,44 @@ fn Event.follow(edit self, condition: Condition, sample: Sample) -> Bool {
     zone = bounds.zone(slot)
     if zone is :clear {
       is_any_clear = true
-      @is_member[at] = false
-      if @parts[at] is :down { @parts[at] = :recovered }
+      @needs_rearm[at] = false
+      if @dip_stages[at] is :tripped { @dip_stages[at] = :recovered }
     } else {
       is_any_short = true
-      @is_member[at] = @is_on
-      if zone is :tripped or @parts[at] is :recovered { @parts[at] = :down }
+      @needs_rearm[at] = @shows_event
+      if zone is :tripped or @dip_stages[at] is :recovered { @dip_stages[at] = :tripped }
     }
   }
 
   is_any_clear and not is_any_short
 }
 
-spec fn Event.has_followed(self, before: Event, at: Int, zone: Zone?) -> Bool {
-  (some(was_member), some(part)) =
-    (before.is_member.get(at), before.parts.get(at)) else return false
-  (some(is_member), some(now)) = (@is_member.get(at), @parts.get(at)) else return false
+spec fn CrossingTracker.has_followed(self, before: CrossingTracker, at: Int, zone: Zone?) -> Bool {
+  (some(needed_rearm), some(stage)) =
+    (before.needs_rearm.get(at), before.dip_stages.get(at)) else return false
+  (some(needs_rearm), some(now)) = (@needs_rearm.get(at), @dip_stages.get(at)) else return false
   match zone {
-    none => is_member == was_member and now == part
-    some(:clear) => not is_member and now == if part is :none_yet { part } else { :recovered }
-    some(:tripped) => is_member == @is_on and now is :down
-    some(_) => is_member == @is_on and now == if part is :none_yet { part } else { :down }
+    none => needs_rearm == needed_rearm and now == stage
+    some(:clear) => not needs_rearm
+      and now == if stage is :not_tripped { stage } else { :recovered }
+    some(:tripped) => needs_rearm == @shows_event and now is :tripped
+    some(_) => needs_rearm == @shows_event
+      and now == if stage is :not_tripped { stage } else { :tripped }
   }
 }
 
 // Whether a channel that's still in an event is read short of `rearm`.
-fn Event.is_back(self, condition: Condition, sample: Sample) -> Bool {
-  proved require condition.comparison is not :spread and @is_member.size <= condition.channels.size
-  claim result == any at, is_member in @is_member {
-    is_member and condition.zone_alone(sample, condition.channels[at]) is some(:tripped | :between)
+fn CrossingTracker.is_back(self, condition: Condition, sample: Sample) -> Bool {
+  proved require condition.comparison is not :spread
+    and @needs_rearm.size <= condition.channels.size
+  claim result == any at, needs_rearm in @needs_rearm {
+    needs_rearm
+      and condition.zone_alone(sample, condition.channels[at]) is some(:tripped | :between)
   }
 
   bounds = Bounds.new(condition)
-  for at, is_member in @is_member {
-    if not is_member { continue }
+  for at, needs_rearm in @needs_rearm {
+    if not needs_rearm { continue }
     slot = sample.readings[condition.channels[at]]
     if slot.reading() is not none and bounds.zone(slot) is not :clear { return true }
   }
@@ -147,35 +159,36 @@ fn Event.is_back(self, condition: Condition, sample: Sample) -> Bool {
   false
 }
 
-// The rules that an Event keeps to, which README.md gives in words. The lists hold channels.
+// The rules that a CrossingTracker keeps to, which README.md gives in words. The lists hold
+// channels.
 pub spec data Memory {
-  is_on: Bool = false,
-  is_open: Bool = false,
-  members: [Size] = [],
+  shows_event: Bool = false,
+  awaits_end: Bool = false,
+  needing_rearm: [Size] = [],
   tripped: [Size] = [],    // Those that have been read past the level since the latest event began.
   recovered: [Size] = [],  // Those of them that were last read back at `rearm`.
 }
 
-pub spec fn Event.remembers(self, condition: Condition) -> Bool {
+pub spec fn CrossingTracker.remembers(self, condition: Condition) -> Bool {
   channels = condition.channels
-  Memory { is_on, is_open, members, .. } = @memory
-  @is_on == is_on
-    and @is_open == is_open
-    and if @parts.size == 0 {
-      @is_member.size == 0 and not is_on and not is_open and members.size == 0
+  Memory { shows_event, awaits_end, needing_rearm, .. } = @memory
+  @shows_event == shows_event
+    and @awaits_end == awaits_end
+    and if @dip_stages.size == 0 {
+      @needs_rearm.size == 0 and not shows_event and not awaits_end and needing_rearm.size == 0
     } else {
-      @is_member == channels.map(channel => members.has(channel))
-        and @parts == channels.map(channel => @memory.part_of(channel))
+      @needs_rearm == channels.map(channel => needing_rearm.has(channel))
+        and @dip_stages == channels.map(channel => @memory.dip_stage_of(channel))
     }
 }
 
-spec fn Memory.part_of(self, channel: Size) -> Part {
+spec fn Memory.dip_stage_of(self, channel: Size) -> DipStage {
   if not @tripped.has(channel) {
-    :none_yet
+    :not_tripped
   } else if @recovered.has(channel) {
     :recovered
   } else {
-    :down
+    :tripped
   }
 }
 
@@ -189,10 +202,10 @@ pub spec fn Memory.after(self, condition: Condition, sample: Sample) -> Memory {
   zone = condition.zone_meant(sample.listed(channels)) else return self
   recovered = channels.filter(channel => @is_recovered_after(condition, sample, channel))
   Memory {
-    is_on: @begins(condition, sample) or @goes_on(condition, sample),
-    is_open: @begins(condition, sample)
-      or (@is_open and not (zone is :clear and recovered.size > 0)),
-    members: channels.filter(channel => @is_member_after(condition, sample, channel)),
+    shows_event: @begins(condition, sample) or @goes_on(condition, sample),
+    awaits_end: @begins(condition, sample)
+      or (@awaits_end and not (zone is :clear and recovered.size > 0)),
+    needing_rearm: channels.filter(channel => @needs_rearm_after(condition, sample, channel)),
     tripped: channels.filter(channel => @is_tripped_after(condition, sample, channel)),
     recovered,
   }
@@ -200,7 +213,7 @@ pub spec fn Memory.after(self, condition: Condition, sample: Sample) -> Memory {
 
 pub spec fn Memory.zone(self, condition: Condition, sample: Sample) -> Zone {
   if @begins(condition, sample) { return :tripped_anew }
-  if @is_open and not @after(condition, sample).is_open { :clear } else { :between }
+  if @awaits_end and not @after(condition, sample).awaits_end { :clear } else { :between }
 }
 
 pub spec fn Memory.begins(self, condition: Condition, sample: Sample) -> Bool {
@@ -211,17 +224,17 @@ pub spec fn Memory.begins(self, condition: Condition, sample: Sample) -> Bool {
 pub spec fn Memory.goes_on(self, condition: Condition, sample: Sample) -> Bool {
   any channel in condition.channels {
     condition.zone_alone(sample, channel) is some(:tripped | :between)
-      and (@is_on or @members.has(channel))
+      and (@shows_event or @needing_rearm.has(channel))
   }
 }
 
-pub spec fn Memory.is_member_after(
+pub spec fn Memory.needs_rearm_after(
   self,
   condition: Condition,
   sample: Sample,
   channel: Size,
 ) -> Bool {
-  zone = condition.zone_alone(sample, channel) else return @members.has(channel)
+  zone = condition.zone_alone(sample, channel) else return @needing_rearm.has(channel)
   zone is not :clear and (@begins(condition, sample) or @goes_on(condition, sample))
 }
 
