@@ -25,7 +25,7 @@ spec fn working_count(condition: Condition, sample: Sample) -> Int {
   sample.listed(condition.channels).count(reading => reading is not none)
 }
 
-proof fn zones_are_alike(
+proof fn cues_are_alike(
   first: Condition,
   run: [Sample],
   second: Condition,
@@ -35,7 +35,7 @@ proof fn zones_are_alike(
   require moved.size == run.size and amounts.size == run.size
   require second == Condition { ..first, channels: second.channels }
   require every i, sample in run { reads_alike(first, sample, second, moved[i], amounts[i]) }
-  claim together_zones(second, moved) == together_zones(first, run)
+  claim together_cues(second, moved) == together_cues(first, run)
   claim if first.comparison is :spread {
     are_spreads_alike(
       first,
@@ -54,7 +54,7 @@ proof fn zones_are_alike(
 
   if run.size > 0 {
     last = run.size - 1
-    zones_are_alike(first, run[..last], second, moved[..last], amounts[..last])
+    cues_are_alike(first, run[..last], second, moved[..last], amounts[..last])
     if first.comparison is :spread {
       spreads_stay_alike(
         first,
@@ -94,7 +94,7 @@ proof fn firings_are_alike(
 
   claim fires_at(second, moved[..at], moved[at]) == fires_at(first, run[..at], run[at])
 
-  zones_are_alike(first.condition, run[..=at], second.condition, moved[..=at], amounts[..=at])
+  cues_are_alike(first.condition, run[..=at], second.condition, moved[..=at], amounts[..=at])
 }
 
 // Whether two lists hold the same channels, all of which both conditions name.
@@ -145,7 +145,7 @@ proof fn crossings_stay_alike(
   require first.comparison is not :spread and reads_alike(first, sample, second, moved, 0)
   require are_crossings_alike(first, one, second, other)
   claim are_crossings_alike(first, one.after(first, sample), second, other.after(second, moved))
-  claim one.zone(first, sample) == other.zone(second, moved)
+  claim one.cue(first, sample) == other.cue(second, moved)
 
   zone_by_channel(first, sample)
   zone_by_channel(second, moved)
@@ -200,7 +200,7 @@ proof fn spreads_stay_alike(
   require first.comparison is :spread and reads_alike(first, sample, second, moved, amount)
   require are_spreads_alike(first, one, second, other)
   claim are_spreads_alike(first, one.after(first, sample), second, other.after(second, moved))
-  claim one.zone(first, sample) == other.zone(second, moved)
+  claim one.cue(first, sample) == other.cue(second, moved)
 
   zone_by_pairs(first, sample)
   zone_by_pairs(second, moved)

@@ -4,6 +4,7 @@
 // When the channel that's past the level fails, the rest look clear. Rearming for it would fire
 // again as soon as it came back, and waiting for it would silence the rest. So the list rearms, but
 // that channel stays in its event until it's read back at `rearm`.
+import ./detector { Cue }
 import ./pack { Sample }
 import ./trigger { Bounds, Condition, Zone, zone_by_channel }
 
@@ -27,10 +28,10 @@ pub fn CrossingTracker.new() -> CrossingTracker {
   CrossingTracker {}
 }
 
-// Takes the next sample, and returns the zone that it counts as.
-pub fn CrossingTracker.observe(edit self, condition: Condition, sample: Sample) -> Zone {
+// Takes the next sample, and returns what it means for the list's event.
+pub fn CrossingTracker.observe(edit self, condition: Condition, sample: Sample) -> Cue {
   proved require condition.comparison is not :spread and @remembers(condition)
-  claim result == (old @memory).zone(condition, sample)
+  claim result == (old @memory).cue(condition, sample)
   claim @memory == (old @memory).after(condition, sample) and @remembers(condition)
 
   spec before = @memory
@@ -39,12 +40,12 @@ pub fn CrossingTracker.observe(edit self, condition: Condition, sample: Sample) 
   @memory = proof_only(@memory.after(condition, sample))
   var begins = false
   if not @shows_event {
-    zone = condition.zone(sample) else return :between
+    zone = condition.zone(sample) else return :hold
     is_back = zone is not :clear and @is_back(condition, sample)
     begins = zone is :tripped and not is_back
     @shows_event = begins or is_back
     if begins { @begin(condition.channels.size) }
-    if @dip_stages.is_empty() { return :between }
+    if @dip_stages.is_empty() { return :hold }
   }
 
   prove begins == before.begins(condition, sample)
@@ -54,7 +55,7 @@ pub fn CrossingTracker.observe(edit self, condition: Condition, sample: Sample) 
   prove every at, channel in channels { @needs_rearm[at] == @memory.needing_rearm.has(channel) }
   prove every at, channel in channels { @dip_stages[at] == @memory.dip_stage_of(channel) }
   if not is_clear {
-    return if begins { :tripped_anew } else { :between }
+    return if begins { :restart } else { :hold }
   }
 
   prove @dip_stages.has(:recovered) == (@memory.recovered.size > 0)
@@ -67,7 +68,7 @@ pub fn CrossingTracker.observe(edit self, condition: Condition, sample: Sample) 
     @dip_stages.clear()
   }
 
-  if ends { :clear } else { :between }
+  if ends { :stop } else { :hold }
 }
 
 fn CrossingTracker.begin(edit self, channel_count: Size) {
@@ -211,9 +212,9 @@ pub spec fn Memory.after(self, condition: Condition, sample: Sample) -> Memory {
   }
 }
 
-pub spec fn Memory.zone(self, condition: Condition, sample: Sample) -> Zone {
-  if @begins(condition, sample) { return :tripped_anew }
-  if @awaits_end and not @after(condition, sample).awaits_end { :clear } else { :between }
+pub spec fn Memory.cue(self, condition: Condition, sample: Sample) -> Cue {
+  if @begins(condition, sample) { return :restart }
+  if @awaits_end and not @after(condition, sample).awaits_end { :stop } else { :hold }
 }
 
 pub spec fn Memory.begins(self, condition: Condition, sample: Sample) -> Bool {

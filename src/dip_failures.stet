@@ -21,7 +21,7 @@ proof fn dip_awaits_its_end(condition: Condition, run: [Sample], began: Int, at:
   require is_latest(condition, run, began, at)
   require every later in began + 1..at { not condition.has_ended(run[began..=later]) }
   claim crossing.memory_after(condition, run[..at]).awaits_end
-  claim time_true(together_zones(condition, run[..at])) == at - began
+  claim time_true(together_cues(condition, run[..at])) == at - began
 
   if at > began + 1 {
     dip_awaits_its_end(condition, run, began, at - 1)
@@ -37,7 +37,7 @@ pub proof fn dip_fires_only_on_a_recovery(dip: Trigger, run: [Sample], at: Int) 
     at - began <= longest(dip) and dip.condition.has_ended(run[began..=at])
   }
 
-  length = time_true(together_zones(dip.condition, run[..at]))
+  length = time_true(together_cues(dip.condition, run[..at]))
   latest_is_known(dip.condition, run, at)
   ends_as_read(dip.condition, run, at - length, at)
 }
@@ -45,7 +45,7 @@ pub proof fn dip_fires_only_on_a_recovery(dip: Trigger, run: [Sample], at: Int) 
 proof fn latest_is_known(condition: Condition, run: [Sample], at: Int) {
   require condition.comparison is not :spread and 0 <= at <= run.size
 
-  spec length = time_true(together_zones(condition, run[..at]))
+  spec length = time_true(together_cues(condition, run[..at]))
   claim if length > 0 { is_latest(condition, run, at - length, at) }
 
   if at > 0 { latest_is_known(condition, run, at - 1) }
@@ -54,7 +54,7 @@ proof fn latest_is_known(condition: Condition, run: [Sample], at: Int) {
 proof fn ends_as_read(condition: Condition, run: [Sample], began: Int, at: Int) {
   require is_latest(condition, run, began, at) and at < run.size
   require crossing.memory_after(condition, run[..at]).awaits_end
-  claim (together_zone(condition, run[..at], run[at]) is :clear)
+  claim (together_cue(condition, run[..at], run[at]) is :stop)
     == condition.has_ended(run[began..=at])
 
   takes_one_more(condition, run, at)
@@ -85,8 +85,8 @@ proof fn takes_one_more(condition: Condition, run: [Sample], at: Int) {
   require 0 <= at < run.size
   claim crossing.memory_after(condition, run[..at + 1])
     == crossing.memory_after(condition, run[..at]).after(condition, run[at])
-  claim together_zones(condition, run[..at + 1])
-    == together_zones(condition, run[..at]) + [together_zone(condition, run[..at], run[at])]
+  claim together_cues(condition, run[..at + 1])
+    == together_cues(condition, run[..at]) + [together_cue(condition, run[..at], run[at])]
 }
 
 // Whether an event began at `began`, and no other has before `at`.

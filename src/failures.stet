@@ -18,14 +18,14 @@ pub proof fn other_channels_dont_matter(trigger: Trigger, run: [Sample], other: 
 
   prove every channel in trigger.condition.channels {
     every i, sample in run {
-      channel_zone(trigger, channel, other[i]) == channel_zone(trigger, channel, sample)
+      channel_cue(trigger, channel, other[i]) == channel_cue(trigger, channel, sample)
     }
   } by {
-    zone_is_the_same(trigger, channel, sample, other[i])
+    cue_is_the_same(trigger, channel, sample, other[i])
   }
 
   prove every channel in trigger.condition.channels {
-    channel_zones(trigger, channel, other[..at]) == channel_zones(trigger, channel, run[..at])
+    channel_cues(trigger, channel, other[..at]) == channel_cues(trigger, channel, run[..at])
   }
 
   prove every channel in trigger.condition.channels {
@@ -41,9 +41,9 @@ spec fn looks_the_same(trigger: Trigger, sample: Sample, other: Sample) -> Bool 
   sample.listed(median_of) == other.listed(median_of)
 }
 
-proof fn zone_is_the_same(trigger: Trigger, channel: Size, sample: Sample, other: Sample) {
+proof fn cue_is_the_same(trigger: Trigger, channel: Size, sample: Sample, other: Sample) {
   require trigger.condition.channels.has(channel) and looks_the_same(trigger, sample, other)
-  claim channel_zone(trigger, channel, other) == channel_zone(trigger, channel, sample)
+  claim channel_cue(trigger, channel, other) == channel_cue(trigger, channel, sample)
 
   if trigger.scope is :each(some(channels)) { readings_move_together(channels, sample, other, 0) }
 }

@@ -1,21 +1,21 @@
 // What a list without `each` makes of a run of samples. None of this is built.
 part of watcher
 
-// The zone that a sample counts as, after the `earlier` ones.
-spec fn together_zone(condition: Condition, earlier: [Sample], sample: Sample) -> Zone {
+// The cue that a sample gives, after the `earlier` ones.
+spec fn together_cue(condition: Condition, earlier: [Sample], sample: Sample) -> Cue {
   if condition.comparison is :spread {
-    return spread.memory_after(condition, earlier).zone(condition, sample)
+    return spread.memory_after(condition, earlier).cue(condition, sample)
   }
 
-  crossing.memory_after(condition, earlier).zone(condition, sample)
+  crossing.memory_after(condition, earlier).cue(condition, sample)
 }
 
-spec fn together_zones(condition: Condition, samples: [Sample]) -> [Zone] {
+spec fn together_cues(condition: Condition, samples: [Sample]) -> [Cue] {
   claim result.size == samples.size
 
   last = samples.last() else return []
   earlier = samples[..samples.size - 1]
-  together_zones(condition, earlier) + [together_zone(condition, earlier, last)]
+  together_cues(condition, earlier) + [together_cue(condition, earlier, last)]
 }
 
 // The zone of a sample that's judged by itself, with no memory.
@@ -23,8 +23,16 @@ spec fn plain_zone(condition: Condition, sample: Sample) -> Zone {
   condition.zone_meant(sample.listed(condition.channels)) else :between
 }
 
-spec fn plain_zones(condition: Condition, samples: [Sample]) -> [Zone] {
-  samples.map(sample => plain_zone(condition, sample))
+spec fn plain_cue(condition: Condition, sample: Sample) -> Cue {
+  match plain_zone(condition, sample) {
+    :tripped => :start
+    :between => :hold
+    :clear => :stop
+  }
+}
+
+spec fn plain_cues(condition: Condition, samples: [Sample]) -> [Cue] {
+  samples.map(sample => plain_cue(condition, sample))
 }
 
 // Whether a sample has enough readings to be judged, but not all of them.
@@ -44,26 +52,26 @@ pub proof fn fires_plainly_unless_partial(
   require not is_partial(condition, sample)
   claim should_fire(
     kind,
-    together_zones(condition, earlier),
-    together_zone(condition, earlier, sample),
-  ) == should_fire(kind, plain_zones(condition, earlier), plain_zone(condition, sample))
+    together_cues(condition, earlier),
+    together_cue(condition, earlier, sample),
+  ) == should_fire(kind, plain_cues(condition, earlier), plain_cue(condition, sample))
 
   nothing_is_hidden_unless_partial(condition, earlier)
-  plain_step(condition, earlier, sample, time_true(plain_zones(condition, earlier)) > 0)
+  plain_step(condition, earlier, sample, time_true(plain_cues(condition, earlier)) > 0)
 }
 
 proof fn nothing_is_hidden_unless_partial(condition: Condition, samples: [Sample]) {
   require every sample in samples { not is_partial(condition, sample) }
 
-  spec length = time_true(plain_zones(condition, samples))
-  claim time_true(together_zones(condition, samples)) == length
+  spec length = time_true(plain_cues(condition, samples))
+  claim time_true(together_cues(condition, samples)) == length
   claim hides_nothing(condition, samples, length > 0)
 
   if samples.last() is some(last) {
     earlier = samples[..samples.size - 1]
     nothing_is_hidden_unless_partial(condition, earlier)
-    plain_step(condition, earlier, last, time_true(plain_zones(condition, earlier)) > 0)
-    prove plain_zones(condition, samples)[..earlier.size] == plain_zones(condition, earlier)
+    plain_step(condition, earlier, last, time_true(plain_cues(condition, earlier)) > 0)
+    prove plain_cues(condition, samples)[..earlier.size] == plain_cues(condition, earlier)
   }
 }
 
@@ -89,16 +97,16 @@ spec fn hides_nothing(condition: Condition, run: [Sample], is_true: Bool) -> Boo
 proof fn plain_step(condition: Condition, earlier: [Sample], sample: Sample, was_true: Bool) {
   require hides_nothing(condition, earlier, was_true) and not is_partial(condition, sample)
 
-  spec plain = plain_zone(condition, sample)
-  spec tracked = together_zone(condition, earlier, sample)
+  spec plain = plain_cue(condition, sample)
+  spec tracked = together_cue(condition, earlier, sample)
   claim hides_nothing(
     condition,
     earlier + [sample],
-    plain is :tripped or (was_true and plain is :between),
+    plain is :start or (was_true and plain is :hold),
   )
-  claim plain is not :tripped_anew and tracked is not :tripped
-  claim (tracked is :tripped_anew) == (plain is :tripped and not was_true)
-  claim if was_true { (tracked is :clear) == (plain is :clear) }
+  claim plain is not :restart and tracked is not :start
+  claim (tracked is :restart) == (plain is :start and not was_true)
+  claim if was_true { (tracked is :stop) == (plain is :stop) }
 
   if condition.zone_meant(sample.listed(condition.channels)) is not none {
     prove every channel in condition.channels { sample.reading(channel) is not none }

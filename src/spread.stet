@@ -3,6 +3,7 @@
 // When the sensors at one end fail, the rest look clear. A spread that shows as they come back may
 // be the old one or a new one, and the readings can't always tell which. So this goes by which end
 // each channel was at. It never compares two samples' readings, since the whole pack may move.
+import ./detector { Cue, cue_for }
 import ./pack { Channels, Quantity, Reading, Sample, Slot }
 import ./trigger { Condition, Extremes, Zone }
 
@@ -27,10 +28,10 @@ pub fn SpreadTracker.new() -> SpreadTracker {
   SpreadTracker {}
 }
 
-// Takes the next sample, and returns the zone that it counts as.
-pub fn SpreadTracker.observe(edit self, condition: Condition, sample: Sample) -> Zone {
+// Takes the next sample, and returns what it means for the list's event.
+pub fn SpreadTracker.observe(edit self, condition: Condition, sample: Sample) -> Cue {
   proved require condition.comparison is :spread and @remembers(condition)
-  claim result == (old @memory).zone(condition, sample)
+  claim result == (old @memory).cue(condition, sample)
   claim @memory == (old @memory).after(condition, sample) and @remembers(condition)
 
   spec before = @memory
@@ -38,12 +39,12 @@ pub fn SpreadTracker.observe(edit self, condition: Condition, sample: Sample) ->
   proof zone_by_pairs(condition, sample)
   @memory = proof_only(@memory.after(condition, sample))
   if @marks.is_empty() {
-    zone = condition.zone(sample) else return :between
-    if zone is not :tripped { return zone }
+    zone = condition.zone(sample) else return :hold
+    if zone is not :tripped { return cue_for(zone) }
   }
 
   survey = @marks.survey(condition.channels, sample, edit @slots)
-  zone = condition.zone_of(survey.extremes) else return :between
+  zone = condition.zone_of(survey.extremes) else return :hold
   prove condition.zone_meant(sample.listed(channels)) == zone
   prove survey.is_low_out == is_any_out(sample, before.low)
   prove survey.is_high_out == is_any_out(sample, before.high)
@@ -69,7 +70,7 @@ pub fn SpreadTracker.observe(edit self, condition: Condition, sample: Sample) ->
     @marks = Marks {}
   }
 
-  if begins { :tripped_anew } else if zone is :clear { :clear } else { :between }
+  if begins { :restart } else if zone is :clear { :stop } else { :hold }
 }
 
 fn Marks.is_empty(self) -> Bool { @was_working.is_empty() }
@@ -261,11 +262,11 @@ pub spec fn Memory.is_high_after(
     or (@high.has(channel) and (sample.reading(channel) is none or is_any_out(sample, @low)))
 }
 
-pub spec fn Memory.zone(self, condition: Condition, sample: Sample) -> Zone {
+pub spec fn Memory.cue(self, condition: Condition, sample: Sample) -> Cue {
   match condition.zone_meant(sample.listed(condition.channels)) {
-    some(:clear) => :clear
-    some(:tripped) if not @goes_on(condition, sample) => :tripped_anew
-    else => :between
+    some(:clear) => :stop
+    some(:tripped) if not @goes_on(condition, sample) => :restart
+    else => :hold
   }
 }
 

@@ -62,7 +62,7 @@ proof fn ends_stay_marked(condition: Condition, run: [Sample], seen: Int, at: In
 proof fn steady_step(condition: Condition, memory: spread.Memory, whole: Sample, sample: Sample) {
   require condition.comparison is :spread and condition.rearm <= condition.level
   require knows_ends(condition, memory, whole) and is_part_of(condition, sample, whole)
-  claim memory.zone(condition, sample) is :clear | :between
+  claim memory.cue(condition, sample) is :stop | :hold
   claim knows_ends(condition, memory.after(condition, sample), whole)
 
   zone_by_pairs(condition, sample)

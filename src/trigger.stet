@@ -1,4 +1,4 @@
-// Decides at which samples a trigger fires.
+// What a trigger looks for, and where a sample stands in relation to that.
 import ./pack { Channels, Quantity, Reading, Sample, SampleCount, Slot }
 
 // What a condition looks for in its channels: a reading over the level, a reading under it, or a
@@ -10,8 +10,8 @@ pub type Comparison = over | under | spread
 pub data Condition { comparison: Comparison, channels: Channels, level: Reading, rearm: Reading }
 
 // Where a sample stands in relation to a condition. One that's `between` neither starts an event
-// nor ends one. `tripped_anew` starts an event even if the last one wasn't seen to end.
-pub type Zone = tripped | tripped_anew | between | clear
+// nor ends one.
+pub type Zone = tripped | between | clear
 
 // Returns none if there are too few readings to judge.
 pub fn Condition.zone(self, sample: Sample) -> Zone? {
@@ -142,8 +142,6 @@ pub proof fn zone_by_channel(condition: Condition, sample: Sample) {
   claim (zone is some(:tripped | :between)) == any channel in channels {
     condition.zone_alone(sample, channel) is some(:tripped | :between)
   }
-
-  claim zone is not some(:tripped_anew)
 }
 
 // Where a channel stood when it was last read.
@@ -177,109 +175,3 @@ pub type Scope = together | each(median_of: Channels?)
 
 pub data Trigger { kind: Kind, condition: Condition, scope: Scope = :together }
   where scope is :together or condition.comparison is not :spread
-
-// In a pulse, `samples_left` is how much longer the condition may last and still count as brief.
-type Phase = starting | armed | in_pulse(samples_left: SampleCount) | waiting_to_rearm
-
-// Follows a condition from sample to sample.
-pub type Detector {
-  pub readonly kind: Kind,
-  phase: Phase = :starting,
-  pub readonly seen: ProofOnly<List<Zone>> = proof_only([]),
-}
-  claim (@phase is :starting) == (@seen.size == 0)
-  claim (@phase is :starting | :armed) == (time_true(@seen) == 0)
-  claim (@phase is :in_pulse(_)) == is_brief_so_far(@kind, @seen)
-  claim if @phase is :in_pulse(left) and @kind is :pulse(max_length) {
-    left == max_length - time_true(@seen)
-  }
-
-pub fn Detector.new(kind: Kind) -> Detector {
-  claim result.kind == kind and result.seen.size == 0
-
-  Detector { kind }
-}
-
-// Takes the next sample's zone, and returns whether the trigger fires at that sample.
-pub fn Detector.observe(edit self, zone: Zone) -> Bool {
-  claim result == should_fire(@kind, old @seen, zone)
-  claim @seen == old @seen + [zone] and @kind == old @kind
-
-  @seen = proof_only(@seen + [zone])
-  if zone is :clear { return replace(edit @phase, :armed) is :in_pulse(_) }
-  if zone is :tripped_anew and @phase is not :starting { @phase = :armed }
-
-  // Until the level is passed, the condition hasn't turned true.
-  if zone is :between and @phase is :starting | :armed {
-    @phase = :armed
-    return false
-  }
-
-  fires = match @phase {
-    :starting => @kind is :level
-    :armed => @kind is not :pulse(_)
-    :in_pulse(_) | :waiting_to_rearm => false
-  }
-
-  @phase = match (@phase, @kind) {
-    (:armed, :pulse(left)) | (:in_pulse(left), _) if left > 0 => :in_pulse(left - 1)
-    else => :waiting_to_rearm
-  }
-
-  fires
-}
-
-// For how many samples the condition has been true, at the end of `zones`.
-pub spec fn time_true(zones: [Zone]) -> Int {
-  claim 0 <= result <= zones.size
-  claim if result > 0 { zones[zones.size - result] is :tripped | :tripped_anew }
-  claim every at in zones.size - result..zones.size { zones[at] is not :clear }
-
-  last = zones.last() else return 0
-  if last is :tripped_anew { return 1 }
-  so_far = time_true(zones[..zones.size - 1])
-  if last is :tripped or (last is :between and so_far > 0) { so_far + 1 } else { 0 }
-}
-
-// Whether `zones` ends in a pulse whose start was seen, and that isn't too long yet.
-pub spec fn is_brief_so_far(kind: Kind, zones: [Zone]) -> Bool {
-  length = time_true(zones)
-  kind is :pulse(max_length) and 0 < length <= max_length and length < zones.size
-}
-
-// Whether a trigger that has seen `earlier` is meant to fire at a sample in `zone`.
-pub spec fn should_fire(kind: Kind, earlier: [Zone], zone: Zone) -> Bool {
-  turns_true = zone is :tripped_anew or (zone is :tripped and time_true(earlier) == 0)
-  match kind {
-    :level => turns_true
-    :edge => turns_true and earlier.size > 0
-    :pulse(_) => zone is :clear and is_brief_so_far(kind, earlier)
-  }
-}
-
-// A condition that stays true fires only once: to fire again, it has to both clear and trip again,
-// or a new event has to start in its place.
-pub proof fn fires_once_for_each_event(kind: Kind, zones: [Zone], first: Int, second: Int) {
-  require 0 <= first < second < zones.size
-  require should_fire(kind, zones[..first], zones[first])
-  require should_fire(kind, zones[..second], zones[second])
-  claim any at in first + 1..=second { zones[at] is :clear | :tripped_anew }
-  claim any at in first + 1..=second { zones[at] is :tripped | :tripped_anew }
-
-  if kind is not :pulse(_) { stays_true_until_clear(zones[..second], first) }
-}
-
-proof fn stays_true_until_clear(zones: [Zone], start: Int) {
-  require 0 <= start < zones.size and zones[start] is :tripped | :tripped_anew
-  claim time_true(zones) > 0 or any at in start + 1..zones.size { zones[at] is :clear }
-
-  if start < zones.size - 1 { stays_true_until_clear(zones[..zones.size - 1], start) }
-}
-
-// Whatever came before, a clear sample rearms a trigger for the next event.
-pub proof fn rearms_when_clear(kind: Kind, earlier: [Zone]) {
-  claim match kind {
-    :level | :edge => should_fire(kind, earlier + [:clear], :tripped)
-    :pulse(max_length) => max_length == 0 or should_fire(kind, earlier + [:clear, :tripped], :clear)
-  }
-}

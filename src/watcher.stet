@@ -2,12 +2,11 @@
 part alike, dip_failures, failures, no_failures, spread_failures
 
 import ./crossing { CrossingTracker }
+import ./detector { Cue, Detector, cue_for, should_fire, time_true }
 import ./median { median_moves_with_values, middle_two, twice_median }
 import ./pack { Channels, Reading, Sample }
 import ./spread { SpreadTracker, is_any_under, is_any_out, is_under, zone_by_pairs }
-import ./trigger {
-  Bounds, Condition, Detector, Kind, Trigger, Zone, should_fire, time_true, zone_by_channel,
-}
+import ./trigger { Bounds, Condition, Kind, Trigger, Zone, zone_by_channel }
 
 // The channels that fired at a sample, in the trigger's order. Only `each` names any.
 pub data Firing { by: List<Size> = [] }
@@ -40,13 +39,13 @@ pub fn Watcher.observe(edit self, trigger: Trigger, sample: Sample) -> Firing? {
   @seen = proof_only(@seen + [sample])
   condition = trigger.condition
   :each(median_of) = trigger.scope else {
-    zone = if condition.comparison is :spread {
+    cue = if condition.comparison is :spread {
       @spread.observe(condition, sample)
     } else {
       @crossing.observe(condition, sample)
     }
 
-    return if @detectors[0].observe(zone) { Firing {} } else { none }
+    return if @detectors[0].observe(cue) { Firing {} } else { none }
   }
 
   bounds = Bounds.new(condition, twice_baseline(median_of, sample))
@@ -58,12 +57,12 @@ pub fn Watcher.observe(edit self, trigger: Trigger, sample: Sample) -> Firing? {
     invariant every i, detector in @detectors {
       detector.kind == trigger.kind
         and detector.seen
-          == channel_zones(trigger, condition.channels[i], if i < at { @seen } else { earlier })
+          == channel_cues(trigger, condition.channels[i], if i < at { @seen } else { earlier })
     }
 
-    zone = bounds.zone(sample.readings[channel])
-    prove zone == channel_zone(trigger, channel, sample)
-    if @detectors[at].observe(zone) { fired.push(channel) }
+    cue = cue_for(bounds.zone(sample.readings[channel]))
+    prove cue == channel_cue(trigger, channel, sample)
+    if @detectors[at].observe(cue) { fired.push(channel) }
   }
 
   if fired.is_empty() { none } else { Firing { by: fired } }
@@ -94,7 +93,7 @@ pub spec fn Watcher.follows(self, trigger: Trigger) -> Bool {
   if trigger.scope is :together {
     return @detectors is [detector]
       and detector.kind == trigger.kind
-      and detector.seen == together_zones(trigger.condition, @seen)
+      and detector.seen == together_cues(trigger.condition, @seen)
       and if trigger.condition.comparison is :spread {
         @spread.remembers(trigger.condition)
           and @spread.memory == spread.memory_after(trigger.condition, @seen)
@@ -105,7 +104,7 @@ pub spec fn Watcher.follows(self, trigger: Trigger) -> Bool {
   }
 
   @detectors.size == channels.size and every at, detector in @detectors {
-    detector.kind == trigger.kind and detector.seen == channel_zones(trigger, channels[at], @seen)
+    detector.kind == trigger.kind and detector.seen == channel_cues(trigger, channels[at], @seen)
   }
 }
 
@@ -114,8 +113,8 @@ pub spec fn fires_at(trigger: Trigger, earlier: [Sample], sample: Sample) -> Boo
   if trigger.scope is not :together { return named_at(trigger, earlier, sample).size > 0 }
   should_fire(
     trigger.kind,
-    together_zones(trigger.condition, earlier),
-    together_zone(trigger.condition, earlier, sample),
+    together_cues(trigger.condition, earlier),
+    together_cue(trigger.condition, earlier, sample),
   )
 }
 
@@ -126,26 +125,26 @@ pub spec fn named_at(trigger: Trigger, earlier: [Sample], sample: Sample) -> [Si
 }
 
 spec fn channel_fires(trigger: Trigger, channel: Int, earlier: [Sample], sample: Sample) -> Bool {
-  zones = channel_zones(trigger, channel, earlier)
-  should_fire(trigger.kind, zones, channel_zone(trigger, channel, sample))
+  cues = channel_cues(trigger, channel, earlier)
+  should_fire(trigger.kind, cues, channel_cue(trigger, channel, sample))
 }
 
-spec fn channel_zones(trigger: Trigger, channel: Int, samples: [Sample]) -> [Zone] {
-  samples.map(sample => channel_zone(trigger, channel, sample))
+spec fn channel_cues(trigger: Trigger, channel: Int, samples: [Sample]) -> [Cue] {
+  samples.map(sample => channel_cue(trigger, channel, sample))
 }
 
-spec fn channel_zone(trigger: Trigger, channel: Int, sample: Sample) -> Zone {
-  :each(median_of) = trigger.scope else return :between
-  baseline = baseline_meant(median_of, sample) else return :between
-  reading = sample.reading(channel) else return :between
+spec fn channel_cue(trigger: Trigger, channel: Int, sample: Sample) -> Cue {
+  :each(median_of) = trigger.scope else return :hold
+  baseline = baseline_meant(median_of, sample) else return :hold
+  reading = sample.reading(channel) else return :hold
   twice_difference = 2 * reading.units - baseline
   Condition { comparison, level, rearm, .. } = trigger.condition
   match comparison {
-    :over if twice_difference > 2 * level.units => :tripped
-    :under if twice_difference < 2 * level.units => :tripped
-    :over if twice_difference > 2 * rearm.units => :between
-    :under if twice_difference < 2 * rearm.units => :between
-    else => :clear
+    :over if twice_difference > 2 * level.units => :start
+    :under if twice_difference < 2 * level.units => :start
+    :over if twice_difference > 2 * rearm.units => :hold
+    :under if twice_difference < 2 * rearm.units => :hold
+    else => :stop
   }
 }
 
@@ -179,8 +178,8 @@ pub proof fn is_named_as_if_alone(
 
   if alone.scope is :together {
     fires_plainly_unless_partial(alone.kind, alone.condition, earlier, sample)
-    prove plain_zone(alone.condition, sample) == channel_zone(trigger, channel, sample)
-    prove plain_zones(alone.condition, earlier) == channel_zones(trigger, channel, earlier)
+    prove plain_cue(alone.condition, sample) == channel_cue(trigger, channel, sample)
+    prove plain_cues(alone.condition, earlier) == channel_cues(trigger, channel, earlier)
   }
 }
 
@@ -200,14 +199,14 @@ pub proof fn median_ignores_common_moves(
 
   prove every channel in trigger.condition.channels {
     every i, sample in run {
-      channel_zone(trigger, channel, moved[i]) == channel_zone(trigger, channel, sample)
+      channel_cue(trigger, channel, moved[i]) == channel_cue(trigger, channel, sample)
     }
   } by {
-    zone_ignores_common_move(trigger, channel, sample, moved[i], amounts[i])
+    cue_ignores_common_move(trigger, channel, sample, moved[i], amounts[i])
   }
 
   prove every channel in trigger.condition.channels {
-    channel_zones(trigger, channel, moved[..at]) == channel_zones(trigger, channel, run[..at])
+    channel_cues(trigger, channel, moved[..at]) == channel_cues(trigger, channel, run[..at])
   }
 
   prove every channel in trigger.condition.channels {
@@ -216,7 +215,7 @@ pub proof fn median_ignores_common_moves(
   }
 }
 
-proof fn zone_ignores_common_move(
+proof fn cue_ignores_common_move(
   trigger: Trigger,
   channel: Size,
   sample: Sample,
@@ -225,7 +224,7 @@ proof fn zone_ignores_common_move(
 ) {
   require trigger.scope is :each(some(_)) and trigger.condition.channels.has(channel)
   require is_moved(trigger, sample, moved, amount)
-  claim channel_zone(trigger, channel, moved) == channel_zone(trigger, channel, sample)
+  claim channel_cue(trigger, channel, moved) == channel_cue(trigger, channel, sample)
 
   if trigger.scope is :each(some(channels)) {
     readings_move_together(channels, sample, moved, amount)
