@@ -21,6 +21,11 @@ spec fn reads_alike(
     }
 }
 
+spec fn is_channel_moved(channel: Int, sample: Sample, moved: Sample, amount: Int) -> Bool {
+  before = sample.reading(channel) else return moved.reading(channel) is none
+  moved.reading(channel) is some(after) and after.units == before.units + amount
+}
+
 spec fn working_count(condition: Condition, sample: Sample) -> Int {
   sample.listed(condition.channels).count(reading => reading is not none)
 }
