@@ -62,7 +62,7 @@ pub fn Subscription.new(
 ) -> Subscription {
   claim result.request == old request and result.history == history
   claim result.cursor == start and result.unwatched == start
-  claim result.sent.size == 0 and result.watcher.seen.size == 0
+  claim result.sent.size == 0 and result.watcher.seen().size == 0
 
   watcher = Watcher.new(request.trigger)
   Subscription { request, history, cursor: start, unwatched: start, watcher }
@@ -79,11 +79,12 @@ pub fn Subscription.accept(edit self, sample: Frozen<Sample>) -> List<Message> {
   // The trigger sees each sample once, and the subscriber is told just when it should fire.
   spec is_new = sample.number == old @unwatched
   claim @unwatched == if is_new { old @unwatched + 1 } else { old @unwatched }
-  claim @watcher.seen == if is_new { old @watcher.seen + [sample.value] } else { old @watcher.seen }
+  claim @watcher.seen()
+    == if is_new { (old @watcher).seen() + [sample.value] } else { (old @watcher).seen() }
   claim result.any(message => message is :begin(_, _) | :again(_, _))
-    == (is_new and fires_at(@request.trigger, old @watcher.seen, sample.value))
+    == (is_new and fires_at(@request.trigger, (old @watcher).seen(), sample.value))
 
-  spec named = named_at((old @request).trigger, old @watcher.seen, sample.value)
+  spec named = named_at((old @request).trigger, (old @watcher).seen(), sample.value)
   claim every message in result {
     match message {
       :begin(window, firing) =>

@@ -1,23 +1,6 @@
 // What a list without `each` makes of a run of samples. None of this is built.
 part of watcher
 
-// The cue that a sample gives, after the `earlier` ones.
-spec fn together_cue(condition: Condition, earlier: [Sample], sample: Sample) -> Cue {
-  if condition.comparison is :spread {
-    return spread.memory_after(condition, earlier).cue(condition, sample)
-  }
-
-  crossing.memory_after(condition, earlier).cue(condition, sample)
-}
-
-spec fn together_cues(condition: Condition, samples: [Sample]) -> [Cue] {
-  claim result.size == samples.size
-
-  last = samples.last() else return []
-  earlier = samples[..samples.size - 1]
-  together_cues(condition, earlier) + [together_cue(condition, earlier, last)]
-}
-
 // The zone of a sample that's judged by itself, with no memory.
 spec fn plain_zone(condition: Condition, sample: Sample) -> Zone {
   condition.zone_meant(sample.listed(condition.channels)) else :between
