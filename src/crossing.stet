@@ -40,6 +40,7 @@ pub fn CrossingTracker.observe(edit self, condition: Condition, sample: Sample) 
   @memory = proof_only(@memory.after(condition, sample))
   var begins = false
   if not @shows_event {
+    // Nearly every sample ends here, and finding its extremes costs less than `follow` would.
     zone = condition.zone(sample) else return :hold
     is_back = zone is not :clear and @is_back(condition, sample)
     begins = zone is :tripped and not is_back
@@ -110,9 +111,8 @@ fn CrossingTracker.follow(edit self, condition: Condition, sample: Sample) -> Bo
       @has_followed(old self, i, if i < at { condition.zone_alone(sample, each) } else { none })
     }
 
-    slot = sample.readings[channel]
-    if slot.reading() is none { continue }
-    zone = bounds.zone(slot)
+    reading = sample.readings[channel].reading() else continue
+    zone = bounds.zone(reading)
     if zone is :clear {
       is_any_clear = true
       @needs_rearm[at] = false
@@ -153,8 +153,8 @@ fn CrossingTracker.is_back(self, condition: Condition, sample: Sample) -> Bool {
   bounds = Bounds.new(condition)
   for at, needs_rearm in @needs_rearm {
     if not needs_rearm { continue }
-    slot = sample.readings[condition.channels[at]]
-    if slot.reading() is not none and bounds.zone(slot) is not :clear { return true }
+    reading = sample.readings[condition.channels[at]].reading() else continue
+    if bounds.zone(reading) is not :clear { return true }
   }
 
   false

@@ -26,7 +26,13 @@ pub fn EachWatcher.observe(edit self, trigger: Trigger, sample: Sample) -> List<
   @seen = proof_only(@seen + [sample])
   condition = trigger.condition
   :each(median_of) = trigger.scope else never
-  bounds = Bounds.new(condition, twice_baseline(median_of, sample))
+  halves = twice_baseline(median_of, sample) else {
+    // With no median to measure from, no channel can be judged.
+    for edit detector in @detectors { _ = detector.observe(:hold) }
+    return []
+  }
+
+  bounds = Bounds.new(condition, halves)
   var fired = List<Size>()
   for at, channel in condition.channels {
     invariant fired
@@ -38,7 +44,8 @@ pub fn EachWatcher.observe(edit self, trigger: Trigger, sample: Sample) -> List<
           == channel_cues(trigger, condition.channels[i], if i < at { @seen } else { earlier })
     }
 
-    cue = cue_for(bounds.zone(sample.readings[channel]))
+    zone = sample.readings[channel].reading().map(reading => bounds.zone(reading))
+    cue = cue_for(zone)
     prove cue == channel_cue(trigger, channel, sample)
     if @detectors[at].observe(cue) { fired.push(channel) }
   }

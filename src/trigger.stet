@@ -9,8 +9,7 @@ pub type Comparison = over | under | spread
 // between the two keeps noise around the level from firing a trigger again and again.
 pub data Condition { comparison: Comparison, channels: Channels, level: Reading, rearm: Reading }
 
-// Where a sample stands in relation to a condition. One that's `between` neither starts an event
-// nor ends one.
+// Where a sample or one reading stands: past the level, past only `rearm`, or past neither.
 pub type Zone = tripped | between | clear
 
 // Returns none if there are too few readings to judge.
@@ -27,49 +26,35 @@ pub fn Condition.zone(self, sample: Sample) -> Zone? {
   @zone_of(extremes)
 }
 
+// A list stands where its worst reading does, or for a spread, its widest difference.
 pub fn Condition.zone_of(self, extremes: Extremes) -> Zone? {
-  needed = if @comparison is :spread { 2 } else { 1 }
-  if extremes.count < needed { none } else { @zone_of_range(extremes.lowest, extremes.highest) }
-}
-
-fn Condition.zone_of_range(self, lowest: Reading, highest: Reading) -> Zone {
-  if @is_past(@level, lowest, highest) {
-    :tripped
-  } else if @is_past(@rearm, lowest, highest) {
-    :between
-  } else {
-    :clear
+  (worst, needed): (Quantity, Int) = match @comparison {
+    :over => (extremes.highest, 1)
+    :under => (extremes.lowest, 1)
+    :spread => (extremes.highest - extremes.lowest, 2)
   }
+
+  if extremes.count < needed { none } else { Bounds.new(self).zone(worst) }
 }
 
-fn Condition.is_past(self, level: Reading, lowest: Reading, highest: Reading) -> Bool {
-  spread: Quantity = highest - lowest
-  match @comparison {
-    :over => highest > level
-    :under => lowest < level
-    :spread => spread > level
-  }
-}
-
-// Where a condition's levels lie at one sample, worked out once for all of its channels. `scale`
-// turns a reading into halves of a millionth, and is negative if low readings trip the condition.
+// Where a condition's levels lie at one sample, worked out once for all of its channels. They're in
+// halves of a millionth, as a median is. `scale` turns a value into those, and is negative if low
+// values trip the condition, so that a loop over channels needn't choose a comparison for each.
 pub type Bounds { scale: Int, level: Int, rearm: Int }
 
-// `baseline` is what readings are measured from, in the same halves.
-pub fn Bounds.new(condition: Condition, baseline: Int? = 0) -> Bounds {
-  // With nothing to measure from, every reading falls between the levels.
-  halves = baseline else return Bounds { scale: 0, level: 1, rearm: -1 }
+// `baseline` is what values are measured from, in the same halves.
+pub fn Bounds.new(condition: Condition, baseline: Int = 0) -> Bounds {
   sign = if condition.comparison is :under { -1 } else { 1 }
   Bounds {
     scale: sign * 2,
-    level: sign * (halves + 2 * condition.level.units),
-    rearm: sign * (halves + 2 * condition.rearm.units),
+    level: sign * (baseline + 2 * condition.level.units),
+    rearm: sign * (baseline + 2 * condition.rearm.units),
   }
 }
 
-pub fn Bounds.zone(self, slot: Slot) -> Zone {
-  reading = slot.reading() else return :between
-  scaled = @scale * reading.units
+// Every zone that the broker works out comes from here.
+pub fn Bounds.zone(self, value: Quantity) -> Zone {
+  scaled = @scale * value.units
   if scaled > @level { :tripped } else if scaled > @rearm { :between } else { :clear }
 }
 
