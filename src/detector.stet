@@ -21,9 +21,10 @@ pub fn cue_for(zone: Zone?) -> Cue {
 // In a pulse, `samples_left` is how much longer the condition may last and still count as brief.
 type Phase = starting | armed | in_pulse(samples_left: SampleCount) | waiting_to_rearm
 
-// Follows a condition from sample to sample.
+// Follows a condition from sample to sample. It's given its kind each time, since `each` has a
+// detector for every channel, and is slower if they all store it.
 pub type Detector {
-  pub readonly kind: Kind,
+  pub readonly kind: ProofOnly<Kind>,
   phase: Phase = :starting,
   pub readonly seen: ProofOnly<List<Cue>> = proof_only([]),
 }
@@ -37,11 +38,12 @@ pub type Detector {
 pub fn Detector.new(kind: Kind) -> Detector {
   claim result.kind == kind and result.seen.size == 0
 
-  Detector { kind }
+  Detector { kind: proof_only(kind) }
 }
 
 // Takes the next sample's cue, and returns whether the trigger fires at that sample.
-pub fn Detector.observe(edit self, cue: Cue) -> Bool {
+pub fn Detector.observe(edit self, kind: Kind, cue: Cue) -> Bool {
+  proved require kind == @kind
   claim result == should_fire(@kind, old @seen, cue)
   claim @seen == old @seen + [cue] and @kind == old @kind
 
@@ -56,12 +58,12 @@ pub fn Detector.observe(edit self, cue: Cue) -> Bool {
   }
 
   fires = match @phase {
-    :starting => @kind is :level
-    :armed => @kind is not :pulse(_)
+    :starting => kind is :level
+    :armed => kind is not :pulse(_)
     :in_pulse(_) | :waiting_to_rearm => false
   }
 
-  @phase = match (@phase, @kind) {
+  @phase = match (@phase, kind) {
     (:armed, :pulse(left)) | (:in_pulse(left), _) if left > 0 => :in_pulse(left - 1)
     else => :waiting_to_rearm
   }

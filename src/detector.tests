@@ -9,7 +9,7 @@ fn firings(kind: Kind, picture: Str) -> List<Int> {
       else => :clear
     }
 
-    if detector.observe(cue_for(zone)) { positions.push(position) }
+    if detector.observe(kind, cue_for(zone)) { positions.push(position) }
   }
 
   positions

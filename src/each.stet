@@ -16,8 +16,9 @@ pub fn EachWatcher.new(trigger: Trigger) -> EachWatcher {
   EachWatcher { detectors }
 }
 
-// Takes the next sample, and returns the channels that fire there.
-pub fn EachWatcher.observe(edit self, trigger: Trigger, sample: Sample) -> List<Size> {
+// Takes the next sample, and returns the channels that fire there. On a few channels, a call would
+// add a twentieth to the cost, so this is inline.
+pub inline fn EachWatcher.observe(edit self, trigger: Trigger, sample: Sample) -> List<Size> {
   proved require trigger.scope is :each(_) and @follows(trigger)
   claim @seen == old @seen + [sample] and @follows(trigger)
   claim result == firing_channels(trigger, old @seen, sample)
@@ -28,7 +29,7 @@ pub fn EachWatcher.observe(edit self, trigger: Trigger, sample: Sample) -> List<
   :each(median_of) = trigger.scope else never
   halves = twice_baseline(median_of, sample) else {
     // With no median to measure from, no channel can be judged.
-    for edit detector in @detectors { _ = detector.observe(:hold) }
+    for edit detector in @detectors { _ = detector.observe(trigger.kind, :hold) }
     return []
   }
 
@@ -47,7 +48,7 @@ pub fn EachWatcher.observe(edit self, trigger: Trigger, sample: Sample) -> List<
     zone = sample.readings[channel].reading().map(reading => bounds.zone(reading))
     cue = cue_for(zone)
     prove cue == channel_cue(trigger, channel, sample)
-    if @detectors[at].observe(cue) { fired.push(channel) }
+    if @detectors[at].observe(trigger.kind, cue) { fired.push(channel) }
   }
 
   fired

@@ -29,7 +29,7 @@ pub fn TogetherWatcher.observe(edit self, trigger: Trigger, sample: Sample) -> B
 
   cue = @tracker.observe(trigger.condition, @seen, sample)
   @seen = proof_only(@seen + [sample])
-  @detector.observe(cue)
+  @detector.observe(trigger.kind, cue)
 }
 
 type Tracker = crossing(CrossingTracker) | spread(SpreadTracker)
