@@ -6,6 +6,9 @@ part trigger_proofs/failures
 part trigger_proofs/dip_failures
 part trigger_proofs/spread_failures
 part trigger_proofs/alike
+part trigger_proofs/tracker_lemmas
+part trigger_proofs/crossing_lemmas
+part trigger_proofs/spread_lemmas
 
 import ./baseline { millionths }
 import ./crossing

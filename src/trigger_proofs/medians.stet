@@ -31,6 +31,9 @@ pub proof fn median_ignores_common_moves(
     channel_fires(trigger, channel, moved[..at], moved[at])
       == channel_fires(trigger, channel, run[..at], run[at])
   }
+
+  prove firing_channels(trigger, moved[..at], moved[at])
+    == firing_channels(trigger, run[..at], run[at])
 }
 
 proof fn cue_ignores_common_move(
