@@ -19,12 +19,12 @@ pub fn stop_broker(take broker: exec.Child) {
 
 pub type Client { pub socket: net.Conn, lines: streams.LineReader }
 
-// Connects, sends a first line and waits for it to be accepted.
-pub fn join(port: net.Port, first_line: Str) -> Client {
+// Connects, sends a first line and waits for a reply that begins with `greeting`.
+pub fn join(port: net.Port, first_line: Str, greeting: Str = "ok next ") -> Client {
   socket = net.connect("127.0.0.1", port)
   socket.add("{first_line}\n")
   var lines = streams.LineReader.new(1 << 20)
-  if not socket.next_line(edit lines) or not lines.line().starts_with("ok next ") {
+  if not socket.next_line(edit lines) or not lines.line().starts_with(greeting) {
     panic("{first_line} was refused")
   }
 
