@@ -2,6 +2,7 @@
 # Whatever the buffer's size, a burst from the rig doesn't overrun subscribers that read promptly.
 # A scene can't show this, since there the rig gives way after every line.
 set -eo pipefail
+source "$(dirname "$0")/client.bash"
 
 # The samples are as short as can be, so that many arrive at once. Every 997th is an event.
 samples() { seq "$1" "$2" | awk '{ print "sample", $1, "0 0 0", ($1 % 997 == 996) }'; }
@@ -10,11 +11,7 @@ samples() { seq "$1" "$2" | awk '{ print "sample", $1, "0 0 0", ($1 % 997 == 996
 # Each subscriber asks for the whole history, so that the backlog is all the room there is.
 try() (
   history=$1 backlog=$2
-  coproc broker {
-    exec "$PROGRAM" --listen "127.0.0.1:$PORT" --cells 1 --temps 1 --history "$history" --backlog "$backlog"
-  }
-  trap 'kill $broker_PID; wait' EXIT
-  read -r _ <&"${broker[0]}"
+  start_broker --cells 1 --temps 1 --history "$history" --backlog "$backlog"
 
   for event in $(seq 996 997 19999); do
     echo "capture $event first $((event - history)) last $event missing 0"
@@ -24,13 +21,11 @@ try() (
 
   subscribers=()
   for _ in 1 2 3; do
-    exec {client}<>"/dev/tcp/127.0.0.1/$PORT"
-    echo "subscribe all before $history after 0 when above current 0" >&"$client"
-    read -r _ <&"$client"
+    join_broker client "subscribe all before $history after 0 when above current 0"
     subscribers+=("$client")
   done
 
-  exec {rig}<>"/dev/tcp/127.0.0.1/$PORT"
+  connect rig
   cat burst >&"$rig"
   for client in "${subscribers[@]}"; do
     timeout 60 head -n "$(wc -l <expected)" <&"$client" | cmp - expected

@@ -2,6 +2,7 @@
 # Lists of all 2,001 channels fire where they should as sensors fail, wherever in the list those are.
 # Only the built broker marks a spread's channels with vector instructions.
 set -eo pipefail
+source "$(dirname "$0")/client.bash"
 
 # Each row has the readings of two channels, and then what all the others read.
 rows='3.3 3.3 3.3
@@ -22,14 +23,10 @@ nan 3.3 3.3
 
 # $1 and $2 are those two channels, $3 is the trigger, and the rest are the samples where it fires.
 try() (
-  coproc broker { exec "$PROGRAM" --listen "127.0.0.1:$PORT" --cells 1000 --temps 1000 --history 0 --backlog 100; }
-  trap 'kill $broker_PID; wait' EXIT
-  read -r _ <&"${broker[0]}"
+  start_broker --cells 1000 --temps 1000 --history 0 --backlog 100
 
-  exec {client}<>"/dev/tcp/127.0.0.1/$PORT" {rig}<>"/dev/tcp/127.0.0.1/$PORT"
-  echo "subscribe current before 0 after 0 when $3" >&"$client"
-  read -r -t 30 _ <&"$client"
-  echo rig >&"$rig"
+  join_broker client "subscribe current before 0 after 0 when $3"
+  join_broker rig rig
   awk -v first="$1" -v second="$2" '{
     line = "sample " NR - 1 " 0"
     for (at = 1; at <= 2001; at++) line = line " " (at == first ? $1 : at == second ? $2 : $3)

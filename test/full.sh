@@ -2,24 +2,18 @@
 # A full broker says so to a newcomer, and drops no subscriber to make room. A second broker on its
 # port exits with 1.
 set -eo pipefail
-flags=(--listen "127.0.0.1:$PORT" --cells 1 --temps 1)
-coproc broker { ulimit -n 100 && exec "$PROGRAM" "${flags[@]}"; }
-trap 'kill $broker_PID' EXIT
-read -r _ <&"${broker[0]}"
+source "$(dirname "$0")/client.bash"
+open_files=100 start_broker --cells 1 --temps 1
 
 status=0
-"$PROGRAM" "${flags[@]}" || status=$?
+"$PROGRAM" --listen "127.0.0.1:$PORT" --cells 1 --temps 1 || status=$?
 test "$status" = 1
 
-exec {rig}<>"/dev/tcp/127.0.0.1/$PORT"
-echo rig >&"$rig"
-read -r _ <&"$rig"
+join_broker rig rig
 
 subscribers=()
 for _ in {1..100}; do
-  exec {client}<>"/dev/tcp/127.0.0.1/$PORT"
-  echo 'subscribe current before 0 after 0 when above current 1' >&"$client"
-  read -r -t 30 reply <&"$client"
+  join_broker client 'subscribe current before 0 after 0 when above current 1'
   if [ "$reply" != 'ok next 0 channels current' ]; then break; fi
   subscribers+=("$client")
 done
@@ -29,22 +23,16 @@ test "${#subscribers[@]}" -gt 0
 # The rig drops out, and another engineer tries for its place before it's back.
 exec {rig}>&-
 sleep 1
-exec {client}<>"/dev/tcp/127.0.0.1/$PORT"
-echo 'subscribe current before 0 after 0 when above current 1' >&"$client"
-read -r -t 30 _ <&"$client"
+join_broker client 'subscribe current before 0 after 0 when above current 1'
 
-exec {rig}<>"/dev/tcp/127.0.0.1/$PORT"
-echo rig >&"$rig"
-read -r -t 30 reply <&"$rig"
+join_broker rig rig
 echo "the rig was told: $reply"
 test "$reply" = 'ok next 0 channels cell1 temp1 current'
 
 # It loses power many times, and each of its dead connections stays open.
 for _ in {1..20}; do
   dead=$rig
-  exec {rig}<>"/dev/tcp/127.0.0.1/$PORT"
-  echo 'rig takeover' >&"$rig"
-  read -r -t 1 reply <&"$rig"
+  join_broker rig 'rig takeover' 1
   test "$reply" = 'ok next 0 channels cell1 temp1 current'
   read -r -t 30 reply <&"$dead"
   test "$reply" = 'error another rig took over'
@@ -59,7 +47,5 @@ done
 client=${subscribers[0]}
 exec {client}>&-
 sleep 1
-exec {client}<>"/dev/tcp/127.0.0.1/$PORT"
-echo 'subscribe current before 0 after 0 when above current 1' >&"$client"
-read -r -t 30 reply <&"$client"
+join_broker client 'subscribe current before 0 after 0 when above current 1'
 test "$reply" = 'ok next 1 channels current'

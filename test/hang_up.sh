@@ -3,9 +3,8 @@
 # sends a blank line before it has read them. A closed socket would answer that line with a reset,
 # which scenes don't simulate.
 set -eo pipefail
-coproc broker { exec "$PROGRAM" --listen "127.0.0.1:$PORT" --cells 96 --temps 8; }
-trap 'kill $broker_PID' EXIT
-read -r _ <&"${broker[0]}"
+source "$(dirname "$0")/client.bash"
+start_broker --cells 96 --temps 8
 
 # The capture is sized to overflow the subscriber's socket, so that its end waits in the broker's.
 readings=$(printf ' 3.700001%.0s' {1..104})
@@ -15,17 +14,15 @@ samples() {
 
 # Subscribes, and once its capture has begun, sends what the arguments print.
 misbehave() {
-  exec 3<>"/dev/tcp/127.0.0.1/$PORT"
-  echo 'subscribe all before 199 after 0 when above current 0' >&3
-  read -r _ <&3
+  join_broker client 'subscribe all before 199 after 0 when above current 0'
   echo >>subscribed
-  read -r header <&3
+  read -r header <&"$client"
   test "$header" = 'capture 199 first 0 last 199 missing 0'
 
-  printf "$@" >&3
+  printf "$@" >&"$client"
   sleep 4 # The listener by itself would close the socket after 2 s.
-  echo >&3
-  timeout 60 cat <&3 | cmp - <(samples; echo end; echo 'error a connection has one subscription')
+  echo >&"$client"
+  timeout 60 cat <&"$client" | cmp - <(samples; echo end; echo 'error a connection has one subscription')
 }
 
 : >subscribed
@@ -45,6 +42,6 @@ for size in 1 70000; do
 done
 
 timeout 60 sh -c "until [ \$(wc -l <subscribed) = ${#subscribers[@]} ]; do sleep 0.1; done"
-exec 4<>"/dev/tcp/127.0.0.1/$PORT"
-{ echo rig; samples; } >&4
+connect rig
+{ echo rig; samples; } >&"$rig"
 for subscriber in "${subscribers[@]}"; do wait "$subscriber"; done

@@ -1,12 +1,13 @@
 #!/bin/bash
 # However other clients fill the broker, the rig gets in, and again after it has dropped out.
 set -eo pipefail
+source "$(dirname "$0")/client.bash"
 trap '' PIPE
 
 # Tries for more places than there are, with clients that send this and never close or read.
 crowd() {
   for _ in {1..80}; do
-    exec {client}<>"/dev/tcp/127.0.0.1/$PORT"
+    connect client
     printf "$1" >&"$client" || true # One that's turned away may have been reset already.
   done
 
@@ -15,15 +16,11 @@ crowd() {
 
 try() (
   PORT=$1
-  coproc broker { ulimit -n 100 && exec "$PROGRAM" --listen "127.0.0.1:$PORT" --cells 1 --temps 1; }
-  trap 'kill $broker_PID' EXIT
-  read -r _ <&"${broker[0]}"
+  open_files=100 start_broker --cells 1 --temps 1
 
   for _ in 1 2; do
     crowd "$2"
-    exec {rig}<>"/dev/tcp/127.0.0.1/$PORT"
-    echo rig >&"$rig"
-    read -r -t 30 reply <&"$rig"
+    join_broker rig rig
     echo "after '$2', the rig was told: $reply"
     test "$reply" = 'ok next 0 channels cell1 temp1 current'
     exec {rig}>&-

@@ -2,22 +2,16 @@
 # A broker that starts has the memory for its full buffer and for every subscriber that it accepts,
 # even if they all stop reading in the middle of a capture.
 set -eo pipefail
+source "$(dirname "$0")/client.bash"
 export STET_MEMORY=64M
 
-start_broker() {
-  coproc broker {
-    exec "$PROGRAM" --listen "127.0.0.1:$PORT" --cells "$sensors" --temps "$sensors" --history "$1" --backlog 200
-  }
-  pid=$broker_PID
-  trap 'kill $pid; wait' EXIT
-  read -r _ <&"${broker[0]}"
-}
+start_with_history() { start_broker --cells "$sensors" --temps "$sensors" --history "$1" --backlog 200; }
 
 largest_history() {
   low=0 high=1000000
   while ((high - low > low / 100 + 1)); do
     middle=$(((low + high) / 2))
-    if (start_broker "$middle") 2>/dev/null; then low=$middle; else high=$middle; fi
+    if (start_with_history "$middle") 2>/dev/null; then low=$middle; else high=$middle; fi
   done
 
   echo $((low * 99 / 100)) # The limit differs a little from one start to the next.
@@ -34,7 +28,7 @@ samples() {
 # until the lead-up starts, and then fails for one sample.
 try() (
   history=$1 trigger=$2 names=$3
-  start_broker "$history"
+  start_with_history "$history"
 
   # The lead-up is about 1 MB, which is more than a socket holds.
   before=$((1000000 / (36 * sensors + 16))) event=$((2 * history))
@@ -50,14 +44,12 @@ try() (
   )
   printf 'capture %s first %s last %s missing 0%s\n%s\nend\n' $event $((event - before)) $event "$names" "$capture" >"expected$sensors"
 
-  exec {rig}<>"/dev/tcp/127.0.0.1/$PORT"
+  connect rig
   { echo rig; samples 0 $((event - before - 1)) "${4:-0}" 0; } >&"$rig"
 
   subscribers=()
   for _ in {1..200}; do
-    exec {client}<>"/dev/tcp/127.0.0.1/$PORT"
-    echo "subscribe all before $before after 0 when $trigger" >&"$client"
-    read -r -t 30 reply <&"$client"
+    join_broker client "subscribe all before $before after 0 when $trigger"
     if [[ $reply != 'ok next '* ]]; then break; fi
     subscribers+=("$client")
   done
