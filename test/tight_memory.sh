@@ -24,28 +24,33 @@ samples() {
     { print "sample", $1, "0" readings, current }'
 }
 
-# $2 is the trigger, and $3 is what it adds to the `capture` line. With $4, every sensor reads that
-# until the lead-up starts, and then fails for one sample.
+# Each of these prints the samples before an event at $2, whose lead-up starts at $1.
+working_sensors() {
+  samples 0 $(($1 - 1)) 0 0
+  samples "$1" $(($2 - 1)) -999999999.999999 0
+}
+
+# Every sensor fails while it's over 0, so a list has all of its channels to remember.
+failing_sensors() {
+  samples 0 "$1" 1 0
+  samples $(($1 + 1)) $(($1 + 1)) nan 0
+  samples $(($1 + 2)) $(($2 - 1)) -999999999.999999 0
+}
+
+# `names` is what the trigger adds to the `capture` line.
 try() (
-  history=$1 trigger=$2 names=$3
+  history=$1 print_samples=$2 trigger=$3 names=$4
   start_with_history "$history"
 
   # The lead-up is about 1 MB, which is more than a socket holds.
   before=$((1000000 / (36 * sensors + 16))) event=$((2 * history))
-  capture=$(
-    first=$((event - before))
-    if [ "$4" ]; then
-      samples $first $first "$4" 0
-      samples $((first + 1)) $((first + 1)) nan 0
-      first=$((first + 2))
-    fi
-    samples $first $((event - 1)) -999999999.999999 0
-    samples $event $event 0 1
-  )
-  printf 'capture %s first %s last %s missing 0%s\n%s\nend\n' $event $((event - before)) $event "$names" "$capture" >"expected$sensors"
+  first=$((event - before))
+  { "$print_samples" $first $event; samples $event $event 0 1; } >"samples$sensors"
+  capture=$(tail -n $((before + 1)) "samples$sensors")
+  printf 'capture %s first %s last %s missing 0%s\n%s\nend\n' $event $first $event "$names" "$capture" >"expected$sensors"
 
   connect rig
-  { echo rig; samples 0 $((event - before - 1)) "${4:-0}" 0; } >&"$rig"
+  { echo rig; head -n $first "samples$sensors"; } >&"$rig"
 
   subscribers=()
   for _ in {1..200}; do
@@ -70,10 +75,10 @@ for sensors in 1000 96 1; do
   (
     PORT=$((PORT + ${#runs[@]}))
     largest=$(largest_history)
-    try "$largest" 'above current 0'
-    try $((largest * 2 / 3)) 'above current 0'
-    try "$largest" 'each above all 0' ' by current'
-    try "$largest" 'rise all 0' '' 1
+    try "$largest" working_sensors 'above current 0' ''
+    try $((largest * 2 / 3)) working_sensors 'above current 0' ''
+    try "$largest" working_sensors 'each above all 0' ' by current'
+    try "$largest" failing_sensors 'rise all 0' ''
   ) &
   runs+=($!)
 done
