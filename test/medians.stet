@@ -1,5 +1,8 @@
 // While many colleagues hunt from the median, the rig keeps its pace and every capture comes within
 // a second. Work takes no time in a scene, so this runs the built broker.
+//
+// Run it by `stet test --thorough --scripts`. Without --thorough it gets a development build, which
+// can be too slow.
 import net
 import random
 import settings

@@ -1,5 +1,8 @@
 // However often colleagues' triggers fire, the rig keeps its pace and my captures come within a
 // second. Work takes no time in a scene, so this runs the built broker.
+//
+// Run it by `stet test --thorough --scripts`. Without --thorough it gets a development build, which
+// can be too slow.
 import cores
 import net
 import settings

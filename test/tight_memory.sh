@@ -1,6 +1,9 @@
 #!/bin/bash
 # A broker that starts has the memory for its full buffer and for every subscriber that it accepts,
 # even if they all stop reading in the middle of a capture.
+#
+# This is meant for the build that `stet test --thorough --scripts` makes. Without --thorough it gets
+# a development build, where `each` on 2,001 channels takes about 50 KB more and may not fit.
 set -eo pipefail
 source "$(dirname "$0")/client.bash"
 export STET_MEMORY=64M
