@@ -36,6 +36,7 @@ pub inline fn EachWatcher.observe(edit self, trigger: Trigger, sample: Sample) -
   bounds = Bounds.new(condition, halves)
   var fired = List<Size>()
   for at, channel in condition.channels {
+    // The channels that are done have been named as they should be, and in order.
     invariant fired
       == condition.channels[..at].filter(done => channel_fires(trigger, done, earlier, sample))
 

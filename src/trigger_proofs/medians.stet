@@ -24,10 +24,6 @@ pub proof fn median_ignores_common_moves(
   }
 
   prove every channel in trigger.condition.channels {
-    channel_cues(trigger, channel, moved[..at]) == channel_cues(trigger, channel, run[..at])
-  }
-
-  prove every channel in trigger.condition.channels {
     channel_fires(trigger, channel, moved[..at], moved[at])
       == channel_fires(trigger, channel, run[..at], run[at])
   }

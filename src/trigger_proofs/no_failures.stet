@@ -52,6 +52,5 @@ proof fn lasts_as_long_unless_partial(condition: Condition, samples: [Sample]) {
     earlier = samples[..samples.size - 1]
     lasts_as_long_unless_partial(condition, earlier)
     cue_is_plain(condition, earlier, last)
-    prove plain_cues(condition, samples)[..earlier.size] == plain_cues(condition, earlier)
   }
 }

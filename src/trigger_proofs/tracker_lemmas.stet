@@ -31,8 +31,6 @@ proof fn plain_step(condition: Condition, earlier: [Sample], sample: Sample) {
   spec cue = plain_cue(condition, sample)
   claim is_plainly_true(condition, earlier + [sample])
     == (cue is :start or (cue is :hold and is_plainly_true(condition, earlier)))
-
-  prove plain_cues(condition, earlier + [sample])[..earlier.size] == plain_cues(condition, earlier)
 }
 
 // Two lists that read alike are given the same cues.
