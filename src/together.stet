@@ -21,8 +21,9 @@ pub fn TogetherWatcher.new(trigger: Trigger) -> TogetherWatcher {
   TogetherWatcher { tracker: Tracker.new(trigger.condition), detector: Detector.new(trigger.kind) }
 }
 
-// Takes the next sample, and returns whether the trigger fires there.
-pub fn TogetherWatcher.observe(edit self, trigger: Trigger, sample: Sample) -> Bool {
+// Takes the next sample, and returns whether the trigger fires there. This and `Tracker.observe`
+// are inline, since on a few channels the calls would be much of the cost.
+pub inline fn TogetherWatcher.observe(edit self, trigger: Trigger, sample: Sample) -> Bool {
   proved require @follows(trigger)
   claim @seen == old @seen + [sample] and @follows(trigger)
   claim result == fires_together(trigger, old @seen, sample)
@@ -41,7 +42,7 @@ fn Tracker.new(condition: Condition) -> Tracker {
   }
 }
 
-fn Tracker.observe(
+inline fn Tracker.observe(
   edit self,
   condition: Condition,
   earlier: ProofOnly<List<Sample>>,
