@@ -41,6 +41,7 @@ There are no open questions about the spec.
   that, but an earlier event doesn't fire it.
 - A dip that was under way at the first sample doesn't fire, since its length isn't known.
 - A firing within a capture doesn't extend that capture or start another.
+- Readings are sent without trailing zeros, however the rig spelled them.
 - A trigger that could never work is refused: a `rearm` past its level, a dip `within 0`, a spread
   that's negative or has only one channel, and `from median` without `each`. So is any list that
   names a channel twice.
@@ -61,11 +62,3 @@ There are no open questions about the spec.
 - After a subscriber's `error`, the broker closes only its sending side, so that nothing unread is
   lost. The connection keeps its place until the subscriber closes it too.
 - A shutdown doesn't wait for the rig. Samples that are read after it begins may reach nobody.
-
-### Sizes
-- Readings and levels lie within a billion of zero, and one with more than six decimal places is
-  refused and not rounded. Readings are sent without trailing zeros.
-- A count is at most a billion, and a request or a sample at most 64 KiB.
-- Subscribers can have all but four of the broker's places, so that the rig can reconnect.
-- The broker doesn't start if its full buffer wouldn't fit in memory, or if it has no place for a
-  subscriber.

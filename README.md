@@ -7,8 +7,7 @@ readings from just before and after the event.
     stet build
     tmp/main --listen 127.0.0.1:9000 --cells 2 --temps 1
 
-That pack's channels are `cell1`, `cell2`, `temp1` and `current`. There's no sign-in, and anyone
-can take over as the rig, so listen only on a network that you trust. Nothing is saved.
+That pack's channels are `cell1`, `cell2`, `temp1` and `current`.
 
 | Option | Meaning |
 |-|-|
@@ -144,12 +143,9 @@ and a pause on an open connection isn't. A dip's length is counted straight acro
 samples, as are lead-ups and `missing`. Every capture that holds a marked sample has one `resumed`
 line for it, even if it's the capture's first. Sample 0 is never marked.
 
-A subscriber that needs a sample which has left the buffer gets `error too slow: …`. That can also
-happen to one that reads promptly, if its captures overlap, as described below. It can come straight
-after a `capture` line, if that lead-up has gone.
-
-A subscriber may stop reading for any time. When it reads again, it gets the rest of its captures or
-that error. But if the broker is shut down meanwhile, the connection is reset without a message.
+A subscriber that needs a sample which has left the buffer gets `error too slow: …`. That can come
+straight after a `capture` line, if its lead-up has gone. A subscriber may stop reading for any time, and
+when it reads again, it gets the rest of its captures or that error.
 
 ### When a sensor fails
 A sample with `nan` is numbered, kept and captured like any other. Triggers go by the readings that
@@ -202,54 +198,71 @@ And it **repeats** itself at sample 2 here. cell1 never recovered, but the only 
     1: nan nan 3.1 3.1
     2: 2.8 nan 3.1 3.1
 
-## Under load
-The broker runs on one core. There's no holdoff or quota, and no event is dropped. A noisy trigger
-with a long lead-up gets the same samples again and again, and subscribers that fall behind for that
-reason share what time the others leave. If that isn't enough, they end with `error too slow: …`.
+## Limits
+### Running the broker
+- **There's no sign-in.** Anyone who can reach the port can subscribe, or take over as the rig. Listen
+  only on a network that you trust.
+- **Nothing is saved.** After a restart the history is gone, and numbers start again from 0. A shutdown
+  also resets a subscriber that has stopped reading, without a message. Write your captures to a file
+  as they come, and trust only those that have their `end`.
+- **The full buffer has to fit in memory,** with a place for at least one subscriber, or the broker
+  doesn't start. Lower `--history` or `--backlog`, or raise its limit on memory or open files.
+- **A full broker can keep the rig out.** Subscribers can have all but four of its places. Once they do,
+  a dead rig connection and three silent ones take the rest, and even `rig takeover` is refused. Have the
+  rig keep trying, since a silent connection can lose its place after five seconds, and the dead one goes
+  after a minute. Closing a subscriber frees a place, and more memory and open files give more places.
 
-These were measured over loopback on a four-core machine, with `--cells 96 --temps 8`, six decimal
-places and the default buffer. Each noisy subscriber had `all before 10000 after 10`, and an event at
-every 20th sample. The broker sent about 500 MB a second in all.
+### Publishing
+- **A rig that closes without reading its `ok` can lose samples, with no warning.** A replay of 20,000
+  by `cat FILE >/dev/tcp/…` lost over 16,000 of them. Read all that the broker sends before you close.
+  A rig that did so lost none.
+- **One reading such as `3.3000000000000003` disconnects the rig,** since the broker never rounds. Have
+  the rig round to six decimal places.
+- **Anything too large is refused.** Readings and levels lie within a billion of zero, so choose units
+  that fit. A count is at most a billion, and a line at most 64 KiB.
+- **The broker has one core, and slows the rig when that isn't enough.** Medians cost the most, since
+  each subscriber works out its own. Long lists also cost more while a sensor that failed in their event
+  is out or flickers. Use fewer or shorter lists, or a lower rate.
+- **Captures that don't overlap can slow the rig,** if together they need more than the broker can send.
+  Once such a subscriber is a quarter of `--backlog` behind, the rig is slowed so that it isn't cut off.
+  That can happen when very many lead-ups start together, or many stalled subscribers read again at once.
+  Subscribe to fewer channels or samples. With `each`, keep the level out of the noise, since the names
+  count too.
+- **Captures that overlap by under a tenth count as not overlapping,** so they can slow the rig in the
+  same way. Give a trigger that fires that often a `rearm`, or a shorter capture.
 
-| Noisy subscribers | The rig's samples a second | The longest delay of another engineer's small capture |
-|-|-|-|
-| 3 | 5,000 | 2 ms |
-| 30 | 1,000 | 5 ms |
-| 30 | 20,000 | 10 ms |
-| 100 | 5,000 | 30 ms |
-| 200 | 5,000 | 2.2 s during their first lead-ups, and then 1 ms |
+### Subscribing
+- **If you fall more than `--backlog` samples behind, you can be cut off** with `error too slow: …`. The
+  rig never waits for your socket, and in a burst it sends hundreds of samples each millisecond. Read
+  promptly, or raise `--backlog` to cover your longest pause.
+- **While your own captures overlap, noisy colleagues can delay you or cut you off.** No event is dropped,
+  and each capture has its whole lead-up, so captures overlap when a trigger is noisy or rare events
+  come in a cluster. Subscribers that fall behind for that reason share what time the others leave. Make
+  `after` long enough to hold a cluster in one capture, or shorten `before`.
+- **Nobody is told when failed sensors leave a trigger blind.** It stays silent, as it would for a healthy
+  pack. Have the rig raise its own alarm when it sends `nan`.
+- **Failed sensors can make a list miss an event, and a spread repeat one,** as "When a sensor fails" and
+  "When a spread comes back" describe. Use `each` where you can.
 
-These are for hunts from the median, on the same kind of machine with `--temps 8`. Each had
-`all before 20 after 20 when each dip cells -0.1 within 5 rearm -0.05 from median cells`. Every
-reading was drawn afresh with six decimal places, and one cell dipped each second.
+## How fast it is
+These figures were measured by hand in January 2027, over loopback on a four-core machine, with
+`--temps 8`, six decimal places and the default buffer. Each delay is the longest in three runs of eight
+seconds, from test/pace.stet and test/medians.stet with these loads.
 
-| Cells | Hunts | The rig's samples a second | The longest delay of another engineer's small capture | Of a hunt's own |
-|-|-|-|-|-|
-| 96 | 30 | 5,000 | 1 ms | 2 ms |
-| 96 | 30 | 20,000 | 1 ms | 5 ms |
-| 96 | 200 | 5,000 | 1 ms | 30 ms |
-| 1,000 | 30 | 1,000 | 1 ms | 15 ms |
-| 1,000 | 100 | 1,000 | 3 ms | 130 ms |
-| 1,000 | 30 | 5,000 | 4 ms | 50 ms |
+A noisy colleague had `all before 10000 after 10`, and an event at every 20th sample. One with a median had
+`all before 20 after 20 when each dip cells -0.1 within 5 rearm -0.05 from median cells`.
 
-What still slows the rig:
-- More medians than the core can work out, since each hunt takes its own at every sample. Beside
-  thirty hunts, the rig reached about 45,000 samples a second on 96 cells, and about 5,900 on
-  1,000. Forty hunts on 1,000 cells couldn't quite keep up with 5,000.
-- Long lists without `each`, while a sensor that failed during their event is out or flickers. They
-  then cost up to twice as much. Beside thirty on 1,000 cells, the rig reached 10,000 to 14,000 samples
-  a second.
-- Captures that don't overlap, if together they need more than the broker can send. Once such a
-  subscriber is a quarter of `--backlog` behind, the rig is slowed so that it isn't cut off. That
-  happened with the 200 first lead-ups above, and can when many stalled subscribers read again at
-  once. At 5,000 samples a second, 120 endless captures of `all` just fitted. Names count too: a
-  level within the noise of 1,000 cells adds kilobytes of them to every sample.
-- Any other work, if the rig sends as fast as it can. Alone, it reached 350,000 samples a second.
-  That fell to 160,000 beside one noisy subscriber, 60,000 beside thirty, and 150,000 beside ten that
-  sent blank lines nonstop.
+| Colleagues | Cells | The rig's samples a second | The delay of another engineer's small capture |
+|-|-|-|-|
+| 3 noisy | 96 | 5,000 | 1 ms |
+| 30 noisy | 96 | 20,000 | 24 ms |
+| 100 noisy | 96 | 5,000 | 41 ms |
+| 200 noisy | 96 | 5,000 | 2.6 s |
+| 30 with medians | 96 | 20,000 | under 1 ms |
+| 30 with medians | 1,000 | 1,000 | under 1 ms |
 
-The rig never waits for a subscriber's socket. So `--backlog` has to cover all that the rig may send
-while a reader pauses, which in a burst is hundreds of samples each millisecond.
+A rig that sent as fast as it could reached about 320,000 samples a second on 96 cells, and 29,000 on
+1,000. Beside thirty colleagues with medians, that fell to about 47,000 and 6,000.
 
 ## What's proved and what's tested
 Proved about what comes in:
