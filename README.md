@@ -1,23 +1,19 @@
 # Triggered battery data feed
 
-A TCP broker for engineers who share one battery test pack. The rig publishes cell voltages,
-temperatures and current. A subscriber hears nothing until its trigger fires, and then gets the
-readings from just before and after the event.
+This is a TCP broker for battery engineers who share one test pack, and are each hunting a different
+rare event. The test rig publishes samples of the pack's cell voltages, temperatures and current. Each
+engineer subscribes with a trigger, such as a brief dip in any cell, and hears nothing until it fires.
+The broker then sends a *capture*, which has the samples from just before the event and just after it.
+
+## Try it
+Build the broker, and start it for a pack with two cells and one temperature:
 
     stet build
     tmp/main --listen 127.0.0.1:9000 --cells 2 --temps 1
 
-That pack's channels are `cell1`, `cell2`, `temp1` and `current`.
-
-| Option | Meaning |
-|-|-|
-| `--cells`, `--temps` | How many of each the rig reads, from 1 to 1,000 |
-| `--history` | The longest lead-up, in samples. The default is 10,000 |
-| `--backlog` | How many samples a subscriber may fall behind. The default is 50,000. |
-
-## Try it
-With that broker running, paste this into bash. It plays a subscriber on descriptor 3 and the rig
-on 4.
+That pack's channels are `cell1`, `cell2`, `temp1` and `current`. Leave the broker running, and paste this
+into bash in another terminal. It plays a subscriber on descriptor 3, who wants to know if a cell dips
+under 3 V for at most two samples, and then plays the rig on descriptor 4.
 
 ```bash
 exec 3<>/dev/tcp/127.0.0.1/9000 4<>/dev/tcp/127.0.0.1/9000
@@ -41,6 +37,16 @@ sample 2 1020 3.68 3
 sample 3 1030 3.7 2
 end
 ```
+
+The trigger fired at sample 2, as cell2 recovered. The subscriber asked for five samples before that, but
+there were only two, so the capture says that three are missing.
+
+| Option | Meaning |
+|-|-|
+| `--listen` | Where the rig and the subscribers connect |
+| `--cells`, `--temps` | How many of each the rig reads, from 1 to 1,000 |
+| `--history` | The longest *lead-up*, which is the samples before an event. The default is 10,000 |
+| `--backlog` | How many samples a subscriber may fall behind. The default is 50,000 |
 
 ## Find a bad cell
 Start a fresh broker for four cells:
@@ -264,89 +270,49 @@ A noisy colleague had `all before 10000 after 10`, and an event at every 20th sa
 A rig that sent as fast as it could reached about 320,000 samples a second on 96 cells, and 29,000 on
 1,000. Beside thirty colleagues with medians, that fell to about 47,000 and 6,000.
 
-## What's proved and what's tested
-Proved about what comes in:
-- A subscription that's accepted has exactly the channels, counts and trigger that its line names.
-- A sample that's accepted has exactly its line's readings, and a failed sensor just where it has `nan`.
-- The buffer takes samples only in order, returns each as it was published, and drops none early.
-- Only the latest rig to be let in can publish. Only `rig takeover` displaces a rig, and the new rig
-  keeps its place when the old connection closes.
+## What's proved and what's only tested
+`stet prove --thorough` checks the proofs, which hold for every input, and
+`stet test --thorough --scripts` runs the tests. SPEC.md makes three promises:
 
-Proved about triggers:
-- A trigger looks once at each sample that's published after you subscribe.
-- If none of its sensors has failed since then, it fires exactly when "A subscriber" above says. So a
-  condition that stays true fires only once, and after it clears, the trigger is ready again.
-- A trigger fires the same whatever happens to the channels that it doesn't name.
-- With `each`, a channel is named at a sample exactly when the trigger on that channel alone would
-  fire there. Names come in the trigger's order, and a subscription without `each` gets none.
-- `from median` compares the exact difference from the exact median. Stet's library picks out the
-  middle readings, and its answer is checked on every call.
-- Moving all of a sample's readings by the same amount never changes when a `from median` trigger
-  fires, or whom it names.
+1. **A capture runs from history into live readings with no gap or repeated sample.** This is proved, and
+   so is that no sample is sent outside a capture. That you're told when a capture can't be finished is
+   only tested.
+2. **A condition that simply stays true fires only once.** This is proved while the trigger's sensors work,
+   and so is that it fires again after it has cleared. It's also proved that a sensor which comes back
+   still past the level doesn't fire it again. For a spread, that's proved only if it was seen with all of
+   its sensors working, and their readings have stayed the same.
+3. **If too little history exists, the capture says exactly how many samples are missing.** This is proved.
+   The lead-up and `missing` add up to `before`, and samples are missing only if they'd come before
+   sample 0 or lie beyond `--history`.
 
-Proved about triggers whose sensors fail:
-- With `each`, or on just one channel, a trigger fires exactly when "When a sensor fails" says. A
-  channel is never named while its sensor is out.
-- The order of a list without `each` never changes when it fires. Nor does adding channels whose
-  sensors never work.
-- Whichever sensors stay dead, a list fires if its others are clear at one sample and past the level
-  at the next. For a dip, that's where it begins.
-- A sensor that comes back still past the level doesn't fire its list again. This isn't proved for
-  a spread.
-- After a clear sample, `above`, `below`, `rise` and `fall` fire at the next one if it's past the
-  level, unless a channel that was last read short of `rearm` is still short of it.
-- A list's dip begins where `fall` would fire. Unless another begins first, it fires where "When a
-  sensor fails" says that it ends, if that's within its count. A dip fires only when a channel that
-  was under the level within that count has been read back, and every sensor that works is clear.
-- Moving all of a sample's readings by the same amount never changes when a spread fires.
-- Once a spread has been seen with all of its sensors working, and while their readings stay the same,
-  no pattern of failures and returns fires it again.
-- A channel that has never been more than `rearm` from another fires a spread if it comes back past
-  the level, while the others are clear and read as they did in the sample before.
-
-Beyond those, a list without `each` is proved to match a model of "When a sensor fails" and "When a
-spread comes back". That the model says what those words do is only tested, against a second one.
-
-Proved about captures:
-- A capture's samples run from its first to its last with no gap or repeat, and no sample is sent
-  outside a capture.
-- The lead-up that's sent and the count that's missing add up to `before`. Samples are missing only
-  if they'd come before sample 0 or lie beyond `--history`.
-- A sample in a capture has a `resumed` line exactly when the sample before it came over a different
-  rig connection. That line comes ahead of any `again`.
-- Each `capture`, `resumed`, `again`, `sample` and `end` line is handed to the connection once and in
-  order. A sample's line has the readings of the subscribed channels, in their order and unrounded,
-  and `nan` for each failed sensor.
-
-Proved about subscribers that fall behind:
-- If your trigger is at most `--backlog` samples behind, the sample that you need is still kept, even
-  at the start of a lead-up as long as `--history`.
-- While you catch up, other connections get a turn at least once for every 1,024 samples that your
-  trigger looks at. They also get one between reads of whatever you send after your first line. How
-  long anyone waits isn't proved.
+These are proved too:
+- **You get what the rig sent.** A line that's accepted means just what it says. Only the latest rig can
+  publish, and only in order. Your capture has the exact readings of your channels, with `nan` and
+  `resumed` just where they belong.
+- **A trigger fires where "A subscriber" says,** while its sensors work. Channels that it doesn't name
+  never affect it, and `each` names a channel exactly when that channel alone would fire. Moving all of a
+  sample's readings by the same amount changes nothing for a spread or for `from median`.
+- **With failed sensors, `each` and a trigger on one channel keep to "When a sensor fails".** A longer list
+  without `each` keeps to a model of that section and the next. Its order doesn't matter, a dead sensor
+  doesn't silence the rest, and a dip fires only once a channel has recovered.
+- **The sample that you need is still kept,** if your trigger is at most `--backlog` samples behind. Other
+  connections get their turns while you catch up, though how long they wait isn't proved.
 
 The proofs start at a line that's been read, and stop where bytes are handed to the connection. They
-rely on Stet's library to read a number and to give each rig connection a different key. They don't
-rule out a panic outside the buffer, which would end that connection without a message.
+rely on Stet's library to read a number and to give each rig connection a different key. The library also
+picks out a median's middle readings, and its answer is checked on every call. The proofs don't rule out a
+panic outside the buffer, which would end that connection without a message.
 
-Only tested:
-- That a valid line is accepted, with or without `nan`, and that a trigger which could never work is
-  refused.
-- The `ok` and `error` lines, and that a subscriber is told before the broker hangs up.
-- That a subscriber is woken for each new sample, and that one which stops reading holds up nobody.
-- That a burst doesn't overrun a subscriber that keeps up, and that a long request is cheap to read.
-- That noisy triggers, medians and floods of input don't hold up the rig or another engineer's captures.
-- That subscribers can't lock the rig out, and that a paused one isn't reset when memory is short.
-- That a takeover is answered at once, even by a full broker, and that the old rig is told.
-- The timeouts, a full broker and shutdown.
+These are only tested:
+- A valid line is accepted, a trigger that could never work is refused, and the `ok` and `error` lines
+  are right.
+- The model of a list's failed sensors says what this page does.
+- A subscriber is woken for each new sample, and a burst doesn't overrun one that keeps up.
+- Slow readers, noisy triggers, medians and floods of input hold up nobody else, short of the limits above.
+  The tests allow a capture a second.
+- Takeovers are answered, and timeouts, a full broker and a shutdown behave as this page says.
+- The buffer and the subscribers that a broker accepts fit in its memory, which it only estimates.
 
-Only measured by hand: the figures under "Under load". The tests allow a capture a second.
-
-The tests compare the whole broker with a plain model, try every kind of trigger on each channel of a
-96-cell pack, and name 2,001 channels on one line. They run the built program with 2,001 channels,
-with 200 subscribers, and with thirty hunts from the median on 96 cells and on 1,000. The largest
-packs are also run with failed sensors. slow/stall.sh stops reading a real socket for minutes, so
-it's run by hand.
-
-Checked at run time: that the full buffer will fit in memory, by an estimate when the broker starts.
-A test fills the largest buffer that it accepts, for three sizes of pack.
+The tests compare the whole broker with a plain model of their own, and run the built program with 2,001
+channels and with 200 subscribers. slow/stall.sh stops reading a real socket for minutes, so it's run by
+hand.

@@ -1,4 +1,7 @@
 // Runs a trigger over the samples, on its channels together or on each by itself.
+//
+// `fires_at` and `named_at` say what it's meant to do, and these parts prove what follows from
+// that.
 part trigger_proofs/no_failures
 part trigger_proofs/each_channel
 part trigger_proofs/medians
