@@ -40,6 +40,7 @@ There are no open questions about the spec.
 - A trigger watches from the sample that its `ok` line names. Its lead-up can reach back before
   that, but an earlier event doesn't fire it.
 - A dip that was under way at the first sample doesn't fire, since its length isn't known.
+- A reading's difference from a median is never refused, even if it's over a billion.
 - A firing within a capture doesn't extend that capture or start another.
 - Readings are sent without trailing zeros, however the rig spelled them.
 - A trigger that could never work is refused: a `rearm` past its level, a dip `within 0`, a spread

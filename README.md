@@ -209,7 +209,7 @@ And it **repeats** itself at sample 2 here. cell1 never recovered, but the only 
 - **There's no sign-in.** Anyone who can reach the port can subscribe, or take over as the rig. Listen
   only on a network that you trust.
 - **Nothing is saved.** After a restart the history is gone, and numbers start again from 0. A shutdown
-  also resets a subscriber that has stopped reading, without a message. Write your captures to a file
+  can also reset a subscriber that has stopped reading, without a message. Write your captures to a file
   as they come, and trust only those that have their `end`.
 - **The full buffer has to fit in memory,** with a place for at least one subscriber, or the broker
   doesn't start. Lower `--history` or `--backlog`, or raise its limit on memory or open files.
